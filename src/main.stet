@@ -1,0 +1,3 @@
+// Somewhere for the Bird, a text adventure.
+
+fn main() { Console.print("SOMEWHERE FOR THE BIRD") }

@@ -1,0 +1,73 @@
+// All the stone that has been laid, whether it's hot or cold. Pillows are added, and never moved.
+import ./place { Column, air_level, center }
+
+// A pillow's position in the order in which they were laid. Each pillow is a room.
+pub type RoomId = Size
+
+pub type Origin = first_vent | budded_from(RoomId)
+
+pub data Pillow { column: Column, level: Size, origin: Origin }
+
+pub type Mountain {
+  pub readonly pillows: List<Pillow>,
+  stacks: Map<Column, List<RoomId>>,  // Each column's pillows, from the seafloor up.
+  pub readonly summit: Column,        // The first column to reach the greatest height.
+}
+  // The stacks and the pillows agree about where everything is.
+  claim every id, pillow in @pillows { @room_at(pillow.column, pillow.level) == id }
+  claim every column, stack in @stacks {
+    every level, id in stack {
+      id < @pillows.size and @pillows[id].column == column and @pillows[id].level == level
+    }
+  }
+  claim every column: Column { @height(column) <= @height(@summit) }
+
+// Starts with the first vent, which is room 0.
+pub fn Mountain.new() -> Mountain {
+  Mountain {
+    pillows: [Pillow { column: center, level: 0, origin: :first_vent }],
+    stacks: Map.of_pairs([(center, [0])]),
+    summit: center,
+  }
+}
+
+// How many pillows the column has, which is also the level of the next one to be laid there.
+pub fn Mountain.height(self, column: Column) -> Size { @stacks.get(column)?.size else 0 }
+
+pub fn Mountain.room_at(self, column: Column, level: Int) -> RoomId? {
+  (try @stacks.get(column)).get(level)
+}
+
+pub fn Mountain.is_island(self) -> Bool { @height(@summit) > air_level }
+
+// Lays a pillow on top of whatever is in the column.
+pub fn Mountain.lay(edit self, column: Column, origin: Origin) -> RoomId {
+  claim result == old @pillows.size
+  claim @pillows == old @pillows + [Pillow { column, level: old @height(column), origin }]
+
+  id = @pillows.size
+  level = @height(column)
+  if level == @height(@summit) { @summit = column }
+  @pillows.push(Pillow { column, level, origin })
+  @stacks.get_or_insert(column, []).push(id)
+  id
+}
+
+pub proof fn each_pillow_rests_on_something(mountain: Mountain, id: RoomId) {
+  require id < mountain.pillows.size
+
+  spec pillow = mountain.pillows[id]
+  claim pillow.level == 0 or any below in mountain.pillows {
+    below.column == pillow.column and below.level == pillow.level - 1
+  }
+
+  prove pillow.level == 0
+    or mountain.room_at(pillow.column, pillow.level - 1) is some(id_below)
+      and mountain.pillows[id_below].level == pillow.level - 1
+}
+
+pub proof fn no_two_pillows_share_a_place(mountain: Mountain, a: RoomId, b: RoomId) {
+  require a < b < mountain.pillows.size
+  claim mountain.pillows[a].column != mountain.pillows[b].column
+    or mountain.pillows[a].level != mountain.pillows[b].level
+}

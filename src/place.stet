@@ -1,0 +1,21 @@
+// The shape of the sea. The seafloor is an endless grid of columns, and pillows pile up in them.
+
+pub table Side | eastward: Int | northward: Int {
+  north        | 0             | 1
+  east         | 1             | 0
+  south        | 0             | -1
+  west         | -1            | 0
+}
+
+pub type Direction = toward(Side) | up | down
+
+pub data Column { east: Int, north: Int }
+
+pub const center = Column { east: 0, north: 0 }
+
+// A pillow on the seafloor is at level 0, and one at this level is out of the water.
+pub const air_level = 6
+
+pub fn Column.beside(self, side: Side) -> Column {
+  Column { east: @east + side.eastward, north: @north + side.northward }
+}
