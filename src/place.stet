@@ -19,3 +19,11 @@ pub const air_level = 6
 pub fn Column.beside(self, side: Side) -> Column {
   Column { east: @east + side.eastward, north: @north + side.northward }
 }
+
+// How many sides of a room must be cold stone before you can build upward from it. It's never all
+// four, so one blocked side always leaves a way.
+pub table shoulders_needed(level: Size) -> Size {
+  0     => 1
+  1..=2 => 2
+  else  => 3
+}

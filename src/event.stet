@@ -1,0 +1,17 @@
+// What the world reports. The rules make these, and the storyteller puts them into words.
+import ./mountain { RoomId }
+import ./place { Direction }
+
+// Time is counted in moons since you woke.
+pub type Moon = Size
+
+pub type Event =
+  | budded(RoomId, Direction)
+  | entered(RoomId)
+  | cooled(RoomId)
+  | cut_off  // Your last passage to the vent has closed.
+
+pub data Entry { moon: Moon, event: Event }
+
+// Why you can't do something. A refusal takes no time and changes nothing.
+pub type Refusal = cold_stone(RoomId) | seafloor | no_passage | unshouldered

@@ -1,0 +1,78 @@
+import ./place { center }
+
+const north: Direction = :toward(:north)
+const east: Direction = :toward(:east)
+const south: Direction = :toward(:south)
+const west: Direction = :toward(:west)
+
+fn World.walk(edit self, directions: [Direction]) {
+  for direction in directions { @go(direction) }
+}
+
+fn World.wait(edit self, moons: Int) {
+  for _ in 0..moons { @pass_moon() }
+}
+
+fn World.events(edit self) -> List<Event> { @take_events().map(entry => entry.event) }
+
+test "a direction buds a room the first time, and enters it after that" {
+  var world = World.new()
+  world.walk([east, west, east])
+  expect world.events() == [:budded(1, east), :entered(0), :entered(1)]
+  expect world.moon == 3 and world.passage() == [1, 0]
+  expect world.go(:down) fails :seafloor
+}
+
+test "a room closes when it was forecast to, and can't be entered again" {
+  var world = World.new()
+  world.walk([east, west])
+  moons = world.moons_left(1) else panic("the room is cooling")
+  world.wait(moons - 1)
+  expect world.heat.is_open(1)
+  world.wait(1)
+  expect world.go(east) fails :cold_stone(1)
+}
+
+test "going back warms a room, and stone beside it slows its cooling" {
+  var world = World.new()
+  world.walk([east, west])
+  expect world.moons_left(1) == 11
+  world.wait(5)
+  world.walk([east, east])
+  expect world.moons_left(1) == 14
+}
+
+test "you can't bud once the passage has closed" {
+  var world = World.new()
+  world.walk([east, east])
+  world.wait(20)
+  expect world.events().count(event => event == :cut_off) == 1
+  expect world.go(north) fails :no_passage
+}
+
+test "a second passage keeps you fed when the first closes" {
+  var world = World.new()
+  world.walk([east, north, west])
+  for _ in 0..10 { world.walk([east, west]) }
+  world.go(east)
+  expect not world.heat.is_open(1) and world.passage() == [2, 3, 0]
+}
+
+test "only cold stone is a shoulder to rise on" {
+  var world = World.new()
+  world.walk([east, west])
+  expect world.go(:up) fails :unshouldered
+  world.wait(11)
+  world.go(:up)
+  expect world.mountain.height(center) == 2
+}
+
+test "lava that goes over an edge falls until it rests on something" {
+  var world = World.new()
+  world.walk([east, west])
+  world.wait(11)
+  world.walk([:up, south])
+  expect world.mountain.pillows[world.heat.here].level == 0
+  world.walk([north, :up, east])
+  expect world.mountain.pillows[world.heat.here].level == 1
+}
