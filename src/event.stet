@@ -9,9 +9,19 @@ pub type Event =
   | budded(RoomId, Direction)
   | entered(RoomId)
   | cooled(RoomId)
+  | abandoned(RoomId)
   | cut_off  // Your last passage to the vent has closed.
 
 pub data Entry { moon: Moon, event: Event }
 
 // Why you can't do something. A refusal takes no time and changes nothing.
-pub type Refusal = cold_stone(RoomId) | seafloor | no_passage | unshouldered
+pub type Refusal =
+  | cold_stone(RoomId)
+  | seafloor
+  | no_passage
+  | unshouldered
+  | already_there
+  | out_of_reach(RoomId)
+  | no_way_back
+  | is_vent
+  | is_passage(RoomId)

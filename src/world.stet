@@ -1,6 +1,6 @@
 // The rules of the game. Each thing that you do takes a moon, in which the world moves too.
 import ./event { Entry, Event, Moon, Refusal }
-import ./heat { Heat }
+import ./heat { Heat, full_warmth }
 import ./mountain { Mountain, RoomId }
 import ./passage
 import ./place { Column, Direction, Side, shoulders_needed }
@@ -92,8 +92,7 @@ pub fn World.go(edit self, direction: Direction) {
   match @way(direction) {
     :room(room) => {
       if not @heat.is_open(room) { fail Refusal.cold_stone(room) }
-      @heat.fill(room)
-      @report(:entered(room))
+      @enter(room)
     }
     :water(column) => {
       if not @is_fed() { fail Refusal.no_passage }
@@ -106,6 +105,66 @@ pub fn World.go(edit self, direction: Direction) {
   }
 
   @pass_moon()
+}
+
+// Flows through open rooms to the goal, a room each moon, and stops early if the way closes.
+pub fn World.travel(edit self, goal: RoomId) {
+  claim if fails { identical(self, old self) }
+
+  if goal == @heat.here { fail Refusal.already_there }
+  if not @heat.is_open(goal) { fail Refusal.cold_stone(goal) }
+  if @step_toward(goal) is none { fail Refusal.out_of_reach(goal) }
+  while @step_toward(goal) is some(room) {
+    @enter(room)
+    @pass_moon()
+  }
+}
+
+fn World.step_toward(self, goal: RoomId) -> RoomId? {
+  (try passage.route(@mountain, @heat, @heat.here, goal)).get(1)
+}
+
+// The room that this one was budded from, provided that the vent can be reached from there without
+// coming through here. Otherwise it's the next room toward the vent.
+pub fn World.way_back(self) -> RoomId? {
+  if @mountain.pillows[@heat.here].origin is :budded_from(parent)
+      and passage.route(@mountain, @heat, parent, @heat.vent) is some(rooms)
+      and not rooms.has(@heat.here) {
+    return parent
+  }
+
+  @step_toward(@heat.vent)
+}
+
+// Lets a room go cold at once. If you're in it, you draw back first. It never cuts you off.
+pub fn World.abandon(edit self, room: RoomId) {
+  claim if fails { identical(self, old self) } else { not @heat.is_open(room) }
+
+  if not @heat.is_open(room) { fail Refusal.cold_stone(room) }
+  if room == @heat.vent { fail Refusal.is_vent }
+  if room == @heat.here {
+    @enter(@way_back() else fail Refusal.no_way_back)
+  } else if @depends_on(room) {
+    fail Refusal.is_passage(room)
+  }
+
+  _ = @heat.chill(room, full_warmth)
+  @report(:abandoned(room))
+  @pass_moon()
+}
+
+// Whether every passage from you to the vent goes through the room.
+pub fn World.depends_on(self, room: RoomId) -> Bool {
+  var without = copy @heat
+  _ = without.chill(room, full_warmth)
+  @is_fed() and passage.route(@mountain, without, @heat.here, @heat.vent) is none
+}
+
+fn World.enter(edit self, room: RoomId) {
+  require @heat.is_open(room) and room != @heat.here
+
+  @heat.fill(room)
+  @report(:entered(room))
 }
 
 pub fn World.pass_moon(edit self) {

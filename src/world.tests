@@ -76,3 +76,49 @@ test "lava that goes over an edge falls until it rests on something" {
   world.walk([north, :up, east])
   expect world.mountain.pillows[world.heat.here].level == 1
 }
+
+test "a journey takes a moon for each room, and warms them all" {
+  var world = World.new()
+  world.walk([east, east, east])
+  _ = world.events()
+  world.travel(0)
+  expect world.events() == [:entered(2), :entered(1), :entered(0)] and world.moon == 6
+  expect world.travel(0) fails :already_there
+}
+
+test "a journey stops if the way closes ahead of you" {
+  var world = World.new()
+  world.walk([east, east, east, east])
+  world.wait((world.moons_left(1) else panic("the room is cooling")) - 1)
+  world.travel(0)
+  expect world.heat.here == 3
+  expect world.travel(0) fails :out_of_reach(0)
+  expect world.travel(1) fails :cold_stone(1)
+  expect world.abandon(3) fails :no_way_back
+}
+
+test "abandoning your room takes you back to where it was budded" {
+  var world = World.new()
+  world.go(east)
+  world.abandon(1)
+  world.walk([:up, south])
+  world.abandon(3)
+  expect world.heat.here == 2 and not world.heat.is_open(3)
+}
+
+test "the vent and your only passage can't be abandoned, but a spare passage can" {
+  var world = World.new()
+  world.walk([east, north])
+  expect world.abandon(0) fails :is_vent
+  expect world.abandon(1) fails :is_passage(1)
+  world.walk([west, east])
+  world.abandon(1)
+  expect world.passage() == [2, 3, 0]
+}
+
+test "the way back isn't to a parent that's only fed through you" {
+  var world = World.new()
+  world.walk([east, north, west])
+  world.abandon(1)
+  expect world.heat.here == 3 and world.way_back() == 0
+}
