@@ -5,11 +5,15 @@ import ./place { Direction }
 // Time is counted in moons since you woke.
 pub type Moon = Size
 
+pub const moons_per_year = 12
+
 pub type Event =
   | budded(RoomId, Direction)
   | entered(RoomId)
   | cooled(RoomId)
   | abandoned(RoomId)
+  | sank  // You've given up all your rooms, to look for a crack.
+  | cracked(RoomId)
   | cut_off  // Your last passage to the vent has closed.
 
 pub data Entry { moon: Moon, event: Event }

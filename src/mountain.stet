@@ -1,10 +1,13 @@
 // All the stone that has been laid, whether it's hot or cold. Pillows are added, and never moved.
-import ./place { Column, air_level, center }
+import ./place { Column, Side, air_level, center }
 
 // A pillow's position in the order in which they were laid. Each pillow is a room.
 pub type RoomId = Size
 
-pub type Origin = first_vent | budded_from(RoomId)
+const work_per_level = 4 * air_level + 1
+pub const most_work = (air_level + 1) * work_per_level
+
+pub type Origin = first_vent | budded_from(RoomId) | crack
 
 pub data Pillow { column: Column, level: Size, origin: Origin }
 
@@ -40,10 +43,39 @@ pub fn Mountain.room_at(self, column: Column, level: Int) -> RoomId? {
 
 pub fn Mountain.is_island(self) -> Bool { @height(@summit) > air_level }
 
+// The next crack opens on the tallest flank of the summit that's still lower than it, or on the
+// summit itself once all four have caught up.
+pub fn Mountain.crack_site(self) -> Column {
+  @unfinished_flanks().max_by(column => @height(column)) else @summit
+}
+
+pub fn Mountain.unfinished_flanks(self) -> List<Column> {
+  Side.all.map(side => @summit.beside(side)).filter(column => @height(column) < @height(@summit))
+}
+
+// An upper limit on how many more cracks it would take to reach the air. Raising the summit can
+// leave all four flanks far behind, so a level counts for more than they can ever lack.
+pub fn Mountain.work_left(self) -> Int {
+  claim 0 <= result <= most_work and (result == 0) == @is_island()
+
+  if @is_island() { return 0 }
+  (air_level + 1 - @height(@summit)) * work_per_level
+    + @lack(:north)
+    + @lack(:east)
+    + @lack(:south)
+    + @lack(:west)
+}
+
+fn Mountain.lack(self, side: Side) -> Int { @height(@summit) - @height(@summit.beside(side)) }
+
 // Lays a pillow on top of whatever is in the column.
 pub fn Mountain.lay(edit self, column: Column, origin: Origin) -> RoomId {
   claim result == old @pillows.size
   claim @pillows == old @pillows + [Pillow { column, level: old @height(column), origin }]
+  claim @work_left() <= old @work_left()
+  claim if not (old self).is_island() and column == (old self).crack_site() {
+    @work_left() < old @work_left()
+  }
 
   id = @pillows.size
   level = @height(column)

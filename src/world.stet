@@ -1,5 +1,5 @@
 // The rules of the game. Each thing that you do takes a moon, in which the world moves too.
-import ./event { Entry, Event, Moon, Refusal }
+import ./event { Entry, Event, Moon, Refusal, moons_per_year }
 import ./heat { Heat, full_warmth }
 import ./mountain { Mountain, RoomId }
 import ./passage
@@ -17,6 +17,8 @@ pub type World {
 }
   claim every room, _ in @heat.warmth { room < @mountain.pillows.size }
   claim every method { keeps_stone(old self, self) and keeps_cold(old self, self) }
+  // Nothing that you or the world can do sets the island back.
+  claim every method { @mountain.work_left() <= old @mountain.work_left() }
 
 // No pillow is moved or taken away.
 pub spec fn keeps_stone(before: World, after: World) -> Bool {
@@ -160,6 +162,20 @@ pub fn World.depends_on(self, room: RoomId) -> Bool {
   @is_fed() and passage.route(@mountain, without, @heat.here, @heat.vent) is none
 }
 
+// Gives up every open room for a new vent, in which you then lie spent for a year.
+pub fn World.crack(edit self) {
+  require not @mountain.is_island()
+  claim succeeds and @heat.here == @heat.vent
+  claim @mountain.work_left() < old @mountain.work_left()
+
+  @report(:sank)
+  for room in @heat.open_rooms() { @report(:abandoned(room)) }
+  vent = @mountain.lay(@mountain.crack_site(), :crack)
+  @heat = Heat.new(vent)
+  @report(:cracked(vent))
+  for _ in 0..moons_per_year { @pass_moon() }
+}
+
 fn World.enter(edit self, room: RoomId) {
   require @heat.is_open(room) and room != @heat.here
 
@@ -168,6 +184,7 @@ fn World.enter(edit self, room: RoomId) {
 }
 
 pub fn World.pass_moon(edit self) {
+  if @mountain.is_island() { return }  // The story is over, and the ending takes it from here.
   was_fed = @is_fed()
   @moon += 1
   @cool()

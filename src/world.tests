@@ -122,3 +122,21 @@ test "the way back isn't to a parent that's only fed through you" {
   world.abandon(1)
   expect world.heat.here == 3 and world.way_back() == 0
 }
+
+test "a crack feeds you again, costs a year and leaves the old rooms cold" {
+  var world = World.new()
+  world.walk([east, east])
+  world.wait(20)
+  world.crack()
+  expect world.is_fed() and world.heat.open_rooms() == [3] and world.moon == 34
+}
+
+test "cracks alone raise an island" {
+  var world = World.new(), cracks = 0
+  while not world.mountain.is_island() {
+    world.crack()
+    cracks += 1
+  }
+
+  expect cracks == 30
+}
