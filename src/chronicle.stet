@@ -1,0 +1,103 @@
+// Each room's name and history, gathered from the world's events.
+import ./characters { Character }
+import ./event { Entry, Moon }
+import ./mountain { Mountain, Origin, RoomId }
+import ./place { air_level }
+import ./words
+
+pub type Deed = cooled | abandoned
+
+pub data Memory { moon: Moon, deed: Deed }
+
+pub data Room {
+  name: Text,  // As it's written in a sentence, such as "the Cradle".
+  character: Character,
+  origin: Origin,
+  born: Moon,
+  returns: Size = 0,
+  memories: List<Memory> = [],
+}
+
+pub type Chronicle {
+  pub readonly rooms: List<Room>,  // By RoomId.
+  seed: u32,
+  named_at_level: Map<Int, Int> = Map(),
+}
+
+pub fn Chronicle.new(seed: u32) -> Chronicle {
+  hearth = Room { name: "the Hearth", character: characters.hearth, origin: :first_vent, born: 0 }
+  Chronicle { rooms: [hearth], seed }
+}
+
+pub fn Chronicle.name(self, room: RoomId) -> Str { @rooms[room].name }
+
+pub fn Chronicle.record(edit self, mountain: Mountain, entry: Entry) {
+  match entry.event {
+    :budded(room, _) | :cracked(room) => @add_room(mountain, room, entry.moon)
+    :entered(room) => @rooms[room].returns += 1
+    :cooled(room) => @remember(room, entry.moon, :cooled)
+    :abandoned(room) => @remember(room, entry.moon, :abandoned)
+    :sank | :cut_off => {}
+  }
+}
+
+fn Chronicle.remember(edit self, room: RoomId, moon: Moon, deed: Deed) {
+  @rooms[room].memories.push(Memory { moon, deed })
+}
+
+fn Chronicle.add_room(edit self, mountain: Mountain, room: RoomId, born: Moon) {
+  require room == @rooms.size
+
+  pillow = mountain.pillows[room]
+  (name, character) = if pillow.level == air_level {
+    (characters.landfall.name, characters.landfall)
+  } else {
+    earlier = @named_at_level.get(pillow.level) else 0
+    @named_at_level.increment(pillow.level)
+    @christen(characters.by_level[pillow.level], earlier)
+  }
+
+  @rooms.push(Room { name, character, origin: pillow.origin, born })
+}
+
+// Takes the characters in turn, from a place that the seed chooses. When they've all been used, the
+// next rooms are named after them, as in "the Second Cradle".
+fn Chronicle.christen(self, choices: [Character], earlier: Int) -> (Text, Character) {
+  character = choices[(Int(@seed) + earlier) % choices.size]
+  generation = earlier / choices.size + 1
+  if generation == 1 { return ("the {character.name}", character) }
+  ("the {words.capitalized(words.ordinal(generation))} {character.name}", character)
+}
+
+// The room's life so far, in a few sentences.
+pub fn Chronicle.history(self, id: RoomId) -> Text {
+  room = @rooms[id]
+  year = words.year(room.born)
+  var sentences: List<Text> = [
+    match room.origin {
+      :first_vent => "It was there at the beginning."
+      :budded_from(parent) => "It was budded from {@name(parent)} in {year}."
+      :crack => "It came up through a crack in {year}."
+    },
+  ]
+
+  if room.returns > 0 { sentences.push("You came back to it {times(room.returns)}.") }
+  for memory in room.memories { sentences.push(recall(memory)) }
+  sentences.join(" ")
+}
+
+fn times(n: Int) -> Text {
+  match n {
+    1 => "once"
+    2 => "twice"
+    else => words.counted(n, "time")
+  }
+}
+
+fn recall(memory: Memory) -> Text {
+  year = words.year(memory.moon)
+  match memory.deed {
+    :cooled => "It went cold in {year}, while you were elsewhere."
+    :abandoned => "You gave it up in {year}."
+  }
+}

@@ -1,0 +1,31 @@
+import ./world { World }
+
+fn chronicle_of(edit world: World, seed: u32) -> Chronicle {
+  var chronicle = Chronicle.new(seed)
+  for entry in world.take_events() { chronicle.record(world.mountain, entry) }
+  chronicle
+}
+
+test "a room remembers what happened to it" {
+  var world = World.new()
+  world.go(:toward(:east))
+  world.go(:toward(:east))
+  world.abandon(2)
+  world.travel(0)
+  for _ in 0..20 { world.pass_moon() }
+  chronicle = chronicle_of(edit world, 0)
+  expect chronicle.history(1)
+    == "It was budded from the Hearth in the first year. "
+      + "You came back to it once. It went cold in the second year, while you were elsewhere."
+  expect chronicle.history(2)
+    == "It was budded from the Cradle in the first year. You gave it up in the first year."
+}
+
+test "no two rooms have the same name, even when the names run out" {
+  var world = World.new()
+  for _ in 0..12 { world.go(:toward(:east)) }
+
+  while not world.mountain.is_island() { world.crack() }
+  rooms = chronicle_of(edit world, each(0, 7, u32.max_value())).rooms
+  expect Set.of(rooms.map(room => room.name)).size == world.mountain.pillows.size
+}
