@@ -37,7 +37,8 @@ pub fn Chronicle.record(edit self, mountain: Mountain, entry: Entry) {
     :entered(room) => @rooms[room].returns += 1
     :cooled(room) => @remember(room, entry.moon, :cooled)
     :abandoned(room) => @remember(room, entry.moon, :abandoned)
-    :sank | :cut_off => {}
+    :sank(rooms) => for room in rooms { @remember(room, entry.moon, :abandoned) }
+    :cut_off => {}
   }
 }
 

@@ -12,7 +12,7 @@ pub type Event =
   | entered(RoomId)
   | cooled(RoomId)
   | abandoned(RoomId)
-  | sank  // You've given up all your rooms, to look for a crack.
+  | sank(List<RoomId>)  // You've given up all these rooms, to look for a crack.
   | cracked(RoomId)
   | cut_off  // Your last passage to the vent has closed.
 

@@ -138,6 +138,20 @@ pub fn World.way_back(self) -> RoomId? {
   @step_toward(@heat.vent)
 }
 
+pub fn World.go_back(edit self) {
+  claim if fails { identical(self, old self) }
+
+  @enter(@way_back() else fail Refusal.no_way_back)
+  @pass_moon()
+}
+
+// Of those that are equally high, it's the oldest, which is the one that the others were budded
+// from.
+pub fn World.highest_open_room(self) -> RoomId {
+  @heat.open_rooms().max_by(room => (@mountain.pillows[room].level, -room))
+    else panic("the room that you're in is open")
+}
+
 // Lets a room go cold at once. If you're in it, you draw back first. It never cuts you off.
 pub fn World.abandon(edit self, room: RoomId) {
   claim if fails { identical(self, old self) } else { not @heat.is_open(room) }
@@ -168,8 +182,7 @@ pub fn World.crack(edit self) {
   claim succeeds and @heat.here == @heat.vent
   claim @mountain.work_left() < old @mountain.work_left()
 
-  @report(:sank)
-  for room in @heat.open_rooms() { @report(:abandoned(room)) }
+  @report(:sank(@heat.open_rooms()))
   vent = @mountain.lay(@mountain.crack_site(), :crack)
   @heat = Heat.new(vent)
   @report(:cracked(vent))
@@ -197,4 +210,4 @@ fn World.cool(edit self) {
   }
 }
 
-fn World.report(edit self, event: Event) { @untold.push(Entry { moon: @moon, event }) }
+fn World.report(edit self, take event: Event) { @untold.push(Entry { moon: @moon, event }) }

@@ -1,0 +1,71 @@
+// Reads a line that the player has typed.
+import ./place { Direction }
+
+pub type Target = here | vent | top | way(Direction) | named(List<Text>)
+
+pub type Command =
+  | go(Target)
+  | back
+  | abandon(Target)
+  | wait
+  | crack
+  | look(Target)
+  | rooms
+  | help
+  | quit
+  | blank
+
+// A line that doesn't begin with a verb is taken as somewhere to go.
+pub fn parse(line: Str) -> Command {
+  words = keywords(line)
+  verb = words.first() else return :blank
+  rest = words[1..]
+  match verb {
+    "go" | "flow" | "bud" | "swell" | "return" if rest == ["back"] => :back
+    "go" | "flow" | "bud" | "swell" | "return" if not rest.is_empty() => :go(target(rest))
+    "abandon" | "seal" | "a" => :abandon(target(rest))
+    "look" | "l" | "examine" | "x" | "remember" => :look(target(rest))
+    _ if not rest.is_empty() => :go(target(words))
+    "back" | "b" | "return" => :back
+    "wait" | "z" => :wait
+    "crack" => :crack
+    "rooms" | "passage" | "p" => :rooms
+    "help" | "h" | "?" => :help
+    "quit" | "q" | "exit" => :quit
+    else => :go(target(words))
+  }
+}
+
+// The words that matter, in lower case. Names are compared in this form too.
+pub fn keywords(text: Str) -> List<Text> {
+  var plain = ""
+  for char in text.chars {
+    if char is not ('.' | ',' | '!' | '\'' | '’' | '"') { plain.push_char(char.lower_ascii()) }
+  }
+
+  plain.words().filter(word => word is not ("the" | "to" | "at")).map(word => "{word}")
+}
+
+fn target(words: [Text]) -> Target {
+  match words.join(" ") {
+    "" | "here" | "around" => :here
+    "vent" | "v" => :vent
+    "top" | "t" => :top
+    "north" | "n" => :way(:toward(:north))
+    "east" | "e" => :way(:toward(:east))
+    "south" | "s" => :way(:toward(:south))
+    "west" | "w" => :way(:toward(:west))
+    "up" | "u" => :way(:up)
+    "down" | "d" => :way(:down)
+    else => :named(copy words)
+  }
+}
+
+expect parse("N") == :go(:way(:toward(:north))) and parse("  go up. ") == :go(:way(:up))
+expect parse("go to the Whale's Rest") == :go(:named(["whales", "rest"]))
+expect parse("cradle") == :go(:named(["cradle"])) and parse("go back") == :back
+expect parse("abandon") == :abandon(:here) and parse("a w") == :abandon(:way(:toward(:west)))
+expect parse("look at the vent") == :look(:vent) and parse(" \t") == :blank
+
+// These can't be undone, so they aren't guessed from a longer line.
+expect parse("crack open") is :go(:named(_)) and parse("quit it") is :go(:named(_))

@@ -1,0 +1,96 @@
+// One sitting: takes each line that's typed, and returns the paragraphs that answer it.
+import ./chronicle { Chronicle }
+import ./command { Command, Target }
+import ./event { Refusal }
+import ./mountain { RoomId }
+import ./telling
+import ./view
+import ./words
+import ./world { World }
+
+pub type Game {
+  pub readonly world: World,
+  pub readonly chronicle: Chronicle,
+  has_quit: Bool = false,
+}
+
+// The player's words don't pick out a room.
+type Unfound = unknown_name | no_room_there
+
+pub fn Game.new(seed: u32) -> Game { Game { world: World.new(), chronicle: Chronicle.new(seed) } }
+
+pub fn Game.is_over(self) -> Bool { @has_quit or @world.mountain.is_island() }
+
+pub fn Game.opening(self) -> List<Text> {
+  telling.opening + view.portrait(@chronicle, 0) + [telling.invitation]
+}
+
+pub fn Game.answer(edit self, line: Str) -> List<Text> {
+  require not @is_over()
+
+  @obey(command.parse(line)) catch e {
+    match e {
+      Refusal(reason) => [telling.refusal(@world, @chronicle, reason)]
+      Unfound(:no_room_there) => ["You have made no room there."]
+      Unfound(:unknown_name) => [
+        "Nothing in the sea has that name yet. HELP tells what you can do.",
+      ]
+    }
+  }
+}
+
+fn Game.obey(edit self, order: Command) -> List<Text> {
+  match order {
+    :go(:way(direction)) => @world.go(direction)
+    :go(target) => @world.travel(@find(target))
+    :back => @world.go_back()
+    :abandon(target) => @world.abandon(@find(target))
+    :crack => @world.crack()
+    :wait => {
+      @world.pass_moon()
+      return [telling.stillness(@world)] + @aftermath()
+    }
+    :look(target) => return @look(target)
+    :rooms => return view.open_rooms(@world, @chronicle)
+    :help => return telling.help
+    :blank => return []
+    :quit => {
+      @has_quit = true
+      return [telling.parting]
+    }
+  }
+
+  @aftermath()
+}
+
+// Records and tells what has happened, and says where that leaves you.
+fn Game.aftermath(edit self) -> List<Text> {
+  entries = @world.take_events()
+  for entry in entries { @chronicle.record(@world.mountain, entry) }
+  telling.tell(@world, @chronicle, entries) + view.bearings(@world, @chronicle)
+}
+
+fn Game.look(self, target: Target) -> List<Text> {
+  if target is :way(direction) and @world.way(direction) is not :room(_) {
+    return ["{words.capitalized(view.sight(@world, @chronicle, direction))}."]
+  }
+
+  portrait = view.portrait(@chronicle, @find(target))
+  if target == :here { portrait + view.bearings(@world, @chronicle) } else { portrait }
+}
+
+fn Game.find(self, target: Target) -> RoomId {
+  match target {
+    :here => @world.heat.here
+    :vent => @world.heat.vent
+    :top => @world.highest_open_room()
+    :way(direction) => {
+      :room(room) = @world.way(direction) else fail Unfound.no_room_there
+      room
+    }
+    :named(name) => {
+      @chronicle.rooms.find_where(room => command.keywords(room.name) == name)
+        else fail Unfound.unknown_name
+    }
+  }
+}

@@ -1,0 +1,46 @@
+// Types the commands, which are separated by commas, and returns the answer to the last.
+fn Game.say(edit self, commands: Str) -> Text {
+  var reply = ""
+  for line in commands.split(',') { reply = @answer(line).join("\n") }
+  reply
+}
+
+test "a direction makes a room with a name, and says what's around it" {
+  var game = Game.new(0)
+  reply = game.say("east")
+  expect reply.contains("eastward.\nTHE CRADLE\nThe mud has waited")
+  expect reply.contains("North, east and south, bare mud. West, the Hearth (the vent).")
+}
+
+test "rooms can be visited and remembered by name" {
+  var game = Game.new(0)
+  expect game.say("e, e, e, go to the cradle")
+    .contains("through the Loaf, warming the way, and come to the Cradle")
+  expect game.say("look loaf")
+    .contains("budded from the Cradle in the first year. You came back to it once.")
+}
+
+test "looking, asking and being refused take no time" {
+  var game = Game.new(0)
+  _ = game.say("e")
+  before = game.world
+  _ = game.say(
+    each("look", "l n", "l w", "p", "help", "", "xyzzy", "u", "d", "a w", "a n", "cradle")
+  )
+  expect game.world == before
+}
+
+test "you're warned in time to save the passage" {
+  var game = Game.new(0)
+  var reply = game.say("e, e, e, e")
+  while not reply.contains("NARROWING") { reply = game.say("wait") }
+  expect game.say("vent").contains("come to the Hearth")
+}
+
+test "when you're cut off, you're told of the crack" {
+  var game = Game.new(0)
+  _ = game.say("e, e")
+  while game.world.is_fed() { _ = game.say("wait") }
+  expect game.say(each("n", "back", "abandon", "look")).contains("CRACK")
+  expect game.say("crack").contains("The vent is at hand.")
+}

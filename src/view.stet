@@ -1,0 +1,138 @@
+// Describes where you are. Each function returns paragraphs, or one paragraph.
+import ./chronicle { Chronicle }
+import ./mountain { RoomId }
+import ./place { Column, Direction, Side, shoulders_needed }
+import ./words { capitalized, counted }
+import ./world { World }
+import ./event { moons_per_year }
+
+// The passage is in danger when you have no more than this many moons to spare.
+const safe_margin = 3
+
+table depth(level: Size) -> Str {
+  0    => "a thousand fathoms down"
+  1    => "seven hundred fathoms down"
+  2    => "four hundred fathoms down"
+  3    => "two hundred fathoms down"
+  4    => "forty fathoms down"
+  else => "just under the waves"
+}
+
+pub fn heading(chronicle: Chronicle, room: RoomId) -> Text { chronicle.name(room).upper_ascii() }
+
+// What lies around you, what it would take to rise, and how the passage is holding.
+pub fn bearings(world: World, chronicle: Chronicle) -> List<Text> {
+  ["{exits(world, chronicle)} {footing(world)}", status(world, chronicle)]
+}
+
+// Neighbors that look alike share a sentence, as in "North and south, bare mud."
+fn exits(world: World, chronicle: Chronicle) -> Text {
+  var labels = Map<Text, List<Text>>()
+  for side in Side.all {
+    labels.get_or_insert(sight(world, chronicle, :toward(side)), []).push(side.name)
+  }
+
+  if world.way(:up) is :room(_) { labels[sight(world, chronicle, :up)] = ["above"] }
+  if world.way(:down) is :room(_) { labels[sight(world, chronicle, :down)] = ["below"] }
+  labels.map((seen, sides) => "{capitalized(words.listed(sides))}, {seen}.").join(" ")
+}
+
+pub fn sight(world: World, chronicle: Chronicle, direction: Direction) -> Text {
+  match world.way(direction) {
+    :room(room) => "{chronicle.name(room)} ({condition(world, room)})"
+    :water(_) if direction == :up => "the whole weight of the sea"
+    :water(column) => ground(world, column)
+    :seafloor => "the floor of the world"
+  }
+}
+
+fn condition(world: World, room: RoomId) -> Str {
+  if room == world.heat.vent {
+    "the vent"
+  } else if world.heat.is_open(room) {
+    "open"
+  } else {
+    "cold"
+  }
+}
+
+fn ground(world: World, column: Column) -> Text {
+  level = world.mountain.pillows[world.heat.here].level
+  drop = level - world.mountain.height(column)
+  if drop > 0 { return "a drop of {words.number(drop)}" }
+  if level == 0 { "bare mud" } else { "a level ledge" }
+}
+
+pub fn footing(world: World) -> Text {
+  room = world.heat.here
+  if world.way(:up) is :room(_) { return "" }
+  if world.can_bear_another(room) { return "Cold stone shoulders you, and you could rise." }
+  needed = shoulders_needed(world.mountain.pillows[room].level)
+  "To rise, you need cold stone on {counted(needed, "side")}, and have it on {match world.shoulders(room) { 0 => "none"; n => words.number(n) }}."
+}
+
+fn status(world: World, chronicle: Chronicle) -> Text {
+  date = "Year {world.moon / moons_per_year + 1}, moon {world.moon % moons_per_year + 1}"
+  level = world.mountain.pillows[world.heat.here].level
+  "[{date}, {depth(level)}. {passage_report(world, chronicle)}]"
+}
+
+// A room of the passage, which is `steps` away and will close in `moons`.
+data Risk { room: RoomId, steps: Int, moons: Int }
+
+// The room that you'd have to set out for soonest.
+fn greatest_risk(world: World, passage: [RoomId]) -> Risk? {
+  var risks = List<Risk>()
+  for steps, room in passage {
+    if world.moons_left(room) is some(moons) { risks.push(Risk { room, steps, moons }) }
+  }
+
+  risks.min_by(risk => risk.moons - risk.steps)
+}
+
+fn passage_report(world: World, chronicle: Chronicle) -> Text {
+  passage = world.passage() else return "You are cut off. Only a CRACK will feed you now."
+  risk = greatest_risk(world, passage) else return "The vent is at hand."
+  closing = "{capitalized(chronicle.name(risk.room))} closes in {counted(risk.moons, "moon")}"
+  if risk.moons - risk.steps > safe_margin { return "{closing}." }
+  if risk.moons < risk.steps { return "{closing}, too soon for you to reach it." }
+  "YOUR PASSAGE IS NARROWING. {closing}, and is {counted(risk.steps, "room")} back. Go to the VENT."
+}
+
+// A room's name, nature and history.
+pub fn portrait(chronicle: Chronicle, room: RoomId) -> List<Text> {
+  nature = chronicle.rooms[room].character.nature
+  ["{heading(chronicle, room)}\n{nature} {chronicle.history(room)}"]
+}
+
+pub fn open_rooms(world: World, chronicle: Chronicle) -> List<Text> {
+  passage = world.passage() else []
+  others = world.heat.open_rooms().filter(room => not passage.has(room))
+  var paragraphs = List<Text>()
+  if not passage.is_empty() {
+    paragraphs.push(roster(world, chronicle, "Your passage:", passage))
+  }
+
+  if not others.is_empty() {
+    paragraphs.push(roster(world, chronicle, "Open, but off the passage:", others))
+  }
+
+  cold = world.mountain.pillows.size - world.heat.warmth.size
+  paragraphs.push("You have left {counted(cold, "room")} as foundation.")
+  paragraphs
+}
+
+fn roster(world: World, chronicle: Chronicle, title: Str, rooms: [RoomId]) -> Text {
+  var text = "{title}"
+  for room in rooms {
+    state = match world.moons_left(room) {
+      some(moons) => "which closes in {counted(moons, "moon")}"
+      none if room == world.heat.here => "where you are"
+      none => "which holds the vent"
+    }
+
+    text.add("\n- {chronicle.name(room)}, {state}")
+  }
+
+  text
+}
