@@ -38,7 +38,7 @@ pub fn Chronicle.record(edit self, mountain: Mountain, entry: Entry) {
     :cooled(room) => @remember(room, entry.moon, :cooled)
     :abandoned(room) => @remember(room, entry.moon, :abandoned)
     :sank(rooms) => for room in rooms { @remember(room, entry.moon, :abandoned) }
-    :cut_off => {}
+    :bird_crossed | :cut_off => {}
   }
 }
 
@@ -87,6 +87,21 @@ pub fn Chronicle.history(self, id: RoomId) -> Text {
   sentences.join(" ")
 }
 
+// The history cut down to what sets the room apart, for the closing passage.
+pub fn Chronicle.epitaph(self, id: RoomId) -> Text {
+  room = @rooms[id]
+  made = match room.origin {
+    :first_vent => "Older than the years"
+    :budded_from(_) => "Made in {words.year(room.born)}"
+    :crack => "Forced through a crack in {words.year(room.born)}"
+  }
+
+  var clauses: List<Text> = [made]
+  if room.returns > 0 { clauses.push("{times(room.returns)} returned to") }
+  for memory in room.memories { clauses.push(recall_briefly(memory)) }
+  "{words.listed(clauses)}."
+}
+
 fn times(n: Int) -> Text {
   match n {
     1 => "once"
@@ -100,5 +115,12 @@ fn recall(memory: Memory) -> Text {
   match memory.deed {
     :cooled => "It went cold in {year}, while you were elsewhere."
     :abandoned => "You gave it up in {year}."
+  }
+}
+
+fn recall_briefly(memory: Memory) -> Text {
+  match memory.deed {
+    :cooled => "left to the cold"
+    :abandoned => "given up"
   }
 }

@@ -14,6 +14,7 @@ pub type Event =
   | abandoned(RoomId)
   | sank(List<RoomId>)  // You've given up all these rooms, to look for a crack.
   | cracked(RoomId)
+  | bird_crossed
   | cut_off  // Your last passage to the vent has closed.
 
 pub data Entry { moon: Moon, event: Event }

@@ -1,6 +1,7 @@
 // One sitting: takes each line that's typed, and returns the paragraphs that answer it.
 import ./chronicle { Chronicle }
 import ./command { Command, Target }
+import ./ending
 import ./event { Refusal }
 import ./mountain { RoomId }
 import ./telling
@@ -67,7 +68,9 @@ fn Game.obey(edit self, order: Command) -> List<Text> {
 fn Game.aftermath(edit self) -> List<Text> {
   entries = @world.take_events()
   for entry in entries { @chronicle.record(@world.mountain, entry) }
-  telling.tell(@world, @chronicle, entries) + view.bearings(@world, @chronicle)
+  told = telling.tell(@world, @chronicle, entries)
+  if @world.mountain.is_island() { return told + ending.closing_passage(@world, @chronicle) }
+  told + view.bearings(@world, @chronicle)
 }
 
 fn Game.look(self, target: Target) -> List<Text> {

@@ -44,3 +44,22 @@ test "when you're cut off, you're told of the crack" {
   expect game.say(each("n", "back", "abandon", "look")).contains("CRACK")
   expect game.say("crack").contains("The vent is at hand.")
 }
+
+test "the bird crosses once a year" {
+  var game = Game.new(0)
+  _ = game.say("z, z, z, z, z, z, z, z, z")
+  expect game.say("z").contains("the bird crosses")
+  expect game.say("crack").count("the bird's season") == 1
+}
+
+test "when you reach the air she lands, and each room is told of once" {
+  var game = Game.new(0)
+  var reply = game.say("e, e, n, a")
+  while not game.is_over() { reply = game.say("crack") }
+  expect reply.contains("She lets down her feet") and reply.ends_with("THE END")
+  for room in game.chronicle.rooms {
+    expect reply.count("\n{words.capitalized(room.name)}, {room.character.elegy}.") == 1
+  }
+
+  expect game.chronicle.rooms.size == game.world.mountain.pillows.size
+}

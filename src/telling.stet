@@ -3,6 +3,7 @@ import ./chronicle { Chronicle }
 import ./event { Entry, Refusal }
 import ./mountain { RoomId }
 import ./place { Direction }
+import ./sea
 import ./view
 import ./words { capitalized }
 import ./world { World }
@@ -71,6 +72,13 @@ const stillnesses: List<Text> = [
   "A moon goes by. The sea moves a little in its sleep.",
 ]
 
+const crossings: List<Text> = [
+  "Far overhead, the bird crosses. She looks down, and it is water.",
+  "It is the bird's season. She comes, and looks, and goes on.",
+  "Above the sea, two wings go over, and do not stop.",
+  "The bird comes round the world again. There is nowhere, and she goes on.",
+]
+
 fn in_turn(choices: [Text], turn: Size) -> Str { choices[turn % choices.size] }
 
 pub fn stillness(world: World) -> Text { in_turn(stillnesses, world.moon) }
@@ -105,11 +113,16 @@ fn tell_entry(world: World, chronicle: Chronicle, entry: Entry) -> List<Text> {
     :sank(_) => [
       "You let go of every room, and sink, and feel along the underside of all that you have made. Cold stone will not have you back. But between stone and stone there is always a crack.",
     ]
+    :cracked(room) if world.mountain.is_island() => [
+      "You find it, and force it, and it goes all the way.",
+      birth(chronicle, room),
+    ]
     :cracked(room) => [
       "You find it, and force it, and come up into a new vent.",
       birth(chronicle, room),
       "It has taken all you had. For a year you can only lie there, and fill.",
     ]
+    :bird_crossed => [in_turn(crossings, sea.crossings(entry.moon) - 1)]
     :cut_off => [
       "The long pulse from below falters, and stops. Your passage has closed. You are a little heat in a stone, a long way from the fire.",
       "But the fire has not gone anywhere. Type CRACK, and find another way up.",

@@ -1,18 +1,21 @@
 // Small pieces of English.
 import ./event { Moon, moons_per_year }
 
-const cardinals: List<Text> = [
-  "no", "one", "two", "three", "four", "five", "six", "seven", "eight", "nine", "ten", "eleven",
-  "twelve", "thirteen", "fourteen", "fifteen", "sixteen", "seventeen", "eighteen", "nineteen",
-  "twenty",
-]
+const cardinals = "no one two three four five six seven eight nine ten eleven twelve thirteen fourteen fifteen sixteen seventeen eighteen nineteen".split(
+  ' '
+).map(word => "{word}")
 
-const ordinals: List<Text> = [
-  "first", "second", "third", "fourth", "fifth", "sixth", "seventh", "eighth", "ninth", "tenth",
-  "eleventh", "twelfth",
-]
+const tens =
+  "twenty thirty forty fifty sixty seventy eighty ninety".split(' ').map(word => "{word}")
 
-pub fn number(n: Int) -> Text { cardinals.get(n) else n.with_commas() }
+// Numbers below a hundred are spelled out.
+pub fn number(n: Int) -> Text {
+  require n >= 0
+
+  if n < 20 { return cardinals[n] }
+  if n >= 100 { return n.with_commas() }
+  if n % 10 == 0 { tens[n / 10 - 2] } else { "{tens[n / 10 - 2]}-{cardinals[n % 10]}" }
+}
 
 // As in "one moon" or "three moons".
 pub fn counted(n: Int, noun: Str) -> Text { "{number(n)} {noun}{if n == 1 { "" } else { "s" }}" }
@@ -20,7 +23,7 @@ pub fn counted(n: Int, noun: Str) -> Text { "{number(n)} {noun}{if n == 1 { "" }
 pub fn ordinal(n: Int) -> Text {
   require n >= 1
 
-  if ordinals.get(n - 1) is some(word) { return word }
+  if n < 100 { return spelled_ordinal(number(n)) }
   suffix = match n % 10 {
     _ if 11 <= n % 100 <= 13 => "th"
     1 => "st"
@@ -30,6 +33,24 @@ pub fn ordinal(n: Int) -> Text {
   }
 
   "{n}{suffix}"
+}
+
+const irregular_endings: List<(Text, Text)> = [
+  ("one", "first"),
+  ("two", "second"),
+  ("three", "third"),
+  ("ve", "fth"),
+  ("ght", "ghth"),
+  ("nine", "ninth"),
+  ("y", "ieth"),
+]
+
+fn spelled_ordinal(cardinal: Str) -> Text {
+  for (ending, changed) in irregular_endings {
+    if cardinal.strip_suffix(ending) is some(stem) { return "{stem}{changed}" }
+  }
+
+  "{cardinal}th"
 }
 
 pub fn capitalized(text: Str) -> Text {
@@ -47,7 +68,10 @@ pub fn listed(items: [Text]) -> Text {
 pub fn year(moon: Moon) -> Text { "the {ordinal(moon / moons_per_year + 1)} year" }
 
 expect counted(1, "moon") == "one moon" and counted(1200, "moon") == "1,200 moons"
-expect [2, 13, 21, 112].map(n => ordinal(n)) == ["second", "13th", "21st", "112th"]
+
+expect [2, 5, 8, 12, 13, 20, 29, 112, 121].map(n => ordinal(n)).join(" ")
+  == "second fifth eighth twelfth thirteenth twentieth twenty-ninth 112th 121st"
+
 expect capitalized("the Knee") == "The Knee" and capitalized("") == ""
 expect listed(["a"]) == "a" and listed(["a", "b", "c"]) == "a, b and c"
 expect year(11) == "the first year" and year(12) == "the second year"

@@ -4,6 +4,7 @@ import ./heat { Heat, full_warmth }
 import ./mountain { Mountain, RoomId }
 import ./passage
 import ./place { Column, Direction, Side, shoulders_needed }
+import ./sea
 
 // What a room loses in a moon, and how much more for each side that's bare to the sea.
 const base_loss = 2
@@ -201,6 +202,7 @@ pub fn World.pass_moon(edit self) {
   was_fed = @is_fed()
   @moon += 1
   @cool()
+  if sea.is_crossing(@moon) { @report(:bird_crossed) }
   if was_fed and not @is_fed() { @report(:cut_off) }
 }
 
