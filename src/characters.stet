@@ -260,6 +260,36 @@ const under_the_waves: List<Character> = [
   ),
 ]
 
+// The heaps that slides leave, which are cold from the start.
+pub const rubble: List<Character> = [
+  character("Scree", "which you never meant", "It is all corners, and it was never warm."),
+  character(
+    "Tumble",
+    "which went down in order to help",
+    "It fits together better than anything you planned.",
+  ),
+  character(
+    "Potsherds",
+    "which had been one thing",
+    "Each piece keeps the curve of the room it came from.",
+  ),
+  character(
+    "Thunder's Bed",
+    "where a great noise lay down",
+    "The silt hangs over it for a month, like smoke.",
+  ),
+  character(
+    "Orphanage",
+    "which took in every stray stone",
+    "Small lives move into its gaps before it has stopped rolling.",
+  ),
+  character(
+    "Apron",
+    "which caught your spills",
+    "It spreads wide and low, and leans in against the rest.",
+  ),
+]
+
 // The characters for each level below the air.
 pub const by_level: List<List<Character>> = [
   on_the_floor,

@@ -5,7 +5,7 @@ import ./mountain { Mountain, Origin, RoomId }
 import ./place { air_level }
 import ./words
 
-pub type Deed = cooled | abandoned
+pub type Deed = cooled | abandoned | sheared
 
 pub data Memory { moon: Moon, deed: Deed }
 
@@ -21,6 +21,7 @@ pub data Room {
 pub type Chronicle {
   pub readonly rooms: List<Room>,  // By RoomId.
   seed: u32,
+  heaps_named: Int = 0,
   named_at_level: Map<Int, Int> = Map(),
 }
 
@@ -38,7 +39,11 @@ pub fn Chronicle.record(edit self, mountain: Mountain, entry: Entry) {
     :cooled(room) => @remember(room, entry.moon, :cooled)
     :abandoned(room) => @remember(room, entry.moon, :abandoned)
     :sank(rooms) => for room in rooms { @remember(room, entry.moon, :abandoned) }
-    :bird_crossed | :cut_off => {}
+    :slid(slide) => {
+      @add_room(mountain, slide.rubble, entry.moon)
+      @remember(slide.room, entry.moon, :sheared)
+    }
+    :current_turned(_) | :bird_crossed | :cut_off => {}
   }
 }
 
@@ -52,6 +57,9 @@ fn Chronicle.add_room(edit self, mountain: Mountain, room: RoomId, born: Moon) {
   pillow = mountain.pillows[room]
   (name, character) = if pillow.level == air_level {
     (characters.landfall.name, characters.landfall)
+  } else if pillow.origin is :fallen_from(_) {
+    @heaps_named += 1
+    @christen(characters.rubble, @heaps_named - 1)
   } else {
     earlier = @named_at_level.get(pillow.level) else 0
     @named_at_level.increment(pillow.level)
@@ -79,6 +87,7 @@ pub fn Chronicle.history(self, id: RoomId) -> Text {
       :first_vent => "It was there at the beginning."
       :budded_from(parent) => "It was budded from {@name(parent)} in {year}."
       :crack => "It came up through a crack in {year}."
+      :fallen_from(above) => "It fell from {@name(above)} in {year}."
     },
   ]
 
@@ -94,6 +103,7 @@ pub fn Chronicle.epitaph(self, id: RoomId) -> Text {
     :first_vent => "Older than the years"
     :budded_from(_) => "Made in {words.year(room.born)}"
     :crack => "Forced through a crack in {words.year(room.born)}"
+    :fallen_from(above) => "Fallen from {@name(above)} in {words.year(room.born)}"
   }
 
   var clauses: List<Text> = [made]
@@ -115,6 +125,7 @@ fn recall(memory: Memory) -> Text {
   match memory.deed {
     :cooled => "It went cold in {year}, while you were elsewhere."
     :abandoned => "You gave it up in {year}."
+    :sheared => "Its side fell away in {year}."
   }
 }
 
@@ -122,5 +133,6 @@ fn recall_briefly(memory: Memory) -> Text {
   match memory.deed {
     :cooled => "left to the cold"
     :abandoned => "given up"
+    :sheared => "scarred by a slide"
   }
 }

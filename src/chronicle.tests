@@ -7,7 +7,7 @@ fn chronicle_of(edit world: World, seed: u32) -> Chronicle {
 }
 
 test "a room remembers what happened to it" {
-  var world = World.new()
+  var world = World.new(0)
   world.go(:toward(:east))
   world.go(:toward(:east))
   world.abandon(2)
@@ -22,7 +22,7 @@ test "a room remembers what happened to it" {
 }
 
 test "no two rooms have the same name, even when the names run out" {
-  var world = World.new()
+  var world = World.new(0)
   for _ in 0..12 { world.go(:toward(:east)) }
 
   while not world.mountain.is_island() { world.crack() }

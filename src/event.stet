@@ -1,6 +1,6 @@
 // What the world reports. The rules make these, and the storyteller puts them into words.
 import ./mountain { RoomId }
-import ./place { Direction }
+import ./place { Direction, Side }
 
 // Time is counted in moons since you woke.
 pub type Moon = Size
@@ -14,8 +14,13 @@ pub type Event =
   | abandoned(RoomId)
   | sank(List<RoomId>)  // You've given up all these rooms, to look for a crack.
   | cracked(RoomId)
+  | current_turned(Side)
+  | slid(Slide)
   | bird_crossed
   | cut_off  // Your last passage to the vent has closed.
+
+// A side of `room` has fallen and become `rubble`. It's a breach if it let the sea in.
+pub data Slide { room: RoomId, side: Side, rubble: RoomId, is_breach: Bool }
 
 pub data Entry { moon: Moon, event: Event }
 

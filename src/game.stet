@@ -18,7 +18,9 @@ pub type Game {
 // The player's words don't pick out a room.
 type Unfound = unknown_name | no_room_there
 
-pub fn Game.new(seed: u32) -> Game { Game { world: World.new(), chronicle: Chronicle.new(seed) } }
+pub fn Game.new(seed: u32) -> Game {
+  Game { world: World.new(seed), chronicle: Chronicle.new(seed) }
+}
 
 pub fn Game.is_over(self) -> Bool { @has_quit or @world.mountain.is_island() }
 

@@ -2,6 +2,7 @@
 import ./mountain { RoomId }
 
 pub const full_warmth = 60
+const breached_warmth = 30
 
 pub type Warmth = Int where 1 <= it <= full_warmth
 
@@ -27,6 +28,14 @@ pub fn Heat.is_burning(self, room: RoomId) -> Bool { room == @here or room == @v
 pub fn Heat.fill(edit self, room: RoomId) {
   @warmth[room] = full_warmth
   @here = room
+}
+
+// Lets the sea into a room, which leaves it open but with little warmth. Returns false if the room
+// is cold or burning, and so takes no harm.
+pub fn Heat.breach(edit self, room: RoomId) -> Bool {
+  if @is_burning(room) { return false }
+  @warmth[room] = min(@warmth.get(room) else return false, breached_warmth)
+  true
 }
 
 // Returns true if this closed the room.

@@ -7,7 +7,7 @@ pub type RoomId = Size
 const work_per_level = 4 * air_level + 1
 pub const most_work = (air_level + 1) * work_per_level
 
-pub type Origin = first_vent | budded_from(RoomId) | crack
+pub type Origin = first_vent | budded_from(RoomId) | crack | fallen_from(RoomId)
 
 pub data Pillow { column: Column, level: Size, origin: Origin }
 
@@ -49,13 +49,15 @@ pub fn Mountain.crack_site(self) -> Column {
   @unfinished_flanks().max_by(column => @height(column)) else @summit
 }
 
+pub fn Mountain.flanks(self) -> List<Column> { Side.all.map(side => @summit.beside(side)) }
+
 pub fn Mountain.unfinished_flanks(self) -> List<Column> {
-  Side.all.map(side => @summit.beside(side)).filter(column => @height(column) < @height(@summit))
+  @flanks().filter(column => @height(column) < @height(@summit))
 }
 
 // An upper limit on how many more cracks it would take to reach the air. Raising the summit can
 // leave all four flanks far behind, so a level counts for more than they can ever lack.
-pub fn Mountain.work_left(self) -> Int {
+pub spec fn Mountain.work_left(self) -> Int {
   claim 0 <= result <= most_work and (result == 0) == @is_island()
 
   if @is_island() { return 0 }
@@ -66,7 +68,13 @@ pub fn Mountain.work_left(self) -> Int {
     + @lack(:west)
 }
 
-fn Mountain.lack(self, side: Side) -> Int { @height(@summit) - @height(@summit.beside(side)) }
+// How far a flank is below the summit. There's no flank beyond the last column that an Int can
+// name.
+spec fn Mountain.lack(self, side: Side) -> Int {
+  has_flank = Int.min_value() <= @summit.east + side.eastward <= Int.max_value()
+    and Int.min_value() <= @summit.north + side.northward <= Int.max_value()
+  if has_flank { @height(@summit) - @height(@summit.beside(side)) } else { 0 }
+}
 
 // Lays a pillow on top of whatever is in the column.
 pub fn Mountain.lay(edit self, column: Column, origin: Origin) -> RoomId {

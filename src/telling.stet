@@ -1,6 +1,6 @@
 // Puts the world's events into words.
 import ./chronicle { Chronicle }
-import ./event { Entry, Refusal }
+import ./event { Entry, Refusal, Slide }
 import ./mountain { RoomId }
 import ./place { Direction }
 import ./sea
@@ -122,11 +122,25 @@ fn tell_entry(world: World, chronicle: Chronicle, entry: Entry) -> List<Text> {
       birth(chronicle, room),
       "It has taken all you had. For a year you can only lie there, and fill.",
     ]
+    :current_turned(side) => [
+      "The cold current turns, and comes from the {side.name}. Rooms that are bare on that side will close the sooner.",
+    ]
+    :slid(slide) => [landslide(chronicle, slide)]
     :bird_crossed => [in_turn(crossings, sea.crossings(entry.moon) - 1)]
     :cut_off => [
       "The long pulse from below falters, and stops. Your passage has closed. You are a little heat in a stone, a long way from the fire.",
       "But the fire has not gone anywhere. Type CRACK, and find another way up.",
     ]
+  }
+}
+
+fn landslide(chronicle: Chronicle, slide: Slide) -> Text {
+  name = chronicle.name(slide.room)
+  fall = "With a groan, the {slide.side.name} face of {name} lets go, and slides. The heap where it stops is called {chronicle.name(slide.rubble)}. {chronicle.rooms[slide.rubble].character.nature}"
+  if slide.is_breach {
+    "{fall} The sea has got into {name}, and is drinking its heat."
+  } else {
+    fall
   }
 }
 

@@ -1,23 +1,29 @@
 // The rules of the game. Each thing that you do takes a moon, in which the world moves too.
-import ./event { Entry, Event, Moon, Refusal, moons_per_year }
+import ./event { Entry, Event, Moon, Refusal, Slide, moons_per_year }
 import ./heat { Heat, full_warmth }
 import ./mountain { Mountain, RoomId }
 import ./passage
 import ./place { Column, Direction, Side, shoulders_needed }
-import ./sea
+import ./sea { Sea }
+import ./slopes { Fault }
 
-// What a room loses in a moon, and how much more for each side that's bare to the sea.
+// What a room loses in a moon, and how much more for each side that's bare to the sea, and
+// again if one of those faces the current.
 const base_loss = 2
 const loss_per_bare_side = 1
+const loss_to_current = 2
 
 pub type World {
+  pub readonly sea: Sea,
   pub readonly mountain: Mountain,
   pub readonly heat: Heat,
   pub readonly moon: Moon = 0,
+  pub readonly fault: Fault? = none,
   untold: List<Entry> = [],
 }
   claim every room, _ in @heat.warmth { room < @mountain.pillows.size }
   claim every method { keeps_stone(old self, self) and keeps_cold(old self, self) }
+  claim every method except [go, crack] { opens_nothing(old self, self) }
   // Nothing that you or the world can do sets the island back.
   claim every method { @mountain.work_left() <= old @mountain.work_left() }
 
@@ -34,10 +40,16 @@ pub spec fn keeps_cold(before: World, after: World) -> Bool {
   }
 }
 
+spec fn opens_nothing(before: World, after: World) -> Bool {
+  every room, _ in after.heat.warmth { before.heat.warmth.has(room) }
+}
+
 // What you'd meet if you went in some direction.
 pub type Way = room(RoomId) | water(Column) | seafloor
 
-pub fn World.new() -> World { World { mountain: Mountain.new(), heat: Heat.new(0) } }
+pub fn World.new(seed: u32) -> World {
+  World { sea: Sea { seed }, mountain: Mountain.new(), heat: Heat.new(0) }
+}
 
 // Returns what has happened since the last call.
 pub fn World.take_events(edit self) -> List<Entry> { replace(edit @untold, []) }
@@ -75,22 +87,29 @@ pub fn World.can_bear_another(self, room: RoomId) -> Bool {
   @shoulders(room) >= shoulders_needed(@mountain.pillows[room].level)
 }
 
-fn World.loss_per_moon(self, room: RoomId) -> Size {
-  base_loss + loss_per_bare_side * Side.all.count(side => @room_beside(room, side) is none)
+fn World.loss_in(self, moon: Moon, room: RoomId) -> Size {
+  bare_sides = Side.all.filter(side => @room_beside(room, side) is none)
+  draft = if bare_sides.has(@sea.current(moon)) { loss_to_current } else { 0 }
+  base_loss + loss_per_bare_side * bare_sides.size + draft
 }
 
-// How long until the room closes, if nothing changes. It's none for one that's cold or burning.
+// How long until the room closes, if no stone is laid or slides. It's none for one that's cold or
+// burning.
 pub fn World.moons_left(self, room: RoomId) -> Int? {
   if @heat.is_burning(room) { return none }
-  (try @heat.warmth.get(room)).ceil_div(@loss_per_moon(room))
+  var warmth: Int = try @heat.warmth.get(room), moons = 0
+  while warmth > 0 {
+    moons += 1
+    warmth -= @loss_in(@moon + moons, room)
+  }
+
+  moons
 }
 
 // Flows into the room that lies that way, or buds a new one if there's only water.
 pub fn World.go(edit self, direction: Direction) {
   claim if fails { identical(self, old self) }
-  claim if not (old self).is_fed() and succeeds {
-    @mountain.pillows.size == old @mountain.pillows.size
-  }
+  claim (old self).is_fed() or opens_nothing(old self, self)
 
   match @way(direction) {
     :room(room) => {
@@ -187,7 +206,11 @@ pub fn World.crack(edit self) {
   vent = @mountain.lay(@mountain.crack_site(), :crack)
   @heat = Heat.new(vent)
   @report(:cracked(vent))
-  for _ in 0..moons_per_year { @pass_moon() }
+  for _ in 0..moons_per_year {
+    invariant @mountain.work_left() < old @mountain.work_left()
+
+    @pass_moon()
+  }
 }
 
 fn World.enter(edit self, room: RoomId) {
@@ -202,14 +225,30 @@ pub fn World.pass_moon(edit self) {
   was_fed = @is_fed()
   @moon += 1
   @cool()
+  @shift_slopes()
+  if sea.is_turning(@moon) { @report(:current_turned(@sea.current(@moon))) }
   if sea.is_crossing(@moon) { @report(:bird_crossed) }
   if was_fed and not @is_fed() { @report(:cut_off) }
 }
 
 fn World.cool(edit self) {
   for room in @heat.open_rooms() {
-    if @heat.chill(room, @loss_per_moon(room)) { @report(:cooled(room)) }
+    if @heat.chill(room, @loss_in(@moon, room)) { @report(:cooled(room)) }
   }
+}
+
+fn World.shift_slopes(edit self) {
+  fault = @fault else {
+    @fault = slopes.new_fault(@sea, @mountain, @heat, @moon)
+    return
+  }
+
+  if @moon < fault.due { return }
+  @fault = none
+  if fault.is_propped(@mountain) { return }
+  rubble = @mountain.lay(fault.foot(@mountain), :fallen_from(fault.room))
+  is_breach = @heat.breach(fault.room)
+  @report(:slid(Slide { room: fault.room, side: fault.side, rubble, is_breach }))
 }
 
 fn World.report(edit self, take event: Event) { @untold.push(Entry { moon: @moon, event }) }

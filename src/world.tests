@@ -16,15 +16,15 @@ fn World.wait(edit self, moons: Int) {
 fn World.events(edit self) -> List<Event> { @take_events().map(entry => entry.event) }
 
 test "a direction buds a room the first time, and enters it after that" {
-  var world = World.new()
+  var world = World.new(0)
   world.walk([east, west, east])
   expect world.events() == [:budded(1, east), :entered(0), :entered(1)]
   expect world.moon == 3 and world.passage() == [1, 0]
   expect world.go(:down) fails :seafloor
 }
 
-test "a room closes when it was forecast to, and can't be entered again" {
-  var world = World.new()
+test "a room closes when it was forecast to, and can't be entered again" (seed: u32) {
+  var world = World.new(seed)
   world.walk([east, west])
   moons = world.moons_left(1) else panic("the room is cooling")
   world.wait(moons - 1)
@@ -34,16 +34,16 @@ test "a room closes when it was forecast to, and can't be entered again" {
 }
 
 test "going back warms a room, and stone beside it slows its cooling" {
-  var world = World.new()
+  var world = World.new(0)
   world.walk([east, west])
-  expect world.moons_left(1) == 11
+  expect world.moons_left(1) == 10  // It loses 7 a moon until the current turns, and then 5.
   world.wait(5)
   world.walk([east, east])
-  expect world.moons_left(1) == 14
+  expect world.moons_left(1) == 12  // Now it loses 4 until the current turns back, and then 6.
 }
 
 test "you can't bud once the passage has closed" {
-  var world = World.new()
+  var world = World.new(0)
   world.walk([east, east])
   world.wait(20)
   expect world.events().count(event => event == :cut_off) == 1
@@ -51,7 +51,7 @@ test "you can't bud once the passage has closed" {
 }
 
 test "a second passage keeps you fed when the first closes" {
-  var world = World.new()
+  var world = World.new(0)
   world.walk([east, north, west])
   for _ in 0..10 { world.walk([east, west]) }
   world.go(east)
@@ -59,7 +59,7 @@ test "a second passage keeps you fed when the first closes" {
 }
 
 test "only cold stone is a shoulder to rise on" {
-  var world = World.new()
+  var world = World.new(0)
   world.walk([east, west])
   expect world.go(:up) fails :unshouldered
   world.wait(11)
@@ -68,7 +68,7 @@ test "only cold stone is a shoulder to rise on" {
 }
 
 test "lava that goes over an edge falls until it rests on something" {
-  var world = World.new()
+  var world = World.new(0)
   world.walk([east, west])
   world.wait(11)
   world.walk([:up, south])
@@ -78,16 +78,17 @@ test "lava that goes over an edge falls until it rests on something" {
 }
 
 test "a journey takes a moon for each room, and warms them all" {
-  var world = World.new()
+  var world = World.new(0)
   world.walk([east, east, east])
   _ = world.events()
   world.travel(0)
-  expect world.events() == [:entered(2), :entered(1), :entered(0)] and world.moon == 6
+  expect world.events() == [:entered(2), :entered(1), :current_turned(:west), :entered(0)]
+    and world.moon == 6
   expect world.travel(0) fails :already_there
 }
 
 test "a journey stops if the way closes ahead of you" {
-  var world = World.new()
+  var world = World.new(0)
   world.walk([east, east, east, east])
   world.wait((world.moons_left(1) else panic("the room is cooling")) - 1)
   world.travel(0)
@@ -98,7 +99,7 @@ test "a journey stops if the way closes ahead of you" {
 }
 
 test "abandoning your room takes you back to where it was budded" {
-  var world = World.new()
+  var world = World.new(0)
   world.go(east)
   world.abandon(1)
   world.walk([:up, south])
@@ -107,7 +108,7 @@ test "abandoning your room takes you back to where it was budded" {
 }
 
 test "the vent and your only passage can't be abandoned, but a spare passage can" {
-  var world = World.new()
+  var world = World.new(0)
   world.walk([east, north])
   expect world.abandon(0) fails :is_vent
   expect world.abandon(1) fails :is_passage(1)
@@ -117,14 +118,14 @@ test "the vent and your only passage can't be abandoned, but a spare passage can
 }
 
 test "the way back isn't to a parent that's only fed through you" {
-  var world = World.new()
+  var world = World.new(0)
   world.walk([east, north, west])
   world.abandon(1)
   expect world.heat.here == 3 and world.way_back() == 0
 }
 
 test "a crack feeds you again, costs a year and leaves the old rooms cold" {
-  var world = World.new()
+  var world = World.new(0)
   world.walk([east, east])
   world.wait(20)
   world.crack()
@@ -132,11 +133,57 @@ test "a crack feeds you again, costs a year and leaves the old rooms cold" {
 }
 
 test "cracks alone raise an island" {
-  var world = World.new(), cracks = 0
+  var world = World.new(0), cracks = 0
   while not world.mountain.is_island() {
     world.crack()
     cracks += 1
   }
 
   expect cracks == 30
+}
+
+// Stands you at level 2 of the first column, with cold stone to the east and the west.
+fn tower(seed: u32) -> World {
+  var world = World.new(seed)
+  for direction in [east, :up, east, west, west, :up] {
+    world.go(direction)
+    if direction != :up { world.abandon(world.heat.here) }
+  }
+
+  world
+}
+
+// Waits for a fault in the room beneath you, and keeps that room warm meanwhile.
+fn World.await_open_fault(edit self) -> Fault {
+  loop {
+    if @fault is some(fault) and @heat.is_open(fault.room) { return fault }
+    @walk([:down, :up])
+  }
+}
+
+test "a room that's bare to the current cools faster" (seed: u32) {
+  var world = World.new(seed)
+  world.walk([north, south, south, north])
+  upstream = if world.sea.current(world.moon) == :north { 1 } else { 2 }
+  expect world.loss_in(world.moon, upstream) == 7 and world.loss_in(world.moon, 3 - upstream) == 5
+}
+
+test "a steep face slides when it's due, leaving cold rubble and letting the sea in" (seed: u32) {
+  var world = tower(seed)
+  fault = world.await_open_fault()
+  while world.moon < fault.due - 2 { world.walk([:down, :up]) }
+  world.wait(fault.due - world.moon)
+  rubble = world.mountain.pillows.size - 1
+  expect world.events()
+    .has(:slid(Slide { room: fault.room, side: fault.side, rubble, is_breach: true }))
+  expect not world.heat.is_open(rubble) and world.heat.warmth[fault.room] <= 30
+}
+
+test "a face that's propped in time holds" (seed: u32) {
+  var world = tower(seed)
+  fault = world.await_open_fault()
+  world.go(:toward(fault.side))
+  _ = world.events()
+  world.wait(fault.due - world.moon)
+  expect world.fault is none and not world.events().any(event => event is :slid(_))
 }
