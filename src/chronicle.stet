@@ -1,11 +1,13 @@
 // Each room's name and history, gathered from the world's events.
+import ./bestiary { lore }
 import ./characters { Character }
 import ./event { Entry, Moon }
+import ./life { Kind }
 import ./mountain { Mountain, Origin, RoomId }
 import ./place { air_level }
 import ./words
 
-pub type Deed = cooled | abandoned | sheared
+pub type Deed = cooled | abandoned | sheared | hosted(Kind) | buried(Kind)
 
 pub data Memory { moon: Moon, deed: Deed }
 
@@ -43,7 +45,9 @@ pub fn Chronicle.record(edit self, mountain: Mountain, entry: Entry) {
       @add_room(mountain, slide.rubble, entry.moon)
       @remember(slide.room, entry.moon, :sheared)
     }
-    :current_turned(_) | :bird_crossed | :cut_off => {}
+    :settled(kind, room) => @remember(room, entry.moon, :hosted(kind))
+    :buried(kind, room) => @remember(room, entry.moon, :buried(kind))
+    :aged(_, _) | :shaken(_) | :starved(_) | :current_turned(_) | :bird_crossed | :cut_off => {}
   }
 }
 
@@ -126,6 +130,8 @@ fn recall(memory: Memory) -> Text {
     :cooled => "It went cold in {year}, while you were elsewhere."
     :abandoned => "You gave it up in {year}."
     :sheared => "Its side fell away in {year}."
+    :hosted(kind) => "In {year}, {lore(kind).name} came to live by it."
+    :buried(kind) => "It is the tomb of {lore(kind).name}."
   }
 }
 
@@ -134,5 +140,7 @@ fn recall_briefly(memory: Memory) -> Text {
     :cooled => "left to the cold"
     :abandoned => "given up"
     :sheared => "scarred by a slide"
+    :hosted(kind) => "neighbor to {lore(kind).name}"
+    :buried(kind) => "laid over {lore(kind).name}"
   }
 }

@@ -1,12 +1,14 @@
 // Reads a line that the player has typed.
+import ./life { Kind }
 import ./place { Direction }
 
-pub type Target = here | vent | top | way(Direction) | named(List<Text>)
+pub type Target = here | vent | top | way(Direction) | creature(Kind) | named(List<Text>)
 
 pub type Command =
   | go(Target)
   | back
   | abandon(Target)
+  | bury(Target)
   | wait
   | crack
   | look(Target)
@@ -24,6 +26,7 @@ pub fn parse(line: Str) -> Command {
     "go" | "flow" | "bud" | "swell" | "return" if rest == ["back"] => :back
     "go" | "flow" | "bud" | "swell" | "return" if not rest.is_empty() => :go(target(rest))
     "abandon" | "seal" | "a" => :abandon(target(rest))
+    "bury" => :bury(target(rest))
     "look" | "l" | "examine" | "x" | "remember" => :look(target(rest))
     _ if not rest.is_empty() => :go(target(words))
     "back" | "b" | "return" => :back
@@ -57,7 +60,10 @@ fn target(words: [Text]) -> Target {
     "west" | "w" => :way(:toward(:west))
     "up" | "u" => :way(:up)
     "down" | "d" => :way(:down)
-    else => :named(copy words)
+    "worms" => :creature(:tubeworms)
+    "fish" => :creature(:lanternfish)
+    "eggs" => :creature(:octopus)
+    name => if Kind.from_name(name) is some(kind) { :creature(kind) } else { :named(copy words) }
   }
 }
 
@@ -66,6 +72,7 @@ expect parse("go to the Whale's Rest") == :go(:named(["whales", "rest"]))
 expect parse("cradle") == :go(:named(["cradle"])) and parse("go back") == :back
 expect parse("abandon") == :abandon(:here) and parse("a w") == :abandon(:way(:toward(:west)))
 expect parse("look at the vent") == :look(:vent) and parse(" \t") == :blank
+expect parse("bury the octopus") == :bury(:creature(:octopus))
 
 // These can't be undone, so they aren't guessed from a longer line.
 expect parse("crack open") is :go(:named(_)) and parse("quit it") is :go(:named(_))

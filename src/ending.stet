@@ -1,4 +1,5 @@
 // The closing passage, in which the bird lands and every room is named.
+import ./bestiary { lore }
 import ./chronicle { Chronicle }
 import ./mountain { RoomId }
 import ./sea
@@ -39,6 +40,7 @@ pub fn closing_passage(world: World, chronicle: Chronicle) -> List<Text> {
     + [
       "{capitalized(counted(chronicle.rooms.size, "room"))}, and not one could have been left out.",
     ]
+    + fates(world)
     + last_words
 }
 
@@ -51,6 +53,14 @@ fn arrival(missed: Int) -> Text {
   }
 
   "You cool, and you wait. {capitalized(counted(missed, "time"))} since you woke she has crossed this place and found water. Now, in her season, she comes again, {manner}."
+}
+
+fn fates(world: World) -> List<Text> {
+  world.life.creatures.map((kind, creature) => match creature.doom {
+    none => lore(kind).if_spared
+    some(:buried) => lore(kind).if_buried
+    some(:starved) => bestiary.if_starved
+  })
 }
 
 // Every room, from the air down to the seafloor.

@@ -1,4 +1,5 @@
 // What the world reports. The rules make these, and the storyteller puts them into words.
+import ./life { Kind, Stage }
 import ./mountain { RoomId }
 import ./place { Direction, Side }
 
@@ -16,6 +17,11 @@ pub type Event =
   | cracked(RoomId)
   | current_turned(Side)
   | slid(Slide)
+  | settled(Kind, RoomId)  // The room is the summit, from which its home is pointed out.
+  | aged(Kind, Stage)
+  | shaken(Kind)
+  | starved(Kind)
+  | buried(Kind, RoomId)
   | bird_crossed
   | cut_off  // Your last passage to the vent has closed.
 
@@ -30,6 +36,8 @@ pub type Refusal =
   | seafloor
   | no_passage
   | unshouldered
+  | inhabited(Kind, Direction)
+  | nobody_there
   | already_there
   | out_of_reach(RoomId)
   | no_way_back

@@ -4,6 +4,7 @@ import ./command { Command, Target }
 import ./ending
 import ./event { Refusal }
 import ./mountain { RoomId }
+import ./place { Direction }
 import ./telling
 import ./view
 import ./words
@@ -16,7 +17,7 @@ pub type Game {
 }
 
 // The player's words don't pick out a room.
-type Unfound = unknown_name | no_room_there
+type Unfound = unknown_name | no_room_there | not_beside_you
 
 pub fn Game.new(seed: u32) -> Game {
   Game { world: World.new(seed), chronicle: Chronicle.new(seed) }
@@ -34,6 +35,7 @@ pub fn Game.answer(edit self, line: Str) -> List<Text> {
   @obey(command.parse(line)) catch e {
     match e {
       Refusal(reason) => [telling.refusal(@world, @chronicle, reason)]
+      Unfound(:not_beside_you) => ["Nothing like that lives in your way. Name a direction."]
       Unfound(:no_room_there) => ["You have made no room there."]
       Unfound(:unknown_name) => [
         "Nothing in the sea has that name yet. HELP tells what you can do.",
@@ -48,6 +50,7 @@ fn Game.obey(edit self, order: Command) -> List<Text> {
     :go(target) => @world.travel(@find(target))
     :back => @world.go_back()
     :abandon(target) => @world.abandon(@find(target))
+    :bury(target) => @world.bury(@direction_of(target))
     :crack => @world.crack()
     :wait => {
       @world.pass_moon()
@@ -76,6 +79,14 @@ fn Game.aftermath(edit self) -> List<Text> {
 }
 
 fn Game.look(self, target: Target) -> List<Text> {
+  if target is :creature(kind) {
+    return [view.creature(@world, @chronicle, kind) else fail Unfound.unknown_name]
+  }
+
+  if target is :way(direction) and @world.neighbor(direction) is some(kind) {
+    return @look(:creature(kind))
+  }
+
   if target is :way(direction) and @world.way(direction) is not :room(_) {
     return ["{words.capitalized(view.sight(@world, @chronicle, direction))}."]
   }
@@ -93,9 +104,17 @@ fn Game.find(self, target: Target) -> RoomId {
       :room(room) = @world.way(direction) else fail Unfound.no_room_there
       room
     }
+    :creature(_) => fail Unfound.no_room_there
     :named(name) => {
       @chronicle.rooms.find_where(room => command.keywords(room.name) == name)
         else fail Unfound.unknown_name
     }
   }
+}
+
+fn Game.direction_of(self, target: Target) -> Direction {
+  if target is :way(direction) { return direction }
+  :creature(kind) = target else fail Unfound.not_beside_you
+  place.directions.first_where(direction => @world.neighbor(direction) == kind)
+    else fail Unfound.not_beside_you
 }

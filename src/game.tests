@@ -63,3 +63,19 @@ test "when you reach the air she lands, and each room is told of once" {
 
   expect game.chronicle.rooms.size == game.world.mountain.pillows.size
 }
+
+test "a creature is buried only when you say so, and it's remembered to the end" {
+  var game = Game.new(0)
+  _ = game.say("z, z")
+  way = place.directions.first_where(way => game.world.neighbor(way) is not none)
+    else panic("they have come")
+  expect game.say(way.word())
+    .contains("free in forty-five moons. You can build elsewhere, or WAIT, or BURY")
+  expect game.say("look {way.word()}").contains("of the Hearth, you find the tubeworms.")
+  expect game.say("bury up") == "No one lives in your way there."
+  expect game.say("bury {each(way.word(), "the worms")}").contains("It is very quick.")
+  expect game.say("look").contains("It is the tomb of the tubeworms.")
+  var reply = ""
+  while not game.is_over() { reply = game.say("crack") }
+  expect reply.contains("the island hums") and reply.contains("The lanternfish rise at dusk")
+}

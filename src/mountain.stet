@@ -41,6 +41,10 @@ pub fn Mountain.room_at(self, column: Column, level: Int) -> RoomId? {
   (try @stacks.get(column)).get(level)
 }
 
+pub fn Mountain.summit_room(self) -> RoomId {
+  @room_at(@summit, @height(@summit) - 1) else panic("a mountain starts with a pillow")
+}
+
 pub fn Mountain.is_island(self) -> Bool { @height(@summit) > air_level }
 
 // The next crack opens on the tallest flank of the summit that's still lower than it, or on the

@@ -7,9 +7,7 @@ import ./mountain { Mountain, RoomId }
 fn are_joined(mountain: Mountain, a: RoomId, b: RoomId) -> Bool {
   first = mountain.pillows[a]
   second = mountain.pillows[b]
-  distance = (first.column.east - second.column.east).abs()
-    + (first.column.north - second.column.north).abs()
-    + (first.level - second.level).abs()
+  distance = first.column.distance(second.column) + (first.level - second.level).abs()
   distance == 1 or first.origin == :budded_from(b) or second.origin == :budded_from(a)
 }
 

@@ -9,6 +9,12 @@ pub table Side | eastward: Int | northward: Int {
 
 pub type Direction = toward(Side) | up | down
 
+pub const directions: List<Direction> = Side.all.map(side => Direction.toward(side)) + [:up, :down]
+
+pub fn Direction.word(self) -> Text {
+  if self is :toward(side) { side.name } else { "{self}" }
+}
+
 pub data Column { east: Int, north: Int }
 
 pub const center = Column { east: 0, north: 0 }
@@ -18,6 +24,16 @@ pub const air_level = 6
 
 pub fn Column.beside(self, side: Side) -> Column {
   Column { east: @east + side.eastward, north: @north + side.northward }
+}
+
+pub fn Column.distance(self, other: Column) -> Int {
+  (@east - other.east).abs() + (@north - other.north).abs()
+}
+
+pub fn Column.corners(self) -> List<Column> {
+  north = @beside(:north)
+  south = @beside(:south)
+  [north.beside(:east), south.beside(:east), south.beside(:west), north.beside(:west)]
 }
 
 // How many sides of a room must be cold stone before you can build upward from it. It's never all

@@ -9,7 +9,7 @@ const crossing_month = 10
 
 pub data Sea { seed: u32 }
 
-pub type Chance = current | fault
+pub type Chance = current | fault | home
 
 // The same seed, question and turn always get the same answer, so the future can be foretold.
 pub fn Sea.dice(self, chance: Chance, turn: Int) -> random.Rng {

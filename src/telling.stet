@@ -1,4 +1,5 @@
 // Puts the world's events into words.
+import ./bestiary { lore }
 import ./chronicle { Chronicle }
 import ./event { Entry, Refusal, Slide }
 import ./mountain { RoomId }
@@ -30,6 +31,7 @@ pub const help: List<Text> = [
     - VENT (V), TOP (T), or a room's name: travel there, warming the way
     - ABANDON (A): draw back, and leave this room as cold foundation
     - ABANDON EAST, or a name: let that room go cold
+    - BURY EAST: bud there, even though something lives there
     - WAIT (Z): let a moon go by
     """,
   """
@@ -38,7 +40,7 @@ pub const help: List<Text> = [
     """,
   """
     These take no time:
-    - LOOK (L), LOOK EAST, LOOK and a name: see a room and its history
+    - LOOK (L), LOOK EAST, LOOK and a name: see a room or a creature
     - PASSAGE (P): list the open rooms, and how long each has
     - HELP, QUIT
     """,
@@ -126,6 +128,12 @@ fn tell_entry(world: World, chronicle: Chronicle, entry: Entry) -> List<Text> {
       "The cold current turns, and comes from the {side.name}. Rooms that are bare on that side will close the sooner.",
     ]
     :slid(slide) => [landslide(chronicle, slide)]
+    :settled(kind, room) => ["{view.address(world, chronicle, kind, room)}, {lore(kind).early}"]
+    :aged(kind, stage) => [lore(kind).of(stage)]
+    :shaken(_) if world.mountain.is_island() => []
+    :shaken(kind) => [lore(kind).shaken]
+    :starved(_) => [bestiary.starvation]
+    :buried(kind, _) => [lore(kind).burial]
     :bird_crossed => [in_turn(crossings, sea.crossings(entry.moon) - 1)]
     :cut_off => [
       "The long pulse from below falters, and stops. Your passage has closed. You are a little heat in a stone, a long way from the fire.",
@@ -175,6 +183,11 @@ pub fn refusal(world: World, chronicle: Chronicle, reason: Refusal) -> Text {
     :seafloor => "Below is only where you came from. Nothing there needs an island."
     :no_passage => "You press, and nothing comes. No open passage joins you to the vent. Type CRACK to find another way up."
     :unshouldered => "You would only slump. {view.footing(world)} Bud to one side, and ABANDON what you have made, until cold stone stands level with you."
+    :inhabited(kind, direction) => {
+      wait = words.counted(world.life.moons_to_stay(kind, world.moon), "moon")
+      "{lore(kind).plea} The place will be free in {wait}. You can build elsewhere, or WAIT, or BURY {direction.word().upper_ascii()}."
+    }
+    :nobody_there => "No one lives in your way there."
     :already_there => "You are there already."
     :out_of_reach(room) => "Cold stone lies between you and {chronicle.name(room)}."
     :no_way_back if world.heat.here == world.heat.vent =>

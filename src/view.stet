@@ -1,5 +1,7 @@
 // Describes where you are. Each function returns paragraphs, or one paragraph.
+import ./bestiary { lore }
 import ./chronicle { Chronicle }
+import ./life { Kind }
 import ./mountain { RoomId }
 import ./place { Column, Direction, Side, shoulders_needed }
 import ./words { capitalized, counted }
@@ -32,7 +34,10 @@ fn exits(world: World, chronicle: Chronicle) -> Text {
     labels.get_or_insert(sight(world, chronicle, :toward(side)), []).push(side.name)
   }
 
-  if world.way(:up) is :room(_) { labels[sight(world, chronicle, :up)] = ["above"] }
+  if world.way(:up) is :room(_) or world.neighbor(:up) is not none {
+    labels[sight(world, chronicle, :up)] = ["above"]
+  }
+
   if world.way(:down) is :room(_) { labels[sight(world, chronicle, :down)] = ["below"] }
   labels.map((seen, sides) => "{capitalized(words.listed(sides))}, {seen}.").join(" ")
 }
@@ -40,6 +45,7 @@ fn exits(world: World, chronicle: Chronicle) -> Text {
 pub fn sight(world: World, chronicle: Chronicle, direction: Direction) -> Text {
   match world.way(direction) {
     :room(room) => "{chronicle.name(room)} ({condition(world, room)})"
+    :water(column) if world.resident(column) is some(kind) => lore(kind).name
     :water(_) if direction == :up => "the whole weight of the sea"
     :water(column) => ground(world, column)
     :seafloor => "the floor of the world"
@@ -135,4 +141,36 @@ fn roster(world: World, chronicle: Chronicle, title: Str, rooms: [RoomId]) -> Te
   }
 
   text
+}
+
+// Says where a creature lives, as seen from a room.
+pub fn address(world: World, chronicle: Chronicle, kind: Kind, room: RoomId) -> Text {
+  home = world.life.creatures[kind].home
+  from = world.mountain.pillows[room].column
+  northward = match (home.north - from.north).sign() {
+    1 => "north"
+    -1 => "south"
+    else => ""
+  }
+
+  eastward = match (home.east - from.east).sign() {
+    1 => "east"
+    -1 => "west"
+    else => ""
+  }
+
+  bearing = if home == from { "on the stone above" } else { "{northward}{eastward} of" }
+  "{capitalized(bearing)} {chronicle.name(room)}"
+}
+
+// How a creature is faring, or none if it hasn't come yet.
+pub fn creature(world: World, chronicle: Chronicle, kind: Kind) -> Text? {
+  doom = (try world.life.creatures.get(kind)).doom
+  match world.life.stage(kind, world.moon) {
+    none if doom == :starved =>
+      "The towers are empty. Nothing is left of {lore(kind).name} to look at."
+    none => "You laid stone on {lore(kind).name}, and it is there still."
+    some(:gone) => "Only the kin of {lore(kind).name} are left, and they live all over you."
+    some(stage) => "{address(world, chronicle, kind, world.heat.here)}, you find {lore(kind).name}. {lore(kind).of(stage)}"
+  }
 }

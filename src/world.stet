@@ -1,6 +1,7 @@
 // The rules of the game. Each thing that you do takes a moon, in which the world moves too.
 import ./event { Entry, Event, Moon, Refusal, Slide, moons_per_year }
 import ./heat { Heat, full_warmth }
+import ./life { Kind, Life }
 import ./mountain { Mountain, RoomId }
 import ./passage
 import ./place { Column, Direction, Side, shoulders_needed }
@@ -17,13 +18,16 @@ pub type World {
   pub readonly sea: Sea,
   pub readonly mountain: Mountain,
   pub readonly heat: Heat,
+  pub readonly life: Life = Life.new(),
   pub readonly moon: Moon = 0,
   pub readonly fault: Fault? = none,
   untold: List<Entry> = [],
 }
   claim every room, _ in @heat.warmth { room < @mountain.pillows.size }
   claim every method { keeps_stone(old self, self) and keeps_cold(old self, self) }
-  claim every method except [go, crack] { opens_nothing(old self, self) }
+  claim every method except [go, bury, bud, crack] { opens_nothing(old self, self) }
+  claim every method { keeps_lives(old self, self) }
+  claim every method except [bury] { buries_nobody(old self, self) }
   // Nothing that you or the world can do sets the island back.
   claim every method { @mountain.work_left() <= old @mountain.work_left() }
 
@@ -42,6 +46,22 @@ pub spec fn keeps_cold(before: World, after: World) -> Bool {
 
 spec fn opens_nothing(before: World, after: World) -> Bool {
   every room, _ in after.heat.warmth { before.heat.warmth.has(room) }
+}
+
+// No creature is removed, moved, set back in its life or raised from the dead.
+spec fn keeps_lives(before: World, after: World) -> Bool {
+  every kind, was in before.life.creatures {
+    after.life.creatures.get(kind) is some(now)
+      and now.home == was.home
+      and now.arrived == was.arrived
+      and (was.doom is none or now.doom == was.doom)
+  }
+}
+
+spec fn buries_nobody(before: World, after: World) -> Bool {
+  every kind, now in after.life.creatures {
+    now.doom != :buried or (before.life.creatures.get(kind) is some(was) and was.doom == :buried)
+  }
 }
 
 // What you'd meet if you went in some direction.
@@ -72,6 +92,13 @@ pub fn World.passage(self) -> List<RoomId>? {
 }
 
 pub fn World.is_fed(self) -> Bool { @passage() is not none }
+
+pub fn World.resident(self, column: Column) -> Kind? { @life.resident(column, @moon) }
+
+// Who lives where you'd bud, if you went that way.
+pub fn World.neighbor(self, direction: Direction) -> Kind? {
+  if @way(direction) is :water(column) { @resident(column) } else { none }
+}
 
 pub fn World.room_beside(self, room: RoomId, side: Side) -> RoomId? {
   pillow = @mountain.pillows[room]
@@ -110,6 +137,7 @@ pub fn World.moons_left(self, room: RoomId) -> Int? {
 pub fn World.go(edit self, direction: Direction) {
   claim if fails { identical(self, old self) }
   claim (old self).is_fed() or opens_nothing(old self, self)
+  claim if (old self).neighbor(direction) is not none { fails }
 
   match @way(direction) {
     :room(room) => {
@@ -117,16 +145,39 @@ pub fn World.go(edit self, direction: Direction) {
       @enter(room)
     }
     :water(column) => {
-      if not @is_fed() { fail Refusal.no_passage }
-      if direction == :up and not @can_bear_another(@heat.here) { fail Refusal.unshouldered }
-      room = @mountain.lay(column, :budded_from(@heat.here))
-      @heat.fill(room)
-      @report(:budded(room, direction))
+      @check_can_bud(direction)
+      if @resident(column) is some(kind) { fail Refusal.inhabited(kind, direction) }
+      @bud(direction, column)
     }
     :seafloor => fail Refusal.seafloor
   }
 
   @pass_moon()
+}
+
+// Buds over whoever lives that way.
+pub fn World.bury(edit self, direction: Direction) {
+  claim if fails { identical(self, old self) }
+  claim if succeeds { (old self).is_fed() }
+
+  :water(column) = @way(direction) else fail Refusal.nobody_there
+  kind = @resident(column) else fail Refusal.nobody_there
+  @check_can_bud(direction)
+  @bud(direction, column)
+  @life.cut_short(kind, :buried)
+  @report(:buried(kind, @heat.here))
+  @pass_moon()
+}
+
+fn World.check_can_bud(self, direction: Direction) {
+  if not @is_fed() { fail Refusal.no_passage }
+  if direction == :up and not @can_bear_another(@heat.here) { fail Refusal.unshouldered }
+}
+
+fn World.bud(edit self, direction: Direction, column: Column) {
+  room = @mountain.lay(column, :budded_from(@heat.here))
+  @heat.fill(room)
+  @report(:budded(room, direction))
 }
 
 // Flows through open rooms to the goal, a room each moon, and stops early if the way closes.
@@ -203,9 +254,11 @@ pub fn World.crack(edit self) {
   claim @mountain.work_left() < old @mountain.work_left()
 
   @report(:sank(@heat.open_rooms()))
-  vent = @mountain.lay(@mountain.crack_site(), :crack)
+  site = @mountain.crack_site()
+  vent = @mountain.lay(site, :crack)
   @heat = Heat.new(vent)
   @report(:cracked(vent))
+  @shake(site)
   for _ in 0..moons_per_year {
     invariant @mountain.work_left() < old @mountain.work_left()
 
@@ -227,6 +280,7 @@ pub fn World.pass_moon(edit self) {
   @cool()
   @shift_slopes()
   if sea.is_turning(@moon) { @report(:current_turned(@sea.current(@moon))) }
+  for kind in Kind.all { @live(kind) }
   if sea.is_crossing(@moon) { @report(:bird_crossed) }
   if was_fed and not @is_fed() { @report(:cut_off) }
 }
@@ -249,6 +303,32 @@ fn World.shift_slopes(edit self) {
   rubble = @mountain.lay(fault.foot(@mountain), :fallen_from(fault.room))
   is_breach = @heat.breach(fault.room)
   @report(:slid(Slide { room: fault.room, side: fault.side, rubble, is_breach }))
+  @shake(fault.foot(@mountain))
+}
+
+// Stone that you didn't aim buries nobody. Whoever lives in the column ends up on top of it.
+fn World.shake(edit self, column: Column) {
+  if @resident(column) is some(kind) { @report(:shaken(kind)) }
+}
+
+fn World.live(edit self, kind: Kind) {
+  require @moon > 0
+
+  if @life.settle(kind, @sea, @mountain, @moon) {
+    @report(:settled(kind, @mountain.summit_room()))
+  } else if @is_starving(kind) {
+    @life.cut_short(kind, :starved)
+    @report(:starved(kind))
+  } else if @life.stage(kind, @moon) is some(stage) and @life.stage(kind, @moon - 1) != stage {
+    @report(:aged(kind, stage))
+  }
+}
+
+// Warmth reaches a home from any open room in its column or the next.
+fn World.is_starving(self, kind: Kind) -> Bool {
+  if not kind.needs_warmth or not @life.is_at_home(kind, @moon) { return false }
+  home = @life.creatures[kind].home
+  @heat.open_rooms().all(room => @mountain.pillows[room].column.distance(home) > 1)
 }
 
 fn World.report(edit self, take event: Event) { @untold.push(Entry { moon: @moon, event }) }

@@ -18,7 +18,7 @@ fn World.events(edit self) -> List<Event> { @take_events().map(entry => entry.ev
 test "a direction buds a room the first time, and enters it after that" {
   var world = World.new(0)
   world.walk([east, west, east])
-  expect world.events() == [:budded(1, east), :entered(0), :entered(1)]
+  expect world.events() == [:budded(1, east), :entered(0), :settled(:tubeworms, 0), :entered(1)]
   expect world.moon == 3 and world.passage() == [1, 0]
   expect world.go(:down) fails :seafloor
 }
@@ -142,14 +142,27 @@ test "cracks alone raise an island" {
   expect cracks == 30
 }
 
-// Stands you at level 2 of the first column, with cold stone to the east and the west.
+// Builds straight up until you stand at this level. It works on the flanks that are nearest to
+// done, and goes around whoever lives there.
+fn World.climb_to(edit self, level: Size) {
+  while @mountain.pillows[@heat.here].level < level {
+    if @can_bear_another(@heat.here) {
+      @go(:up)
+      continue
+    }
+
+    free_sides =
+      Side.all.filter(side => @way(:toward(side)) is :water(_) and @neighbor(:toward(side)) is none)
+    side =
+      free_sides.max_by(side => @mountain.height(center.beside(side))) else panic("a side is free")
+    @go(:toward(side))
+    @abandon(@heat.here)
+  }
+}
+
 fn tower(seed: u32) -> World {
   var world = World.new(seed)
-  for direction in [east, :up, east, west, west, :up] {
-    world.go(direction)
-    if direction != :up { world.abandon(world.heat.here) }
-  }
-
+  world.climb_to(2)
   world
 }
 
@@ -163,9 +176,9 @@ fn World.await_open_fault(edit self) -> Fault {
 
 test "a room that's bare to the current cools faster" (seed: u32) {
   var world = World.new(seed)
-  world.walk([north, south, south, north])
-  upstream = if world.sea.current(world.moon) == :north { 1 } else { 2 }
-  expect world.loss_in(world.moon, upstream) == 7 and world.loss_in(world.moon, 3 - upstream) == 5
+  side = each(Side.north, Side.south)
+  world.go(:toward(side))
+  expect world.loss_in(1, 1) == if world.sea.current(1) == side { 7 } else { 5 }
 }
 
 test "a steep face slides when it's due, leaving cold rubble and letting the sea in" (seed: u32) {
@@ -182,8 +195,50 @@ test "a steep face slides when it's due, leaving cold rubble and letting the sea
 test "a face that's propped in time holds" (seed: u32) {
   var world = tower(seed)
   fault = world.await_open_fault()
-  world.go(:toward(fault.side))
+  way: Direction = :toward(fault.side)
+  if world.neighbor(way) is none { world.go(way) } else { world.bury(way) }
   _ = world.events()
   world.wait(fault.due - world.moon)
   expect world.fault is none and not world.events().any(event => event is :slid(_))
+}
+
+// The moons in which the creature's life moves on.
+fn World.milestones(edit self, kind: Kind) -> List<Moon> {
+  @take_events()
+    .filter(entry => entry.event is :settled(who, _) | :aged(who, _) and who == kind)
+    .map(entry => entry.moon)
+}
+
+test "the lanternfish live the same life, whether you keep by them or go far away" (seed: u32) {
+  var world = World.new(seed)
+  if each(true, false) {
+    for _ in 0..12 { world.go(east) }
+  }
+
+  world.wait(50 - world.moon)
+  expect world.milestones(:lanternfish) == [7, 18, 29, 40]
+}
+
+test "the octopus takes the ledge that you need, and gives it back when her eggs hatch" (
+  seed: u32,
+) {
+  var world = World.new(seed)
+  world.climb_to(3)
+  side = Side.all.first_where(side => world.neighbor(:toward(side)) == :octopus)
+    else panic("she has come")
+  expect world.mountain.height(center.beside(side)) == 3
+  expect world.go(:toward(side)) fails :inhabited(:octopus, _)
+  expect world.life.moons_to_stay(:octopus, world.moon) == 21
+  world.wait(20)
+  expect world.neighbor(:toward(side)) == :octopus
+  world.wait(1)
+  expect world.resident(center.beside(side)) is none
+}
+
+test "the tubeworms starve when the warmth goes away from them" {
+  var world = World.new(0)
+  world.wait(2)
+  world.crack()
+  expect world.events().count(event => event == :starved(:tubeworms)) == 1
+  expect world.life.stage(:tubeworms, world.moon) is none
 }

@@ -1,0 +1,94 @@
+// The creatures. How far a life has got depends on the calendar alone, and never on your visits.
+import ./event { Moon }
+import ./mountain { Mountain }
+import ./place { Column }
+import ./sea { Sea }
+
+// Where a creature settles: on the summit's lowest flank, off one of its corners, or on the very
+// place that you'd build on next.
+type Haunt = low_flank | corner | in_your_way
+
+// A creature comes once it's the `earliest` moon and the summit has reached `level`.
+pub table Kind | earliest: Moon | level: Size | lifespan: Moon | haunt: Haunt | needs_warmth: Bool {
+  tubeworms    | 2              | 0           | 45             | :low_flank   | true
+  lanternfish  | 7              | 0           | 33             | :corner      | false
+  crab         | 13             | 1           | 39             | :corner      | false
+  octopus      | 0              | 3           | 21             | :in_your_way | false
+  sponge       | 31             | 3           | 54             | :corner      | false
+  turtle       | 0              | 5           | 12             | :in_your_way | false
+}
+
+// A life has three equal stages. After them the creature is gone, and its kin remain.
+pub type Stage = early | middle | late | gone
+
+pub type Doom = buried | starved
+
+// A creature lives on top of whatever is in its home column.
+pub data Creature { home: Column, arrived: Moon, doom: Doom? = none }
+
+pub type Life { pub readonly creatures: Map<Kind, Creature> = Map() }
+
+pub fn Life.new() -> Life { Life {} }
+
+// It's none for a creature that hasn't come yet, or that died before its time.
+pub fn Life.stage(self, kind: Kind, moon: Moon) -> Stage? {
+  creature = try @creatures.get(kind)
+  if creature.doom is not none or moon < creature.arrived { return none }
+  Stage.all[min((moon - creature.arrived) * 3 / kind.lifespan, 3)]
+}
+
+pub fn Life.is_at_home(self, kind: Kind, moon: Moon) -> Bool {
+  @stage(kind, moon) is some(stage) and stage != :gone
+}
+
+pub fn Life.moons_to_stay(self, kind: Kind, moon: Moon) -> Int {
+  require @is_at_home(kind, moon)
+
+  @creatures[kind].arrived + kind.lifespan - moon
+}
+
+pub fn Life.resident(self, column: Column, moon: Moon) -> Kind? {
+  for kind, creature in @creatures {
+    if creature.home == column and @is_at_home(kind, moon) { return kind }
+  }
+
+  none
+}
+
+// Returns true if the creature arrived in this moon.
+pub fn Life.settle(edit self, kind: Kind, sea: Sea, mountain: Mountain, moon: Moon) -> Bool {
+  claim if result {
+    not (old @creatures).has(kind)
+      and @creatures.get(kind) is some(creature)
+      and creature.doom is none
+  } else {
+    identical(self, old self)
+  }
+
+  claim every other: Kind {
+    other == kind or @creatures.get(other) == (old @creatures).get(other)
+  }
+
+  if @creatures.has(kind) or moon < kind.earliest { return false }
+  if mountain.height(mountain.summit) <= kind.level { return false }
+  home =
+    sites(kind, sea, mountain).first_where(site => @resident(site, moon) is none) else return false
+  @creatures[kind] = Creature { home, arrived: moon }
+  true
+}
+
+pub fn Life.cut_short(edit self, kind: Kind, doom: Doom) { @creatures[kind].doom = doom }
+
+// The columns that would suit, with the best first.
+fn sites(kind: Kind, sea: Sea, mountain: Mountain) -> List<Column> {
+  var columns = match kind.haunt {
+    :low_flank => mountain.flanks()
+    :corner => mountain.summit.corners()
+    :in_your_way => mountain.unfinished_flanks()
+  }
+
+  var dice = sea.dice(:home, Int(kind))
+  dice.shuffle(edit columns)
+  if kind.haunt != :in_your_way { return columns.sorted_by(column => mountain.height(column)) }
+  columns.sorted_by(column => -mountain.height(column)) + [mountain.summit]
+}
