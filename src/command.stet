@@ -12,6 +12,7 @@ pub type Command =
   | wait
   | crack
   | look(Target)
+  | listen
   | rooms
   | help
   | quit
@@ -28,6 +29,7 @@ pub fn parse(line: Str) -> Command {
     "abandon" | "seal" | "a" => :abandon(target(rest))
     "bury" => :bury(target(rest))
     "look" | "l" | "examine" | "x" | "remember" => :look(target(rest))
+    "listen" | "news" | "ask" | "talk" => :listen
     _ if not rest.is_empty() => :go(target(words))
     "back" | "b" | "return" => :back
     "wait" | "z" => :wait

@@ -1,6 +1,7 @@
 // What the world reports. The rules make these, and the storyteller puts them into words.
 import ./life { Kind, Stage }
 import ./mountain { RoomId }
+import ./news { News }
 import ./place { Direction, Side }
 
 // Time is counted in moons since you woke.
@@ -17,11 +18,13 @@ pub type Event =
   | cracked(RoomId)
   | current_turned(Side)
   | slid(Slide)
+  | held(RoomId)           // Its weak face was due to slide, but had been propped.
   | settled(Kind, RoomId)  // The room is the summit, from which its home is pointed out.
   | aged(Kind, Stage)
   | shaken(Kind)
   | starved(Kind)
   | buried(Kind, RoomId)
+  | heard(News)
   | bird_crossed
   | cut_off  // Your last passage to the vent has closed.
 

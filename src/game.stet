@@ -4,9 +4,11 @@ import ./command { Command, Target }
 import ./ending
 import ./event { Refusal }
 import ./mountain { RoomId }
+import ./news { Subject }
 import ./place { Direction }
 import ./telling
 import ./view
+import ./voices
 import ./words
 import ./world { World }
 
@@ -57,6 +59,7 @@ fn Game.obey(edit self, order: Command) -> List<Text> {
       return [telling.stillness(@world)] + @aftermath()
     }
     :look(target) => return @look(target)
+    :listen => return @listen()
     :rooms => return view.open_rooms(@world, @chronicle)
     :help => return telling.help
     :blank => return []
@@ -93,6 +96,15 @@ fn Game.look(self, target: Target) -> List<Text> {
 
   portrait = view.portrait(@chronicle, @find(target))
   if target == :here { portrait + view.bearings(@world, @chronicle) } else { portrait }
+}
+
+fn Game.listen(self) -> List<Text> {
+  items = Subject.all.filter_map(subject => @world.news_of(subject))
+  if items.is_empty() {
+    return ["You listen. There is only the sea, and it has nothing to tell you."]
+  }
+
+  items.map(item => voices.speak(@world, @chronicle, item, @world.moon))
 }
 
 fn Game.find(self, target: Target) -> RoomId {

@@ -79,3 +79,15 @@ test "a creature is buried only when you say so, and it's remembered to the end"
   while not game.is_over() { reply = game.say("crack") }
   expect reply.contains("the island hums") and reply.contains("The lanternfish rise at dusk")
 }
+
+test "spared creatures bring news, their kin keep it up, and buried ones are silent" {
+  var game = Game.new(0)
+  expect game.say("listen").contains("only the sea")
+  expect game.say("z, z, z").contains("In two moons the cold will come from the west.")
+  expect game.say("z, z").contains("The cold current turns, and comes from the west.")
+  expect game.say("z, z, z, z, z").contains("a place to stop")
+  expect game.say("listen").contains("The tubeworms, who feel")
+  expect not game.say("bury worms, listen").contains("tubeworms")
+  while game.world.moon < 40 { _ = game.say("z") }
+  expect game.say("listen").contains("The young lanternfish")
+}

@@ -12,7 +12,7 @@ type Haunt = low_flank | corner | in_your_way
 pub table Kind | earliest: Moon | level: Size | lifespan: Moon | haunt: Haunt | needs_warmth: Bool {
   tubeworms    | 2              | 0           | 45             | :low_flank   | true
   lanternfish  | 7              | 0           | 33             | :corner      | false
-  crab         | 13             | 1           | 39             | :corner      | false
+  crab         | 9              | 1           | 39             | :corner      | false
   octopus      | 0              | 3           | 21             | :in_your_way | false
   sponge       | 31             | 3           | 54             | :corner      | false
   turtle       | 0              | 5           | 12             | :in_your_way | false

@@ -26,12 +26,17 @@ pub fn Sea.current(self, moon: Moon) -> Side {
 
 pub fn is_turning(moon: Moon) -> Bool { moon % moons_per_year == turning_month }
 
+pub fn next_turning(moon: Moon) -> Moon {
+  moon + 1 + (turning_month - moon - 1).floor_mod(moons_per_year)
+}
+
 pub fn is_crossing(moon: Moon) -> Bool { moon % moons_per_year == crossing_month }
 
 // How many times the bird has gone over, up to and including this moon.
 pub fn crossings(moon: Moon) -> Int { (moon + moons_per_year - crossing_month) / moons_per_year }
 
 expect [0, 9, 10, 21, 22].map(moon => crossings(moon)) == [0, 0, 1, 1, 2]
+expect [0, 4, 5].map(moon => next_turning(moon)) == [5, 5, 17]
 expect is_crossing(22) and not is_crossing(23)
 
 test "the current changes when it turns, and only then" (sea: Sea, moon: u16) {

@@ -6,6 +6,7 @@ import ./mountain { RoomId }
 import ./place { Direction }
 import ./sea
 import ./view
+import ./voices
 import ./words { capitalized }
 import ./world { World }
 
@@ -41,6 +42,7 @@ pub const help: List<Text> = [
   """
     These take no time:
     - LOOK (L), LOOK EAST, LOOK and a name: see a room or a creature
+    - LISTEN: ask the creatures for their news
     - PASSAGE (P): list the open rooms, and how long each has
     - HELP, QUIT
     """,
@@ -134,6 +136,10 @@ fn tell_entry(world: World, chronicle: Chronicle, entry: Entry) -> List<Text> {
     :shaken(kind) => [lore(kind).shaken]
     :starved(_) => [bestiary.starvation]
     :buried(kind, _) => [lore(kind).burial]
+    :held(room) => [
+      "{capitalized(chronicle.name(room))} groans, and leans on the stone at its foot, and holds.",
+    ]
+    :heard(news) => [voices.speak(world, chronicle, news, entry.moon)]
     :bird_crossed => [in_turn(crossings, sea.crossings(entry.moon) - 1)]
     :cut_off => [
       "The long pulse from below falters, and stops. Your passage has closed. You are a little heat in a stone, a long way from the fire.",

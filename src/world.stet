@@ -3,6 +3,7 @@ import ./event { Entry, Event, Moon, Refusal, Slide, moons_per_year }
 import ./heat { Heat, full_warmth }
 import ./life { Kind, Life }
 import ./mountain { Mountain, RoomId }
+import ./news { News, Subject }
 import ./passage
 import ./place { Column, Direction, Side, shoulders_needed }
 import ./sea { Sea }
@@ -13,6 +14,9 @@ import ./slopes { Fault }
 const base_loss = 2
 const loss_per_bare_side = 1
 const loss_to_current = 2
+
+// How many moons ahead the creatures warn you that the current will turn.
+const notice_of_turning = 2
 
 pub type World {
   pub readonly sea: Sea,
@@ -282,7 +286,33 @@ pub fn World.pass_moon(edit self) {
   if sea.is_turning(@moon) { @report(:current_turned(@sea.current(@moon))) }
   for kind in Kind.all { @live(kind) }
   if sea.is_crossing(@moon) { @report(:bird_crossed) }
+  for subject in Subject.all {
+    if @is_fresh(subject) and @news_of(subject) is some(item) { @report(:heard(item)) }
+  }
+
   if was_fed and not @is_fed() { @report(:cut_off) }
+}
+
+// What you'd hear if you asked, or none if there's nobody to tell you.
+pub fn World.news_of(self, subject: Subject) -> News? {
+  teller = try news.teller(@life, subject)
+  tidings = match subject {
+    :currents => news.of_currents(@sea, @moon)
+    :bird => news.of_bird(@moon)
+    :weak_rock if @fault is some(fault) and not fault.is_propped(@mountain) => :rock_is_weak(fault)
+    :weak_rock => :rock_is_sound
+  }
+
+  News { teller, tidings }
+}
+
+// Whether the creatures would come to you with it in this moon, unasked.
+fn World.is_fresh(self, subject: Subject) -> Bool {
+  match subject {
+    :currents => sea.is_turning(@moon + notice_of_turning)
+    :weak_rock => @fault is some(fault) and fault.formed() == @moon
+    :bird => sea.is_crossing(@moon)
+  }
 }
 
 fn World.cool(edit self) {
@@ -299,7 +329,7 @@ fn World.shift_slopes(edit self) {
 
   if @moon < fault.due { return }
   @fault = none
-  if fault.is_propped(@mountain) { return }
+  if fault.is_propped(@mountain) { return @report(:held(fault.room)) }
   rubble = @mountain.lay(fault.foot(@mountain), :fallen_from(fault.room))
   is_breach = @heat.breach(fault.room)
   @report(:slid(Slide { room: fault.room, side: fault.side, rubble, is_breach }))

@@ -18,7 +18,13 @@ fn World.events(edit self) -> List<Event> { @take_events().map(entry => entry.ev
 test "a direction buds a room the first time, and enters it after that" {
   var world = World.new(0)
   world.walk([east, west, east])
-  expect world.events() == [:budded(1, east), :entered(0), :settled(:tubeworms, 0), :entered(1)]
+  expect world.events() == [
+    :budded(1, east),
+    :entered(0),
+    :settled(:tubeworms, 0),
+    :entered(1),
+    :heard(News { teller: :tubeworms, tidings: :current_will_turn(:west, 5) }),
+  ]
   expect world.moon == 3 and world.passage() == [1, 0]
   expect world.go(:down) fails :seafloor
 }

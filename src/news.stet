@@ -1,0 +1,47 @@
+// What the creatures know. Each kind has a subject, and its kin keep that up after it has gone.
+import ./event { Moon }
+import ./life { Kind, Life }
+import ./place { Side }
+import ./sea { Sea }
+import ./slopes { Fault }
+
+pub type Subject = currents | weak_rock | bird
+
+pub type Tidings =
+  | current_will_turn(Side, Moon)
+  | rock_is_weak(Fault)
+  | rock_is_sound
+  | bird_was_seen(Size)  // On her crossing of this year, counted from 0.
+  | bird_is_awaited
+
+pub data News { teller: Kind, tidings: Tidings }
+
+table subject_of(kind: Kind) -> Subject {
+  :tubeworms or :sponge   => :currents
+  :crab or :octopus       => :weak_rock
+  :lanternfish or :turtle => :bird
+}
+
+// The newest arrival who knows the subject, and who hasn't been buried or starved.
+pub fn teller(life: Life, subject: Subject) -> Kind? {
+  claim if result is some(kind) {
+    life.creatures.get(kind) is some(creature) and creature.doom is none
+  }
+
+  var newest: Kind? = none
+  for kind, creature in life.creatures {
+    if subject_of(kind) == subject and creature.doom is none { newest = kind }
+  }
+
+  newest
+}
+
+pub fn of_currents(waters: Sea, moon: Moon) -> Tidings {
+  turning = sea.next_turning(moon)
+  :current_will_turn(waters.current(turning), turning)
+}
+
+pub fn of_bird(moon: Moon) -> Tidings {
+  crossings = sea.crossings(moon)
+  if crossings == 0 { :bird_is_awaited } else { :bird_was_seen(crossings - 1) }
+}

@@ -1,0 +1,61 @@
+// The creatures' news, in their own words.
+import ./chronicle { Chronicle }
+import ./event { Moon }
+import ./life { Kind }
+import ./news { News }
+import ./words { counted }
+import ./world { World }
+
+table voice(kind: Kind) -> Str {
+  :tubeworms   => "The tubeworms, who feel the water before it comes, all speak at once."
+  :lanternfish => "The lanternfish come down from the top of the sea, full of what they saw."
+  :crab        => "The crab knocks, and listens, and does not soften it."
+  :octopus     => "The octopus can taste stone. She speaks without lifting from her eggs."
+  :sponge      => "The sponge has strained the whole sea, and the shrimp read out what it caught."
+  :turtle      => "The turtle has been up to breathe, and talks in her sleep."
+}
+
+table voice_of_kin(kind: Kind) -> Str {
+  :tubeworms   => "The tubeworms' children remember that you let them be."
+  :lanternfish => "The young lanternfish bring you the night's news, as they were taught."
+  :crab        => "A son of the crab comes knocking."
+  :octopus     => "An octopus the size of a raindrop comes to you, on her mother's account."
+  :sponge      => "Word goes from sponge to sponge along your slopes."
+  :turtle      => "The turtle swims by, and slows."
+}
+
+// One for each of her crossings.
+const sightings: List<Text> = [
+  "There is a fish that swims above the water. It has two long fins and it never comes in. We asked what it was hunting, and it said: a place to stop.",
+  "She sleeps with half her head at a time. She says that neither half has ever met the other.",
+  "She tried the back of a whale. It was the happiest moment of her life, and then it sounded.",
+  "She has an egg in her. She has been carrying it since the first morning, and asking it to wait.",
+  "We told her about you. She said that it was kind of us to make up such a thing.",
+  "She has lost a long feather from the left wing, and flies a little in a curve. She has to keep deciding to go straight.",
+  "She saw a stain of green in the water, where you are. She went round it once. She has never spent a circle on anything.",
+  "She was so low that her wing cut the swell. She asked if it was true, what we said. We said that it was nearly true.",
+  "She did not speak this year. But she looked down sooner than she used to, and for longer.",
+  "She has been practicing with her feet. She lets them down in the air, and opens them, and puts them away.",
+]
+
+// These come round in turn, for as long as she has to wait.
+const late_sightings: List<Text> = [
+  "She is lighter than she was. She says that it makes the flying easier.",
+  "She says to tell you that she has come this far, and you are not to hurry it and make it badly.",
+  "There was a storm, and we thought that she would not come out of it. She came out of it.",
+]
+
+// `moon` is when it's said.
+pub fn speak(world: World, chronicle: Chronicle, item: News, moon: Moon) -> Text {
+  is_kin = world.life.creatures[item.teller].arrived + item.teller.lifespan <= moon
+  speaker = if is_kin { voice_of_kin(item.teller) } else { voice(item.teller) }
+  speech = match item.tidings {
+    :current_will_turn(side, due) => "In {counted(due - moon, "moon")} the cold will come from the {side.name}. Put stone on that side of what you love."
+    :rock_is_weak(fault) => "The {fault.side.name} face of {chronicle.name(fault.room)} is rotten. It will slide in {counted(fault.due - moon, "moon")}, unless you lay a pillow at its foot."
+    :rock_is_sound => "It will all stand, for now."
+    :bird_is_awaited => "Something goes over, they say, late in every year. We will watch for it."
+    :bird_was_seen(year) => sightings.get(year) else late_sightings[year % late_sightings.size]
+  }
+
+  "{speaker} \"{speech}\""
+}
