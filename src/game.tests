@@ -91,3 +91,9 @@ test "spared creatures bring news, their kin keep it up, and buried ones are sil
   while game.world.moon < 40 { _ = game.say("z") }
   expect game.say("listen").contains("The young lanternfish")
 }
+
+test "when you're below your highest room, you're told how long it has" {
+  var game = Game.new(0)
+  expect game.say("e, a, u, d").contains("The way to the TOP closes in seven moons.")
+  expect not game.say("top").contains("TOP")
+}

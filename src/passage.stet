@@ -1,5 +1,4 @@
 // Finds the way from one open room to another.
-import ./heat { Heat }
 import ./mountain { Mountain, RoomId }
 
 // Rooms are joined if they share a face. A room that was poured over an edge is also joined to the
@@ -12,14 +11,14 @@ fn are_joined(mountain: Mountain, a: RoomId, b: RoomId) -> Bool {
 }
 
 // Returns a shortest chain of open rooms from `start` to `goal`, including both.
-pub fn route(mountain: Mountain, heat: Heat, start: RoomId, goal: RoomId) -> List<RoomId>? {
-  if not heat.is_open(goal) { return none }
+pub fn route(mountain: Mountain, open: [RoomId], start: RoomId, goal: RoomId) -> List<RoomId>? {
+  if not open.has(goal) { return none }
 
   // The search spreads from the goal, so that each room learns its next step toward it.
   var next_step = Map.of_pairs([(goal, goal)]), frontier = Deque<RoomId>()
   frontier.push_back(goal)
   while frontier.pop_front() is some(room) {
-    for other, _ in heat.warmth {
+    for other in open {
       if not next_step.has(other) and are_joined(mountain, room, other) {
         next_step[other] = room
         frontier.push_back(other)

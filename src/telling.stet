@@ -17,8 +17,7 @@ pub const opening: List<Text> = [
   "And under that place, under the water and under the floor of the water, there was a heat that could not sleep. That is you. You lean on the dark until it gives.",
 ]
 
-pub const invitation =
-  "Type a direction, such as NORTH, and you will swell that way. HELP tells the rest."
+pub const invitation = "Type a direction, such as NORTH, and you will swell that way. You cannot go UP without cold stone to lean on, so there are rooms that you must make only to ABANDON. HELP tells the rest."
 
 pub const parting =
   "You sink back under the floor of the sea. You are patient, and she is still flying."
@@ -26,7 +25,7 @@ pub const parting =
 pub const help: List<Text> = [
   "A room cools once you leave it, and then closes forever. You can bud only while open rooms join you to the vent, so go back and warm them. But you can rise only where cold stone stands beside you, so let the others go. The air is six rooms above the floor.",
   """
-    These take a moon, or a moon for each room on the way:
+    These take a moon, and a journey takes one for every two rooms:
     - NORTH, EAST, SOUTH, WEST, UP, DOWN (N, E, S, W, U, D): bud, or flow
     - BACK (B): return to the room that this one came from
     - VENT (V), TOP (T), or a room's name: travel there, warming the way

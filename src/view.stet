@@ -5,11 +5,11 @@ import ./life { Kind }
 import ./mountain { RoomId }
 import ./place { Column, Direction, Side, shoulders_needed }
 import ./words { capitalized, counted }
-import ./world { World }
+import ./world { World, moons_to_travel }
 import ./event { moons_per_year }
 
 // The passage is in danger when you have no more than this many moons to spare.
-const safe_margin = 3
+const safe_margin = 2
 
 table depth(level: Size) -> Str {
   0    => "a thousand fathoms down"
@@ -24,7 +24,8 @@ pub fn heading(chronicle: Chronicle, room: RoomId) -> Text { chronicle.name(room
 
 // What lies around you, what it would take to rise, and how the passage is holding.
 pub fn bearings(world: World, chronicle: Chronicle) -> List<Text> {
-  ["{exits(world, chronicle)} {footing(world)}", status(world, chronicle)]
+  around = exits(world, chronicle)
+  [if is_at_top(world) { "{around} {footing(world)}" } else { around }, status(world, chronicle)]
 }
 
 // Neighbors that look alike share a sentence, as in "North and south, bare mud."
@@ -80,29 +81,48 @@ pub fn footing(world: World) -> Text {
 fn status(world: World, chronicle: Chronicle) -> Text {
   date = "Year {world.moon / moons_per_year + 1}, moon {world.moon % moons_per_year + 1}"
   level = world.mountain.pillows[world.heat.here].level
-  "[{date}, {depth(level)}. {passage_report(world, chronicle)}]"
+  climb = if climb_report(world) is some(report) { " {report}" } else { "" }
+  "[{date}, {depth(level)}. {passage_report(world, chronicle)}{climb}]"
 }
 
-// A room of the passage, which is `steps` away and will close in `moons`.
-data Risk { room: RoomId, steps: Int, moons: Int }
+// A room on a route, which will close in `moons` and would take `journey` moons to reach.
+data Risk { room: RoomId, moons: Int, journey: Int }
 
 // The room that you'd have to set out for soonest.
-fn greatest_risk(world: World, passage: [RoomId]) -> Risk? {
+fn greatest_risk(world: World, route: [RoomId]) -> Risk? {
   var risks = List<Risk>()
-  for steps, room in passage {
-    if world.moons_left(room) is some(moons) { risks.push(Risk { room, steps, moons }) }
+  for steps, room in route {
+    if world.moons_left(room) is some(moons) {
+      risks.push(Risk { room, moons, journey: moons_to_travel(steps) })
+    }
   }
 
-  risks.min_by(risk => risk.moons - risk.steps)
+  risks.min_by(risk => risk.moons - risk.journey)
 }
 
 fn passage_report(world: World, chronicle: Chronicle) -> Text {
   passage = world.passage() else return "You are cut off. Only a CRACK will feed you now."
   risk = greatest_risk(world, passage) else return "The vent is at hand."
-  closing = "{capitalized(chronicle.name(risk.room))} closes in {counted(risk.moons, "moon")}"
-  if risk.moons - risk.steps > safe_margin { return "{closing}." }
-  if risk.moons < risk.steps { return "{closing}, too soon for you to reach it." }
-  "YOUR PASSAGE IS NARROWING. {closing}, and is {counted(risk.steps, "room")} back. Go to the VENT."
+  closing = "closes at {chronicle.name(risk.room)} in {counted(risk.moons, "moon")}"
+  if risk.moons - risk.journey > safe_margin { return "Your passage {closing}." }
+  if risk.moons < risk.journey {
+    return "Your passage {closing}, too soon for you to reach it."
+  }
+
+  "YOUR PASSAGE IS NARROWING. It {closing}. Go back to the VENT."
+}
+
+// Your highest rooms are cooling too, while you're below them.
+fn climb_report(world: World) -> Text? {
+  if is_at_top(world) { return none }
+  risk = try greatest_risk(world, try world.route_to(world.highest_open_room()))
+  "The way to the TOP closes in {counted(risk.moons, "moon")}."
+}
+
+// Whether you're as high as any open room that you could get to.
+fn is_at_top(world: World) -> Bool {
+  world.mountain.pillows[world.highest_open_room()].level
+    == world.mountain.pillows[world.heat.here].level
 }
 
 // A room's name, nature and history.

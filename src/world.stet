@@ -91,8 +91,10 @@ pub fn World.way(self, direction: Direction) -> Way {
 }
 
 // The open rooms from you to the vent, or none if you're cut off.
-pub fn World.passage(self) -> List<RoomId>? {
-  passage.route(@mountain, @heat, @heat.here, @heat.vent)
+pub fn World.passage(self) -> List<RoomId>? { @route_to(@heat.vent) }
+
+pub fn World.route_to(self, goal: RoomId) -> List<RoomId>? {
+  passage.route(@mountain, @heat.open_rooms(), @heat.here, goal)
 }
 
 pub fn World.is_fed(self) -> Bool { @passage() is not none }
@@ -184,7 +186,8 @@ fn World.bud(edit self, direction: Direction, column: Column) {
   @report(:budded(room, direction))
 }
 
-// Flows through open rooms to the goal, a room each moon, and stops early if the way closes.
+// Flows through open rooms to the goal, two in each moon, and stops early if the way closes. At one
+// a moon, a high summit would close before you could get back to it from the vent.
 pub fn World.travel(edit self, goal: RoomId) {
   claim if fails { identical(self, old self) }
 
@@ -193,20 +196,20 @@ pub fn World.travel(edit self, goal: RoomId) {
   if @step_toward(goal) is none { fail Refusal.out_of_reach(goal) }
   while @step_toward(goal) is some(room) {
     @enter(room)
+    if @step_toward(goal) is some(next) { @enter(next) }
     @pass_moon()
   }
 }
 
-fn World.step_toward(self, goal: RoomId) -> RoomId? {
-  (try passage.route(@mountain, @heat, @heat.here, goal)).get(1)
-}
+pub fn moons_to_travel(steps: Int) -> Int { steps.ceil_div(2) }
+
+fn World.step_toward(self, goal: RoomId) -> RoomId? { (try @route_to(goal)).get(1) }
 
 // The room that this one was budded from, provided that the vent can be reached from there without
 // coming through here. Otherwise it's the next room toward the vent.
 pub fn World.way_back(self) -> RoomId? {
   if @mountain.pillows[@heat.here].origin is :budded_from(parent)
-      and passage.route(@mountain, @heat, parent, @heat.vent) is some(rooms)
-      and not rooms.has(@heat.here) {
+      and @reaches_vent(parent, without: @heat.here) {
     return parent
   }
 
@@ -220,10 +223,10 @@ pub fn World.go_back(edit self) {
   @pass_moon()
 }
 
-// Of those that are equally high, it's the oldest, which is the one that the others were budded
-// from.
+// The highest room that you can get to. Of equals it's the oldest, which the others came from.
 pub fn World.highest_open_room(self) -> RoomId {
-  @heat.open_rooms().max_by(room => (@mountain.pillows[room].level, -room))
+  highest_first = @heat.open_rooms().sorted_by(room => (-@mountain.pillows[room].level, room))
+  highest_first.first_where(room => @route_to(room) is not none)
     else panic("the room that you're in is open")
 }
 
@@ -246,9 +249,12 @@ pub fn World.abandon(edit self, room: RoomId) {
 
 // Whether every passage from you to the vent goes through the room.
 pub fn World.depends_on(self, room: RoomId) -> Bool {
-  var without = copy @heat
-  _ = without.chill(room, full_warmth)
-  @is_fed() and passage.route(@mountain, without, @heat.here, @heat.vent) is none
+  @is_fed() and not @reaches_vent(@heat.here, without: room)
+}
+
+fn World.reaches_vent(self, start: RoomId, without: RoomId) -> Bool {
+  others = @heat.open_rooms().filter(room => room != without)
+  passage.route(@mountain, others, start, @heat.vent) is not none
 }
 
 // Gives up every open room for a new vent, in which you then lie spent for a year.

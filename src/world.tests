@@ -83,13 +83,13 @@ test "lava that goes over an edge falls until it rests on something" {
   expect world.mountain.pillows[world.heat.here].level == 1
 }
 
-test "a journey takes a moon for each room, and warms them all" {
+test "a journey takes a moon for every two rooms, and warms them all" {
   var world = World.new(0)
   world.walk([east, east, east])
   _ = world.events()
   world.travel(0)
-  expect world.events() == [:entered(2), :entered(1), :current_turned(:west), :entered(0)]
-    and world.moon == 6
+  expect world.events() == [:entered(2), :entered(1), :entered(0), :current_turned(:west)]
+    and world.moon == 5
   expect world.travel(0) fails :already_there
 }
 
@@ -98,10 +98,10 @@ test "a journey stops if the way closes ahead of you" {
   world.walk([east, east, east, east])
   world.wait((world.moons_left(1) else panic("the room is cooling")) - 1)
   world.travel(0)
-  expect world.heat.here == 3
+  expect world.heat.here == 2
   expect world.travel(0) fails :out_of_reach(0)
   expect world.travel(1) fails :cold_stone(1)
-  expect world.abandon(3) fails :no_way_back
+  expect world.abandon(2) fails :no_way_back
 }
 
 test "abandoning your room takes you back to where it was budded" {
@@ -247,4 +247,16 @@ test "the tubeworms starve when the warmth goes away from them" {
   world.crack()
   expect world.events().count(event => event == :starved(:tubeworms)) == 1
   expect world.life.stage(:tubeworms, world.moon) is none
+}
+
+test "you go back up a chute, even when it's the top's shortest way to the vent" (seed: u32) {
+  var world = World.new(seed)
+  world.climb_to(3)
+  top = world.heat.here
+  free_sides = Side.all.filter(side => world.neighbor(:toward(side)) is none)
+  side = free_sides.min_by(side => world.mountain.height(center.beside(side)))
+    else panic("a side is free")
+  world.go(:toward(side))
+  world.go_back()
+  expect world.heat.here == top
 }
