@@ -71,7 +71,7 @@ const crab = Lore {
   name: "the crab",
   early: "a white crab arrives, on foot, from the other side of the world. He knocks on you twice, listens, and moves in.",
   middle: "The crab climbs out of his own back, and stands beside himself, soft and appalled. Then he eats the old one, and is larger.",
-  late: "The crab has found another crab. They wave their furred arms at each other for a month.",
+  late: "The crab has found another crab. They wave their furred arms at each other for a whole moon.",
   gone: "The crab knocks on you once more, and walks off into the dark. He leaves many small sons, all knocking.",
   plea: "The crab stands in his doorway and raises both claws against you. He is the size of a bubble. He does not intend to move.",
   shaken: "The stone shifts over the crab. After a time he digs out on top of it, having known that it would.",

@@ -276,7 +276,7 @@ pub const rubble: List<Character> = [
   character(
     "Thunder's Bed",
     "where a great noise lay down",
-    "The silt hangs over it for a month, like smoke.",
+    "The silt hangs over it for a moon, like smoke.",
   ),
   character(
     "Orphanage",

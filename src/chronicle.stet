@@ -86,35 +86,40 @@ fn Chronicle.christen(self, choices: [Character], earlier: Int) -> (Text, Charac
 // The room's life so far, in a few sentences.
 pub fn Chronicle.history(self, id: RoomId) -> Text {
   room = @rooms[id]
-  year = words.year(room.born)
-  var sentences: List<Text> = [
-    match room.origin {
-      :first_vent => "It was there at the beginning."
-      :budded_from(parent) => "It was budded from {@name(parent)} in {year}."
-      :crack => "It came up through a crack in {year}."
-      :fallen_from(above) => "It fell from {@name(above)} in {year}."
-    },
-  ]
-
+  var sentences: List<Text> = [@beginning(room)]
   if room.returns > 0 { sentences.push("You came back to it {times(room.returns)}.") }
   for memory in room.memories { sentences.push(recall(memory)) }
   sentences.join(" ")
 }
 
-// The history cut down to what sets the room apart, for the closing passage.
-pub fn Chronicle.epitaph(self, id: RoomId) -> Text {
+// Only what sets the room apart, for the closing passage. Most rooms were simply budded and given
+// up, and to say so of each would make a ledger of it.
+pub fn Chronicle.distinctions(self, id: RoomId) -> List<Text> {
   room = @rooms[id]
-  made = match room.origin {
-    :first_vent => "Older than the years"
-    :budded_from(_) => "Made in {words.year(room.born)}"
-    :crack => "Forced through a crack in {words.year(room.born)}"
-    :fallen_from(above) => "Fallen from {@name(above)} in {words.year(room.born)}"
+  var sentences = List<Text>(), neighbors = List<Text>()
+  if room.origin is :crack | :fallen_from(_) { sentences.push(@beginning(room)) }
+  if room.returns > 0 { sentences.push("You came back to it {times(room.returns)}.") }
+  for memory in room.memories {
+    match memory.deed {
+      :abandoned => {}
+      :hosted(kind) => neighbors.push(lore(kind).name)
+      :sheared => sentences.push_unique("It bears a scar.")
+      :cooled | :buried(_) => sentences.push(recall(memory))
+    }
   }
 
-  var clauses: List<Text> = [made]
-  if room.returns > 0 { clauses.push("{times(room.returns)} returned to") }
-  for memory in room.memories { clauses.push(recall_briefly(memory)) }
-  "{words.listed(clauses)}."
+  if not neighbors.is_empty() { sentences.push("It knew {words.listed(neighbors)}.") }
+  sentences
+}
+
+fn Chronicle.beginning(self, room: Room) -> Text {
+  year = words.year(room.born)
+  match room.origin {
+    :first_vent => "It was there at the beginning."
+    :budded_from(parent) => "It was budded from {@name(parent)} in {year}."
+    :crack => "It came up through a crack in {year}."
+    :fallen_from(above) => "It fell from {@name(above)} in {year}."
+  }
 }
 
 fn times(n: Int) -> Text {
@@ -133,15 +138,5 @@ fn recall(memory: Memory) -> Text {
     :sheared => "Its side fell away in {year}."
     :hosted(kind) => "In {year}, {lore(kind).name} came to live by it."
     :buried(kind) => "It is the tomb of {lore(kind).name}."
-  }
-}
-
-fn recall_briefly(memory: Memory) -> Text {
-  match memory.deed {
-    :cooled => "left to the cold"
-    :abandoned => "given up"
-    :sheared => "scarred by a slide"
-    :hosted(kind) => "neighbor to {lore(kind).name}"
-    :buried(kind) => "laid over {lore(kind).name}"
   }
 }

@@ -29,3 +29,12 @@ test "no two rooms have the same name, even when the names run out" {
   rooms = chronicle_of(edit world, each(0, 7, u32.max_value())).rooms
   expect Set.of(rooms.map(room => room.name)).size == world.mountain.pillows.size
 }
+
+test "the closing passage keeps only what sets a room apart" {
+  var world = World.new(0)
+  world.go(:toward(:east))
+  world.abandon(1)
+  chronicle = chronicle_of(edit world, 0)
+  expect chronicle.distinctions(0) == ["You came back to it once.", "It knew the tubeworms."]
+  expect chronicle.distinctions(1).is_empty()
+}

@@ -37,9 +37,7 @@ pub fn closing_passage(world: World, chronicle: Chronicle) -> List<Text> {
 
   [the_air, arrival(sea.crossings(world.moon)), touchdown, folding]
     + foundations(world, chronicle)
-    + [
-      "{capitalized(counted(chronicle.rooms.size, "room"))}, and not one could have been left out.",
-    ]
+    + ["{capitalized(counted(chronicle.rooms.size, "room"))}, and she stands on them all."]
     + fates(world)
     + last_words
 }
@@ -92,6 +90,8 @@ fn foundations(world: World, chronicle: Chronicle) -> List<Text> {
 
 fn remembrance(world: World, chronicle: Chronicle, id: RoomId) -> Text {
   room = chronicle.rooms[id]
-  is_lit = world.heat.is_open(id) and id != world.heat.here
-  "{capitalized(room.name)}, {room.character.elegy}. {chronicle.epitaph(id)}{if is_lit { " There is fire in it yet." } else { "" }}"
+  var sentences: List<Text> = ["{capitalized(room.name)}, {room.character.elegy}."]
+  sentences.append(chronicle.distinctions(id))
+  if world.heat.is_open(id) and id != world.heat.here { sentences.push("There is fire in it yet.") }
+  sentences.join(" ")
 }

@@ -71,7 +71,7 @@ test "a creature is buried only when you say so, and it's remembered to the end"
     else panic("they have come")
   expect game.say(way.word())
     .contains("free in forty-five moons. You can build elsewhere, or WAIT, or BURY")
-  expect game.say("look {way.word()}").contains("of the Hearth, you find the tubeworms.")
+  expect game.say("look {way.word()}").contains("of the Hearth is the home of the tubeworms.")
   expect game.say("bury up") == "No one lives in your way there."
   expect game.say("bury {each(way.word(), "the worms")}").contains("It is very quick.")
   expect game.say("look").contains("It is the tomb of the tubeworms.")

@@ -1,5 +1,5 @@
 // What the creatures know. Each kind has a subject, and its kin keep that up after it has gone.
-import ./event { Moon }
+import ./event { Moon, moons_per_year }
 import ./life { Kind, Life }
 import ./place { Side }
 import ./sea { Sea }
@@ -22,18 +22,19 @@ table subject_of(kind: Kind) -> Subject {
   :lanternfish or :turtle => :bird
 }
 
-// The newest arrival who knows the subject, and who hasn't been buried or starved.
-pub fn teller(life: Life, subject: Subject) -> Kind? {
+// Those who know the subject take a year each at telling it, unless they were buried or starved.
+pub fn teller(life: Life, subject: Subject, moon: Moon) -> Kind? {
   claim if result is some(kind) {
     life.creatures.get(kind) is some(creature) and creature.doom is none
   }
 
-  var newest: Kind? = none
-  for kind, creature in life.creatures {
-    if subject_of(kind) == subject and creature.doom is none { newest = kind }
-  }
-
-  newest
+  tellers = Kind.all.filter(
+    kind => subject_of(kind) == subject
+      and life.creatures.get(kind) is some(creature)
+      and creature.doom is none
+  )
+  if tellers.is_empty() { return none }
+  tellers[moon / moons_per_year % tellers.size]
 }
 
 pub fn of_currents(waters: Sea, moon: Moon) -> Tidings {

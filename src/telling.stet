@@ -1,13 +1,13 @@
 // Puts the world's events into words.
 import ./bestiary { lore }
 import ./chronicle { Chronicle }
-import ./event { Entry, Refusal, Slide }
+import ./event { Entry, Refusal, Slide, moons_per_year }
 import ./mountain { RoomId }
 import ./place { Direction }
 import ./sea
 import ./view
 import ./voices
-import ./words { capitalized }
+import ./words { capitalized, in_turn }
 import ./world { World }
 
 pub const opening: List<Text> = [
@@ -82,8 +82,6 @@ const crossings: List<Text> = [
   "The bird comes round the world again. There is nowhere, and she goes on.",
 ]
 
-fn in_turn(choices: [Text], turn: Size) -> Str { choices[turn % choices.size] }
-
 pub fn stillness(world: World) -> Text { in_turn(stillnesses, world.moon) }
 
 // Tells one command's events. `world` and `chronicle` are as they stand after all of them.
@@ -124,6 +122,9 @@ fn tell_entry(world: World, chronicle: Chronicle, entry: Entry) -> List<Text> {
       "You find it, and force it, and come up into a new vent.",
       birth(chronicle, room),
       "It has taken all you had. For a year you can only lie there, and fill.",
+    ]
+    :current_turned(side) if entry.moon >= 2 * moons_per_year => [
+      "The cold comes round to the {side.name}.",
     ]
     :current_turned(side) => [
       "The cold current turns, and comes from the {side.name}. Rooms that are bare on that side will close the sooner.",

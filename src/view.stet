@@ -191,6 +191,6 @@ pub fn creature(world: World, chronicle: Chronicle, kind: Kind) -> Text? {
       "The towers are empty. Nothing is left of {lore(kind).name} to look at."
     none => "You laid stone on {lore(kind).name}, and it is there still."
     some(:gone) => "Only the kin of {lore(kind).name} are left, and they live all over you."
-    some(stage) => "{address(world, chronicle, kind, world.heat.here)}, you find {lore(kind).name}. {lore(kind).of(stage)}"
+    some(stage) => "{address(world, chronicle, kind, world.heat.here)} is the home of {lore(kind).name}. You think of what last happened there. {lore(kind).of(stage)}"
   }
 }

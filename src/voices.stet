@@ -1,6 +1,6 @@
 // The creatures' news, in their own words.
 import ./chronicle { Chronicle }
-import ./event { Moon }
+import ./event { Moon, moons_per_year }
 import ./life { Kind }
 import ./news { News }
 import ./words { counted }
@@ -23,6 +23,14 @@ table voice_of_kin(kind: Kind) -> Str {
   :sponge      => "Word goes from sponge to sponge along your slopes."
   :turtle      => "The turtle swims by, and slows."
 }
+
+const counsels: List<Text> = [
+  "Put stone on that side of what you love.",
+  "It has been under the ice, and it is hungry.",
+  "Whatever is bare that way will not keep.",
+  "It is the same water that passed a thousand years ago. It will be surprised at you.",
+  "Go back oftener, while it blows.",
+]
 
 // One for each of her crossings.
 const sightings: List<Text> = [
@@ -50,11 +58,19 @@ pub fn speak(world: World, chronicle: Chronicle, item: News, moon: Moon) -> Text
   is_kin = world.life.creatures[item.teller].arrived + item.teller.lifespan <= moon
   speaker = if is_kin { voice_of_kin(item.teller) } else { voice(item.teller) }
   speech = match item.tidings {
-    :current_will_turn(side, due) => "In {counted(due - moon, "moon")} the cold will come from the {side.name}. Put stone on that side of what you love."
-    :rock_is_weak(fault) => "The {fault.side.name} face of {chronicle.name(fault.room)} is rotten. It will slide in {counted(fault.due - moon, "moon")}, unless you lay a pillow at its foot."
+    :current_will_turn(side, due) => "In {counted(due - moon, "moon")} the cold will come from the {side.name}. {words.in_turn(counsels, due / moons_per_year)}"
+    :rock_is_weak(fault) => {
+      face = "{fault.side.name} face of {chronicle.name(fault.room)}"
+      time = counted(fault.due - moon, "moon")
+      if world.heat.is_open(fault.room) {
+        "The {face} is rotten. In {time} it will slide, and let the sea in, unless you lay a pillow at its foot."
+      } else {
+        "The {face} means to go in {time}. It is cold already, and you may as well let it."
+      }
+    }
     :rock_is_sound => "It will all stand, for now."
     :bird_is_awaited => "Something goes over, they say, late in every year. We will watch for it."
-    :bird_was_seen(year) => sightings.get(year) else late_sightings[year % late_sightings.size]
+    :bird_was_seen(year) => sightings.get(year) else words.in_turn(late_sightings, year)
   }
 
   "{speaker} \"{speech}\""

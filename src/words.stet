@@ -58,6 +58,9 @@ pub fn capitalized(text: Str) -> Text {
   "{first.upper_ascii()}{text[first.size..]}"
 }
 
+// Goes round the choices, so that the same words aren't used twice running.
+pub fn in_turn(choices: [Text], turn: Size) -> Str { choices[turn % choices.size] }
+
 // As in "a, b and c".
 pub fn listed(items: [Text]) -> Text {
   if items.size < 2 { return items.join("") }

@@ -301,7 +301,7 @@ pub fn World.pass_moon(edit self) {
 
 // What you'd hear if you asked, or none if there's nobody to tell you.
 pub fn World.news_of(self, subject: Subject) -> News? {
-  teller = try news.teller(@life, subject)
+  teller = try news.teller(@life, subject, @moon)
   tidings = match subject {
     :currents => news.of_currents(@sea, @moon)
     :bird => news.of_bird(@moon)
