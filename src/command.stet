@@ -13,6 +13,7 @@ pub type Command =
   | crack
   | look(Target)
   | listen
+  | map
   | rooms
   | help
   | quit
@@ -34,6 +35,7 @@ pub fn parse(line: Str) -> Command {
     "back" | "b" | "return" => :back
     "wait" | "z" => :wait
     "crack" => :crack
+    "map" | "m" => :map
     "rooms" | "passage" | "p" => :rooms
     "help" | "h" | "?" => :help
     "quit" | "q" | "exit" => :quit

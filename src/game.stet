@@ -1,4 +1,5 @@
 // One sitting: takes each line that's typed, and returns the paragraphs that answer it.
+import ./chart
 import ./chronicle { Chronicle }
 import ./command { Command, Target }
 import ./ending
@@ -60,6 +61,7 @@ fn Game.obey(edit self, order: Command) -> List<Text> {
     }
     :look(target) => return @look(target)
     :listen => return @listen()
+    :map => return chart.draw(@world)
     :rooms => return view.open_rooms(@world, @chronicle)
     :help => return telling.help
     :blank => return []

@@ -97,3 +97,15 @@ test "when you're below your highest room, you're told how long it has" {
   expect game.say("e, a, u, d").contains("The way to the TOP closes in seven moons.")
   expect not game.say("top").contains("TOP")
 }
+
+test "the map shows heights, open rooms and creatures" {
+  var game = Game.new(0)
+  rows = game.say("e, a, u, e, a, n, a, n, a, u, e, b, map").lines()
+  expect rows[3..8] == [
+    "  .   .   .c  2   .   .   .",
+    "  .   .   .w  3@  3*  .   .",
+    "  .   .   .l  .   .   .   .                    (@@)(**)",
+    "  .   .   .   .   .   .   .                    (**)(##)",
+    "  .   .   .   .   .   .   .        ________ w  (^^)(##)________",
+  ]
+}

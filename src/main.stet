@@ -14,12 +14,16 @@ data Options {
 
 Options is cli.Cli { seed as "--seed N" }
 
+// An indented paragraph is a drawing, and is left as it is.
+fn rows(paragraph: Str) -> List<Text> {
+  if paragraph.starts_with(" ") { return paragraph.lines().map(row => "{row}") }
+  wrapping.at_spaces(paragraph, page_width, word => F64(word.char_count()))
+}
+
 fn print(paragraphs: [Text]) {
   for paragraph in paragraphs {
     Console.print("")
-    for row in wrapping.at_spaces(paragraph, page_width, word => F64(word.char_count())) {
-      Console.print(row)
-    }
+    for row in rows(paragraph) { Console.print(row) }
   }
 
   if not paragraphs.is_empty() { Console.print("") }

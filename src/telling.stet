@@ -42,6 +42,7 @@ pub const help: List<Text> = [
     These take no time:
     - LOOK (L), LOOK EAST, LOOK and a name: see a room or a creature
     - LISTEN: ask the creatures for their news
+    - MAP (M): see the shape of what you have made
     - PASSAGE (P): list the open rooms, and how long each has
     - HELP, QUIT
     """,
