@@ -46,3 +46,4 @@ pub type Refusal =
   | no_way_back
   | is_vent
   | is_passage(RoomId)
+  | passage_is_failing(RoomId)

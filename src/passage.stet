@@ -12,13 +12,28 @@ fn are_joined(mountain: Mountain, a: RoomId, b: RoomId) -> Bool {
 
 // Returns a shortest chain of open rooms from `start` to `goal`, including both.
 pub fn route(mountain: Mountain, open: [RoomId], start: RoomId, goal: RoomId) -> List<RoomId>? {
+  claim if result is some(rooms) {
+    rooms.first() == start
+      and rooms.last() == goal
+      and every room in rooms { open.has(room) }
+      and every at in 1..rooms.size { is_step(mountain, rooms[at - 1], rooms[at]) }
+  }
+
   if not open.has(goal) { return none }
 
   // The search spreads from the goal, so that each room learns its next step toward it.
   var next_step = Map.of_pairs([(goal, goal)]), frontier = Deque<RoomId>()
   frontier.push_back(goal)
   while frontier.pop_front() is some(room) {
+    invariant leads_on(mountain, open, next_step, goal) and next_step.has(goal)
+    invariant every waiting in frontier { next_step.has(waiting) }
+
     for other in open {
+      invariant leads_on(mountain, open, next_step, goal)
+        and next_step.has(goal)
+        and next_step.has(room)
+      invariant every waiting in frontier { next_step.has(waiting) }
+
       if not next_step.has(other) and are_joined(mountain, room, other) {
         next_step[other] = room
         frontier.push_back(other)
@@ -28,9 +43,39 @@ pub fn route(mountain: Mountain, open: [RoomId], start: RoomId, goal: RoomId) ->
 
   var rooms: List<RoomId> = [start], at = start
   while at != goal {
+    invariant rooms.first() == start and rooms.last() == at
+    invariant every room in rooms { room == at or open.has(room) }
+    invariant every step in 1..rooms.size { is_step(mountain, rooms[step - 1], rooms[step]) }
+
     at = try next_step.get(at)
     rooms.push(at)
   }
 
   rooms
+}
+
+// One step of a passage: into a room that shares a face, or along the way that a room was budded.
+spec fn is_step(mountain: Mountain, from: RoomId, to: RoomId) -> Bool {
+  one = mountain.pillows.get(from) else return false
+  other = mountain.pillows.get(to) else return false
+  gap(one.column.east, other.column.east)
+        + gap(one.column.north, other.column.north)
+        + gap(one.level, other.level)
+      == 1
+    or one.origin == :budded_from(to)
+    or other.origin == :budded_from(from)
+}
+
+spec fn gap(a: Int, b: Int) -> Int { max(a - b, b - a) }
+
+// Every room that the search has reached is open, and one step from another that it has reached.
+spec fn leads_on(
+  mountain: Mountain,
+  open: [RoomId],
+  next_step: Map<RoomId, RoomId>,
+  goal: RoomId,
+) -> Bool {
+  every room, next in next_step {
+    open.has(room) and next_step.has(next) and (room == goal or is_step(mountain, room, next))
+  }
 }

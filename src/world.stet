@@ -209,7 +209,7 @@ fn World.step_toward(self, goal: RoomId) -> RoomId? { (try @route_to(goal)).get(
 // coming through here. Otherwise it's the next room toward the vent.
 pub fn World.way_back(self) -> RoomId? {
   if @mountain.pillows[@heat.here].origin is :budded_from(parent)
-      and @reaches_vent(parent, without: @heat.here) {
+      and @route_to_vent(parent, without: @heat.here) is not none {
     return parent
   }
 
@@ -230,31 +230,38 @@ pub fn World.highest_open_room(self) -> RoomId {
     else panic("the room that you're in is open")
 }
 
-// Lets a room go cold at once. If you're in it, you draw back first. It never cuts you off.
+// Lets a room go cold at once. If you're in it, you draw back first. It's refused if it would
+// cost you a passage that you could otherwise keep.
 pub fn World.abandon(edit self, room: RoomId) {
   claim if fails { identical(self, old self) } else { not @heat.is_open(room) }
 
   if not @heat.is_open(room) { fail Refusal.cold_stone(room) }
   if room == @heat.vent { fail Refusal.is_vent }
-  if room == @heat.here {
-    @enter(@way_back() else fail Refusal.no_way_back)
-  } else if @depends_on(room) {
-    fail Refusal.is_passage(room)
+  refuge = if room == @heat.here { @way_back() else fail Refusal.no_way_back } else { @heat.here }
+  if @passage() is some(current) {
+    remaining = @route_to_vent(refuge, without: room) else fail Refusal.is_passage(room)
+    if @can_be_warmed(current, delay: 0) and not @can_be_warmed(remaining, delay: 1) {
+      fail Refusal.passage_is_failing(room)
+    }
   }
 
+  if refuge != @heat.here { @enter(refuge) }
   _ = @heat.chill(room, full_warmth)
   @report(:abandoned(room))
   @pass_moon()
 }
 
-// Whether every passage from you to the vent goes through the room.
-pub fn World.depends_on(self, room: RoomId) -> Bool {
-  @is_fed() and not @reaches_vent(@heat.here, without: room)
+// Whether you'd get to each room of the route before it closed, if you set out after `delay` moons.
+fn World.can_be_warmed(self, route: [RoomId], delay: Int) -> Bool {
+  for steps, room in route {
+    if @moons_left(room) is some(moons) and moons < delay + moons_to_travel(steps) { return false }
+  }
+
+  true
 }
 
-fn World.reaches_vent(self, start: RoomId, without: RoomId) -> Bool {
-  others = @heat.open_rooms().filter(room => room != without)
-  passage.route(@mountain, others, start, @heat.vent) is not none
+fn World.route_to_vent(self, start: RoomId, without: RoomId) -> List<RoomId>? {
+  passage.route(@mountain, @heat.open_rooms().filter(room => room != without), start, @heat.vent)
 }
 
 // Gives up every open room for a new vent, in which you then lie spent for a year.
