@@ -109,3 +109,8 @@ test "the map shows heights, open rooms and creatures" {
     "  .   .   .   .   .   .   .        ________ w  (^^)(##)________",
   ]
 }
+
+test "when cold stone roofs you in, you're told of the crack" {
+  var game = Game.new(0)
+  expect game.say("e, a, u, a").contains("Stone roofs you here. Work your way round it, or CRACK")
+}

@@ -9,7 +9,7 @@ const page_width = 76.0
 
 // A text adventure in which you are lava, raising an island for a bird.
 data Options {
-  seed: u32?,  // play the same sea again; it's chosen at random otherwise
+  seed: u32?,  // choose the sea, which is otherwise chosen at random
 }
 
 Options is cli.Cli { seed as "--seed N" }

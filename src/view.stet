@@ -72,7 +72,10 @@ fn ground(world: World, column: Column) -> Text {
 
 pub fn footing(world: World) -> Text {
   room = world.heat.here
-  if world.way(:up) is :room(_) { return "" }
+  if world.way(:up) is :room(_) {
+    return "Stone roofs you here. Work your way round it, or CRACK a new way up."
+  }
+
   if world.can_bear_another(room) { return "Cold stone shoulders you, and you could rise." }
   needed = shoulders_needed(world.mountain.pillows[room].level)
   "To rise, you need cold stone on {counted(needed, "side")}, and have it on {match world.shoulders(room) { 0 => "none"; n => words.number(n) }}."
