@@ -16,3 +16,22 @@
 5. Creatures live their lives whether I visit or not, and none is buried unless I say so.
 6. The news that creatures bring me is true.
 7. When I break into the air the bird lands, and the closing passage tells of every room.
+
+## Other rules that a player would notice
+- A pillow budded over an edge falls to the top of the next column. It stays joined to the room that
+  it came from by a chute, which counts as passage. Open rooms that share a face are joined too.
+- A room has 60 warmth when you leave it. Each moon it loses 2, 1 more for each side that's bare to
+  the sea, and 2 more if one of those faces the current. Your room and the vent lose none.
+- A journey covers two rooms in a moon, and stops if the way closes. A refusal takes no time.
+- You can't abandon the vent, or a room without which you'd lose a passage that you could still keep.
+- The current turns in the sixth moon of each year, and the bird crosses in the eleventh.
+- Every nine moons a steep face of the summit or its flanks may weaken. It slides seven moons later,
+  unless a pillow is laid at its foot. The rubble is a cold room with a name, and the room that it
+  fell from, if it's open, is left with at most half its warmth.
+- A crack opens on the summit's tallest unfinished flank, or on the summit once all four are level
+  with it. You may ask for one at any time.
+- Slides and cracks bury nobody. Whoever lives there ends up on top.
+- Every creature leaves in time, so waiting always frees its place. Its kin keep up its news.
+- The octopus and the turtle come when the summit reaches their depth, and take the ledge that you'd
+  build on next. The tubeworms starve if no open room is in or beside their column.
+- The game ends at `quit`, at the end of the input, or when the bird lands.

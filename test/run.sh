@@ -2,5 +2,29 @@
 # Plays the built program, $PROGRAM. It runs in an empty folder.
 set -e
 
-"$PROGRAM" < /dev/null > out
-grep -q 'SOMEWHERE FOR THE BIRD' out
+# The text is wrapped, so a phrase is looked for with the line breaks taken out.
+expect_text() {
+  tr '\n' ' ' < out | grep -qF -- "$1" || { echo "expected '$1', but it ended:"; tail out; exit 1; }
+}
+
+# The README's walkthrough, which spares everyone.
+printf '%s\n' e a u e a n a n a u e a n a u e a vent top s a s a s a s a z z z vent top \
+  n a u e a n a s a u e a s a vent top w a n a u | "$PROGRAM" --seed 0 > out
+expect_text 'The eggs open.'
+expect_text 'Thirty rooms, and she stands on them all.'
+expect_text 'THE END'
+
+# Thousands of years of dithering, a huge line and bytes that aren't text can't spoil the island.
+{
+  awk 'BEGIN {
+    count = split("n e s w d a b z z vent top look map listen passage xyzzy", commands, " ")
+    for (line = 0; line < 50000; line++) print commands[1 + int(rand() * count)]
+  }'
+  head -c 5000000 /dev/zero | tr '\0' x
+  printf '\n\377\376\n'
+  yes wait | head -n 50000
+  yes crack | head -n 50
+} > in
+"$PROGRAM" --seed 1 < in > all
+tail -n 5 all > out
+expect_text 'THE END'
