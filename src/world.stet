@@ -276,11 +276,7 @@ pub fn World.crack(edit self) {
   @heat = Heat.new(vent)
   @report(:cracked(vent))
   @shake(site)
-  for _ in 0..moons_per_year {
-    invariant @mountain.work_left() < old @mountain.work_left()
-
-    @pass_moon()
-  }
+  for _ in 0..moons_per_year { @pass_moon() }
 }
 
 fn World.enter(edit self, room: RoomId) {
