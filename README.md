@@ -43,9 +43,9 @@ tested, and so is the reading of what you type and the wording of the answers.
   real chain of open rooms. That it finds one whenever there is one is only tested.
 - Until you reach the air, a crack is never refused, and it leaves you in the vent. Each crack brings
   the air nearer and nothing sets it back, so at most 175 finish the island from any position.
-- Only `bury` buries a creature, and a direction is refused if a creature lives where you'd bud. No
-  creature's home or date of arrival ever changes, and none that was buried or starved comes back or
-  brings news.
+- Only `bury` buries a creature, and a direction is refused if a creature lives where you'd bud.
+  Working out who lives there is only tested. No creature's home or date of arrival ever changes, and
+  none that was buried or starved comes back or brings news.
 - The closing passage has a paragraph for every room. That the paragraph names the room, and that
   the passage is printed when you reach the air, are only tested.
 

@@ -55,7 +55,7 @@ pub fn route(mountain: Mountain, open: [RoomId], start: RoomId, goal: RoomId) ->
 }
 
 // One step of a passage: into a room that shares a face, or along the way that a room was budded.
-spec fn is_step(mountain: Mountain, from: RoomId, to: RoomId) -> Bool {
+pub spec fn is_step(mountain: Mountain, from: RoomId, to: RoomId) -> Bool {
   one = mountain.pillows.get(from) else return false
   other = mountain.pillows.get(to) else return false
   gap(one.column.east, other.column.east)

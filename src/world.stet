@@ -91,7 +91,16 @@ pub fn World.way(self, direction: Direction) -> Way {
 }
 
 // The open rooms from you to the vent, or none if you're cut off.
-pub fn World.passage(self) -> List<RoomId>? { @route_to(@heat.vent) }
+pub fn World.passage(self) -> List<RoomId>? {
+  claim if result is some(rooms) {
+    rooms.first() == @heat.here
+      and rooms.last() == @heat.vent
+      and every room in rooms { @heat.warmth.has(room) }
+      and every at in 1..rooms.size { passage.is_step(@mountain, rooms[at - 1], rooms[at]) }
+  }
+
+  @route_to(@heat.vent)
+}
 
 pub fn World.route_to(self, goal: RoomId) -> List<RoomId>? {
   passage.route(@mountain, @heat.open_rooms(), @heat.here, goal)
@@ -304,6 +313,10 @@ pub fn World.pass_moon(edit self) {
 
 // What you'd hear if you asked, or none if there's nobody to tell you.
 pub fn World.news_of(self, subject: Subject) -> News? {
+  claim if result is some(item) {
+    @life.creatures.get(item.teller) is some(creature) and creature.doom is none
+  }
+
   teller = try news.teller(@life, subject, @moon)
   tidings = match subject {
     :currents => news.of_currents(@sea, @moon)
