@@ -6,6 +6,7 @@ import ./mountain { Mountain, RoomId }
 import ./news { News, Subject }
 import ./passage
 import ./place { Column, Direction, Side, shoulders_needed }
+import ./promises { buries_nobody, keeps_cold, keeps_lives, keeps_stone, opens_nothing }
 import ./sea { Sea }
 import ./slopes { Fault }
 
@@ -34,39 +35,6 @@ pub type World {
   claim every method except [bury] { buries_nobody(old self, self) }
   // Nothing that you or the world can do sets the island back.
   claim every method { @mountain.work_left() <= old @mountain.work_left() }
-
-// No pillow is moved or taken away.
-pub spec fn keeps_stone(before: World, after: World) -> Bool {
-  before.mountain.pillows.size <= after.mountain.pillows.size
-    and every room, pillow in before.mountain.pillows { after.mountain.pillows[room] == pillow }
-}
-
-// Stone that has gone cold stays cold.
-pub spec fn keeps_cold(before: World, after: World) -> Bool {
-  every room, _ in after.heat.warmth {
-    before.heat.warmth.has(room) or room >= before.mountain.pillows.size
-  }
-}
-
-spec fn opens_nothing(before: World, after: World) -> Bool {
-  every room, _ in after.heat.warmth { before.heat.warmth.has(room) }
-}
-
-// No creature is removed, moved, set back in its life or raised from the dead.
-spec fn keeps_lives(before: World, after: World) -> Bool {
-  every kind, was in before.life.creatures {
-    after.life.creatures.get(kind) is some(now)
-      and now.home == was.home
-      and now.arrived == was.arrived
-      and (was.doom is none or now.doom == was.doom)
-  }
-}
-
-spec fn buries_nobody(before: World, after: World) -> Bool {
-  every kind, now in after.life.creatures {
-    now.doom != :buried or (before.life.creatures.get(kind) is some(was) and was.doom == :buried)
-  }
-}
 
 // What you'd meet if you went in some direction.
 pub type Way = room(RoomId) | water(Column) | seafloor
