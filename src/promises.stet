@@ -1,5 +1,7 @@
 // The rules of NOTES.md, in the terms that claims use. They're written apart from the code that
 // they judge, with their own numbers, so that one slip can't change both.
+import ./mountain { RoomId }
+import ./place { Direction }
 import ./world { World }
 
 // No pillow is moved or taken away.
@@ -33,4 +35,32 @@ pub spec fn buries_nobody(before: World, after: World) -> Bool {
   every kind, now in after.life.creatures {
     now.doom != :buried or (before.life.creatures.get(kind) is some(was) and was.doom == :buried)
   }
+}
+
+// You can bud while you're fed, but upward only with cold stone on one side at the seafloor, on two
+// at the next two levels, and on three after that.
+pub spec fn may_bud(world: World, direction: Direction) -> Bool {
+  level = world.mountain.pillows[world.heat.here].level
+  needed = if level == 0 { 1 } else if level <= 2 { 2 } else { 3 }
+  world.is_fed() and (direction != :up or cold_sides(world, world.heat.here) >= needed)
+}
+
+spec fn cold_sides(world: World, room: RoomId) -> Int {
+  cold_side(world, room, east: 0, north: 1)
+    + cold_side(world, room, east: 1, north: 0)
+    + cold_side(world, room, east: 0, north: -1)
+    + cold_side(world, room, east: -1, north: 0)
+}
+
+// It's 1 if there's cold stone level with the room and this far from it, and otherwise 0.
+spec fn cold_side(world: World, room: RoomId, east: Int, north: Int) -> Int {
+  own = world.mountain.pillows[room]
+  is_cold = any other, pillow in world.mountain.pillows {
+    pillow.level == own.level
+      and pillow.column.east == own.column.east + east
+      and pillow.column.north == own.column.north + north
+      and not world.heat.warmth.has(other)
+  }
+
+  if is_cold { 1 } else { 0 }
 }

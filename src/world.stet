@@ -6,7 +6,7 @@ import ./mountain { Mountain, RoomId }
 import ./news { News, Subject }
 import ./passage
 import ./place { Column, Direction, Side, shoulders_needed }
-import ./promises { buries_nobody, keeps_cold, keeps_lives, keeps_stone, opens_nothing }
+import ./promises { buries_nobody, keeps_cold, keeps_lives, keeps_stone, may_bud, opens_nothing }
 import ./sea { Sea }
 import ./slopes { Fault }
 
@@ -121,6 +121,9 @@ pub fn World.go(edit self, direction: Direction) {
   claim if fails { identical(self, old self) }
   claim (old self).is_fed() or opens_nothing(old self, self)
   claim if (old self).neighbor(direction) is not none { fails }
+  claim if (old self).way(direction) is :water(_) and (old self).neighbor(direction) is none {
+    succeeds == may_bud(old self, direction)
+  }
 
   match @way(direction) {
     :room(room) => {
@@ -141,7 +144,7 @@ pub fn World.go(edit self, direction: Direction) {
 // Buds over whoever lives that way.
 pub fn World.bury(edit self, direction: Direction) {
   claim if fails { identical(self, old self) }
-  claim if succeeds { (old self).is_fed() }
+  claim succeeds == ((old self).neighbor(direction) is not none and may_bud(old self, direction))
 
   :water(column) = @way(direction) else fail Refusal.nobody_there
   kind = @resident(column) else fail Refusal.nobody_there
@@ -153,11 +156,15 @@ pub fn World.bury(edit self, direction: Direction) {
 }
 
 fn World.check_can_bud(self, direction: Direction) {
+  claim succeeds == may_bud(self, direction)
+
   if not @is_fed() { fail Refusal.no_passage }
   if direction == :up and not @can_bear_another(@heat.here) { fail Refusal.unshouldered }
 }
 
 fn World.bud(edit self, direction: Direction, column: Column) {
+  proved require may_bud(self, direction) and @way(direction) == :water(column)
+
   room = @mountain.lay(column, :budded_from(@heat.here))
   @heat.fill(room)
   @report(:budded(room, direction))

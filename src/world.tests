@@ -73,6 +73,30 @@ test "only cold stone is a shoulder to rise on" {
   expect world.mountain.height(center) == 2
 }
 
+// You're in the vent, at the top of a tower that has others as tall on some of its sides.
+fn shouldered_tower(level: Size, sides: [Side]) -> World {
+  var mountain = Mountain.new(), top: RoomId = 0
+  for _ in 0..level { top = mountain.lay(center, :crack) }
+  for side in sides {
+    for _ in 0..=level { _ = mountain.lay(center.beside(side), :crack) }
+  }
+
+  World { sea: Sea { seed: 0 }, mountain, heat: Heat.new(top) }
+}
+
+test "rising takes one cold side at the seafloor, two at the next two levels, and then three" {
+  level = each(0..6)
+  needed = [1, 2, 2, 3, 3, 3][level]
+  sides = Side.all.filter(_ => each(true, false))
+  var world = shouldered_tower(level, sides)
+  if sides.size < needed {
+    expect world.go(:up) fails :unshouldered
+  } else {
+    world.go(:up)
+    expect world.mountain.pillows[world.heat.here].level == level + 1
+  }
+}
+
 test "lava that goes over an edge falls until it rests on something" {
   var world = World.new(0)
   world.walk([east, west])
