@@ -2,6 +2,7 @@
 import ./event { Moon }
 import ./mountain { Mountain }
 import ./place { Column }
+import ./promises { lives_in }
 import ./sea { Sea }
 
 // Where a creature settles: on the summit's lowest flank, off one of its corners, or on the very
@@ -27,6 +28,17 @@ pub type Doom = buried | starved
 pub data Creature { home: Column, arrived: Moon, doom: Doom? = none }
 
 pub type Life { pub readonly creatures: Map<Kind, Creature> = Map() }
+  // Two creatures never live in one column at the same time, so a pillow can bury only one.
+  claim every kind, creature in @creatures {
+    every other, neighbor in @creatures {
+      other == kind
+        or creature.home != neighbor.home
+        or creature.doom is not none
+        or neighbor.doom is not none
+        or creature.arrived + kind.lifespan <= neighbor.arrived
+        or neighbor.arrived + other.lifespan <= creature.arrived
+    }
+  }
 
 pub fn Life.new() -> Life { Life {} }
 
@@ -48,6 +60,8 @@ pub fn Life.moons_to_stay(self, kind: Kind, moon: Moon) -> Int {
 }
 
 pub fn Life.resident(self, column: Column, moon: Moon) -> Kind? {
+  claim every kind: Kind { (result == kind) == lives_in(self, kind, column, moon) }
+
   for kind, creature in @creatures {
     if creature.home == column and @is_at_home(kind, moon) { return kind }
   }
@@ -57,10 +71,12 @@ pub fn Life.resident(self, column: Column, moon: Moon) -> Kind? {
 
 // Returns true if the creature arrived in this moon.
 pub fn Life.settle(edit self, kind: Kind, sea: Sea, mountain: Mountain, moon: Moon) -> Bool {
+  proved require every _, creature in @creatures { creature.arrived <= moon }
   claim if result {
     not (old @creatures).has(kind)
       and @creatures.get(kind) is some(creature)
       and creature.doom is none
+      and creature.arrived == moon
   } else {
     identical(self, old self)
   }

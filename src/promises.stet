@@ -1,7 +1,9 @@
 // The rules of NOTES.md, in the terms that claims use. They're written apart from the code that
 // they judge, with their own numbers, so that one slip can't change both.
+import ./event { Moon }
+import ./life { Kind, Life }
 import ./mountain { RoomId }
-import ./place { Direction }
+import ./place { Column, Direction }
 import ./world { World }
 
 // No pillow is moved or taken away.
@@ -35,6 +37,29 @@ pub spec fn buries_nobody(before: World, after: World) -> Bool {
   every kind, now in after.life.creatures {
     now.doom != :buried or (before.life.creatures.get(kind) is some(was) and was.doom == :buried)
   }
+}
+
+pub spec fn is_buried(world: World, kind: Kind) -> Bool {
+  world.life.creatures.get(kind) is some(creature) and creature.doom == :buried
+}
+
+pub spec fn lives_in(life: Life, kind: Kind, column: Column, moon: Moon) -> Bool {
+  life.creatures.get(kind) is some(creature)
+    and creature.home == column
+    and creature.doom is none
+    and creature.arrived <= moon < creature.arrived + kind.lifespan
+}
+
+// The first new pillow was budded in this column, and it buried whoever lived there and nobody
+// else.
+pub spec fn buds_over(before: World, after: World, column: Column) -> Bool {
+  after.mountain.pillows.get(before.mountain.pillows.size) is some(pillow)
+    and pillow.column == column
+    and pillow.origin == :budded_from(before.heat.here)
+    and every kind: Kind {
+      is_buried(after, kind)
+        == (is_buried(before, kind) or lives_in(before.life, kind, column, before.moon))
+    }
 }
 
 // You can bud while you're fed, but upward only with cold stone on one side at the seafloor, on two

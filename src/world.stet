@@ -6,7 +6,9 @@ import ./mountain { Mountain, RoomId }
 import ./news { News, Subject }
 import ./passage
 import ./place { Column, Direction, Side, shoulders_needed }
-import ./promises { buries_nobody, keeps_cold, keeps_lives, keeps_stone, may_bud, opens_nothing }
+import ./promises {
+  buds_over, buries_nobody, keeps_cold, keeps_lives, keeps_stone, may_bud, opens_nothing,
+}
 import ./sea { Sea }
 import ./slopes { Fault }
 
@@ -29,6 +31,7 @@ pub type World {
   untold: List<Entry> = [],
 }
   claim every room, _ in @heat.warmth { room < @mountain.pillows.size }
+  claim every _, creature in @life.creatures { creature.arrived <= @moon }
   claim every method { keeps_stone(old self, self) and keeps_cold(old self, self) }
   claim every method except [go, bury, bud, crack] { opens_nothing(old self, self) }
   claim every method { keeps_lives(old self, self) }
@@ -125,6 +128,10 @@ pub fn World.go(edit self, direction: Direction) {
     succeeds == may_bud(old self, direction)
   }
 
+  claim if succeeds and (old self).way(direction) is :water(column) {
+    buds_over(old self, self, column)
+  }
+
   match @way(direction) {
     :room(room) => {
       if not @heat.is_open(room) { fail Refusal.cold_stone(room) }
@@ -145,6 +152,9 @@ pub fn World.go(edit self, direction: Direction) {
 pub fn World.bury(edit self, direction: Direction) {
   claim if fails { identical(self, old self) }
   claim succeeds == ((old self).neighbor(direction) is not none and may_bud(old self, direction))
+  claim if succeeds {
+    (old self).way(direction) is :water(column) and buds_over(old self, self, column)
+  }
 
   :water(column) = @way(direction) else fail Refusal.nobody_there
   kind = @resident(column) else fail Refusal.nobody_there

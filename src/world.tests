@@ -74,14 +74,14 @@ test "only cold stone is a shoulder to rise on" {
 }
 
 // You're in the vent, at the top of a tower that has others as tall on some of its sides.
-fn shouldered_tower(level: Size, sides: [Side]) -> World {
+fn shouldered_tower(level: Size, sides: [Side], seed: u32 = 0) -> World {
   var mountain = Mountain.new(), top: RoomId = 0
   for _ in 0..level { top = mountain.lay(center, :crack) }
   for side in sides {
     for _ in 0..=level { _ = mountain.lay(center.beside(side), :crack) }
   }
 
-  World { sea: Sea { seed: 0 }, mountain, heat: Heat.new(top) }
+  World { sea: Sea { seed }, mountain, heat: Heat.new(top) }
 }
 
 test "rising takes one cold side at the seafloor, two at the next two levels, and then three" {
@@ -263,6 +263,16 @@ test "the octopus takes the ledge that you need, and gives it back when her eggs
   expect world.neighbor(:toward(side)) == :octopus
   world.wait(1)
   expect world.resident(center.beside(side)) is none
+}
+
+test "a burial takes the creature in your way, and leaves all the others" (seed: u32) {
+  var world = shouldered_tower(5, [], seed)
+  world.wait(31)
+  expect world.life.creatures.size == 6
+  side = Side.all.first_where(side => world.neighbor(:toward(side)) == :tubeworms)
+    else panic("they live on a flank")
+  world.bury(:toward(side))
+  expect Kind.all.filter(kind => world.life.creatures[kind].doom is not none) == [:tubeworms]
 }
 
 test "the tubeworms starve when the warmth goes away from them" {
