@@ -3,76 +3,23 @@ import ./game { Game }
 import ./life { Kind }
 import ./mountain { Pillow }
 import ./place { Side }
+import ./players { Move, Sitting, Turn, play }
 import ./view
 import ./world { World }
 
-// Somebody who heeds the warnings, builds on the nearest flank and spares everyone.
-fn careful_move(world: World, last_reply: Str) -> Text {
-  here = world.heat.here
-  if not world.is_fed() { return "crack" }
-  if last_reply.contains("NARROWING") { return "vent" }
-  if here != world.highest_open_room() {
-    return if is_new(world, last_reply) { "abandon" } else { "top" }
-  }
-
-  if world.way(:up) is :room(_) { return "crack" }
-  if world.can_bear_another(here) {
-    return if world.neighbor(:up) is none { "up" } else { "wait" }
-  }
-
-  column = world.mountain.pillows[here].column
-  free_sides = Side.all.filter(
-    side => world.way(:toward(side)) is :water(_) and world.neighbor(:toward(side)) is none
-  )
-  side = free_sides.max_by(side => world.mountain.height(column.beside(side))) else return "wait"
-  side.name
-}
-
-fn is_new(world: World, last_reply: Str) -> Bool {
-  world.heat.here != world.heat.vent and last_reply.contains("\nTHE ")
-}
-
 test "a careful player raises the island in seven years, with no crack and no burial" (seed: u32) {
-  var game = Game.new(seed), reply = ""
-  while not game.is_over() {
-    line = careful_move(game.world, reply)
-    expect line != "crack" and game.world.moon < 7 * 12
-    reply = game.answer(line).join("\n")
+  var sitting = Sitting.new(seed)
+  while not sitting.game.is_over() {
+    expect sitting.game.world.moon < 7 * 12
+    sitting.take_care()
   }
 
-  expect Kind.all.all(kind => game.world.life.creatures[kind].doom is none)
-  for room in game.chronicle.rooms {
-    expect reply.contains("{room.name[1..]}, {room.character.elegy}.")
+  expect sitting.turns.all(turn => turn.line != "crack")
+  expect Kind.all.all(kind => sitting.game.world.life.creatures[kind].doom is none)
+  for room in sitting.game.chronicle.rooms {
+    expect sitting.last_reply().contains("{room.name[1..]}, {room.character.elegy}.")
   }
 }
-
-table Verb | text: Str {
-  go       | "go"
-  abandon  | "abandon"
-  bury     | "bury"
-  look     | "look"
-}
-
-table Object | text: Str {
-  nothing    | ""
-  north      | "north"
-  east       | "east"
-  south      | "south"
-  west       | "west"
-  up         | "up"
-  down       | "down"
-  vent       | "vent"
-  top        | "top"
-  hearth     | "hearth"
-  anvil      | "anvil"
-  scree      | "scree"
-  worms      | "worms"
-  octopus    | "octopus"
-}
-
-type Word = back | wait | crack | listen | map | passage | help
-type Stretch = Int where 1 <= it <= 20
-type Move = phrase(Verb, Object) | word(Word) | take_care(Stretch) | idle(Stretch)
 
 // Whether fire can get from the vent to you, worked out without the game's search.
 fn is_fed_by_flooding(world: World) -> Bool {
@@ -100,25 +47,21 @@ fn touches(world: World, a: Size, b: Size) -> Bool {
     or other.origin == :budded_from(a)
 }
 
-// A game, and what the creatures have foretold in it.
-type Watched { game: Game, reply: Text = "", currents: Map<Int, Side> = Map() }
-
-fn Watched.type_line(edit self, line: Str) {
-  if @game.is_over() { return }
-  before = @game.world
-  @reply = @game.answer(line).join("\n")
-  after = @game.world
+fn check_turn(turn: Turn) {
+  Turn { line, reply, before, after, chronicle } = turn
   expect after.is_fed() == is_fed_by_flooding(after)
-  expect @game.chronicle.rooms.size == after.mountain.pillows.size
+  expect chronicle.rooms.size == after.mountain.pillows.size
   if line == "crack" {
     expect after.is_fed() and after.heat.here >= before.mountain.pillows.size
   }
 
-  if after.moon == before.moon and not @game.is_over() { expect after == before }
-  if not after.mountain.is_island() { check_slide(before, after, @reply) }
-  @check_currents(after)
+  if not after.mountain.is_island() {
+    if after.moon == before.moon { expect after == before }
+    check_slide(before, after, reply)
+  }
+
   if before.is_fed() and not after.is_fed() and after.moon == before.moon + 1 {
-    status = view.bearings(before, @game.chronicle).join(" ")
+    status = view.bearings(before, chronicle).join(" ")
     expect status.contains("NARROWING") or status.contains("too soon")
   }
 }
@@ -154,13 +97,17 @@ fn check_slide(before: World, after: World, reply: Str) {
   }
 }
 
-fn Watched.check_currents(edit self, world: World) {
-  if @currents.get(world.moon) is some(side) {
-    expect world.sea.current(world.moon) == side and world.sea.current(world.moon - 1) != side
-  }
+fn check_currents(turns: [Turn]) {
+  var foretold = Map<Int, Side>()
+  for turn in turns {
+    world = turn.after
+    if foretold.get(world.moon) is some(side) {
+      expect world.sea.current(world.moon) == side and world.sea.current(world.moon - 1) != side
+    }
 
-  if world.news_of(:currents)?.tidings is some(:current_will_turn(side, due)) {
-    @currents[due] = side
+    if world.news_of(:currents)?.tidings is some(:current_will_turn(side, due)) {
+      foretold[due] = side
+    }
   }
 }
 
@@ -169,20 +116,10 @@ test "whatever is typed, the rules hold, the news is true and cracks can still f
   moves: List<Move>,
 ) {
   set_time_limit(120s)
-  var watched = Watched { game: Game.new(seed) }
-  for move in moves {
-    match move {
-      :phrase(verb, object) => watched.type_line("{verb.text} {object.text}")
-      :word(word) => watched.type_line(word.name)
-      :take_care(count) => for _ in 0..count {
-        watched.type_line(careful_move(watched.game.world, watched.reply))
-      }
-      :idle(count) => for _ in 0..count { watched.type_line("wait") }
-    }
-  }
-
-  for _ in 0..50 { watched.type_line("crack") }
-  expect watched.game.world.mountain.is_island()
+  sitting = play(seed, moves)
+  for turn in sitting.turns { check_turn(turn) }
+  check_currents(sitting.turns)
+  expect sitting.game.world.mountain.is_island()
 }
 
 test "any line at all gets an answer" (line: Text) {
@@ -192,12 +129,11 @@ test "any line at all gets an answer" (line: Text) {
 
 // The generated test found this: giving up the chute left only a tower that closed in that moon.
 test "a fallen room can't be abandoned when the tower behind it is about to close" {
-  var watched = Watched { game: Game.new(10) }
-  for _ in 0..19 {
-    watched.type_line(careful_move(watched.game.world, watched.reply))
-  }
-
-  watched.type_line("bury west")
-  watched.type_line("abandon")
-  expect watched.reply.contains("Leave it open for now.") and watched.game.world.is_fed()
+  var sitting = Sitting.new(10)
+  for _ in 0..19 { sitting.take_care() }
+  sitting.type_line("bury west")
+  sitting.type_line("abandon")
+  for turn in sitting.turns { check_turn(turn) }
+  check_currents(sitting.turns)
+  expect sitting.last_reply().contains("Leave it open for now.") and sitting.game.world.is_fed()
 }

@@ -1,0 +1,93 @@
+// Plays whole games by typing, and keeps each turn for other tests to look over.
+import ./chronicle { Chronicle }
+import ./game { Game }
+import ./place { Side }
+import ./world { World }
+
+// The chronicle is as it stands after the turn.
+pub data Turn { line: Text, reply: Text, before: World, after: World, chronicle: Chronicle }
+
+pub data Sitting { game: Game, turns: List<Turn> = [] }
+
+pub fn Sitting.new(seed: u32) -> Sitting { Sitting { game: Game.new(seed) } }
+
+pub fn Sitting.type_line(edit self, line: Str) {
+  if @game.is_over() { return }
+  before = @game.world
+  reply = @game.answer(line).join("\n")
+  @turns.push(Turn { line, reply, before, after: @game.world, chronicle: @game.chronicle })
+}
+
+pub fn Sitting.last_reply(self) -> Text { @turns.last()?.reply else "" }
+
+pub fn Sitting.take_care(edit self) { @type_line(careful_move(@game.world, @last_reply())) }
+
+// Somebody who heeds the warnings, builds on the nearest flank and spares everyone.
+fn careful_move(world: World, last_reply: Str) -> Text {
+  here = world.heat.here
+  if not world.is_fed() { return "crack" }
+  if last_reply.contains("NARROWING") { return "vent" }
+  if here != world.highest_open_room() {
+    return if is_new(world, last_reply) { "abandon" } else { "top" }
+  }
+
+  if world.way(:up) is :room(_) { return "crack" }
+  if world.can_bear_another(here) {
+    return if world.neighbor(:up) is none { "up" } else { "wait" }
+  }
+
+  column = world.mountain.pillows[here].column
+  free_sides = Side.all.filter(
+    side => world.way(:toward(side)) is :water(_) and world.neighbor(:toward(side)) is none
+  )
+  side = free_sides.max_by(side => world.mountain.height(column.beside(side))) else return "wait"
+  side.name
+}
+
+fn is_new(world: World, last_reply: Str) -> Bool {
+  world.heat.here != world.heat.vent and last_reply.contains("\nTHE ")
+}
+
+pub table Verb | text: Str {
+  go           | "go"
+  abandon      | "abandon"
+  bury         | "bury"
+  look         | "look"
+}
+
+pub table Object | text: Str {
+  nothing        | ""
+  north          | "north"
+  east           | "east"
+  south          | "south"
+  west           | "west"
+  up             | "up"
+  down           | "down"
+  vent           | "vent"
+  top            | "top"
+  hearth         | "hearth"
+  anvil          | "anvil"
+  scree          | "scree"
+  worms          | "worms"
+  octopus        | "octopus"
+}
+
+pub type Word = back | wait | crack | listen | map | passage | help
+pub type Stretch = Int where 1 <= it <= 20
+pub type Move = phrase(Verb, Object) | word(Word) | take_care(Stretch) | idle(Stretch)
+
+// Makes the moves, and then finishes with up to fifty cracks.
+pub fn play(seed: u32, moves: [Move]) -> Sitting {
+  var sitting = Sitting.new(seed)
+  for move in moves {
+    match move {
+      :phrase(verb, object) => sitting.type_line("{verb.text} {object.text}")
+      :word(word) => sitting.type_line(word.name)
+      :take_care(count) => for _ in 0..count { sitting.take_care() }
+      :idle(count) => for _ in 0..count { sitting.type_line("wait") }
+    }
+  }
+
+  for _ in 0..50 { sitting.type_line("crack") }
+  sitting
+}
