@@ -28,6 +28,7 @@ pub type Doom = buried | starved
 pub data Creature { home: Column, arrived: Moon, doom: Doom? = none }
 
 pub type Life { pub readonly creatures: Map<Kind, Creature> = Map() }
+  claim every kind, creature in @creatures { creature.doom != :starved or kind == :tubeworms }
   // Two creatures never live in one column at the same time, so a pillow can bury only one.
   claim every kind, creature in @creatures {
     every other, neighbor in @creatures {
@@ -93,7 +94,11 @@ pub fn Life.settle(edit self, kind: Kind, sea: Sea, mountain: Mountain, moon: Mo
   true
 }
 
-pub fn Life.cut_short(edit self, kind: Kind, doom: Doom) { @creatures[kind].doom = doom }
+pub fn Life.cut_short(edit self, kind: Kind, doom: Doom) {
+  proved require doom != :starved or kind == :tubeworms
+
+  @creatures[kind].doom = doom
+}
 
 // The columns that would suit, with the best first.
 fn sites(kind: Kind, sea: Sea, mountain: Mountain) -> List<Column> {

@@ -7,7 +7,8 @@ import ./news { News, Subject }
 import ./passage
 import ./place { Column, Direction, Side, shoulders_needed }
 import ./promises {
-  buds_over, buries_nobody, keeps_cold, keeps_lives, keeps_stone, may_bud, opens_nothing,
+  buds_over, buries_nobody, is_warmed, keeps_cold, keeps_lives, keeps_stone, lives_in, may_bud,
+  opens_nothing, starves_only_the_cold,
 }
 import ./sea { Sea }
 import ./slopes { Fault }
@@ -36,6 +37,7 @@ pub type World {
   claim every method except [go, bury, bud, crack] { opens_nothing(old self, self) }
   claim every method { keeps_lives(old self, self) }
   claim every method except [bury] { buries_nobody(old self, self) }
+  claim every method { starves_only_the_cold(old self, self) }
   // Nothing that you or the world can do sets the island back.
   claim every method { @mountain.work_left() <= old @mountain.work_left() }
 
@@ -189,9 +191,15 @@ pub fn World.travel(edit self, goal: RoomId) {
   if not @heat.is_open(goal) { fail Refusal.cold_stone(goal) }
   if @step_toward(goal) is none { fail Refusal.out_of_reach(goal) }
   while @step_toward(goal) is some(room) {
+    invariant starves_only_the_cold(old self, self)
+
+    spec set_out = self
     @enter(room)
     if @step_toward(goal) is some(next) { @enter(next) }
+    proof promises.the_starved_stay_cold(old self, set_out, self)
+    spec arrived = self
     @pass_moon()
+    proof promises.the_starved_stay_cold(old self, arrived, self)
   }
 }
 
@@ -363,6 +371,12 @@ fn World.live(edit self, kind: Kind) {
 
 // Warmth reaches a home from any open room in its column or the next.
 fn World.is_starving(self, kind: Kind) -> Bool {
+  claim result
+    == (kind == :tubeworms
+      and @life.creatures.get(kind) is some(creature)
+      and lives_in(@life, kind, creature.home, @moon)
+      and not is_warmed(self, creature.home))
+
   if not kind.needs_warmth or not @life.is_at_home(kind, @moon) { return false }
   home = @life.creatures[kind].home
   @heat.open_rooms().all(room => @mountain.pillows[room].column.distance(home) > 1)
