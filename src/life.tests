@@ -1,4 +1,5 @@
-import ./players { Move, Turn, play }
+import ./players { Move, Sitting, Turn, play }
+import ./view
 import ./world { World }
 
 fn World.doom_of(self, kind: Kind) -> Doom? { @life.creatures.get(kind)?.doom }
@@ -24,5 +25,69 @@ test "only the tubeworms starve, and they do when no open room is in or beside t
     if after.moon > before.moon and worms.doom is none and 0 < after.moon - worms.arrived < 45 {
       expect after.is_warm_at(worms.home)
     }
+  }
+}
+
+// A life as the player should read of it. It begins once it's the `earliest` moon and the summit
+// has reached `level`, and a new phrase is told every `stage` moons.
+data Story { earliest: Moon, level: Size, stage: Size, phrases: List<Text> }
+
+fn story(earliest: Moon, level: Size, stage: Size, phrases: Str) -> Story {
+  Story { earliest, level, stage, phrases: phrases.split('|').map(phrase => "{phrase}") }
+}
+
+fn story_of(kind: Kind) -> Story {
+  match kind {
+    :tubeworms => story(2, 0, 15, "They are tubeworms|white towers|worms spawn|worms have finished")
+    :lanternfish => story(7, 0, 11, "down to sleep|have doubled|grow dim|go up one evening")
+    :crab => story(9, 1, 13, "white crab arrives|his own back|another crab|many small sons")
+    :octopus => story(0, 3, 7, "hangs her eggs|purple to gray|thin as water|The eggs open")
+    :sponge => story(31, 3, 18, "spin itself|too large to leave|sponge is finished|on the same day")
+    :turtle => story(0, 5, 4, "heavy with eggs|breathes once|turtle dreams|turtle wakes")
+  }
+}
+
+// Each phrase is told once, in the turn that its moon falls in, unless the creature has died.
+fn check_life(sitting: Sitting, kind: Kind) {
+  Story { earliest, level, stage, phrases } = story_of(kind)
+  reached = sitting.game.world.mountain.pillows.find_where(pillow => pillow.level == level)
+    else panic("the summit has come this far")
+  arrival = max(earliest, sitting.game.chronicle.rooms[reached].born + 1)
+  for Turn { reply, before, after, chronicle, .. } in sitting.turns {
+    if before.doom_of(kind) is none and after.doom_of(kind) == :starved { continue }
+    is_spared = after.doom_of(kind) is none
+    for index, phrase in phrases {
+      begins = arrival + index * stage
+      is_due = is_spared and before.moon < begins <= after.moon
+      if after.moon > before.moon {
+        expect reply.count(phrase) == if is_due { 1 } else { 0 }
+      }
+
+      if is_spared and index < 3 and begins <= after.moon < begins + stage {
+        expect view.creature(after, chronicle, kind) is some(seen) and seen.contains(phrase)
+      }
+    }
+  }
+}
+
+test "each creature comes and ages at its own moons, whatever you do" (
+  seed: u32,
+  moves: List<Move>,
+) {
+  set_time_limit(120s)
+  sitting = play(seed, moves)
+  for kind in Kind.all { check_life(sitting, kind) }
+}
+
+test "whole lives are told, whether you wait in the vent, on the summit or far away" (seed: u32) {
+  set_time_limit(120s)
+  var sitting = Sitting.new(seed)
+  while sitting.game.world.mountain.pillows.all(pillow => pillow.level < 5) { sitting.take_care() }
+  for line in each("vent", "top", "n,e,s,w,w,w,w,w,w").split(',') { sitting.type_line(line) }
+  for _ in 0..60 { sitting.type_line("wait") }
+  for kind in Kind.all {
+    expect sitting.game.world.doom_of(kind) is not none
+      or sitting.game.world.life.stage(kind, sitting.game.world.moon) == :gone
+    check_life(sitting, kind)
   }
 }

@@ -1,7 +1,7 @@
 // The rules of NOTES.md, in the terms that claims use. They're written apart from the code that
 // they judge, with their own numbers, so that one slip can't change both.
 import ./event { Moon }
-import ./life { Kind, Life }
+import ./life { Kind, Life, Stage }
 import ./mountain { RoomId }
 import ./place { Column, Direction }
 import ./world { World }
@@ -85,6 +85,50 @@ pub proof fn the_starved_stay_cold(first: World, middle: World, last: World) {
   claim starves_only_the_cold(first, last)
 
   prove every home: Column { is_warmed(middle, home) or not is_warmed(last, home) }
+}
+
+// Nothing that was waiting to be told is dropped or changed.
+pub spec fn keeps_reports(before: World, after: World) -> Bool {
+  before.moon <= after.moon
+    and before.untold.size <= after.untold.size
+    and every at, entry in before.untold { after.untold[at] == entry }
+}
+
+// Each stage that fell due in between was reported in its own moon. Where you are plays no part.
+pub spec fn reports_each_stage(before: World, after: World) -> Bool {
+  every kind, creature in after.life.creatures {
+    (before.life.creatures.has(kind) or creature.arrived >= before.moon) and every stage: Stage {
+      due = creature.arrived + age_at(kind, stage)
+      creature.doom is not none
+        or stage == :early
+        or not (before.moon < due <= after.moon)
+        or has_reported(after, kind, stage, due)
+    }
+  }
+}
+
+pub spec fn age_at(kind: Kind, stage: Stage) -> Int {
+  match stage {
+    :early => 0
+    :middle => kind.lifespan / 3
+    :late => kind.lifespan / 3 * 2
+    :gone => kind.lifespan
+  }
+}
+
+pub spec fn has_reported(world: World, kind: Kind, stage: Stage, moon: Int) -> Bool {
+  any entry in world.untold { entry.moon == moon and entry.event == :aged(kind, stage) }
+}
+
+// Whether the creature's stage is reported, if it begins in this very moon.
+pub spec fn is_up_to_date(world: World, kind: Kind) -> Bool {
+  creature = world.life.creatures.get(kind) else return true
+  every stage: Stage {
+    creature.doom is not none
+      or stage == :early
+      or creature.arrived + age_at(kind, stage) != world.moon
+      or has_reported(world, kind, stage, world.moon)
+  }
 }
 
 // You can bud while you're fed, but upward only with cold stone on one side at the seafloor, on two

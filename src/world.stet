@@ -7,8 +7,8 @@ import ./news { News, Subject }
 import ./passage
 import ./place { Column, Direction, Side, shoulders_needed }
 import ./promises {
-  buds_over, buries_nobody, is_warmed, keeps_cold, keeps_lives, keeps_stone, lives_in, may_bud,
-  opens_nothing, starves_only_the_cold,
+  buds_over, buries_nobody, is_up_to_date, is_warmed, keeps_cold, keeps_lives, keeps_reports,
+  keeps_stone, lives_in, may_bud, opens_nothing, reports_each_stage, starves_only_the_cold,
 }
 import ./sea { Sea }
 import ./slopes { Fault }
@@ -29,7 +29,7 @@ pub type World {
   pub readonly life: Life = Life.new(),
   pub readonly moon: Moon = 0,
   pub readonly fault: Fault? = none,
-  untold: List<Entry> = [],
+  pub readonly untold: List<Entry> = [],
 }
   claim every room, _ in @heat.warmth { room < @mountain.pillows.size }
   claim every _, creature in @life.creatures { creature.arrived <= @moon }
@@ -38,6 +38,8 @@ pub type World {
   claim every method { keeps_lives(old self, self) }
   claim every method except [bury] { buries_nobody(old self, self) }
   claim every method { starves_only_the_cold(old self, self) }
+  claim every method except [take_events] { keeps_reports(old self, self) }
+  claim every method { reports_each_stage(old self, self) }
   // Nothing that you or the world can do sets the island back.
   claim every method { @mountain.work_left() <= old @mountain.work_left() }
 
@@ -295,7 +297,12 @@ pub fn World.pass_moon(edit self) {
   @cool()
   @shift_slopes()
   if sea.is_turning(@moon) { @report(:current_turned(@sea.current(@moon))) }
-  for kind in Kind.all { @live(kind) }
+  for at, kind in Kind.all {
+    invariant every earlier in Kind.all[..at] { is_up_to_date(self, earlier) }
+
+    @live(kind)
+  }
+
   if sea.is_crossing(@moon) { @report(:bird_crossed) }
   for subject in Subject.all {
     if @is_fresh(subject) and @news_of(subject) is some(item) { @report(:heard(item)) }
@@ -358,6 +365,7 @@ fn World.shake(edit self, column: Column) {
 
 fn World.live(edit self, kind: Kind) {
   require @moon > 0
+  claim is_up_to_date(self, kind)
 
   if @life.settle(kind, @sea, @mountain, @moon) {
     @report(:settled(kind, @mountain.summit_room()))
