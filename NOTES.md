@@ -28,6 +28,8 @@
 - Every nine moons a steep face of the summit or its flanks may weaken. It slides seven moons later,
   unless a pillow is laid at its foot. The rubble is a cold room with a name, and the room that it
   fell from, if it's open and you're not in it, is left with at most half its warmth.
+- News counts its moons from the date at the end of the answer, even if it came partway through a
+  journey or a crack. If the same answer tells that it happened, it counts from when it was said.
 - A crack opens on the summit's tallest unfinished flank, or on the summit once all four are level
   with it. You may ask for one at any time.
 - Slides and cracks bury nobody. Whoever lives there ends up on top.

@@ -4,8 +4,14 @@ import ./game { Game }
 import ./place { Side }
 import ./world { World }
 
-// The chronicle is as it stands after the turn.
-pub data Turn { line: Text, reply: Text, before: World, after: World, chronicle: Chronicle }
+pub data Turn {
+  line: Text,
+  reply: Text,
+  news: Text,  // What you'd be told if you listened next.
+  before: World,
+  after: World,
+  chronicle: Chronicle,  // As it stands after the turn.
+}
 
 pub data Sitting { game: Game, turns: List<Turn> = [] }
 
@@ -15,7 +21,8 @@ pub fn Sitting.type_line(edit self, line: Str) {
   if @game.is_over() { return }
   before = @game.world
   reply = @game.answer(line).join("\n")
-  @turns.push(Turn { line, reply, before, after: @game.world, chronicle: @game.chronicle })
+  news = if @game.is_over() { "" } else { @game.answer("listen").join("\n") }
+  @turns.push(Turn { line, reply, news, before, after: @game.world, chronicle: @game.chronicle })
 }
 
 pub fn Sitting.last_reply(self) -> Text { @turns.last()?.reply else "" }

@@ -48,7 +48,7 @@ fn touches(world: World, a: Size, b: Size) -> Bool {
 }
 
 fn check_turn(turn: Turn) {
-  Turn { line, reply, before, after, chronicle } = turn
+  Turn { line, reply, before, after, chronicle, .. } = turn
   expect after.is_fed() == is_fed_by_flooding(after)
   expect chronicle.rooms.size == after.mountain.pillows.size
   if line == "crack" {
@@ -68,7 +68,7 @@ fn check_turn(turn: Turn) {
 
 // A face slides only as foretold, and only stone at its foot keeps it from doing so.
 fn check_slide(before: World, after: World, reply: Str) {
-  if after.moon - before.moon > 1 { return }  // A fault may have come and gone within the command.
+  if after.moon - before.moon > 1 { return }  // voices.tests follows faults through longer turns.
   fallen = after.mountain.pillows[before.mountain.pillows.size..].filter(
     pillow => pillow.origin is :fallen_from(_)
   )

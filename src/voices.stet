@@ -53,15 +53,22 @@ const late_sightings: List<Text> = [
   "There was a storm, and we thought that she would not come out of it. She came out of it.",
 ]
 
+// A crack or a journey may go on for moons after the news is brought, and you read it only at the
+// end. So what's still to come is counted from there, and what has since happened from when it was
+// said.
+fn moons_until(due: Moon, said: Moon, now: Moon) -> Int {
+  due - if due > now { now } else { said }
+}
+
 // `moon` is when it's said.
 pub fn speak(world: World, chronicle: Chronicle, item: News, moon: Moon) -> Text {
   is_kin = world.life.creatures[item.teller].arrived + item.teller.lifespan <= moon
   speaker = if is_kin { voice_of_kin(item.teller) } else { voice(item.teller) }
   speech = match item.tidings {
-    :current_will_turn(side, due) => "In {counted(due - moon, "moon")} the cold will come from the {side.name}. {words.in_turn(counsels, due / moons_per_year)}"
+    :current_will_turn(side, due) => "In {counted(moons_until(due, moon, world.moon), "moon")} the cold will come from the {side.name}. {words.in_turn(counsels, due / moons_per_year)}"
     :rock_is_weak(fault) => {
       face = "{fault.side.name} face of {chronicle.name(fault.room)}"
-      time = counted(fault.due - moon, "moon")
+      time = counted(moons_until(fault.due, moon, world.moon), "moon")
       if world.heat.is_open(fault.room) {
         "The {face} is rotten. In {time} it will slide, and let the sea in, unless you lay a pillow at its foot."
       } else {

@@ -1,0 +1,216 @@
+// Reads the news as a player does, from its words alone, and holds it against what happens next.
+import ./mountain { RoomId }
+import ./place { Side }
+import ./players { Move, Sitting, Turn, play }
+
+fn between(text: Str, opening: Str, closing: Str) -> Str? {
+  (inside, rest) = (try text.cut_text(opening).1).cut_text(closing)
+  if rest is none { none } else { inside }
+}
+
+// Reads "one moon" or "three moons".
+fn moons_in(phrase: Str) -> Int {
+  if phrase == "one moon" { return 1 }
+  counts = "two three four five six seven eight nine ten eleven twelve".words().list()
+  2 + (counts.find_where(count => phrase == "{count} moons") else panic("a wait is within a year"))
+}
+
+fn side_named(name: Str) -> Side {
+  Side.from_name(name) else panic("it's one of the four sides")
+}
+
+fn Turn.room_named(self, name: Str) -> RoomId {
+  @chronicle.rooms.find_where(room => room.name == name) else panic("a room has that name")
+}
+
+data Face { room: RoomId, side: Side }
+
+// Reads "east face of the Knee".
+fn Turn.face(self, phrase: Str) -> Face {
+  (side, some(name)) = phrase.cut_text(" face of ") else panic("it names a face")
+  Face { room: @room_named(name), side: side_named(side) }
+}
+
+// How far the stone at the foot of the face is below it, after the turn.
+fn Turn.drop_from(self, face: Face) -> Int {
+  pillow = @after.mountain.pillows[face.room]
+  pillow.level - @after.mountain.height(pillow.column.beside(face.side))
+}
+
+// Whether one of these creatures had come by that moon, and is still spared after the turn.
+fn Turn.has_teller(self, kinds: [Kind], moon: Int) -> Bool {
+  kinds.any(
+    kind => @after.life.creatures.get(kind) is some(creature)
+      and creature.arrived <= moon
+      and creature.doom is none
+  )
+}
+
+// A player counts `moons` from the date at the end of the answer, which is `read_at`.
+data Warning { face: Face, moons: Int, read_at: Moon, says_open: Bool, was_asked: Bool }
+
+fn Turn.warning(self, line: Str, was_asked: Bool) -> Warning? {
+  says_open = line.contains("let the sea in")
+  (face, moons) = if says_open {
+    (try between(line, "\"The ", " is rotten."), try between(line, "In ", " it will slide"))
+  } else {
+    (try between(line, "\"The ", " means to go"), try between(line, "to go in ", ". It is cold"))
+  }
+
+  Warning { face: @face(face), moons: moons_in(moons), read_at: @after.moon, says_open, was_asked }
+}
+
+// What has been said of the rock, and hasn't come to pass yet.
+type RockWatch { warnings: List<Warning> = [], stands_through: Moon = 0 }
+
+fn RockWatch.read(edit self, turn: Turn) {
+  for line in turn.reply.lines() {
+    if turn.warning(line, was_asked: turn.line == "listen") is some(warning) {
+      @warnings.push(warning)
+    } else if between(line, "With a groan, the ", " lets go") is some(face) {
+      heap = between(line, "is called ", ".") else panic("the heap has a name")
+      @see_slide(turn, turn.face(face), turn.room_named(heap))
+    } else if line.contains(" groans, and leans") {
+      @see_hold(turn, turn.room_named("t{line.cut_text(" groans").0[1..]}"))
+    }
+  }
+
+  fallen = turn.after.mountain.pillows[turn.before.mountain.pillows.size..].count(
+    pillow => pillow.origin is :fallen_from(_)
+  )
+  expect turn.reply.count("lets go, and slides") == fallen
+
+  asked = turn.news.lines().filter_map(line => turn.warning(line, was_asked: true))
+  is_sound = turn.news.contains("It will all stand")
+  if is_sound { @stands_through = turn.after.moon + 6 }
+  if turn.after.mountain.is_island() { return }
+  expect (asked.size + if is_sound { 1 } else { 0 })
+    == if turn.has_teller([:crab, :octopus], turn.after.moon) { 1 } else { 0 }
+  @warnings.extend(asked)
+  for warning in @warnings {
+    expect warning.read_at + warning.moons > turn.after.moon
+    if warning.read_at == turn.after.moon {
+      expect warning.says_open == turn.after.heat.is_open(warning.face.room)
+      expect turn.drop_from(warning.face) == 1  // So one pillow would prop it.
+    }
+  }
+}
+
+fn RockWatch.see_slide(edit self, turn: Turn, face: Face, heap: RoomId) {
+  moon = turn.chronicle.rooms[heap].born
+  above = turn.after.mountain.pillows[face.room]
+  rubble = turn.after.mountain.pillows[heap]
+  expect rubble.column == above.column.beside(face.side) and rubble.level == above.level - 1
+  expect rubble.origin == :fallen_from(face.room) and not turn.after.heat.is_open(heap)
+  expect turn.before.moon < moon <= turn.after.moon and moon > @stands_through
+  expect moon % 9 == 7  // It weakened in a ninth moon, and had seven to go.
+  if turn.has_teller([:crab, :octopus], moon - 7) {
+    expect @warnings.any(warning => not warning.was_asked)
+  }
+
+  for warning in replace(edit @warnings, []) {
+    // One answer may tell of both the warning and the slide, seven moons apart.
+    counted_from = if warning.read_at == turn.after.moon { moon - 7 } else { warning.read_at }
+    expect warning.face == face and counted_from + warning.moons == moon
+  }
+}
+
+fn RockWatch.see_hold(edit self, turn: Turn, room: RoomId) {
+  for warning in replace(edit @warnings, []) {
+    expect warning.face.room == room and turn.drop_from(warning.face) <= 0
+    expect turn.before.moon < warning.read_at + warning.moons <= turn.after.moon
+  }
+}
+
+fn check_rock(turns: [Turn]) {
+  var watch = RockWatch {}
+  for turn in turns { watch.read(turn) }
+}
+
+data Forecast { side: Side, moons: Int, read_at: Moon }
+
+fn Turn.forecast(self, line: Str) -> Forecast? {
+  moons = moons_in(try between(line, "\"In ", " the cold will come"))
+  Forecast {
+    side: side_named(try between(line, "come from the ", ".")),
+    moons,
+    read_at: @after.moon,
+  }
+}
+
+// The current turns in the sixth moon of each year, as it was foretold to.
+fn check_currents(turns: [Turn]) {
+  var forecasts = List<Forecast>(), turning = 5
+  for turn in turns {
+    for line in turn.reply.lines() {
+      if turn.forecast(line) is some(forecast) { forecasts.push(forecast) }
+      side = (between(line, "turns, and comes from the ", ".")
+          else between(line, "cold comes round to the ", "."))
+        else continue
+      expect turn.before.moon < turning <= turn.after.moon
+      expect turn.after.sea.current(turning) == side_named(side)
+      if turn.has_teller([:tubeworms, :sponge], turning - 2) { expect not forecasts.is_empty() }
+      for forecast in replace(edit forecasts, []) {
+        // One answer may tell of both the forecast and the turn, two moons apart.
+        counted_from = if forecast.read_at == turn.after.moon {
+          turning - 2
+        } else {
+          forecast.read_at
+        }
+
+        expect forecast.side.name == side and counted_from + forecast.moons == turning
+      }
+
+      turning += 12
+    }
+
+    expect turning > turn.after.moon
+    asked = turn.news.lines().filter_map(line => turn.forecast(line))
+    if not turn.after.mountain.is_island() {
+      expect asked.size
+        == if turn.has_teller([:tubeworms, :sponge], turn.after.moon) { 1 } else { 0 }
+    }
+
+    for forecast in asked {
+      expect forecast.read_at + forecast.moons == turning
+      expect forecast.side == turn.after.sea.current(turning)
+    }
+  }
+}
+
+test "a face slides or holds where and when you were told, and never without a warning" (
+  seed: u32,
+  moves: List<Move>,
+) {
+  set_time_limit(120s)
+  check_rock(play(seed, moves).turns)
+}
+
+test "the current turns where and when you were told" (seed: u32, moves: List<Move>) {
+  set_time_limit(120s)
+  check_currents(play(seed, moves).turns)
+}
+
+// The generated tests found these: it said "seven moons" when only four were left.
+test "a warning that comes during a crack is counted from the end of it" {
+  var sitting = Sitting.new(0)
+  for _ in 0..7 { sitting.type_line("crack") }
+  expect sitting.last_reply()
+    .contains("The west face of the Black Mirror means to go in four moons.")
+  for _ in 0..4 { sitting.type_line("wait") }
+  expect sitting.last_reply().contains("the west face of the Black Mirror lets go")
+}
+
+test "news that comes during a journey is counted from the end of it" {
+  var turns = List<Turn>()
+  for seed in 0..10 {
+    var sitting = Sitting.new(u32(seed))
+    while not sitting.game.is_over() { sitting.take_care() }
+    check_rock(sitting.turns)
+    check_currents(sitting.turns)
+    turns.extend(sitting.turns.filter(turn => turn.line is "vent" | "top"))
+  }
+
+  expect turns.any(turn => turn.reply.contains("In six moons it will slide"))
+  expect turns.any(turn => turn.reply.contains("In one moon the cold will come"))
+}
