@@ -2,8 +2,9 @@
 // they judge, with their own numbers, so that one slip can't change both.
 import ./event { Moon }
 import ./life { Kind, Life, Stage }
-import ./mountain { RoomId }
+import ./mountain { Mountain, RoomId }
 import ./place { Column, Direction }
+import ./slopes { Fault }
 import ./world { World }
 
 // No pillow is moved or taken away.
@@ -129,6 +130,40 @@ pub spec fn is_up_to_date(world: World, kind: Kind) -> Bool {
       or creature.arrived + age_at(kind, stage) != world.moon
       or has_reported(world, kind, stage, world.moon)
   }
+}
+
+// How many pillows it would take to prop the face.
+pub spec fn overhang(mountain: Mountain, fault: Fault) -> Int {
+  face = mountain.pillows[fault.room]
+  face.level - mountain.height(face.column.beside(fault.side))
+}
+
+// Until a fault is due it stays as it was foretold, and nothing slides. A new one gives seven
+// moons.
+pub spec fn slides_no_sooner(before: World, after: World) -> Bool {
+  due = before.fault?.due else before.moon + 7
+  after.moon >= due
+    or (lays_no_rubble(before, after)
+      and (before.fault is none or after.fault == before.fault)
+      and (after.fault?.due else due) >= due)
+}
+
+spec fn lays_no_rubble(before: World, after: World) -> Bool {
+  every room, pillow in after.mountain.pillows {
+    room < before.mountain.pillows.size or pillow.origin is not :fallen_from(_)
+  }
+}
+
+// In its moon, a face that's still unpropped leaves one heap at its foot. Time lays no other stone.
+pub spec fn slides_when_due(before: World, after: World) -> Bool {
+  laid = after.mountain.pillows.size - before.mountain.pillows.size
+  fault = before.fault else return laid == 0
+  if after.moon < fault.due or overhang(before.mountain, fault) <= 0 { return laid == 0 }
+  face = before.mountain.pillows[fault.room]
+  laid == 1
+    and after.mountain.pillows.last() is some(heap)
+    and heap.origin == :fallen_from(fault.room)
+    and heap.column == face.column.beside(fault.side)
 }
 
 // You can bud while you're fed, but upward only with cold stone on one side at the seafloor, on two

@@ -8,7 +8,8 @@ import ./passage
 import ./place { Column, Direction, Side, shoulders_needed }
 import ./promises {
   buds_over, buries_nobody, is_up_to_date, is_warmed, keeps_cold, keeps_lives, keeps_reports,
-  keeps_stone, lives_in, may_bud, opens_nothing, reports_each_stage, starves_only_the_cold,
+  keeps_stone, lives_in, may_bud, opens_nothing, overhang, reports_each_stage, slides_no_sooner,
+  slides_when_due, starves_only_the_cold,
 }
 import ./sea { Sea }
 import ./slopes { Fault }
@@ -33,6 +34,7 @@ pub type World {
 }
   claim every room, _ in @heat.warmth { room < @mountain.pillows.size }
   claim every _, creature in @life.creatures { creature.arrived <= @moon }
+  claim if @fault is some(fault) { fault.room < @mountain.pillows.size }
   claim every method { keeps_stone(old self, self) and keeps_cold(old self, self) }
   claim every method except [go, bury, bud, crack] { opens_nothing(old self, self) }
   claim every method { keeps_lives(old self, self) }
@@ -40,6 +42,7 @@ pub type World {
   claim every method { starves_only_the_cold(old self, self) }
   claim every method except [take_events] { keeps_reports(old self, self) }
   claim every method { reports_each_stage(old self, self) }
+  claim every method { slides_no_sooner(old self, self) }
   // Nothing that you or the world can do sets the island back.
   claim every method { @mountain.work_left() <= old @mountain.work_left() }
 
@@ -291,13 +294,20 @@ fn World.enter(edit self, room: RoomId) {
 }
 
 pub fn World.pass_moon(edit self) {
+  claim if not (old @mountain).is_island() {
+    @moon == old @moon + 1 and slides_when_due(old self, self)
+  }
+
   if @mountain.is_island() { return }  // The story is over, and the ending takes it from here.
   was_fed = @is_fed()
   @moon += 1
   @cool()
   @shift_slopes()
   if sea.is_turning(@moon) { @report(:current_turned(@sea.current(@moon))) }
+  spec shifted = self
   for at, kind in Kind.all {
+    invariant identical(self, World { ..shifted, life: @life, untold: @untold })
+    invariant reports_each_stage(shifted, self) and keeps_reports(shifted, self)
     invariant every earlier in Kind.all[..at] { is_up_to_date(self, earlier) }
 
     @live(kind)
@@ -315,6 +325,21 @@ pub fn World.pass_moon(edit self) {
 pub fn World.news_of(self, subject: Subject) -> News? {
   claim if result is some(item) {
     @life.creatures.get(item.teller) is some(creature) and creature.doom is none
+  }
+
+  claim if result is some(item) and subject == :weak_rock {
+    if @fault is some(fault) and overhang(@mountain, fault) > 0 {
+      item.tidings == :rock_is_weak(fault)
+    } else {
+      item.tidings == :rock_is_sound
+    }
+  }
+
+  claim if result is some(item) and subject == :currents {
+    item.tidings is :current_will_turn(side, due)
+      and @moon < due <= @moon + 12
+      and due % 12 == 5
+      and side == @sea.current(due)
   }
 
   teller = try news.teller(@life, subject, @moon)
@@ -338,12 +363,16 @@ fn World.is_fresh(self, subject: Subject) -> Bool {
 }
 
 fn World.cool(edit self) {
+  claim identical(self, World { ..old self, heat: @heat, untold: @untold })
+
   for room in @heat.open_rooms() {
     if @heat.chill(room, @loss_in(@moon, room)) { @report(:cooled(room)) }
   }
 }
 
 fn World.shift_slopes(edit self) {
+  claim slides_when_due(old self, self) and @moon == old @moon and identical(@life, old @life)
+
   fault = @fault else {
     @fault = slopes.new_fault(@sea, @mountain, @heat, @moon)
     return
@@ -366,6 +395,7 @@ fn World.shake(edit self, column: Column) {
 fn World.live(edit self, kind: Kind) {
   require @moon > 0
   claim is_up_to_date(self, kind)
+  claim identical(self, World { ..old self, life: @life, untold: @untold })
 
   if @life.settle(kind, @sea, @mountain, @moon) {
     @report(:settled(kind, @mountain.summit_room()))
