@@ -1,7 +1,9 @@
 // The rooms that you can become. Each level of the sea has its own.
 
+pub type Name = Text where not it.is_empty()
+
 // `nature` is told when the room is made, and `elegy` follows its name in the closing passage.
-pub data Character { name: Text, nature: Text, elegy: Text }
+pub data Character { name: Name, nature: Text, elegy: Text }
 
 fn character(name: Str, elegy: Str, nature: Str) -> Character { Character { name, nature, elegy } }
 

@@ -5,6 +5,7 @@ import ./event { Entry, Moon }
 import ./life { Kind }
 import ./mountain { Mountain, Origin, RoomId }
 import ./place { air_level }
+import ./promises { births, keeps_names }
 import ./words
 
 pub type Deed = cooled | abandoned | sheared | hosted(Kind) | buried(Kind)
@@ -26,6 +27,8 @@ pub type Chronicle {
   heaps_named: Int = 0,
   named_at_level: Map<Int, Int> = Map(),
 }
+  claim every room in @rooms { room.name.ends_with(room.character.name) }
+  claim every method { keeps_names(old self, self) }
 
 pub fn Chronicle.new(seed: u32) -> Chronicle {
   hearth = Room { name: "the Hearth", character: characters.hearth, origin: :first_vent, born: 0 }
@@ -35,6 +38,8 @@ pub fn Chronicle.new(seed: u32) -> Chronicle {
 pub fn Chronicle.name(self, room: RoomId) -> Str { @rooms[room].name }
 
 pub fn Chronicle.record(edit self, mountain: Mountain, entry: Entry) {
+  claim @rooms.size == old @rooms.size + births([entry])
+
   match entry.event {
     :budded(room, _) | :cracked(room) => @add_room(mountain, room, entry.moon)
     :entered(room) => @rooms[room].returns += 1

@@ -7,6 +7,7 @@ import ./event { Refusal }
 import ./mountain { RoomId }
 import ./news { Subject }
 import ./place { Direction }
+import ./promises { births, keeps_names }
 import ./telling
 import ./view
 import ./voices
@@ -18,6 +19,9 @@ pub type Game {
   pub readonly chronicle: Chronicle,
   has_quit: Bool = false,
 }
+  // Between commands, every event has been recorded and every pillow has its room.
+  claim @world.untold.is_empty() and @chronicle.rooms.size == @world.mountain.pillows.size
+  claim every method { keeps_names(old @chronicle, @chronicle) }
 
 // The player's words don't pick out a room.
 type Unfound = unknown_name | no_room_there | not_beside_you
@@ -57,7 +61,7 @@ fn Game.obey(edit self, order: Command) -> List<Text> {
     :crack => @world.crack()
     :wait => {
       @world.pass_moon()
-      return [telling.stillness(@world)] + @aftermath()
+      return [telling.stillness(@world)] + aftermath(edit @world, edit @chronicle)
     }
     :look(target) => return @look(target)
     :listen => return @listen()
@@ -71,16 +75,26 @@ fn Game.obey(edit self, order: Command) -> List<Text> {
     }
   }
 
-  @aftermath()
+  aftermath(edit @world, edit @chronicle)
 }
 
-// Records and tells what has happened, and says where that leaves you.
-fn Game.aftermath(edit self) -> List<Text> {
-  entries = @world.take_events()
-  for entry in entries { @chronicle.record(@world.mountain, entry) }
-  told = telling.tell(@world, @chronicle, entries)
-  if @world.mountain.is_island() { return told + ending.closing_passage(@world, @chronicle) }
-  told + view.bearings(@world, @chronicle)
+// Records and tells what has happened, and says where that leaves you. It takes the two apart,
+// since they don't make a Game again until the new pillows have their rooms.
+fn aftermath(edit world: World, edit chronicle: Chronicle) -> List<Text> {
+  claim world.untold.is_empty() and identical(world.mountain, old world.mountain)
+  claim chronicle.rooms.size == old chronicle.rooms.size + births(old world.untold)
+  claim keeps_names(old chronicle, chronicle)
+
+  entries = world.take_events()
+  for at, entry in entries {
+    invariant chronicle.rooms.size == old chronicle.rooms.size + births(entries[..at])
+
+    chronicle.record(world.mountain, entry)
+  }
+
+  told = telling.tell(world, chronicle, entries)
+  if world.mountain.is_island() { return told + ending.closing_passage(world, chronicle) }
+  told + view.bearings(world, chronicle)
 }
 
 fn Game.look(self, target: Target) -> List<Text> {

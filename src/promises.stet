@@ -1,6 +1,7 @@
 // The rules of NOTES.md, in the terms that claims use. They're written apart from the code that
 // they judge, with their own numbers, so that one slip can't change both.
-import ./event { Moon }
+import ./chronicle { Chronicle }
+import ./event { Entry, Moon }
 import ./life { Kind, Life, Stage }
 import ./mountain { Mountain, RoomId }
 import ./place { Column, Direction }
@@ -164,6 +165,23 @@ pub spec fn slides_when_due(before: World, after: World) -> Bool {
     and after.mountain.pillows.last() is some(heap)
     and heap.origin == :fallen_from(fault.room)
     and heap.column == face.column.beside(fault.side)
+}
+
+// How many new pillows these events tell of.
+pub spec fn births(entries: [Entry]) -> Int {
+  entries.count(entry => entry.event is :budded(_, _) | :cracked(_) | :slid(_))
+}
+
+// There's a report of each new pillow, from which its room is named.
+pub spec fn reports_each_pillow(before: World, after: World) -> Bool {
+  after.mountain.pillows.size - before.mountain.pillows.size
+    == births(after.untold) - births(before.untold)
+}
+
+// No room is forgotten or renamed.
+pub spec fn keeps_names(before: Chronicle, after: Chronicle) -> Bool {
+  before.rooms.size <= after.rooms.size
+    and every id, room in before.rooms { after.rooms[id].name == room.name }
 }
 
 // You can bud while you're fed, but upward only with cold stone on one side at the seafloor, on two

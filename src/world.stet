@@ -8,8 +8,8 @@ import ./passage
 import ./place { Column, Direction, Side, shoulders_needed }
 import ./promises {
   buds_over, buries_nobody, is_up_to_date, is_warmed, keeps_cold, keeps_lives, keeps_reports,
-  keeps_stone, lives_in, may_bud, opens_nothing, overhang, reports_each_stage, slides_no_sooner,
-  slides_when_due, starves_only_the_cold,
+  keeps_stone, lives_in, may_bud, opens_nothing, overhang, reports_each_pillow, reports_each_stage,
+  slides_no_sooner, slides_when_due, starves_only_the_cold,
 }
 import ./sea { Sea }
 import ./slopes { Fault }
@@ -43,6 +43,7 @@ pub type World {
   claim every method except [take_events] { keeps_reports(old self, self) }
   claim every method { reports_each_stage(old self, self) }
   claim every method { slides_no_sooner(old self, self) }
+  claim every method except [take_events, report] { reports_each_pillow(old self, self) }
   // Nothing that you or the world can do sets the island back.
   claim every method { @mountain.work_left() <= old @mountain.work_left() }
 
@@ -307,6 +308,7 @@ pub fn World.pass_moon(edit self) {
   spec shifted = self
   for at, kind in Kind.all {
     invariant identical(self, World { ..shifted, life: @life, untold: @untold })
+    invariant reports_each_pillow(old self, self)
     invariant reports_each_stage(shifted, self) and keeps_reports(shifted, self)
     invariant every earlier in Kind.all[..at] { is_up_to_date(self, earlier) }
 
@@ -315,6 +317,8 @@ pub fn World.pass_moon(edit self) {
 
   if sea.is_crossing(@moon) { @report(:bird_crossed) }
   for subject in Subject.all {
+    invariant reports_each_pillow(old self, self)
+
     if @is_fresh(subject) and @news_of(subject) is some(item) { @report(:heard(item)) }
   }
 
