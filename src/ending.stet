@@ -2,13 +2,14 @@
 import ./bestiary { lore }
 import ./chronicle { Chronicle }
 import ./mountain { RoomId }
+import ./promises { ends_the_story, names_each_room, names_room, opens_with }
 import ./sea
 import ./words { capitalized, counted }
 import ./world { World }
 
 const the_air = "And the sea, which has lain on you since before there were days, slides off. There is a shriek of steam, and then a thing you have no word for, thin and cold and going somewhere. It is wind. Nothing has ever been in its way."
 
-const touchdown = "She goes over. She has been wrong before, about a whale, about the shadow of a cloud. Then one wing dips, and the whole long line of her life bends into a circle. She lets down her feet, which have never been used. She runs three steps, and falls on her breast, and gets up."
+pub const touchdown = "She goes over. She has been wrong before, about a whale, about the shadow of a cloud. Then one wing dips, and the whole long line of her life bends into a circle. She lets down her feet, which have never been used. She runs three steps, and falls on her breast, and gets up."
 
 const folding =
   "It takes her some time to learn how wings are folded. And this is what lies beneath her feet."
@@ -31,6 +32,7 @@ table stratum(level: Size) -> Str {
 
 pub fn closing_passage(world: World, chronicle: Chronicle) -> List<Text> {
   require world.mountain.is_island()
+  claim ends_the_story(result, world, chronicle)
   claim every room in 0..world.mountain.pillows.size {
     result.has(remembrance(world, chronicle, room))
   }
@@ -67,10 +69,16 @@ fn foundations(world: World, chronicle: Chronicle) -> List<Text> {
     result.has(remembrance(world, chronicle, room))
   }
 
+  claim names_each_room(result, world, chronicle)
+
   var paragraphs = List<Text>()
   for level in reverse 0..world.mountain.height(world.mountain.summit) {
     invariant every room, pillow in world.mountain.pillows {
       pillow.level < level or paragraphs.has(remembrance(world, chronicle, room))
+    }
+
+    invariant every id, pillow in world.mountain.pillows {
+      pillow.level < level or names_room(paragraphs, chronicle, id)
     }
 
     paragraphs.push(stratum(level))
@@ -81,6 +89,12 @@ fn foundations(world: World, chronicle: Chronicle) -> List<Text> {
           or paragraphs.has(remembrance(world, chronicle, other))
       }
 
+      invariant every other, stone in world.mountain.pillows {
+        stone.level < level
+          or (stone.level == level and other >= room)
+          or names_room(paragraphs, chronicle, other)
+      }
+
       if pillow.level == level { paragraphs.push(remembrance(world, chronicle, room)) }
     }
   }
@@ -89,6 +103,8 @@ fn foundations(world: World, chronicle: Chronicle) -> List<Text> {
 }
 
 fn remembrance(world: World, chronicle: Chronicle, id: RoomId) -> Text {
+  claim id < chronicle.rooms.size and opens_with(result.bytes, chronicle.rooms[id].name.bytes)
+
   room = chronicle.rooms[id]
   var sentences: List<Text> = ["{capitalized(room.name)}, {room.character.elegy}."]
   sentences.append(chronicle.distinctions(id))

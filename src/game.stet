@@ -7,7 +7,7 @@ import ./event { Refusal }
 import ./mountain { RoomId }
 import ./news { Subject }
 import ./place { Direction }
-import ./promises { births, keeps_names }
+import ./promises { births, ends_the_story, keeps_names }
 import ./telling
 import ./view
 import ./voices
@@ -38,6 +38,7 @@ pub fn Game.opening(self) -> List<Text> {
 
 pub fn Game.answer(edit self, line: Str) -> List<Text> {
   require not @is_over()
+  claim if @world.mountain.is_island() { ends_the_story(result, @world, @chronicle) }
 
   @obey(command.parse(line)) catch e {
     match e {
@@ -52,6 +53,9 @@ pub fn Game.answer(edit self, line: Str) -> List<Text> {
 }
 
 fn Game.obey(edit self, order: Command) -> List<Text> {
+  require not @is_over()
+  claim if @world.mountain.is_island() { succeeds and ends_the_story(result, @world, @chronicle) }
+
   match order {
     :go(:way(direction)) => @world.go(direction)
     :go(target) => @world.travel(@find(target))
@@ -84,6 +88,7 @@ fn aftermath(edit world: World, edit chronicle: Chronicle) -> List<Text> {
   claim world.untold.is_empty() and identical(world.mountain, old world.mountain)
   claim chronicle.rooms.size == old chronicle.rooms.size + births(old world.untold)
   claim keeps_names(old chronicle, chronicle)
+  claim if world.mountain.is_island() { ends_the_story(result, world, chronicle) }
 
   entries = world.take_events()
   for at, entry in entries {

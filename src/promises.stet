@@ -1,6 +1,7 @@
 // The rules of NOTES.md, in the terms that claims use. They're written apart from the code that
 // they judge, with their own numbers, so that one slip can't change both.
 import ./chronicle { Chronicle }
+import ./ending
 import ./event { Entry, Moon }
 import ./life { Kind, Life, Stage }
 import ./mountain { Mountain, RoomId }
@@ -182,6 +183,29 @@ pub spec fn reports_each_pillow(before: World, after: World) -> Bool {
 pub spec fn keeps_names(before: Chronicle, after: Chronicle) -> Bool {
   before.rooms.size <= after.rooms.size
     and every id, room in before.rooms { after.rooms[id].name == room.name }
+}
+
+// Whether the paragraph opens with the name and a comma, with a capital for its first letter.
+pub spec fn opens_with(paragraph: [u8], name: [u8]) -> Bool {
+  0 < name.size < paragraph.size
+    and paragraph[0] == name[0].upper_ascii()
+    and paragraph[1..name.size] == name[1..]
+    and paragraph[name.size] == ','
+}
+
+pub spec fn names_room(paragraphs: [Text], chronicle: Chronicle, id: Int) -> Bool {
+  chronicle.rooms.get(id) is some(room)
+    and any paragraph in paragraphs { opens_with(paragraph.bytes, room.name.bytes) }
+}
+
+// Each pillow's room has a paragraph that opens with its name.
+pub spec fn names_each_room(paragraphs: [Text], world: World, chronicle: Chronicle) -> Bool {
+  every id in 0..world.mountain.pillows.size { names_room(paragraphs, chronicle, id) }
+}
+
+// The bird lands, and every room is named.
+pub spec fn ends_the_story(paragraphs: [Text], world: World, chronicle: Chronicle) -> Bool {
+  paragraphs.has(ending.touchdown) and names_each_room(paragraphs, world, chronicle)
 }
 
 // You can bud while you're fed, but upward only with cold stone on one side at the seafloor, on two

@@ -54,6 +54,11 @@ fn spelled_ordinal(cardinal: Str) -> Text {
 }
 
 pub fn capitalized(text: Str) -> Text {
+  claim result.size == text.size
+  claim if not text.is_empty() {
+    result[0] == text[0].upper_ascii() and result.bytes[1..] == text.bytes[1..]
+  }
+
   first = text.first_bytes(1)
   "{first.upper_ascii()}{text[first.size..]}"
 }
