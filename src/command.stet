@@ -21,6 +21,9 @@ pub type Command =
 
 // A line that doesn't begin with a verb is taken as somewhere to go.
 pub fn parse(line: Str) -> Command {
+  claim (result is :bury(_)) == (keywords(line).first() == "bury")
+  claim (result == :crack) == (keywords(line) == ["crack"])
+
   words = keywords(line)
   verb = words.first() else return :blank
   rest = words[1..]

@@ -4,10 +4,14 @@ import ./chronicle { Chronicle }
 import ./command { Command, Target }
 import ./ending
 import ./event { Refusal }
+import ./life { Kind }
 import ./mountain { RoomId }
 import ./news { Subject }
 import ./place { Direction }
-import ./promises { births, ends_the_story, keeps_names }
+import ./promises {
+  births, buries_nobody, ends_the_story, is_buried, keeps_cold, keeps_lives, keeps_names,
+  keeps_stone, opens_nothing, starves_only_the_cold,
+}
 import ./telling
 import ./view
 import ./voices
@@ -22,6 +26,35 @@ pub type Game {
   // Between commands, every event has been recorded and every pillow has its room.
   claim @world.untold.is_empty() and @chronicle.rooms.size == @world.mountain.pillows.size
   claim every method { keeps_names(old @chronicle, @chronicle) }
+  claim every method {
+    keeps_stone(old @world, @world) and keeps_cold(old @world, @world)
+  }
+  claim every method { keeps_lives(old @world, @world) }
+  claim every method {
+    @world.mountain.work_left() <= old @world.mountain.work_left()
+  }
+
+// What can't be undone happens only if you ask for it, and a crack always does if you ask.
+spec fn does_as_told(before: Game, after: Game, order: Command) -> Bool {
+  (was, now) = (before.world, after.world)
+  after.has_quit == (order == :quit)
+    and (order is :bury(_) or buries_nobody(was, now))
+    and (if order is :bury(:creature(named)) {
+      every kind: Kind {
+        kind == named or is_buried(now, kind) == is_buried(was, kind)
+      }
+    })
+    and (if order is :bury(:way(direction)) {
+      every kind: Kind {
+        was.neighbor(direction) == kind or is_buried(now, kind) == is_buried(was, kind)
+      }
+    })
+    and if order == :crack {
+      now.heat.here == now.heat.vent and now.mountain.work_left() < was.mountain.work_left()
+    } else {
+      now.heat.vent == was.heat.vent and (was.is_fed() or opens_nothing(was, now))
+    }
+}
 
 // The player's words don't pick out a room.
 type Unfound = unknown_name | no_room_there | not_beside_you
@@ -39,6 +72,7 @@ pub fn Game.opening(self) -> List<Text> {
 pub fn Game.answer(edit self, line: Str) -> List<Text> {
   require not @is_over()
   claim if @world.mountain.is_island() { ends_the_story(result, @world, @chronicle) }
+  claim does_as_told(old self, self, command.parse(line))
 
   @obey(command.parse(line)) catch e {
     match e {
@@ -55,6 +89,7 @@ pub fn Game.answer(edit self, line: Str) -> List<Text> {
 fn Game.obey(edit self, order: Command) -> List<Text> {
   require not @is_over()
   claim if @world.mountain.is_island() { succeeds and ends_the_story(result, @world, @chronicle) }
+  claim does_as_told(old self, self, order)
 
   match order {
     :go(:way(direction)) => @world.go(direction)
@@ -86,6 +121,7 @@ fn Game.obey(edit self, order: Command) -> List<Text> {
 // since they don't make a Game again until the new pillows have their rooms.
 fn aftermath(edit world: World, edit chronicle: Chronicle) -> List<Text> {
   claim world.untold.is_empty() and identical(world.mountain, old world.mountain)
+  claim identical(world.heat, old world.heat) and identical(world.life, old world.life)
   claim chronicle.rooms.size == old chronicle.rooms.size + births(old world.untold)
   claim keeps_names(old chronicle, chronicle)
   claim if world.mountain.is_island() { ends_the_story(result, world, chronicle) }

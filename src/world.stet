@@ -37,6 +37,7 @@ pub type World {
   claim if @fault is some(fault) { fault.room < @mountain.pillows.size }
   claim every method { keeps_stone(old self, self) and keeps_cold(old self, self) }
   claim every method except [go, bury, bud, crack] { opens_nothing(old self, self) }
+  claim every method except [crack] { @heat.vent == old @heat.vent }
   claim every method { keeps_lives(old self, self) }
   claim every method except [bury] { buries_nobody(old self, self) }
   claim every method { starves_only_the_cold(old self, self) }
