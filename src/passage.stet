@@ -19,6 +19,10 @@ pub fn route(mountain: Mountain, open: [RoomId], start: RoomId, goal: RoomId) ->
       and every at in 1..rooms.size { is_step(mountain, rooms[at - 1], rooms[at]) }
   }
 
+  claim if result is none {
+    every rooms: List<RoomId> { not is_chain(mountain, open, rooms, start, goal) }
+  }
+
   if not open.has(goal) { return none }
 
   // The search spreads from the goal, so that each room learns its next step toward it.
@@ -27,8 +31,18 @@ pub fn route(mountain: Mountain, open: [RoomId], start: RoomId, goal: RoomId) ->
   while frontier.pop_front() is some(room) {
     invariant leads_on(mountain, open, next_step, goal) and next_step.has(goal)
     invariant every waiting in frontier { next_step.has(waiting) }
+    invariant every reached, _ in next_step {
+      frontier.items().has(reached) or has_spread(mountain, open, next_step, reached)
+    }
 
-    for other in open {
+    for index, other in open {
+      invariant every reached, _ in next_step {
+        reached == room
+          or frontier.items().has(reached)
+          or has_spread(mountain, open, next_step, reached)
+      }
+
+      invariant has_spread(mountain, open[..index], next_step, room)
       invariant leads_on(mountain, open, next_step, goal)
         and next_step.has(goal)
         and next_step.has(room)
@@ -41,8 +55,15 @@ pub fn route(mountain: Mountain, open: [RoomId], start: RoomId, goal: RoomId) ->
     }
   }
 
+  prove every chain: List<RoomId> {
+    if is_chain(mountain, open, chain, start, goal) { next_step.has(start) }
+  } by {
+    reaches_back(mountain, open, next_step, chain, 0)
+  }
+
   var rooms: List<RoomId> = [start], at = start
   while at != goal {
+    invariant at == start or next_step.has(at)
     invariant rooms.first() == start and rooms.last() == at
     invariant every room in rooms { room == at or open.has(room) }
     invariant every step in 1..rooms.size { is_step(mountain, rooms[step - 1], rooms[step]) }
@@ -52,6 +73,20 @@ pub fn route(mountain: Mountain, open: [RoomId], start: RoomId, goal: RoomId) ->
   }
 
   rooms
+}
+
+// Open rooms from `start` to `goal`, each one step from the last.
+pub spec fn is_chain(
+  mountain: Mountain,
+  open: [RoomId],
+  rooms: [RoomId],
+  start: RoomId,
+  goal: RoomId,
+) -> Bool {
+  rooms.first() == start
+    and rooms.last() == goal
+    and every room in rooms { open.has(room) }
+    and every at in 1..rooms.size { is_step(mountain, rooms[at - 1], rooms[at]) }
 }
 
 // One step of a passage: into a room that shares a face, or along the way that a room was budded.
@@ -78,4 +113,31 @@ spec fn leads_on(
   every room, next in next_step {
     open.has(room) and next_step.has(next) and (room == goal or is_step(mountain, room, next))
   }
+}
+
+// The search has reached every open room that's one step from this one.
+spec fn has_spread(
+  mountain: Mountain,
+  open: [RoomId],
+  next_step: Map<RoomId, RoomId>,
+  room: RoomId,
+) -> Bool {
+  every other in open { next_step.has(other) or not is_step(mountain, other, room) }
+}
+
+// A search that can spread no further has reached all of any chain whose end it has reached.
+proof fn reaches_back(
+  mountain: Mountain,
+  open: [RoomId],
+  next_step: Map<RoomId, RoomId>,
+  rooms: [RoomId],
+  at: Size,
+) {
+  require at < rooms.size and next_step.has(rooms[rooms.size - 1])
+  require is_chain(mountain, open, rooms, rooms[0], rooms[rooms.size - 1])
+  require every reached, _ in next_step { has_spread(mountain, open, next_step, reached) }
+  claim next_step.has(rooms[at])
+  decreases rooms.size - at
+
+  if at + 1 < rooms.size { reaches_back(mountain, open, next_step, rooms, at + 1) }
 }

@@ -86,7 +86,13 @@ pub fn World.route_to(self, goal: RoomId) -> List<RoomId>? {
   passage.route(@mountain, @heat.open_rooms(), @heat.here, goal)
 }
 
-pub fn World.is_fed(self) -> Bool { @passage() is not none }
+pub fn World.is_fed(self) -> Bool {
+  claim result == any rooms: List<RoomId> {
+    passage.is_chain(@mountain, @heat.warmth.keys(), rooms, @heat.here, @heat.vent)
+  }
+
+  @passage() is not none
+}
 
 pub fn World.resident(self, column: Column) -> Kind? { @life.resident(column, @moon) }
 
