@@ -1,6 +1,7 @@
 // The closing passage, in which the bird lands and every room is named.
 import ./bestiary { lore }
 import ./chronicle { Chronicle }
+import ./life { Life }
 import ./mountain { RoomId }
 import ./promises { ends_the_story, names_each_room, names_room, opens_with }
 import ./sea
@@ -40,7 +41,7 @@ pub fn closing_passage(world: World, chronicle: Chronicle) -> List<Text> {
   [the_air, arrival(sea.crossings(world.moon)), touchdown, folding]
     + foundations(world, chronicle)
     + ["{capitalized(counted(chronicle.rooms.size, "room"))}, and she stands on them all."]
-    + fates(world)
+    + fates(world.life)
     + last_words
 }
 
@@ -55,8 +56,8 @@ fn arrival(missed: Int) -> Text {
   "You cool, and you wait. {capitalized(counted(missed, "time"))} since you woke she has crossed this place and found water. Now, in her season, she comes again, {manner}."
 }
 
-fn fates(world: World) -> List<Text> {
-  world.life.creatures.map((kind, creature) => match creature.doom {
+fn fates(life: Life) -> List<Text> {
+  life.creatures.map((kind, creature) => match creature.doom {
     none => lore(kind).if_spared
     some(:buried) => lore(kind).if_buried
     some(:starved) => bestiary.if_starved

@@ -178,6 +178,51 @@ fn check_currents(turns: [Turn]) {
   }
 }
 
+// The bird crosses in the eleventh moon of each year.
+fn crossings_by(moon: Moon) -> Int { (moon + 2) / 12 }
+
+fn tale_of(crossing: Int) -> Text {
+  if crossing == 0 { return "We will watch for it." }
+  if crossing <= 10 { sightings[crossing - 1] } else { late_sightings[(crossing - 1) % 3] }
+}
+
+fn check_bird(turn: Turn) {
+  crossed = crossings_by(turn.after.moon)
+  has_crossed = crossed > crossings_by(turn.before.moon)
+  passings = ["the bird crosses", "the bird's season", "two wings go over", "round the world again"]
+  expect passings.sum(words => turn.reply.count(words)) == if has_crossed { 1 } else { 0 }
+  tellers = [Kind.lanternfish, :turtle]
+  if has_crossed {
+    expect turn.reply.contains(tale_of(crossed)) == turn.has_teller(tellers, crossed * 12 - 2)
+  }
+
+  if not turn.after.mountain.is_island() {
+    expect turn.news.contains(tale_of(crossed)) == turn.has_teller(tellers, turn.after.moon)
+  }
+}
+
+// A creature speaks for itself while it's at home, and through its kin after that.
+fn check_speakers(turn: Turn) {
+  for line in turn.news.lines() {
+    (speaker, some(_)) = line.cut_text(" \"") else continue
+    [kind] = Kind.all.filter(kind => speaker.contains(kind.name)) else panic("one creature speaks")
+    expect turn.has_teller([kind], turn.after.moon)
+    is_home = turn.after.life.is_at_home(kind, turn.after.moon)
+    expect speaker == if is_home { voice(kind) } else { voice_of_kin(kind) }
+  }
+}
+
+test "the bird crosses each year, and those who were spared tell of it" (
+  seed: u32,
+  moves: List<Move>,
+) {
+  set_time_limit(120s)
+  for turn in play(seed, moves).turns {
+    check_bird(turn)
+    check_speakers(turn)
+  }
+}
+
 test "a face slides or holds where and when you were told, and never without a warning" (
   seed: u32,
   moves: List<Move>,

@@ -1,0 +1,75 @@
+import ./life { Doom, Kind }
+import ./players { Move, play }
+
+const headings: List<Text> = [
+  "And under all, on the floor of the world:",
+  "Under that, in the black:",
+  "Under that, in the falling snow:",
+  "Under that, among the lanterns:",
+  "Under that, in the blue:",
+  "Under that, where the waves break:",
+  "In the air:",
+]
+
+table fate(kind: Kind, is_buried: Bool) -> Str {
+  :tubeworms   | false => "children ring the island's root"
+  :tubeworms   | true  => "the island hums"
+  :lanternfish | false => "lie around the shore"
+  :lanternfish | true  => "a hole in the stars"
+  :crab        | false => "up out of the surf"
+  :crab        | true  => "No crab comes"
+  :octopus     | false => "In every pool"
+  :octopus     | true  => "two hundred small hollows"
+  :sponge      | false => "the glass houses"
+  :sponge      | true  => "A vein of clear glass"
+  :turtle      | false => "beyond the breakers"
+  :turtle      | true  => "nothing will come up it"
+}
+
+test "the closing passage tells of each room once, at its own depth" (
+  seed: u32,
+  moves: List<Move>,
+) {
+  set_time_limit(120s)
+  sitting = play(seed, moves)
+  expect sitting.turns.count(turn => turn.reply.contains("She lets down her feet")) == 1
+  world = sitting.game.world
+  rooms = sitting.game.chronicle.rooms
+  expect Set.of(rooms.map(room => room.name)).size == rooms.size
+
+  (_, some(passage)) = sitting.last_reply().cut_text("beneath her feet.\n") else panic("she lands")
+  var level = 0, told = List<RoomId>()
+  for line in passage.lines().first_items(headings.size + rooms.size) {
+    if headings.find("{line}") is some(heading) {
+      level = heading
+      continue
+    }
+
+    id = rooms.find_where(room => line.starts_with("{capitalized(room.name)}, "))
+      else panic("the paragraph is about a room")
+    expect world.mountain.pillows[id].level == level
+    expect (rooms[id].name == "Somewhere") == (level == 6)
+    expect line.contains("fire in it yet") == (world.heat.is_open(id) and level < 6)
+    told.push(id)
+  }
+
+  expect told.sorted() == List.filled_by(world.mountain.pillows.size, id => id)
+  expect passage.contains("\n{capitalized(words.number(rooms.size))} rooms, and she stands")
+  missed = capitalized(counted((world.moon + 2) / 12, "time"))
+  expect sitting.last_reply().contains("wait. {missed} since you woke")
+}
+
+test "the closing passage tells what became of each creature" {
+  var sitting = players.Sitting.new(0)
+  victim = each(Kind.all)
+  while not sitting.game.is_over() { sitting.take_care() }
+  var life = sitting.game.world.life
+  doom = if victim == :tubeworms { each(Doom.buried, Doom.starved) } else { Doom.buried }
+  life.cut_short(victim, doom)
+  told = fates(life).join("\n")
+  expect told.contains("trusted your warmth") == (doom == :starved)
+  for kind in Kind.all {
+    expect told.contains(fate(kind, is_buried: false)) == (kind != victim)
+    expect told.contains(fate(kind, is_buried: true)) == (kind == victim and doom == :buried)
+  }
+}
