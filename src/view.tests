@@ -1,0 +1,143 @@
+// Holds what you're told of your rooms against a plain model of how they cool.
+import ./players { Move, Turn, play }
+
+const compass: List<(Text, Int, Int)> = [
+  ("north", 0, 1),
+  ("east", 1, 0),
+  ("south", 0, -1),
+  ("west", -1, 0),
+]
+
+// The room at this offset from another, among the first `laid` pillows.
+fn World.room_off(self, room: RoomId, east: Int, north: Int, up: Int, laid: Size) -> RoomId? {
+  own = @mountain.pillows[room]
+  @mountain.pillows[..laid].find_where(
+    other => other.level == own.level + up
+      and other.column.east == own.column.east + east
+      and other.column.north == own.column.north + north
+  )
+}
+
+fn World.modeled_loss(self, room: RoomId, moon: Size, laid: Size) -> Int {
+  var loss = 2
+  for (side, east, north) in compass {
+    if @room_off(room, east, north, 0, laid) is none {
+      loss += if @sea.current(moon).name == side { 3 } else { 1 }
+    }
+  }
+
+  loss
+}
+
+fn World.modeled_closing(self, room: RoomId) -> Text {
+  var lost = 0, moons = 0
+  while lost < @heat.warmth[room] {
+    moons += 1
+    lost += @modeled_loss(room, @moon + moons, @mountain.pillows.size)
+  }
+
+  counted(moons, "moon")
+}
+
+// Follows each room through a turn of one moon. The sea cools it before any face slides.
+fn check_cooling(turn: Turn) {
+  Turn { reply, before, after, chronicle, .. } = turn
+  newest = after.mountain.pillows.size - 1
+  has_slid = reply.contains("lets go, and slides")
+  laid = if has_slid { newest } else { newest + 1 }
+  for room, was in before.heat.warmth {
+    name = chronicle.name(room)
+    start = if reply.contains("flow through {name},") or room == before.heat.here {
+      60
+    } else {
+      was
+    }
+
+    var left = start - after.modeled_loss(room, after.moon, laid)
+    if has_slid and after.mountain.pillows[newest].origin == :fallen_from(room) {
+      left = min(left, 30)
+    }
+
+    if room == after.heat.here or room == after.heat.vent { left = 60 }
+    if reply.contains("your heat out of {name}.") { left = 0 }
+    expect (after.heat.warmth.get(room) else 0) == max(left, 0)
+  }
+}
+
+test "rooms cool by the rule, and you're told when one closes" (seed: u32, moves: List<Move>) {
+  set_time_limit(120s)
+  for turn in play(seed, moves).turns {
+    Turn { line, reply, before, after, chronicle, .. } = turn
+    if after.moon == before.moon + 1 { check_cooling(turn) }
+    expect reply.contains("Your passage has closed.") == (before.is_fed() and not after.is_fed())
+    for room in before.heat.open_rooms().filter(room => not after.heat.is_open(room)) {
+      name = chronicle.name(room)
+      if line == "crack" or reply.contains("your heat out of {name}.") {
+        expect chronicle.history(room).contains("You gave it up")
+      } else {
+        expect reply.contains("\n{capitalized(name)} ")
+        expect chronicle.history(room).contains("It went cold")
+      }
+    }
+  }
+}
+
+fn check_exits(world: World, chronicle: Chronicle, told: Str) {
+  here = world.heat.here
+  laid = world.mountain.pillows.size
+  ways = compass.map(((side, east, north)) => (side, world.room_off(here, east, north, 0, laid)))
+    + [
+      ("above", world.room_off(here, 0, 0, 1, laid)),
+      ("below", world.room_off(here, 0, 0, -1, laid)),
+    ]
+  for (way, neighbor) in ways {
+    room = neighbor else continue
+    state = if world.heat.warmth.has(room) { "open" } else { "cold" }
+    label = if room == world.heat.vent { "the vent" } else { state }
+    expect told.contains("{capitalized(way)}, {chronicle.name(room)} ({label}).")
+  }
+
+  cold = ways[..4].count(((_, neighbor)) => neighbor is some(room) and not world.heat.is_open(room))
+  needed = [1, 2, 2, 3, 3, 3][world.mountain.pillows[here].level]
+  if told.contains("you could rise") { expect cold >= needed }
+  if told.contains("To rise") {
+    had = if cold == 0 { "none" } else { words.number(cold) }
+    expect cold < needed and told.contains("on {counted(needed, "side")}, and have it on {had}.")
+  }
+}
+
+// Every forecast is the model's, and the status names a room that's on your passage.
+fn check_forecasts(world: World, chronicle: Chronicle, told: Str) {
+  cooling = world.heat.open_rooms().filter(room => not world.heat.is_burning(room))
+  listing = "{open_rooms(world, chronicle).join("\n")}\n"
+  for room in cooling {
+    closing = world.modeled_closing(room)
+    expect listing.contains("- {chronicle.name(room)}, which closes in {closing}\n")
+  }
+
+  passage = world.passage() else {
+    expect told.contains("You are cut off.")
+    return
+  }
+
+  expect told.contains("The vent is at hand.") == (passage.size <= 2)
+  expect passage.size <= 2
+    or passage.any(
+      room => cooling.has(room)
+        and told.contains("closes at {chronicle.name(room)} in {world.modeled_closing(room)}")
+    )
+}
+
+test "each move ends with the true date, exits, footing and forecast" (
+  seed: u32,
+  moves: List<Move>,
+) {
+  set_time_limit(120s)
+  for Turn { reply, before, after, chronicle, .. } in play(seed, moves).turns {
+    if after.moon == before.moon { continue }
+    told = reply.lines().last_items(2).join("\n")
+    expect told.contains("[Year {after.moon / 12 + 1}, moon {after.moon % 12 + 1}, ")
+    check_exits(after, chronicle, told)
+    check_forecasts(after, chronicle, told)
+  }
+}
