@@ -1,3 +1,6 @@
+import ./bestiary
+import ./place
+import ./words
 import ./players { Move, Sitting, Turn, play }
 import ./view
 import ./world { World }
@@ -90,4 +93,83 @@ test "whole lives are told, whether you wait in the vent, on the summit or far a
       or sitting.game.world.life.stage(kind, sitting.game.world.moon) == :gone
     check_life(sitting, kind)
   }
+}
+
+// Which way the place lies, as in "Northeast of".
+fn bearing(from: Column, to: Column) -> Text {
+  if to == from { return "On the stone above" }
+  northward = if to.north > from.north {
+    "north"
+  } else if to.north < from.north {
+    "south"
+  } else {
+    ""
+  }
+
+  eastward = if to.east > from.east { "east" } else if to.east < from.east { "west" } else { "" }
+  words.capitalized("{northward}{eastward} of")
+}
+
+fn check_home(turn: Turn, kind: Kind, home: Column) {
+  mountain = turn.after.mountain
+  summit = mountain.summit
+  expect turn.reply.contains(
+    "{bearing(summit, home)} {turn.chronicle.name(mountain.summit_room())}, {bestiary.lore(kind).early}"
+  )
+  match kind {
+    :tubeworms => expect home.distance(summit) == 1
+    :lanternfish | :crab | :sponge =>
+      expect (home.east - summit.east).abs() == 1 and (home.north - summit.north).abs() == 1
+    :octopus | :turtle => {
+      ledges = mountain.unfinished_flanks().filter(flank => turn.after.resident(flank) is none)
+      expect home.distance(summit) == 1 or (home == summit and ledges.is_empty())
+      if turn.after.moon == turn.after.life.creatures[kind].arrived {
+        expect ledges.all(
+          ledge => mountain.height(ledge) <= mountain.height(home)
+            or turn.before.resident(ledge) is not none
+        )
+      }
+    }
+  }
+}
+
+test "creatures settle where you're told, and ride out the stone that you didn't aim" (
+  seed: u32,
+  moves: List<Move>,
+) {
+  set_time_limit(120s)
+  for turn in play(seed, moves).turns {
+    Turn { reply, before, after, chronicle, .. } = turn
+    if after.mountain.is_island() { continue }
+    for kind, creature in after.life.creatures {
+      if not before.life.creatures.has(kind) {
+        check_home(turn, kind, creature.home)
+      } else if creature.doom is none {
+        heaved = after.mountain.pillows.count(
+          pillow => pillow.column == creature.home
+            and after.mountain.room_at(pillow.column, pillow.level) is some(room)
+            and room >= before.mountain.pillows.size
+            and after.life.is_at_home(kind, chronicle.rooms[room].born)
+        )
+        expect reply.count(bestiary.lore(kind).shaken) == heaved
+      }
+    }
+  }
+}
+
+test "a creature in your way is buried by just the words that its plea offers" (seed: u32) {
+  var sitting = Sitting.new(seed)
+  kind = each(Kind.tubeworms, Kind.octopus, Kind.turtle)
+  while not place.directions.any(way => sitting.game.world.neighbor(way) == kind) {
+    if sitting.game.world.moon < 2 { sitting.type_line("wait") } else { sitting.take_care() }
+  }
+
+  way = place.directions.first_where(way => sitting.game.world.neighbor(way) == kind)
+    else panic("it's in your way")
+  sitting.type_line(way.word())
+  expect sitting.game.world.doom_of(kind) is none
+  (_, some(offer)) = sitting.last_reply().cut_text("or WAIT, or ") else panic("it pleads")
+  sitting.type_line("{offer}")
+  expect sitting.last_reply().contains(bestiary.lore(kind).burial)
+  expect Kind.all.filter(other => sitting.game.world.doom_of(other) == :buried) == [kind]
 }
