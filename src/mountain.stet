@@ -50,6 +50,11 @@ pub fn Mountain.is_island(self) -> Bool { @height(@summit) > air_level }
 // The next crack opens on the tallest flank of the summit that's still lower than it, or on the
 // summit itself once all four have caught up.
 pub fn Mountain.crack_site(self) -> Column {
+  claim result == @summit or (@flanks().has(result) and @height(result) < @height(@summit))
+  claim every flank in @flanks() {
+    @height(flank) == @height(@summit) or (result != @summit and @height(flank) <= @height(result))
+  }
+
   @unfinished_flanks().max_by(column => @height(column)) else @summit
 }
 

@@ -53,6 +53,7 @@ fn check_turn(turn: Turn) {
   expect chronicle.rooms.size == after.mountain.pillows.size
   if line == "crack" {
     expect after.is_fed() and after.heat.here >= before.mountain.pillows.size
+    expect after.mountain.pillows[after.heat.vent].column == before.mountain.crack_site()
   }
 
   if not after.mountain.is_island() {
@@ -120,6 +121,49 @@ test "whatever is typed, the rules hold, the news is true and cracks can still f
   for turn in sitting.turns { check_turn(turn) }
   check_currents(sitting.turns)
   expect sitting.game.world.mountain.is_island()
+}
+
+test "a crack takes a year, a journey a moon for every two rooms, and other moves one" (
+  seed: u32,
+  moves: List<Move>,
+) {
+  set_time_limit(120s)
+  var entered = 0
+  for Turn { line, before, after, chronicle, .. } in play(seed, moves).turns {
+    steps = chronicle.rooms.sum(room => room.returns) - entered
+    entered += steps
+    moons = if after.mountain.is_island() or after == before {
+      0
+    } else if line == "crack" {
+      12
+    } else {
+      max(1, (steps + 1) / 2)
+    }
+
+    expect after.moon == before.moon + moons
+  }
+}
+
+test "each room answers to its own name, and remembers the slides that it had a part in" {
+  var sitting = Sitting.new(each(0, 1, 2))
+  for _ in 0..25 { sitting.type_line("east") }
+  while sitting.game.world.mountain.pillows.all(pillow => pillow.level < 5) {
+    sitting.type_line("crack")
+  }
+
+  chronicle = sitting.game.chronicle
+  expect chronicle.rooms.any(room => room.name.starts_with("the Third"))
+  expect chronicle.rooms.any(room => room.origin is :fallen_from(_))
+  for id, room in chronicle.rooms {
+    sitting.type_line("look at {room.name}")
+    told = sitting.last_reply()
+    expect told.starts_with("{room.name.upper_ascii()}\n")
+    expect told.count("Its side fell away")
+      == chronicle.rooms.count(heap => heap.origin == :fallen_from(id))
+    if room.origin is :fallen_from(above) {
+      expect told.contains("It fell from {chronicle.name(above)} in")
+    }
+  }
 }
 
 test "any line at all gets an answer" (line: Text) {
