@@ -74,12 +74,9 @@ fn foundations(world: World, chronicle: Chronicle) -> List<Text> {
 
   var paragraphs = List<Text>()
   for level in reverse 0..world.mountain.height(world.mountain.summit) {
+    // Every room above this level has its paragraph by now.
     invariant every room, pillow in world.mountain.pillows {
       pillow.level < level or paragraphs.has(remembrance(world, chronicle, room))
-    }
-
-    invariant every id, pillow in world.mountain.pillows {
-      pillow.level < level or names_room(paragraphs, chronicle, id)
     }
 
     paragraphs.push(stratum(level))

@@ -10,7 +10,7 @@ import ./news { Subject }
 import ./place { Direction }
 import ./promises {
   births, buries_nobody, ends_the_story, is_buried, keeps_cold, keeps_lives, keeps_names,
-  keeps_stone, opens_nothing, starves_only_the_cold,
+  keeps_stone, opens_nothing,
 }
 import ./telling
 import ./view
@@ -127,11 +127,7 @@ fn aftermath(edit world: World, edit chronicle: Chronicle) -> List<Text> {
   claim if world.mountain.is_island() { ends_the_story(result, world, chronicle) }
 
   entries = world.take_events()
-  for at, entry in entries {
-    invariant chronicle.rooms.size == old chronicle.rooms.size + births(entries[..at])
-
-    chronicle.record(world.mountain, entry)
-  }
+  for entry in entries { chronicle.record(world.mountain, entry) }
 
   told = telling.tell(world, chronicle, entries)
   if world.mountain.is_island() { return told + ending.closing_passage(world, chronicle) }

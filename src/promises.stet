@@ -86,8 +86,6 @@ pub proof fn the_starved_stay_cold(first: World, middle: World, last: World) {
   require starves_only_the_cold(first, middle), starves_only_the_cold(middle, last)
   require keeps_stone(middle, last), keeps_lives(middle, last), opens_nothing(middle, last)
   claim starves_only_the_cold(first, last)
-
-  prove every home: Column { is_warmed(middle, home) or not is_warmed(last, home) }
 }
 
 // Nothing that was waiting to be told is dropped or changed.

@@ -177,6 +177,7 @@ pub fn World.bury(edit self, direction: Direction) {
   @bud(direction, column)
   @life.cut_short(kind, :buried)
   @report(:buried(kind, @heat.here))
+  prove buds_over(old self, self, column)  // The moon that follows buries nobody.
   @pass_moon()
 }
 
@@ -263,6 +264,7 @@ pub fn World.abandon(edit self, room: RoomId) {
   if refuge != @heat.here { @enter(refuge) }
   _ = @heat.chill(room, full_warmth)
   @report(:abandoned(room))
+  prove not @heat.is_open(room)  // The moon that follows opens nothing.
   @pass_moon()
 }
 
@@ -314,6 +316,7 @@ pub fn World.pass_moon(edit self) {
   if sea.is_turning(@moon) { @report(:current_turned(@sea.current(@moon))) }
   spec shifted = self
   for at, kind in Kind.all {
+    // Each creature's turn leaves the stone alone, and keeps what was reported of the others.
     invariant identical(self, World { ..shifted, life: @life, untold: @untold })
     invariant reports_each_pillow(old self, self)
     invariant reports_each_stage(shifted, self) and keeps_reports(shifted, self)
