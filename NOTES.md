@@ -6,6 +6,8 @@
   abandoning rooms for.
 - "Another way up" is taken at its strongest: cracks alone will raise the island, though far more
   slowly than building does. So the game can't be lost, and the bird never dies.
+- How literally must the news be true? The face and the moon of a warning always are. "And let the
+  sea in" says only that the room is open now: no sea gets in if it has closed by then, or you're in it.
 - The spec doesn't ask for saved games, so there are none. A game takes one sitting.
 
 ## Rules that must always hold
@@ -27,13 +29,14 @@
 - The current turns in the sixth moon of each year, and the bird crosses in the eleventh.
 - Every nine moons a steep face of the summit or its flanks may weaken. It slides seven moons later,
   unless a pillow is laid at its foot. The rubble is a cold room with a name, and the room that it
-  fell from, if it's open and you're not in it, is left with at most half its warmth.
+  fell from, if it's open and you're not in it, is left with at most 30 warmth.
 - News counts its moons from the date at the end of the answer, even if it came partway through a
   journey or a crack. If the same answer tells that it happened, it counts from when it was said.
 - A crack opens on the summit's tallest unfinished flank, or on the summit once all four are level
   with it. You may ask for one at any time.
 - Slides and cracks bury nobody. Whoever lives there ends up on top.
+- No two creatures share a column. One that finds all its places taken comes when one is free.
 - Every creature leaves in time, so waiting always frees its place. Its kin keep up its news.
 - The octopus and the turtle come when the summit reaches their depth, and take the ledge that you'd
-  build on next. The tubeworms starve if no open room is in or beside their column.
+  build on next. Only the tubeworms starve, if no open room is in or beside their column.
 - The game ends at `quit`, at the end of the input, or when the bird lands.

@@ -33,27 +33,50 @@ buried:
 
 ## What's proved
 
-These hold for every move that the rules in src/world.stet carry out. That no move panics is only
-tested, and so is the reading of what you type and the wording of the answers.
+These hold for any game, through any line that gets an answer. That every line does get one, with no
+panic and no endless loop, is only tested. So is splitting the line into words, and printing the
+answer. The claims' terms are in src/promises.stet.
 
 - Each pillow rests on the seafloor or on another pillow. No two share a place, and none is ever
   moved or removed.
 - A room that has gone cold never opens again. The vent and the room that you're in are open.
-- Without a passage to the vent, only a crack opens a new room. Any passage that the game finds is a
-  real chain of open rooms. That it finds one whenever there is one is only tested.
-- Until you reach the air, a crack is never refused, and it leaves you in the vent. Each crack brings
+- You're fed exactly when a chain of open rooms joins you to the vent. If you aren't, only a crack
+  opens a new room.
+- A bud into empty water is allowed exactly when you're fed and, if it's upward, have cold stone on
+  one, two or three sides as your level needs. Which place a direction points to is only tested.
+- Until you reach the air, `crack` is never refused, and it leaves you in the vent. Each crack brings
   the air nearer and nothing sets it back, so at most 175 finish the island from any position.
-- Only `bury` buries a creature, and a direction is refused if a creature lives where you'd bud.
-  Working out who lives there is only tested. No creature's home or date of arrival ever changes, and
-  none that was buried or starved comes back or brings news.
-- The closing passage has a paragraph for every room. That the paragraph names the room, and that
-  the passage is printed when you reach the air, are only tested.
+- Only a line that begins with `bury` buries a creature. It buries the one that lives where you bud
+  and no other, and a plain direction is refused if one lives there.
+- Only the tubeworms starve, and only when no open room is in or beside their column. That they do
+  starve then is only tested.
+- Once a creature has come, each later stage of its life is reported in the moon that it's due,
+  wherever you are, unless it was buried or starved. When and where it comes, how long it lives and
+  the words of the report are only tested.
+- No creature's home or date of arrival ever changes, and none that was buried or starved comes back
+  or brings news.
+- A face never slides before it's due, which is at least seven moons after it weakens. In that moon it
+  slides, unless it has been propped. The news of rock holds that very face and moon, and the news of
+  currents holds the next turn. Putting the news into words, and bringing it unasked, are only tested.
+- After every answer, each pillow has a room with a name, and no name ever changes. That rooms are
+  named in the order that their pillows were laid is checked at run time.
+- In the answer that takes you into the air, the bird lands, and each room has a paragraph that opens
+  with its name.
 
 ## What's only tested
 
-- Creatures pass through their lives at the same moons, whether you stay near them or not.
-- Their news of currents and weak rock comes true.
-- A room closes when it was forecast to, and a single move doesn't cut you off without a warning.
-- No two rooms have the same name.
+Most of these are tested on generated games, by reading the words of each answer.
+
+- A face slides or holds, and the current turns, where and when you were told, even across a journey
+  or a crack. If there's a creature to warn you, it does.
+- The bird crosses once a year, and the creatures tell of that crossing.
+- Each creature comes and ages at its own moons, lives where you're told, and rides out slides and
+  cracks.
+- Rooms cool by the rule in NOTES.md. The date, the rooms beside you, your footing and the forecasts
+  for your passage are true, and a single move doesn't cut you off without a warning.
+- Each move takes as many moons as it should, and a refusal changes nothing.
+- No two rooms have the same name. The closing passage tells of each once, at its own depth, and of
+  what became of each creature.
+- The program prints every word of a whole game.
 - A careful player finishes within seven years, with no crack and no burial, and fifty cracks finish
   any game.
