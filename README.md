@@ -34,8 +34,9 @@ buried:
 ## What's proved
 
 These hold for any game, through any line that gets an answer. That every line does get one, with no
-panic and no endless loop, is only tested. So is splitting the line into words, and printing the
-answer. The claims' terms are in src/promises.stet.
+panic and no endless loop, is only tested. So are splitting the line into words, printing the
+answer, and that a command other than `crack` makes the move that it names. The claims' terms are in
+src/promises.stet.
 
 - Each pillow rests on the seafloor or on another pillow. No two share a place, and none is ever
   moved or removed.
@@ -46,8 +47,8 @@ answer. The claims' terms are in src/promises.stet.
   one, two or three sides as your level needs. Which place a direction points to is only tested.
 - Until you reach the air, `crack` is never refused, and it leaves you in the vent. Each crack brings
   the air nearer and nothing sets it back, so at most 175 finish the island from any position.
-- Only a line that begins with `bury` buries a creature. It buries the one that lives where you bud
-  and no other, and a plain direction is refused if one lives there.
+- Only the verb `bury` buries a creature. It buries the one that lives where you bud and no other,
+  and a plain direction is refused if one lives there.
 - Only the tubeworms starve, and only when no open room is in or beside their column. That they do
   starve then is only tested.
 - Once a creature has come, each later stage of its life is reported in the moon that it's due,
