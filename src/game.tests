@@ -114,3 +114,22 @@ test "when cold stone roofs you in, you're told of the crack" {
   var game = Game.new(0)
   expect game.say("e, a, u, a").contains("Stone roofs you here. Work your way round it, or CRACK")
 }
+
+test "VENT takes a longer way when the shortest would close before you got through" {
+  var game = Game.new(3)
+  _ = game.say("w, e, n, n, w, w, s, s, b, b, w, z")
+  expect game.say("vent")
+    .contains("the Root and the First Word, warming the way, and come to the Hearth")
+}
+
+test "you can't abandon a room in the last moon in which a longer way would get you back" {
+  var game = Game.new(2)
+  expect game.say("n, n, w, w, w, a, e, s, n, w, n, abandon").contains("Leave it open for now.")
+  expect game.say("vent").contains("come to the Hearth")
+}
+
+test "you can abandon a room when only a longer way will last" {
+  var game = Game.new(3)
+  expect game.say("s, b, z, n, z, a, w, s, w, abandon").contains("your heat out of the Slow Bell")
+  expect game.say("vent").contains("come to the Hearth")
+}
