@@ -4,6 +4,7 @@ import ./life { Kind }
 import ./mountain { Pillow }
 import ./place { Side }
 import ./players { Move, Sitting, Turn, play }
+import ./tangles { touches }
 import ./view
 import ./world { World }
 
@@ -32,19 +33,6 @@ fn is_fed_by_flooding(world: World) -> Bool {
   }
 
   wet.has(world.heat.here)
-}
-
-fn touches(world: World, a: Size, b: Size) -> Bool {
-  one = world.mountain.pillows[a]
-  other = world.mountain.pillows[b]
-  gaps = [
-    one.column.east - other.column.east,
-    one.column.north - other.column.north,
-    one.level - other.level,
-  ]
-  gaps.sum(gap => gap * gap) == 1
-    or one.origin == :budded_from(b)
-    or other.origin == :budded_from(a)
 }
 
 fn check_turn(turn: Turn) {

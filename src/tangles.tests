@@ -1,0 +1,98 @@
+// Games in which rooms are joined in several ways at once, and a plain model of where you can
+// still get to. The careful player of players.tests seldom has more than one passage.
+import random
+import ./game { Game }
+import ./mountain { RoomId }
+import ./place { center }
+import ./world { World }
+
+const wanderings: List<Text> = ["n", "e", "s", "w", "n", "e", "s", "w", "u", "b", "a", "z"]
+
+// Wanders close to the vent, heeding no warning, and returns the game as it stood after each move.
+pub fn tangles(seed: u32) -> List<Game> {
+  var dice = random.new(seed), games = List<Game>()
+  for _ in 0..24 {
+    var game = Game.new(seed)
+    while game.world.is_fed() and game.world.moon < 30 and not game.is_over() {
+      var next = copy game
+      _ = next.answer(wanderings[dice.below(wanderings.size)])
+      column = next.world.mountain.pillows[next.world.heat.here].column
+      if next.world.moon == game.world.moon or column.distance(center) > 3 { continue }
+      game = next
+      games.push(copy game)
+    }
+  }
+
+  games
+}
+
+pub fn touches(world: World, a: RoomId, b: RoomId) -> Bool {
+  one = world.mountain.pillows[a]
+  other = world.mountain.pillows[b]
+  gaps = [
+    one.column.east - other.column.east,
+    one.column.north - other.column.north,
+    one.level - other.level,
+  ]
+  gaps.sum(gap => gap * gap) == 1
+    or one.origin == :budded_from(b)
+    or other.origin == :budded_from(a)
+}
+
+// Whether any way through `rooms` gets you to the goal, at two rooms a moon, if you set out after
+// `delay` moons. It spreads one step at a time, and shares nothing with the game's search.
+pub fn can_reach(world: World, rooms: [RoomId], start: RoomId, goal: RoomId, delay: Int) -> Bool {
+  var reached = Set<RoomId>()
+  for step in 0..rooms.size {
+    moons = delay + (step + 1) / 2
+    reached.extend(
+      rooms.filter(
+        room => (room == start or reached.any(near => touches(world, near, room)))
+          and (world.moons_left(room) else moons) >= moons
+      )
+    )
+  }
+
+  reached.has(goal)
+}
+
+pub fn can_reach_vent(world: World, delay: Int = 0) -> Bool {
+  can_reach(world, world.heat.open_rooms(), world.heat.here, world.heat.vent, delay)
+}
+
+// A slide changes how fast rooms close, and nobody reckons with that until it has happened.
+fn has_slid(before: World, after: World) -> Bool {
+  after.mountain.pillows.size > before.mountain.pillows.size
+}
+
+test "a journey arrives if any way would get you there in time" (seed: u32) {
+  set_time_limit(120s)
+  for Game { world, .. } in tangles(seed) {
+    open = world.heat.open_rooms()
+    for goal in open.filter(room => room != world.heat.here) {
+      var after = copy world
+      after.travel(goal) catch :out_of_reach(_) {}
+      if has_slid(world, after) { continue }
+      expect (after.heat.here == goal) == can_reach(world, open, world.heat.here, goal, delay: 0)
+    }
+  }
+}
+
+test "abandoning never costs a passage that you could keep, and is refused only if it would" (
+  seed: u32,
+) {
+  set_time_limit(120s)
+  for Game { world, .. } in tangles(seed) {
+    if not can_reach_vent(world) { continue }
+    open = world.heat.open_rooms()
+    for room in open.filter(room => room != world.heat.vent) {
+      refuge = if room == world.heat.here { world.way_back() } else { world.heat.here }
+      rest = open.filter(other => other != room)
+      is_safe = refuge is some(start) and can_reach(world, rest, start, world.heat.vent, delay: 1)
+      var after = copy world
+      after.abandon(room) catch _ {}
+      expect after.heat.is_open(room) == not is_safe
+      expect can_reach_vent(after) or has_slid(world, after)
+    }
+  }
+}
