@@ -24,7 +24,8 @@
   it came from by a chute, which counts as passage. Open rooms that share a face are joined too.
 - A room has 60 warmth when you leave it. Each moon it loses 2, 1 more for each side that's bare to
   the sea, and 2 more if one of those faces the current. Your room and the vent lose none.
-- A journey covers two rooms in a moon, and stops if the way closes. A refusal takes no time.
+- A journey covers two rooms in a moon, by the shortest way that will stay open ahead of you. If none
+  will, it takes the shortest of all, and stops where that closes. A refusal takes no time.
 - You can't abandon the vent, or a room without which you'd lose a passage that you could still keep.
 - The current turns in the sixth moon of each year, and the bird crosses in the eleventh.
 - Every nine moons a steep face of the summit or its flanks may weaken. It slides seven moons later,

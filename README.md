@@ -75,6 +75,8 @@ Most of these are tested on generated games, by reading the words of each answer
   cracks.
 - Rooms cool by the rule in NOTES.md. The date, the rooms beside you, your footing and the forecasts
   for your passage are true, and a single move doesn't cut you off without a warning.
+- Unless a face slides on the way, a journey arrives whenever some way would get you there in time,
+  and `abandon` never costs you such a way back to the vent.
 - Each move takes as many moons as it should, and a refusal changes nothing.
 - No two rooms have the same name. The closing passage tells of each once, at its own depth, and of
   what became of each creature.

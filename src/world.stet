@@ -204,12 +204,12 @@ pub fn World.travel(edit self, goal: RoomId) {
   if goal == @heat.here { fail Refusal.already_there }
   if not @heat.is_open(goal) { fail Refusal.cold_stone(goal) }
   if @step_toward(goal) is none { fail Refusal.out_of_reach(goal) }
-  while @step_toward(goal) is some(room) {
+  while @course_to(goal) is some(course) and course.get(1) is some(room) {
     invariant starves_only_the_cold(old self, self)
 
     spec set_out = self
     @enter(room)
-    if @step_toward(goal) is some(next) { @enter(next) }
+    if course.get(2) is some(next) { @enter(next) }
     proof promises.the_starved_stay_cold(old self, set_out, self)
     spec arrived = self
     @pass_moon()
@@ -219,13 +219,43 @@ pub fn World.travel(edit self, goal: RoomId) {
 
 pub fn moons_to_travel(steps: Int) -> Int { steps.ceil_div(2) }
 
-fn World.step_toward(self, goal: RoomId) -> RoomId? { (try @route_to(goal)).get(1) }
+// The shortest route that will stay open ahead of you. If none will, it's the shortest of all.
+fn World.course_to(self, goal: RoomId) -> List<RoomId>? {
+  @timely_route(@heat.open_rooms(), @heat.here, goal, delay: 0) else @route_to(goal)
+}
+
+fn World.step_toward(self, goal: RoomId) -> RoomId? { (try @course_to(goal)).get(1) }
+
+// Whether you could still get to the vent, if you set out after `delay` moons.
+fn World.can_reach_vent(self, delay: Int) -> Bool {
+  @timely_route(@heat.open_rooms(), @heat.here, @heat.vent, delay) is not none
+}
+
+// The shortest route through `rooms` on which you'd get to each before it closed, if you set out
+// after `delay` moons.
+fn World.timely_route(
+  self,
+  rooms: [RoomId],
+  start: RoomId,
+  goal: RoomId,
+  delay: Int,
+) -> List<RoomId>? {
+  route = try passage.route(@mountain, rooms, start, goal)
+  for steps, room in route {
+    if @moons_left(room) is some(moons) and moons < delay + moons_to_travel(steps) {
+      // No route gets to this room sooner than a shortest one, so it's of no use to any.
+      return @timely_route(rooms.filter(other => other != room), start, goal, delay)
+    }
+  }
+
+  route
+}
 
 // The room that this one was budded from, provided that the vent can be reached from there without
 // coming through here. Otherwise it's the next room toward the vent.
 pub fn World.way_back(self) -> RoomId? {
   if @mountain.pillows[@heat.here].origin is :budded_from(parent)
-      and @route_to_vent(parent, without: @heat.here) is not none {
+      and passage.route(@mountain, @open_rooms_but(@heat.here), parent, @heat.vent) is not none {
     return parent
   }
 
@@ -254,11 +284,13 @@ pub fn World.abandon(edit self, room: RoomId) {
   if not @heat.is_open(room) { fail Refusal.cold_stone(room) }
   if room == @heat.vent { fail Refusal.is_vent }
   refuge = if room == @heat.here { @way_back() else fail Refusal.no_way_back } else { @heat.here }
-  if @passage() is some(current) {
-    remaining = @route_to_vent(refuge, without: room) else fail Refusal.is_passage(room)
-    if @can_be_warmed(current, delay: 0) and not @can_be_warmed(remaining, delay: 1) {
-      fail Refusal.passage_is_failing(room)
-    }
+  rest = @open_rooms_but(room)
+  if @is_fed() and passage.route(@mountain, rest, refuge, @heat.vent) is none {
+    fail Refusal.is_passage(room)
+  }
+
+  if @can_reach_vent(delay: 0) and @timely_route(rest, refuge, @heat.vent, delay: 1) is none {
+    fail Refusal.passage_is_failing(room)
   }
 
   if refuge != @heat.here { @enter(refuge) }
@@ -268,17 +300,8 @@ pub fn World.abandon(edit self, room: RoomId) {
   @pass_moon()
 }
 
-// Whether you'd get to each room of the route before it closed, if you set out after `delay` moons.
-fn World.can_be_warmed(self, route: [RoomId], delay: Int) -> Bool {
-  for steps, room in route {
-    if @moons_left(room) is some(moons) and moons < delay + moons_to_travel(steps) { return false }
-  }
-
-  true
-}
-
-fn World.route_to_vent(self, start: RoomId, without: RoomId) -> List<RoomId>? {
-  passage.route(@mountain, @heat.open_rooms().filter(room => room != without), start, @heat.vent)
+fn World.open_rooms_but(self, room: RoomId) -> List<RoomId> {
+  @heat.open_rooms().filter(other => other != room)
 }
 
 // Gives up every open room for a new vent, in which you then lie spent for a year.
