@@ -133,3 +133,23 @@ test "you can abandon a room when only a longer way will last" {
   expect game.say("s, b, z, n, z, a, w, s, w, abandon").contains("your heat out of the Slow Bell")
   expect game.say("vent").contains("come to the Hearth")
 }
+
+test "the forecast names the first room of your passage to close" {
+  var game = Game.new(3)
+  expect game.say("w, w, w, n, n, w").contains("closes at the Toothbed in eight moons.")
+  expect not game.say("z, z, z, z, z, z, z").contains("cut off")
+  expect game.say("z").contains("cut off")
+}
+
+test "you aren't told that it's too late while a longer way is sound" {
+  var game = Game.new(1)
+  reply = game.say("s, w, n, w, s, w, w, s, z")
+  expect not reply.contains("too soon") and not reply.contains("NARROWING")
+  expect game.say("vent").contains("come to the Hearth")
+}
+
+test "the way to the top is counted down to the moon in which the last one closes" {
+  var game = Game.new(28)
+  expect game.say("w, a, u, w, s, e, w").contains("The way to the TOP closes in eight moons.")
+  expect game.say("z, z, z, z, z, z, z").contains("The way to the TOP closes in one moon.")
+}
