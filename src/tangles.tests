@@ -60,6 +60,23 @@ pub fn can_reach_vent(world: World, delay: Int = 0) -> Bool {
   can_reach(world, world.heat.open_rooms(), world.heat.here, world.heat.vent, delay)
 }
 
+// How long you could lie still before no open rooms joined you to the goal, or none if for ever.
+pub fn moons_until_parted(world: World, goal: RoomId) -> Int? {
+  var rooms = world.heat.open_rooms(), moons = 0
+  while rooms.any(room => not world.heat.is_burning(room)) {
+    moons += 1
+    rooms.retain(room => world.moons_left(room) != moons)
+    var reached = Set.of([world.heat.here])
+    for _ in rooms {
+      reached.extend(rooms.filter(room => reached.any(near => touches(world, near, room))))
+    }
+
+    if not reached.has(goal) { return moons }
+  }
+
+  none
+}
+
 // A slide changes how fast rooms close, and nobody reckons with that until it has happened.
 fn has_slid(before: World, after: World) -> Bool {
   after.mountain.pillows.size > before.mountain.pillows.size

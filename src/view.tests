@@ -1,5 +1,7 @@
 // Holds what you're told of your rooms against a plain model of how they cool.
+import ./game { Game }
 import ./players { Move, Turn, play }
+import ./tangles { can_reach_vent, moons_until_parted, tangles }
 
 const compass: List<(Text, Int, Int)> = [
   ("north", 0, 1),
@@ -128,6 +130,26 @@ fn check_forecasts(world: World, chronicle: Chronicle, told: Str) {
     )
 }
 
+// The status counts down to the moon in which the last way closes, and warns by whether any way
+// would still get you back.
+fn check_countdowns(world: World, told: Str) {
+  if world.is_fed() and moons_until_parted(world, world.heat.vent) is some(moons) {
+    (_, some(forecast)) = told.cut_text("closes at ") else panic("there's a forecast")
+    expect forecast.cut_text(" in ").1 is some(time) and time.starts_with(counted(moons, "moon"))
+  }
+
+  expect told.contains("NARROWING") == (can_reach_vent(world) and not can_reach_vent(world, 3))
+  expect told.contains("too soon") == (world.is_fed() and not can_reach_vent(world))
+
+  top = world.highest_open_room()
+  is_below = world.mountain.pillows[world.heat.here].level < world.mountain.pillows[top].level
+  if is_below and moons_until_parted(world, top) is some(moons) {
+    expect told.contains("The way to the TOP closes in {counted(moons, "moon")}.")
+  } else {
+    expect not told.contains("TOP")
+  }
+}
+
 test "each move ends with the true date, exits, footing and forecast" (
   seed: u32,
   moves: List<Move>,
@@ -139,5 +161,16 @@ test "each move ends with the true date, exits, footing and forecast" (
     expect told.contains("[Year {after.moon / 12 + 1}, moon {after.moon % 12 + 1}, ")
     check_exits(after, chronicle, told)
     check_forecasts(after, chronicle, told)
+    check_countdowns(after, told)
+  }
+}
+
+test "the exits, footing and forecast are true however many ways there are" (seed: u32) {
+  set_time_limit(120s)
+  for Game { world, chronicle, .. } in tangles(seed) {
+    told = bearings(world, chronicle).join("\n")
+    check_exits(world, chronicle, told)
+    check_forecasts(world, chronicle, told)
+    check_countdowns(world, told)
   }
 }
