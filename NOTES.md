@@ -27,6 +27,8 @@
 - A journey covers two rooms in a moon, by the shortest way that will stay open ahead of you. If none
   will, it takes the shortest of all, and stops where that closes. A refusal takes no time.
 - You can't abandon the vent, or a room without which you'd lose a passage that you could still keep.
+- Of several passages, you're told of the one that will last longest. It's NARROWING when you could
+  put off going back to the vent for two moons at most.
 - The current turns in the sixth moon of each year, and the bird crosses in the eleventh.
 - Every nine moons a steep face of the summit or its flanks may weaken. It slides seven moons later,
   unless a pillow is laid at its foot. The rubble is a cold room with a name, and the room that it

@@ -5,7 +5,7 @@ import ./life { Kind }
 import ./mountain { RoomId }
 import ./place { Column, Direction, Side, shoulders_needed }
 import ./words { capitalized, counted }
-import ./world { World, moons_to_travel }
+import ./world { World }
 import ./event { moons_per_year }
 
 // The passage is in danger when you have no more than this many moons to spare.
@@ -88,28 +88,13 @@ fn status(world: World, chronicle: Chronicle) -> Text {
   "[{date}, {depth(level)}. {passage_report(world, chronicle)}{climb}]"
 }
 
-// A room on a route, which will close in `moons` and would take `journey` moons to reach.
-data Risk { room: RoomId, moons: Int, journey: Int }
-
-// The room that you'd have to set out for soonest.
-fn greatest_risk(world: World, route: [RoomId]) -> Risk? {
-  var risks = List<Risk>()
-  for steps, room in route {
-    if world.moons_left(room) is some(moons) {
-      risks.push(Risk { room, moons, journey: moons_to_travel(steps) })
-    }
-  }
-
-  risks.min_by(risk => risk.moons - risk.journey)
-}
-
 fn passage_report(world: World, chronicle: Chronicle) -> Text {
-  passage = world.passage() else return "You are cut off. Only a CRACK will feed you now."
-  risk = greatest_risk(world, passage) else return "The vent is at hand."
-  closing = "closes at {chronicle.name(risk.room)} in {counted(risk.moons, "moon")}"
-  if risk.moons - risk.journey > safe_margin { return "Your passage {closing}." }
-  if risk.moons < risk.journey {
-    return "Your passage {closing}, too soon for you to reach it."
+  if not world.is_fed() { return "You are cut off. Only a CRACK will feed you now." }
+  parting = world.parting_from(world.heat.vent) else return "The vent is at hand."
+  closing = "closes at {chronicle.name(parting.room)} in {counted(parting.moons, "moon")}"
+  if world.can_reach_vent(delay: safe_margin + 1) { return "Your passage {closing}." }
+  if not world.can_reach_vent(delay: 0) {
+    return "Your passage {closing}, too soon for you to flow back to the vent."
   }
 
   "YOUR PASSAGE IS NARROWING. It {closing}. Go back to the VENT."
@@ -118,8 +103,8 @@ fn passage_report(world: World, chronicle: Chronicle) -> Text {
 // Your highest rooms are cooling too, while you're below them.
 fn climb_report(world: World) -> Text? {
   if is_at_top(world) { return none }
-  risk = try greatest_risk(world, try world.route_to(world.highest_open_room()))
-  "The way to the TOP closes in {counted(risk.moons, "moon")}."
+  parting = try world.parting_from(world.highest_open_room())
+  "The way to the TOP closes in {counted(parting.moons, "moon")}."
 }
 
 // Whether you're as high as any open room that you could get to.

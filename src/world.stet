@@ -51,6 +51,9 @@ pub type World {
 // What you'd meet if you went in some direction.
 pub type Way = room(RoomId) | water(Column) | seafloor
 
+// A room that will close in this many moons.
+pub data Closing { room: RoomId, moons: Int }
+
 pub fn World.new(seed: u32) -> World {
   World { sea: Sea { seed }, mountain: Mountain.new(), heat: Heat.new(0) }
 }
@@ -70,8 +73,10 @@ pub fn World.way(self, direction: Direction) -> Way {
   if @mountain.room_at(column, level) is some(room) { :room(room) } else { :water(column) }
 }
 
-// The open rooms from you to the vent, or none if you're cut off.
+// The open rooms from you to the vent, by the way that will last longest, or none if you're cut
+// off.
 pub fn World.passage(self) -> List<RoomId>? {
+  claim (result is not none) == @is_fed()
   claim if result is some(rooms) {
     rooms.first() == @heat.here
       and rooms.last() == @heat.vent
@@ -79,10 +84,34 @@ pub fn World.passage(self) -> List<RoomId>? {
       and every at in 1..rooms.size { passage.is_step(@mountain, rooms[at - 1], rooms[at]) }
   }
 
-  @route_to(@heat.vent)
+  @lasting_route(@heat.open_rooms(), @heat.vent)
 }
 
-pub fn World.route_to(self, goal: RoomId) -> List<RoomId>? {
+// The room whose closing would part you from the goal, if you lay still. It's none if you're parted
+// already, or never would be.
+pub fn World.parting_from(self, goal: RoomId) -> Closing? {
+  @first_to_close(try @lasting_route(@heat.open_rooms(), goal))
+}
+
+// The route through `rooms` that will stay open longest.
+fn World.lasting_route(self, rooms: [RoomId], goal: RoomId) -> List<RoomId>? {
+  claim (result is not none)
+    == any chain: List<RoomId> { passage.is_chain(@mountain, rooms, chain, @heat.here, goal) }
+  claim if result is some(chain) { passage.is_chain(@mountain, rooms, chain, @heat.here, goal) }
+
+  route = try passage.route(@mountain, rooms, @heat.here, goal)
+  closing = @first_to_close(route) else return route
+  outlasting =
+    rooms.filter(room => not (@moons_left(room) is some(moons) and moons <= closing.moons))
+  @lasting_route(outlasting, goal) else route
+}
+
+fn World.first_to_close(self, route: [RoomId]) -> Closing? {
+  closings = route.filter_map(room => Closing { room, moons: try @moons_left(room) })
+  closings.min_by(closing => closing.moons)
+}
+
+fn World.route_to(self, goal: RoomId) -> List<RoomId>? {
   passage.route(@mountain, @heat.open_rooms(), @heat.here, goal)
 }
 
@@ -91,7 +120,7 @@ pub fn World.is_fed(self) -> Bool {
     passage.is_chain(@mountain, @heat.warmth.keys(), rooms, @heat.here, @heat.vent)
   }
 
-  @passage() is not none
+  @route_to(@heat.vent) is not none
 }
 
 pub fn World.resident(self, column: Column) -> Kind? { @life.resident(column, @moon) }
@@ -217,7 +246,7 @@ pub fn World.travel(edit self, goal: RoomId) {
   }
 }
 
-pub fn moons_to_travel(steps: Int) -> Int { steps.ceil_div(2) }
+fn moons_to_travel(steps: Int) -> Int { steps.ceil_div(2) }
 
 // The shortest route that will stay open ahead of you. If none will, it's the shortest of all.
 fn World.course_to(self, goal: RoomId) -> List<RoomId>? {
@@ -227,7 +256,7 @@ fn World.course_to(self, goal: RoomId) -> List<RoomId>? {
 fn World.step_toward(self, goal: RoomId) -> RoomId? { (try @course_to(goal)).get(1) }
 
 // Whether you could still get to the vent, if you set out after `delay` moons.
-fn World.can_reach_vent(self, delay: Int) -> Bool {
+pub fn World.can_reach_vent(self, delay: Int) -> Bool {
   @timely_route(@heat.open_rooms(), @heat.here, @heat.vent, delay) is not none
 }
 
