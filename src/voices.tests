@@ -259,3 +259,14 @@ test "news that comes during a journey is counted from the end of it" {
   expect turns.any(turn => turn.reply.contains("In six moons it will slide"))
   expect turns.any(turn => turn.reply.contains("In one moon the cold will come"))
 }
+
+test "you aren't promised that the sea will get into a room that keeps it out" {
+  // The room has closed by the time of the first slide, and you're in it for the second.
+  (seed, lines) = each((u32(33), "n,a,z,u,n,w,v,s"), (u32(26), "e,n,e,e,z,t,a e,u"))
+  var sitting = Sitting.new(seed)
+  for line in lines.split(',') { sitting.type_line(line) }
+  while not sitting.last_reply().contains("lets go, and slides") { sitting.type_line("wait") }
+  expect not sitting.last_reply().contains("The sea has got into")
+  expect sitting.turns.any(turn => turn.reply.contains("is rotten"))
+  expect not sitting.turns.any(turn => turn.reply.contains("will slide, and let the sea in"))
+}
