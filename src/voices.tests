@@ -47,7 +47,14 @@ fn Turn.has_teller(self, kinds: [Kind], moon: Int) -> Bool {
 }
 
 // A player counts `moons` from the date at the end of the answer, which is `read_at`.
-data Warning { face: Face, moons: Int, read_at: Moon, says_open: Bool, was_asked: Bool }
+data Warning { face: Face, moons: Int, read_at: Moon, says_open: Bool, was_asked: Bool, line: Text }
+
+// Whether its words say that the sea gets in, when the slide finds the world like this.
+fn Warning.foretells_sea(self, world: World) -> Bool {
+  @line.contains("let the sea in")
+    and (world.heat.is_open(@face.room) or not @line.contains("the room open"))
+    and (world.heat.here != @face.room or not @line.contains("you elsewhere"))
+}
 
 fn Turn.warning(self, line: Str, was_asked: Bool) -> Warning? {
   says_open = line.contains("let the sea in")
@@ -57,7 +64,14 @@ fn Turn.warning(self, line: Str, was_asked: Bool) -> Warning? {
     (try between(line, "\"The ", " means to go"), try between(line, "to go in ", ". It is cold"))
   }
 
-  Warning { face: @face(face), moons: moons_in(moons), read_at: @after.moon, says_open, was_asked }
+  Warning {
+    face: @face(face),
+    moons: moons_in(moons),
+    read_at: @after.moon,
+    says_open,
+    was_asked,
+    line,
+  }
 }
 
 // What has been said of the rock, and hasn't come to pass yet.
@@ -112,6 +126,10 @@ fn RockWatch.see_slide(edit self, turn: Turn, face: Face, heap: RoomId) {
     // One answer may tell of both the warning and the slide, seven moons apart.
     counted_from = if warning.read_at == turn.after.moon { moon - 7 } else { warning.read_at }
     expect warning.face == face and counted_from + warning.moons == moon
+    if moon == turn.after.moon {
+      has_let_sea_in = turn.reply.contains("The sea has got into {turn.chronicle.name(face.room)},")
+      expect warning.foretells_sea(turn.after) == has_let_sea_in
+    }
   }
 }
 
