@@ -6,8 +6,6 @@
   abandoning rooms for.
 - "Another way up" is taken at its strongest: cracks alone will raise the island, though far more
   slowly than building does. So the game can't be lost, and the bird never dies.
-- How literally must the news be true? The face and the moon of a warning always are. "And let the
-  sea in" says only that the room is open now: no sea gets in if it has closed by then, or you're in it.
 - The spec doesn't ask for saved games, so there are none. A game takes one sitting.
 
 ## Rules that must always hold

@@ -69,7 +69,7 @@ src/promises.stet.
 Most of these are tested on generated games, by reading the words of each answer.
 
 - A face slides or holds, and the current turns, where and when you were told, even across a journey
-  or a crack. If there's a creature to warn you, it does.
+  or a crack. If there's a creature to warn you, it does, and is right about whether the sea gets in.
 - The bird crosses once a year, and the creatures tell of that crossing.
 - Each creature comes and ages at its own moons, lives where you're told, and rides out slides and
   cracks.
