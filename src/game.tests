@@ -153,3 +153,15 @@ test "the way to the top is counted down to the moon in which the last one close
   expect game.say("w, a, u, w, s, e, w").contains("The way to the TOP closes in eight moons.")
   expect game.say("z, z, z, z, z, z, z").contains("The way to the TOP closes in one moon.")
 }
+
+test "you aren't told that you could rise when you're cut off" {
+  var game = Game.new(4)
+  reply = game.say("s, s, s, w, w, z, w, w, w, vent")
+  expect reply.contains("You are cut off.") and not reply.contains("you could rise")
+}
+
+test "you aren't told that you could rise when someone lives on your roof" {
+  var game = Game.new(7)
+  reply = game.say("n, a, u, n, b, a, crack")
+  expect reply.contains("Above, the tubeworms.") and not reply.contains("you could rise")
+}
