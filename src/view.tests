@@ -84,6 +84,13 @@ test "rooms cool by the rule, and you're told when one closes" (seed: u32, moves
   }
 }
 
+// Whether UP really buds a room, which is found out by trying it.
+fn World.does_rise(self) -> Bool {
+  var tried = copy self
+  tried.go(:up) catch _ { return false }
+  tried.heat.here == @mountain.pillows.size
+}
+
 fn check_exits(world: World, chronicle: Chronicle, told: Str) {
   here = world.heat.here
   laid = world.mountain.pillows.size
@@ -102,6 +109,7 @@ fn check_exits(world: World, chronicle: Chronicle, told: Str) {
   cold = ways[..4].count(((_, neighbor)) => neighbor is some(room) and not world.heat.is_open(room))
   needed = [1, 2, 2, 3, 3, 3][world.mountain.pillows[here].level]
   if told.contains("you could rise") { expect cold >= needed }
+  if is_at_top(world) { expect told.contains("you could rise") == world.does_rise() }
   if told.contains("To rise") {
     had = if cold == 0 { "none" } else { words.number(cold) }
     expect cold < needed and told.contains("on {counted(needed, "side")}, and have it on {had}.")
