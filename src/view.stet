@@ -76,9 +76,16 @@ pub fn footing(world: World) -> Text {
     return "Stone roofs you here. Work your way round it, or CRACK a new way up."
   }
 
-  if world.can_bear_another(room) { return "Cold stone shoulders you, and you could rise." }
+  if world.can_bear_another(room) { return "Cold stone shoulders you, {prospect(world)}." }
   needed = shoulders_needed(world.mountain.pillows[room].level)
   "To rise, you need cold stone on {counted(needed, "side")}, and have it on {match world.shoulders(room) { 0 => "none"; n => words.number(n) }}."
+}
+
+// Whether you can rise, given that you have the footing for it.
+fn prospect(world: World) -> Text {
+  if not world.is_fed() { return "but no fire comes to lift you" }
+  kind = world.neighbor(:up) else return "and you could rise"
+  "but your roof is the home of {lore(kind).name}"
 }
 
 fn status(world: World, chronicle: Chronicle) -> Text {
