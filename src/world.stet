@@ -322,7 +322,7 @@ pub fn World.abandon(edit self, room: RoomId) {
     fail Refusal.passage_is_failing(room)
   }
 
-  if refuge != @heat.here { @enter(refuge) }
+  if room == @heat.here { @enter(refuge) }
   _ = @heat.chill(room, full_warmth)
   @report(:abandoned(room))
   prove not @heat.is_open(room)  // The moon that follows opens nothing.
