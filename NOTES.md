@@ -6,6 +6,13 @@
   abandoning rooms for.
 - "Another way up" is taken at its strongest: cracks alone will raise the island, though far more
   slowly than building does. So the game can't be lost, and the bird never dies.
+- Should forecasts reckon with a slide that's due? They count cooling alone, so "closes in nineteen
+  moons" can turn out to be fourteen, and the count is put right once the face has slid. Counting
+  slides would give away news that you're meant to get by sparing the crab or the octopus.
+- Should a long journey away from the vent stop when your passage starts to narrow? It doesn't, so
+  it can take you from no warning to too late in one command.
+- Does "creatures live their lives whether you visit or not" allow the tubeworms to starve? Here they
+  do if your warmth leaves them, and a crack can cause that with no warning.
 - The spec doesn't ask for saved games, so there are none. A game takes one sitting.
 
 ## Rules that must always hold
@@ -25,6 +32,7 @@
 - A journey covers two rooms in a moon, by the shortest way that will stay open ahead of you. If none
   will, it takes the shortest of all, and stops where that closes. A refusal takes no time.
 - You can't abandon the vent, or a room without which you'd lose a passage that you could still keep.
+  Forecasts, journeys and that rule all assume that no face slides meanwhile.
 - Of several passages, you're told of the one that will last longest. It's NARROWING when you could
   put off going back to the vent for two moons at most.
 - The current turns in the sixth moon of each year, and the bird crosses in the eleventh.

@@ -73,10 +73,11 @@ Most of these are tested on generated games, by reading the words of each answer
 - The bird crosses once a year, and the creatures tell of that crossing.
 - Each creature comes and ages at its own moons, lives where you're told, and rides out slides and
   cracks.
-- Rooms cool by the rule in NOTES.md. The date, the rooms beside you, your footing and the forecasts
-  for your passage are true, and a single move doesn't cut you off without a warning.
-- Unless a face slides on the way, a journey arrives whenever some way would get you there in time,
-  and `abandon` never costs you such a way back to the vent.
+- Rooms cool by the rule in NOTES.md. The date, the rooms beside you and your footing are true. A move
+  of one moon doesn't cut you off without a warning, though a longer journey can.
+- Unless a face slides meanwhile, your passage and the way to the top close when you're told, a
+  journey arrives if any way would get you there in time, and `abandon` never costs you such a way
+  back to the vent.
 - Each move takes as many moons as it should, and a refusal changes nothing.
 - No two rooms have the same name. The closing passage tells of each once, at its own depth, and of
   what became of each creature.
