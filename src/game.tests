@@ -165,3 +165,49 @@ test "you aren't told that you could rise when someone lives on your roof" {
   reply = game.say("n, a, u, n, b, a, crack")
   expect reply.contains("Above, the tubeworms.") and not reply.contains("you could rise")
 }
+
+test "the tubeworms live through a crack, and bring news of the current" {
+  var game = Game.new(77)
+  expect game.say("south, crack")
+    .contains("live on you alone.\nThe tubeworms, who feel the water before it comes, all speak")
+  expect game.say("listen").starts_with(
+    "The tubeworms, who feel the water before it comes, all speak at once. \"In four moons the cold will come from the north."
+  )
+  expect game.say("look worms")
+    .starts_with("Southeast of the Sleeper is the home of the tubeworms.")
+}
+
+test "the tubeworms live out their lives far from your warmth, and leave their children" {
+  var game = Game.new(0)
+  expect game.say("east, abandon cradle, crack").contains("live on you alone.")
+  for moon in 15..=47 {
+    reply = game.say("wait")
+    expect reply.contains("The tubeworms have built themselves white towers") == (moon == 17)
+    expect reply.contains("The tubeworms spawn") == (moon == 32)
+    expect reply.contains("The tubeworms have finished.") == (moon == 47)
+  }
+
+  expect game.say("look worms")
+    == "Only the kin of the tubeworms are left, and they live all over you."
+  expect game.say("z, listen").contains("The tubeworms' children remember that you let them be.")
+}
+
+test "after a crack the tubeworms still keep their home, until you bury them" {
+  var game = Game.new(77)
+  expect game.say("south, crack, east, south")
+    .ends_with("free in thirty-three moons. You can build elsewhere, or WAIT, or BURY SOUTH.")
+  expect game.say("bury south").contains("The tubeworms open to you as they always have.")
+  expect game.say("look worms") == "You laid stone on the tubeworms, and it is there still."
+}
+
+test "the closing passage tells of the tubeworms as spared, though a crack left them cold" {
+  var game = Game.new(0)
+  _ = game.say("e, a cradle, crack, u, s, a black mirror, n, a heel, n, a anvil, u")
+  _ = game.say("n, a bowl, s, snowfield, e, a ear, e, a rib, u, e, loaf, lantern court")
+  _ = game.say("s, a loom, w, a whale's rest, w, a ember, w, a rust garden, w, a halfway house, u")
+  _ = game.say("e, a shadow's birth, s, a honeycomb, w, blue room, n, a ink well, n, a morning")
+  expect game.say("loaf, blue room, u, n, a green door, e, a net of light, s, a rain's floor, u")
+    .contains(
+      "Thirty-four rooms, and she stands on them all.\nThe tubeworms' children ring the island's root."
+    )
+}
