@@ -1,3 +1,4 @@
+import ./bestiary
 import ./life { Doom, Kind }
 import ./players { Move, play }
 
@@ -71,5 +72,18 @@ test "the closing passage tells what became of each creature" {
   for kind in Kind.all {
     expect told.contains(fate(kind, is_buried: false)) == (kind != victim)
     expect told.contains(fate(kind, is_buried: true)) == (kind == victim and doom == :buried)
+  }
+}
+
+test "the closing passage tells of each creature as spared, unless you saw it buried" (
+  seed: u32,
+  moves: List<Move>,
+) {
+  set_time_limit(120s)
+  sitting = play(seed, moves)
+  for kind in Kind.all {
+    is_buried = sitting.turns.any(turn => turn.reply.contains(bestiary.lore(kind).burial))
+    expect sitting.last_reply().contains(fate(kind, is_buried))
+    expect not sitting.last_reply().contains(fate(kind, not is_buried))
   }
 }

@@ -70,6 +70,16 @@ pub fn Life.resident(self, column: Column, moon: Moon) -> Kind? {
   none
 }
 
+// Whatever else has happened, a creature that wasn't buried is at home for all of its moons.
+pub proof fn only_burial_cuts_a_life_short(life: Life, kind: Kind, moon: Moon) {
+  require life.creatures.has(kind)
+
+  spec creature = life.creatures[kind]
+  claim creature.doom == :buried
+    or (life.resident(creature.home, moon) == kind)
+      == (creature.arrived <= moon < creature.arrived + kind.lifespan)
+}
+
 // Returns true if the creature arrived in this moon.
 pub fn Life.settle(edit self, kind: Kind, sea: Sea, mountain: Mountain, moon: Moon) -> Bool {
   proved require every _, creature in @creatures { creature.arrived <= moon }

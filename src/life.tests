@@ -50,15 +50,20 @@ fn story_of(kind: Kind) -> Story {
   }
 }
 
-// Each phrase is told once, in the turn that its moon falls in, unless the creature has died.
+// Each phrase is told once, in the turn that its moon falls in, unless the creature was buried.
+// Until its life is over, it holds the home where it settled.
 fn check_life(sitting: Sitting, kind: Kind) {
   Story { earliest, level, stage, phrases } = story_of(kind)
   reached = sitting.game.world.mountain.pillows.find_where(pillow => pillow.level == level)
     else panic("the summit has come this far")
   arrival = max(earliest, sitting.game.chronicle.rooms[reached].born + 1)
   for Turn { reply, before, after, chronicle, .. } in sitting.turns {
-    if before.doom_of(kind) is none and after.doom_of(kind) == :starved { continue }
-    is_spared = after.doom_of(kind) is none
+    is_spared = after.doom_of(kind) != :buried
+    if after.life.creatures.get(kind) is some(creature) {
+      expect (after.resident(creature.home) == kind)
+        == (is_spared and after.moon < arrival + 3 * stage)
+    }
+
     for index, phrase in phrases {
       begins = arrival + index * stage
       is_due = is_spared and before.moon < begins <= after.moon
@@ -89,7 +94,7 @@ test "whole lives are told, whether you wait in the vent, on the summit or far a
   for line in each("vent", "top", "n,e,s,w,w,w,w,w,w").split(',') { sitting.type_line(line) }
   for _ in 0..60 { sitting.type_line("wait") }
   for kind in Kind.all {
-    expect sitting.game.world.doom_of(kind) is not none
+    expect sitting.game.world.doom_of(kind) == :buried
       or sitting.game.world.life.stage(kind, sitting.game.world.moon) == :gone
     check_life(sitting, kind)
   }
@@ -144,7 +149,7 @@ test "creatures settle where you're told, and ride out the stone that you didn't
     for kind, creature in after.life.creatures {
       if not before.life.creatures.has(kind) {
         check_home(turn, kind, creature.home)
-      } else if creature.doom is none {
+      } else if creature.doom != :buried {
         heaved = after.mountain.pillows.count(
           pillow => pillow.column == creature.home
             and after.mountain.room_at(pillow.column, pillow.level) is some(room)

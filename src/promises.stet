@@ -100,7 +100,7 @@ pub spec fn reports_each_stage(before: World, after: World) -> Bool {
   every kind, creature in after.life.creatures {
     (before.life.creatures.has(kind) or creature.arrived >= before.moon) and every stage: Stage {
       due = creature.arrived + age_at(kind, stage)
-      creature.doom is not none
+      creature.doom == :buried
         or stage == :early
         or not (before.moon < due <= after.moon)
         or has_reported(after, kind, stage, due)
@@ -125,7 +125,7 @@ pub spec fn has_reported(world: World, kind: Kind, stage: Stage, moon: Int) -> B
 pub spec fn is_up_to_date(world: World, kind: Kind) -> Bool {
   creature = world.life.creatures.get(kind) else return true
   every stage: Stage {
-    creature.doom is not none
+    creature.doom == :buried
       or stage == :early
       or creature.arrived + age_at(kind, stage) != world.moon
       or has_reported(world, kind, stage, world.moon)
