@@ -11,8 +11,6 @@
   slides would give away news that you're meant to get by sparing the crab or the octopus.
 - Should a long journey away from the vent stop when your passage starts to narrow? It doesn't, so
   it can take you from no warning to too late in one command.
-- Does "creatures live their lives whether you visit or not" allow the tubeworms to starve? Here they
-  do if your warmth leaves them, and a crack can cause that with no warning.
 - The spec doesn't ask for saved games, so there are none. A game takes one sitting.
 
 ## Rules that must always hold
@@ -20,7 +18,8 @@
 2. Stone that has gone cold stays cold.
 3. I can only bud while a passage of open rooms joins me to the vent.
 4. Whatever I have done, a fresh crack is on offer, and the island can still be raised.
-5. Creatures live their lives whether I visit or not, and none is buried unless I say so.
+5. Once a creature has come, it lives its whole life, wherever I am and whatever has gone cold,
+   unless I BURY it.
 6. The news that creatures bring me is true.
 7. When I break into the air the bird lands, and the closing passage tells of every room.
 
@@ -45,7 +44,8 @@
   with it. You may ask for one at any time.
 - Slides and cracks bury nobody. Whoever lives there ends up on top.
 - No two creatures share a column. One that finds all its places taken comes when one is free.
+- The tubeworms stay where they settled for 45 moons. Nothing is said when your warmth leaves them.
 - Every creature leaves in time, so waiting always frees its place. Its kin keep up its news.
 - The octopus and the turtle come when the summit reaches their depth, and take the ledge that you'd
-  build on next. Only the tubeworms starve, if no open room is in or beside their column.
+  build on next.
 - The game ends at `quit`, at the end of the input, or when the bird lands.

@@ -49,13 +49,11 @@ src/promises.stet.
   the air nearer and nothing sets it back, so at most 175 finish the island from any position.
 - Only the verb `bury` buries a creature. It buries the one that lives where you bud and no other,
   and a plain direction is refused if one lives there.
-- Only the tubeworms starve, and only when no open room is in or beside their column. That they do
-  starve then is only tested.
-- Once a creature has come, each later stage of its life is reported in the moon that it's due,
-  wherever you are, unless it was buried or starved. When and where it comes, how long it lives and
-  the words of the report are only tested.
-- No creature's home or date of arrival ever changes, and none that was buried or starved comes back
-  or brings news.
+- Once a creature has come, it lives in its home for its whole life, and each later stage is reported
+  in the moon that it's due, wherever you are and whatever has gone cold, unless it was buried. When
+  and where it comes, how long it lives and the words of the report are only tested.
+- No creature's home or date of arrival ever changes, and none that was buried comes back or brings
+  news.
 - A face never slides before it's due, which is at least seven moons after it weakens. In that moon it
   slides, unless it has been propped. The news of rock holds that very face and moon, and the news of
   currents holds the next turn. Putting the news into words, and bringing it unasked, are only tested.
@@ -72,7 +70,7 @@ Most of these are tested on generated games, by reading the words of each answer
   or a crack. If there's a creature to warn you, it does, and is right about whether the sea gets in.
 - The bird crosses once a year, and the creatures tell of that crossing.
 - Each creature comes and ages at its own moons, lives where you're told, and rides out slides and
-  cracks.
+  cracks. Unless you buried it, its kind of news reaches you, even after it has gone.
 - Rooms cool by the rule in NOTES.md. The date, the rooms beside you and your footing are true. A move
   of one moon doesn't cut you off without a warning, though a longer journey can.
 - Unless a face slides meanwhile, your passage and the way to the top close when you're told, a

@@ -35,12 +35,6 @@ pub fn lore(kind: Kind) -> Lore {
   }
 }
 
-// Only the tubeworms can starve.
-pub const starvation =
-  "No warmth reaches the tubeworms now. One by one the red plumes draw in, and do not come out."
-
-pub const if_starved = "The tubeworms trusted your warmth, and it went elsewhere. Their white pipes stand empty at the root of the island."
-
 const tubeworms = Lore {
   name: "the tubeworms",
   early: "specks that have drifted all their lives feel your warmth, and stop. They are tubeworms. They have no mouths, and they mean to live on you alone.",

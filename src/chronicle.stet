@@ -53,7 +53,7 @@ pub fn Chronicle.record(edit self, mountain: Mountain, entry: Entry) {
     :settled(kind, room) => @remember(room, entry.moon, :hosted(kind))
     :buried(kind, room) => @remember(room, entry.moon, :buried(kind))
     :held(_) | :heard(_) => {}
-    :aged(_, _) | :shaken(_) | :starved(_) | :current_turned(_) | :bird_crossed | :cut_off => {}
+    :aged(_, _) | :shaken(_) | :current_turned(_) | :bird_crossed | :cut_off => {}
   }
 }
 

@@ -60,7 +60,6 @@ fn fates(life: Life) -> List<Text> {
   life.creatures.map((kind, creature) => match creature.doom {
     none => lore(kind).if_spared
     some(:buried) => lore(kind).if_buried
-    some(:starved) => bestiary.if_starved
   })
 }
 

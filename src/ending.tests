@@ -1,5 +1,5 @@
 import ./bestiary
-import ./life { Doom, Kind }
+import ./life { Kind }
 import ./players { Move, play }
 
 const headings: List<Text> = [
@@ -65,13 +65,11 @@ test "the closing passage tells what became of each creature" {
   victim = each(Kind.all)
   while not sitting.game.is_over() { sitting.take_care() }
   var life = sitting.game.world.life
-  doom = if victim == :tubeworms { each(Doom.buried, Doom.starved) } else { Doom.buried }
-  life.cut_short(victim, doom)
+  life.cut_short(victim, :buried)
   told = fates(life).join("\n")
-  expect told.contains("trusted your warmth") == (doom == :starved)
   for kind in Kind.all {
     expect told.contains(fate(kind, is_buried: false)) == (kind != victim)
-    expect told.contains(fate(kind, is_buried: true)) == (kind == victim and doom == :buried)
+    expect told.contains(fate(kind, is_buried: true)) == (kind == victim)
   }
 }
 

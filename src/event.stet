@@ -22,7 +22,6 @@ pub type Event =
   | settled(Kind, RoomId)  // The room is the summit, from which its home is pointed out.
   | aged(Kind, Stage)
   | shaken(Kind)
-  | starved(Kind)
   | buried(Kind, RoomId)
   | heard(News)
   | bird_crossed

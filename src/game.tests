@@ -179,7 +179,8 @@ test "the tubeworms live through a crack, and bring news of the current" {
 
 test "the tubeworms live out their lives far from your warmth, and leave their children" {
   var game = Game.new(0)
-  expect game.say("east, abandon cradle, crack").contains("live on you alone.")
+  expect game.say("east, abandon cradle").contains("live on you alone.")
+  expect game.say("crack").contains("and fill.\nThe tubeworms, who feel")
   for moon in 15..=47 {
     reply = game.say("wait")
     expect reply.contains("The tubeworms have built themselves white towers") == (moon == 17)

@@ -10,25 +10,24 @@ import ./sea { Sea }
 type Haunt = low_flank | corner | in_your_way
 
 // A creature comes once it's the `earliest` moon and the summit has reached `level`.
-pub table Kind | earliest: Moon | level: Size | lifespan: Moon | haunt: Haunt | needs_warmth: Bool {
-  tubeworms    | 2              | 0           | 45             | :low_flank   | true
-  lanternfish  | 7              | 0           | 33             | :corner      | false
-  crab         | 9              | 1           | 39             | :corner      | false
-  octopus      | 0              | 3           | 21             | :in_your_way | false
-  sponge       | 31             | 3           | 54             | :corner      | false
-  turtle       | 0              | 5           | 12             | :in_your_way | false
+pub table Kind | earliest: Moon | level: Size | lifespan: Moon | haunt: Haunt {
+  tubeworms    | 2              | 0           | 45             | :low_flank
+  lanternfish  | 7              | 0           | 33             | :corner
+  crab         | 9              | 1           | 39             | :corner
+  octopus      | 0              | 3           | 21             | :in_your_way
+  sponge       | 31             | 3           | 54             | :corner
+  turtle       | 0              | 5           | 12             | :in_your_way
 }
 
 // A life has three equal stages. After them the creature is gone, and its kin remain.
 pub type Stage = early | middle | late | gone
 
-pub type Doom = buried | starved
+pub type Doom = buried
 
 // A creature lives on top of whatever is in its home column.
 pub data Creature { home: Column, arrived: Moon, doom: Doom? = none }
 
 pub type Life { pub readonly creatures: Map<Kind, Creature> = Map() }
-  claim every kind, creature in @creatures { creature.doom != :starved or kind == :tubeworms }
   // Two creatures never live in one column at the same time, so a pillow can bury only one.
   claim every kind, creature in @creatures {
     every other, neighbor in @creatures {
@@ -104,11 +103,7 @@ pub fn Life.settle(edit self, kind: Kind, sea: Sea, mountain: Mountain, moon: Mo
   true
 }
 
-pub fn Life.cut_short(edit self, kind: Kind, doom: Doom) {
-  proved require doom != :starved or kind == :tubeworms
-
-  @creatures[kind].doom = doom
-}
+pub fn Life.cut_short(edit self, kind: Kind, doom: Doom) { @creatures[kind].doom = doom }
 
 // The columns that would suit, with the best first.
 fn sites(kind: Kind, sea: Sea, mountain: Mountain) -> List<Column> {

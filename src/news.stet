@@ -22,7 +22,7 @@ table subject_of(kind: Kind) -> Subject {
   :lanternfish or :turtle => :bird
 }
 
-// Those who know the subject take a year each at telling it, unless they were buried or starved.
+// Those who know the subject take a year each at telling it, unless they were buried.
 pub fn teller(life: Life, subject: Subject, moon: Moon) -> Kind? {
   claim if result is some(kind) {
     life.creatures.get(kind) is some(creature) and creature.doom is none

@@ -65,29 +65,6 @@ pub spec fn buds_over(before: World, after: World, column: Column) -> Bool {
     }
 }
 
-// Whether there's an open room in the column or beside it.
-pub spec fn is_warmed(world: World, home: Column) -> Bool {
-  any room, _ in world.heat.warmth {
-    world.mountain.pillows.get(room) is some(pillow)
-      and (pillow.column.east - home.east).abs() + (pillow.column.north - home.north).abs() <= 1
-  }
-}
-
-pub spec fn starves_only_the_cold(before: World, after: World) -> Bool {
-  every kind, now in after.life.creatures {
-    now.doom != :starved
-      or (before.life.creatures.get(kind) is some(was) and was.doom == :starved)
-      or not is_warmed(after, now.home)
-  }
-}
-
-// What holds of each part of a journey holds of the whole, since no room opens on the way.
-pub proof fn the_starved_stay_cold(first: World, middle: World, last: World) {
-  require starves_only_the_cold(first, middle), starves_only_the_cold(middle, last)
-  require keeps_stone(middle, last), keeps_lives(middle, last), opens_nothing(middle, last)
-  claim starves_only_the_cold(first, last)
-}
-
 // Nothing that was waiting to be told is dropped or changed.
 pub spec fn keeps_reports(before: World, after: World) -> Bool {
   before.moon <= after.moon

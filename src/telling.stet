@@ -135,7 +135,6 @@ fn tell_entry(world: World, chronicle: Chronicle, entry: Entry) -> List<Text> {
     :aged(kind, stage) => [lore(kind).of(stage)]
     :shaken(_) if world.mountain.is_island() => []
     :shaken(kind) => [lore(kind).shaken]
-    :starved(_) => [bestiary.starvation]
     :buried(kind, _) => [lore(kind).burial]
     :held(room) => [
       "{capitalized(chronicle.name(room))} groans, and leans on the stone at its foot, and holds.",

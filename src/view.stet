@@ -180,10 +180,8 @@ pub fn address(world: World, chronicle: Chronicle, kind: Kind, room: RoomId) -> 
 
 // How a creature is faring, or none if it hasn't come yet.
 pub fn creature(world: World, chronicle: Chronicle, kind: Kind) -> Text? {
-  doom = (try world.life.creatures.get(kind)).doom
+  if not world.life.creatures.has(kind) { return none }
   match world.life.stage(kind, world.moon) {
-    none if doom == :starved =>
-      "The towers are empty. Nothing is left of {lore(kind).name} to look at."
     none => "You laid stone on {lore(kind).name}, and it is there still."
     some(:gone) => "Only the kin of {lore(kind).name} are left, and they live all over you."
     some(stage) => "{address(world, chronicle, kind, world.heat.here)} is the home of {lore(kind).name}. You think of what last happened there. {lore(kind).of(stage)}"

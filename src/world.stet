@@ -7,9 +7,9 @@ import ./news { News, Subject }
 import ./passage
 import ./place { Column, Direction, Side, shoulders_needed }
 import ./promises {
-  buds_over, buries_nobody, is_up_to_date, is_warmed, keeps_cold, keeps_lives, keeps_reports,
-  keeps_stone, lives_in, may_bud, opens_nothing, overhang, reports_each_pillow, reports_each_stage,
-  slides_no_sooner, slides_when_due, starves_only_the_cold,
+  buds_over, buries_nobody, is_up_to_date, keeps_cold, keeps_lives, keeps_reports, keeps_stone,
+  lives_in, may_bud, opens_nothing, overhang, reports_each_pillow, reports_each_stage,
+  slides_no_sooner, slides_when_due,
 }
 import ./sea { Sea }
 import ./slopes { Fault }
@@ -40,7 +40,6 @@ pub type World {
   claim every method except [crack] { @heat.vent == old @heat.vent }
   claim every method { keeps_lives(old self, self) }
   claim every method except [bury] { buries_nobody(old self, self) }
-  claim every method { starves_only_the_cold(old self, self) }
   claim every method except [take_events] { keeps_reports(old self, self) }
   claim every method { reports_each_stage(old self, self) }
   claim every method { slides_no_sooner(old self, self) }
@@ -234,15 +233,9 @@ pub fn World.travel(edit self, goal: RoomId) {
   if not @heat.is_open(goal) { fail Refusal.cold_stone(goal) }
   if @step_toward(goal) is none { fail Refusal.out_of_reach(goal) }
   while @course_to(goal) is some(course) and course.get(1) is some(room) {
-    invariant starves_only_the_cold(old self, self)
-
-    spec set_out = self
     @enter(room)
     if course.get(2) is some(next) { @enter(next) }
-    proof promises.the_starved_stay_cold(old self, set_out, self)
-    spec arrived = self
     @pass_moon()
-    proof promises.the_starved_stay_cold(old self, arrived, self)
   }
 }
 
@@ -465,25 +458,9 @@ fn World.live(edit self, kind: Kind) {
 
   if @life.settle(kind, @sea, @mountain, @moon) {
     @report(:settled(kind, @mountain.summit_room()))
-  } else if @is_starving(kind) {
-    @life.cut_short(kind, :starved)
-    @report(:starved(kind))
   } else if @life.stage(kind, @moon) is some(stage) and @life.stage(kind, @moon - 1) != stage {
     @report(:aged(kind, stage))
   }
-}
-
-// Warmth reaches a home from any open room in its column or the next.
-fn World.is_starving(self, kind: Kind) -> Bool {
-  claim result
-    == (kind == :tubeworms
-      and @life.creatures.get(kind) is some(creature)
-      and lives_in(@life, kind, creature.home, @moon)
-      and not is_warmed(self, creature.home))
-
-  if not kind.needs_warmth or not @life.is_at_home(kind, @moon) { return false }
-  home = @life.creatures[kind].home
-  @heat.open_rooms().all(room => @mountain.pillows[room].column.distance(home) > 1)
 }
 
 fn World.report(edit self, take event: Event) { @untold.push(Entry { moon: @moon, event }) }

@@ -275,14 +275,6 @@ test "a burial takes the creature in your way, and leaves all the others" (seed:
   expect Kind.all.filter(kind => world.life.creatures[kind].doom is not none) == [:tubeworms]
 }
 
-test "the tubeworms starve when the warmth goes away from them" {
-  var world = World.new(0)
-  world.wait(2)
-  world.crack()
-  expect world.events().count(event => event == :starved(:tubeworms)) == 1
-  expect world.life.stage(:tubeworms, world.moon) is none
-}
-
 test "you go back up a chute, even when it's the top's shortest way to the vent" (seed: u32) {
   var world = World.new(seed)
   world.climb_to(3)
