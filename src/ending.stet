@@ -57,9 +57,10 @@ fn arrival(missed: Int) -> Text {
 }
 
 fn fates(life: Life) -> List<Text> {
-  life.creatures.map((kind, creature) => match creature.doom {
-    none => lore(kind).if_spared
-    some(:buried) => lore(kind).if_buried
+  life.creatures.map((kind, creature) => if creature.is_buried {
+    lore(kind).if_buried
+  } else {
+    lore(kind).if_spared
   })
 }
 

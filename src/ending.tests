@@ -65,7 +65,7 @@ test "the closing passage tells what became of each creature" {
   victim = each(Kind.all)
   while not sitting.game.is_over() { sitting.take_care() }
   var life = sitting.game.world.life
-  life.cut_short(victim, :buried)
+  life.bury(victim)
   told = fates(life).join("\n")
   for kind in Kind.all {
     expect told.contains(fate(kind, is_buried: false)) == (kind != victim)

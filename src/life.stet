@@ -22,10 +22,8 @@ pub table Kind | earliest: Moon | level: Size | lifespan: Moon | haunt: Haunt {
 // A life has three equal stages. After them the creature is gone, and its kin remain.
 pub type Stage = early | middle | late | gone
 
-pub type Doom = buried
-
 // A creature lives on top of whatever is in its home column.
-pub data Creature { home: Column, arrived: Moon, doom: Doom? = none }
+pub data Creature { home: Column, arrived: Moon, is_buried: Bool = false }
 
 pub type Life { pub readonly creatures: Map<Kind, Creature> = Map() }
   // Two creatures never live in one column at the same time, so a pillow can bury only one.
@@ -33,8 +31,8 @@ pub type Life { pub readonly creatures: Map<Kind, Creature> = Map() }
     every other, neighbor in @creatures {
       other == kind
         or creature.home != neighbor.home
-        or creature.doom is not none
-        or neighbor.doom is not none
+        or creature.is_buried
+        or neighbor.is_buried
         or creature.arrived + kind.lifespan <= neighbor.arrived
         or neighbor.arrived + other.lifespan <= creature.arrived
     }
@@ -42,10 +40,10 @@ pub type Life { pub readonly creatures: Map<Kind, Creature> = Map() }
 
 pub fn Life.new() -> Life { Life {} }
 
-// It's none for a creature that hasn't come yet, or that died before its time.
+// It's none for a creature that hasn't come yet, or that was buried.
 pub fn Life.stage(self, kind: Kind, moon: Moon) -> Stage? {
   creature = try @creatures.get(kind)
-  if creature.doom is not none or moon < creature.arrived { return none }
+  if creature.is_buried or moon < creature.arrived { return none }
   Stage.all[min((moon - creature.arrived) * 3 / kind.lifespan, 3)]
 }
 
@@ -74,7 +72,7 @@ pub proof fn only_burial_cuts_a_life_short(life: Life, kind: Kind, moon: Moon) {
   require life.creatures.has(kind)
 
   spec creature = life.creatures[kind]
-  claim creature.doom == :buried
+  claim creature.is_buried
     or (life.resident(creature.home, moon) == kind)
       == (creature.arrived <= moon < creature.arrived + kind.lifespan)
 }
@@ -85,7 +83,7 @@ pub fn Life.settle(edit self, kind: Kind, sea: Sea, mountain: Mountain, moon: Mo
   claim if result {
     not (old @creatures).has(kind)
       and @creatures.get(kind) is some(creature)
-      and creature.doom is none
+      and not creature.is_buried
       and creature.arrived == moon
   } else {
     identical(self, old self)
@@ -103,7 +101,7 @@ pub fn Life.settle(edit self, kind: Kind, sea: Sea, mountain: Mountain, moon: Mo
   true
 }
 
-pub fn Life.cut_short(edit self, kind: Kind, doom: Doom) { @creatures[kind].doom = doom }
+pub fn Life.bury(edit self, kind: Kind) { @creatures[kind].is_buried = true }
 
 // The columns that would suit, with the best first.
 fn sites(kind: Kind, sea: Sea, mountain: Mountain) -> List<Column> {

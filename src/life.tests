@@ -5,7 +5,7 @@ import ./players { Move, Sitting, Turn, play }
 import ./view
 import ./world { World }
 
-fn World.doom_of(self, kind: Kind) -> Doom? { @life.creatures.get(kind)?.doom }
+fn World.has_buried(self, kind: Kind) -> Bool { @life.creatures.get(kind)?.is_buried else false }
 
 // A life as the player should read of it. It begins once it's the `earliest` moon and the summit
 // has reached `level`, and a new phrase is told every `stage` moons.
@@ -34,7 +34,7 @@ fn check_life(sitting: Sitting, kind: Kind) {
     else panic("the summit has come this far")
   arrival = max(earliest, sitting.game.chronicle.rooms[reached].born + 1)
   for Turn { reply, before, after, chronicle, .. } in sitting.turns {
-    is_spared = after.doom_of(kind) != :buried
+    is_spared = not after.has_buried(kind)
     if after.life.creatures.get(kind) is some(creature) {
       expect (after.resident(creature.home) == kind)
         == (is_spared and after.moon < arrival + 3 * stage)
@@ -70,7 +70,7 @@ test "whole lives are told, whether you wait in the vent, on the summit or far a
   for line in each("vent", "top", "n,e,s,w,w,w,w,w,w").split(',') { sitting.type_line(line) }
   for _ in 0..60 { sitting.type_line("wait") }
   for kind in Kind.all {
-    expect sitting.game.world.doom_of(kind) == :buried
+    expect sitting.game.world.has_buried(kind)
       or sitting.game.world.life.stage(kind, sitting.game.world.moon) == :gone
     check_life(sitting, kind)
   }
@@ -125,7 +125,7 @@ test "creatures settle where you're told, and ride out the stone that you didn't
     for kind, creature in after.life.creatures {
       if not before.life.creatures.has(kind) {
         check_home(turn, kind, creature.home)
-      } else if creature.doom != :buried {
+      } else if not creature.is_buried {
         heaved = after.mountain.pillows.count(
           pillow => pillow.column == creature.home
             and after.mountain.room_at(pillow.column, pillow.level) is some(room)
@@ -148,9 +148,9 @@ test "a creature in your way is buried by just the words that its plea offers" (
   way = place.directions.first_where(way => sitting.game.world.neighbor(way) == kind)
     else panic("it's in your way")
   sitting.type_line(way.word())
-  expect sitting.game.world.doom_of(kind) is none
+  expect not sitting.game.world.has_buried(kind)
   (_, some(offer)) = sitting.last_reply().cut_text("or WAIT, or ") else panic("it pleads")
   sitting.type_line("{offer}")
   expect sitting.last_reply().contains(bestiary.lore(kind).burial)
-  expect Kind.all.filter(other => sitting.game.world.doom_of(other) == :buried) == [kind]
+  expect Kind.all.filter(other => sitting.game.world.has_buried(other)) == [kind]
 }

@@ -25,13 +25,13 @@ table subject_of(kind: Kind) -> Subject {
 // Those who know the subject take a year each at telling it, unless they were buried.
 pub fn teller(life: Life, subject: Subject, moon: Moon) -> Kind? {
   claim if result is some(kind) {
-    life.creatures.get(kind) is some(creature) and creature.doom is none
+    life.creatures.get(kind) is some(creature) and not creature.is_buried
   }
 
   tellers = Kind.all.filter(
     kind => subject_of(kind) == subject
       and life.creatures.get(kind) is some(creature)
-      and creature.doom is none
+      and not creature.is_buried
   )
   if tellers.is_empty() { return none }
   tellers[moon / moons_per_year % tellers.size]

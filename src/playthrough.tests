@@ -16,7 +16,7 @@ test "a careful player raises the island in seven years, with no crack and no bu
   }
 
   expect sitting.turns.all(turn => turn.line != "crack")
-  expect Kind.all.all(kind => sitting.game.world.life.creatures[kind].doom is none)
+  expect Kind.all.all(kind => not sitting.game.world.life.creatures[kind].is_buried)
   for room in sitting.game.chronicle.rooms {
     expect sitting.last_reply().contains("{room.name[1..]}, {room.character.elegy}.")
   }

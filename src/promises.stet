@@ -32,24 +32,24 @@ pub spec fn keeps_lives(before: World, after: World) -> Bool {
     after.life.creatures.get(kind) is some(now)
       and now.home == was.home
       and now.arrived == was.arrived
-      and (was.doom is none or now.doom == was.doom)
+      and (now.is_buried or not was.is_buried)
   }
 }
 
 pub spec fn buries_nobody(before: World, after: World) -> Bool {
   every kind, now in after.life.creatures {
-    now.doom != :buried or (before.life.creatures.get(kind) is some(was) and was.doom == :buried)
+    not now.is_buried or (before.life.creatures.get(kind) is some(was) and was.is_buried)
   }
 }
 
 pub spec fn is_buried(world: World, kind: Kind) -> Bool {
-  world.life.creatures.get(kind) is some(creature) and creature.doom == :buried
+  world.life.creatures.get(kind) is some(creature) and creature.is_buried
 }
 
 pub spec fn lives_in(life: Life, kind: Kind, column: Column, moon: Moon) -> Bool {
   life.creatures.get(kind) is some(creature)
     and creature.home == column
-    and creature.doom is none
+    and not creature.is_buried
     and creature.arrived <= moon < creature.arrived + kind.lifespan
 }
 
@@ -77,7 +77,7 @@ pub spec fn reports_each_stage(before: World, after: World) -> Bool {
   every kind, creature in after.life.creatures {
     (before.life.creatures.has(kind) or creature.arrived >= before.moon) and every stage: Stage {
       due = creature.arrived + age_at(kind, stage)
-      creature.doom == :buried
+      creature.is_buried
         or stage == :early
         or not (before.moon < due <= after.moon)
         or has_reported(after, kind, stage, due)
@@ -102,7 +102,7 @@ pub spec fn has_reported(world: World, kind: Kind, stage: Stage, moon: Int) -> B
 pub spec fn is_up_to_date(world: World, kind: Kind) -> Bool {
   creature = world.life.creatures.get(kind) else return true
   every stage: Stage {
-    creature.doom == :buried
+    creature.is_buried
       or stage == :early
       or creature.arrived + age_at(kind, stage) != world.moon
       or has_reported(world, kind, stage, world.moon)

@@ -42,7 +42,7 @@ fn Turn.has_teller(self, kinds: [Kind], moon: Int) -> Bool {
   kinds.any(
     kind => @after.life.creatures.get(kind) is some(creature)
       and creature.arrived <= moon
-      and creature.doom != :buried
+      and not creature.is_buried
   )
 }
 

@@ -203,7 +203,7 @@ pub fn World.bury(edit self, direction: Direction) {
   kind = @resident(column) else fail Refusal.nobody_there
   @check_can_bud(direction)
   @bud(direction, column)
-  @life.cut_short(kind, :buried)
+  @life.bury(kind)
   @report(:buried(kind, @heat.here))
   prove buds_over(old self, self, column)  // The moon that follows buries nobody.
   @pass_moon()
@@ -383,7 +383,7 @@ pub fn World.pass_moon(edit self) {
 // What you'd hear if you asked, or none if there's nobody to tell you.
 pub fn World.news_of(self, subject: Subject) -> News? {
   claim if result is some(item) {
-    @life.creatures.get(item.teller) is some(creature) and creature.doom is none
+    @life.creatures.get(item.teller) is some(creature) and not creature.is_buried
   }
 
   claim if result is some(item) and subject == :weak_rock {

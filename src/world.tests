@@ -272,7 +272,7 @@ test "a burial takes the creature in your way, and leaves all the others" (seed:
   side = Side.all.first_where(side => world.neighbor(:toward(side)) == :tubeworms)
     else panic("they live on a flank")
   world.bury(:toward(side))
-  expect Kind.all.filter(kind => world.life.creatures[kind].doom is not none) == [:tubeworms]
+  expect Kind.all.filter(kind => world.life.creatures[kind].is_buried) == [:tubeworms]
 }
 
 test "you go back up a chute, even when it's the top's shortest way to the vent" (seed: u32) {
