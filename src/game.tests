@@ -212,3 +212,30 @@ test "the closing passage tells of the tubeworms as spared, though a crack left 
       "Thirty-four rooms, and she stands on them all.\nThe tubeworms' children ring the island's root."
     )
 }
+
+test "the map marks the vent's column from above" {
+  var game = Game.new(0)
+  expect game.say("north, north, map").lines()[4..] == [
+    "  .   .   .   1@  .   .   .",
+    "  .   .   .   1*  .   .   .",
+    "  .   .   .w  1^  .   .   .",
+    "  .   .   .   .   .   .   .        ____________(@@)____________",
+    "Numbers are heights. @ you, ^ the vent, * open, # cold, w tubeworms.",
+  ]
+}
+
+test "on the map you hide the vent, a creature follows it and an old vent is bare" {
+  var game = Game.new(1)
+  expect game.say("wait, wait, crack, map").lines()[4..8] == [
+    "  .   .   .   1@w .   .   .",
+    "  .   .   .   1   .   .   .",
+    "  .   .   .   .   .l  .   .                     w",
+    "  .   .   .   .   .   .   .        ____________(@@)____________",
+  ]
+  expect game.say("north, map").lines()[4..8] == [
+    "  .   .   .   1@  .   .   .",
+    "  .   .   .   1^w .   .   .",
+    "  .   .   .   1   .   .   .",
+    "  .   .   .   .   .l  .   .        ____________(@@)____________",
+  ]
+}
