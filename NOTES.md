@@ -22,6 +22,8 @@
    unless I BURY it.
 6. The news that creatures bring me is true.
 7. When I break into the air the bird lands, and the closing passage tells of every room.
+8. Whenever the vent's column is on the map and I'm not in it, that column has a `^` from above, and
+   no other does.
 
 ## Other rules that a player would notice
 - A pillow budded over an edge falls to the top of the next column. It stays joined to the room that
@@ -48,4 +50,7 @@
 - Every creature leaves in time, so waiting always frees its place. Its kin keep up its news.
 - The octopus and the turtle come when the summit reaches their depth, and take the ledge that you'd
   build on next.
+- From above, the map follows a column's height with `@` if you're in it, or else `^` if the present
+  vent is in it at any level, or else `*` if it has an open room. A creature's letter comes last. An
+  old vent is only cold stone.
 - The game ends at `quit`, at the end of the input, or when the bird lands.

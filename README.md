@@ -76,6 +76,8 @@ Most of these are tested on generated games, by reading the words of each answer
 - Unless a face slides meanwhile, your passage and the way to the top close when you're told, a
   journey arrives if any way would get you there in time, and `abandon` never costs you such a way
   back to the vent.
+- From above, the map shows each column's height and who lives on it, and marks where you, the vent
+  and the open rooms are. Only the vent's column has a `^`, and it does unless you're in it.
 - Each move takes as many moons as it should, and a refusal changes nothing.
 - No two rooms have the same name. The closing passage tells of each once, at its own depth, and of
   what became of each creature.

@@ -44,6 +44,8 @@ fn from_above(world: World, column: Column) -> Text {
   var cell = if height == 0 { "." } else { "{height}" }
   if world.mountain.pillows[world.heat.here].column == column {
     cell.add("@")
+  } else if world.mountain.pillows[world.heat.vent].column == column {
+    cell.add("^")
   } else if world.heat.open_rooms().any(room => world.mountain.pillows[room].column == column) {
     cell.add("*")
   }
