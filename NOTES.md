@@ -1,17 +1,7 @@
 # Notes
 
 ## Open questions
-- The spec doesn't say what stops the player from typing UP until the sea runs out. Here a room can
-  only be built on once it has enough cold stone beside it, which is what makes foundation worth
-  abandoning rooms for.
-- "Another way up" is taken at its strongest: cracks alone will raise the island, though far more
-  slowly than building does. So the game can't be lost, and the bird never dies.
-- Should forecasts reckon with a slide that's due? They count cooling alone, so "closes in nineteen
-  moons" can turn out to be fourteen, and the count is put right once the face has slid. Counting
-  slides would give away news that you're meant to get by sparing the crab or the octopus.
-- Should a long journey away from the vent stop when your passage starts to narrow? It doesn't, so
-  it can take you from no warning to too late in one command.
-- The spec doesn't ask for saved games, so there are none. A game takes one sitting.
+There are none.
 
 ## Rules that must always hold
 1. Each pillow rests on the seafloor or on another pillow, and no two are in the same place.
@@ -26,14 +16,19 @@
    no other does.
 
 ## Other rules that a player would notice
+- You can rise only beside cold stone, on as many sides as README.md gives for your level.
+- The game can't be lost, and the bird never dies. Cracks alone will raise the island, though far
+  more slowly than building does.
 - A pillow budded over an edge falls to the top of the next column. It stays joined to the room that
   it came from by a chute, which counts as passage. Open rooms that share a face are joined too.
 - A room has 60 warmth when you leave it. Each moon it loses 2, 1 more for each side that's bare to
   the sea, and 2 more if one of those faces the current. Your room and the vent lose none.
 - A journey covers two rooms in a moon, by the shortest way that will stay open ahead of you. If none
-  will, it takes the shortest of all, and stops where that closes. A refusal takes no time.
+  will, it takes the shortest of all, and stops where that closes. It doesn't stop because your
+  passage starts to narrow. A refusal takes no time.
 - You can't abandon the vent, or a room without which you'd lose a passage that you could still keep.
-  Forecasts, journeys and that rule all assume that no face slides meanwhile.
+- Forecasts count cooling alone, and leave slides to the creatures' news, so a count is put right
+  only once the face has slid. Journeys and the rule for abandoning also assume that no face slides.
 - Of several passages, you're told of the one that will last longest. It's NARROWING when you could
   put off going back to the vent for two moons at most.
 - The current turns in the sixth moon of each year, and the bird crosses in the eleventh.
@@ -53,4 +48,4 @@
 - From above, the map follows a column's height with `@` if you're in it, or else `^` if the present
   vent is in it at any level, or else `*` if it has an open room. A creature's letter comes last. An
   old vent is only cold stone.
-- The game ends at `quit`, at the end of the input, or when the bird lands.
+- The game ends at `quit`, at the end of the input, or when the bird lands. There are no saved games.
