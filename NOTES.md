@@ -14,21 +14,26 @@ There are none.
 7. When I break into the air the bird lands, and the closing passage tells of every room.
 8. Whenever the vent's column is on the map and I'm not in it, that column has a `^` from above, and
    no other does.
+9. A creature gives its gift at most once, only after its wish was met, and never once it's buried.
+10. A wish is met exactly when the table in README.md says, and then stays met.
 
 ## Other rules that a player would notice
-- You can rise only beside cold stone, on as many sides as README.md gives for your level.
+- You can rise only beside cold stone, on as many sides as README.md gives for your level, or
+  on one fewer from a braced room.
 - The game can't be lost, and the bird never dies. Cracks alone will raise the island, though far
   more slowly than building does.
 - A pillow budded over an edge falls to the top of the next column. It stays joined to the room that
   it came from by a chute, which counts as passage. Open rooms that share a face are joined too.
 - A room has 60 warmth when you leave it. Each moon it loses 2, 1 more for each side that's bare to
-  the sea, and 2 more if one of those faces the current. Your room and the vent lose none.
+  the sea, and 2 more if one of those faces the current. A lined room loses only the 2. Your room and
+  the vent lose none.
 - A journey covers two rooms in a moon, by the shortest way that will stay open ahead of you. If none
   will, it takes the shortest of all, and stops where that closes. It doesn't stop because your
   passage starts to narrow. A refusal takes no time.
 - You can't abandon the vent, or a room without which you'd lose a passage that you could still keep.
-- Forecasts count cooling alone, and leave slides to the creatures' news, so a count is put right
-  only once the face has slid. Journeys and the rule for abandoning also assume that no face slides.
+- Forecasts count cooling alone, linings included, and leave slides to the creatures' news, so a
+  count is put right only once the face has slid. Journeys and the rule for abandoning also allow for
+  linings, and assume that no face slides.
 - Of several passages, you're told of the one that will last longest. It's NARROWING when you could
   put off going back to the vent for two moons at most.
 - The current turns in the sixth moon of each year, and the bird crosses in the eleventh.
@@ -45,6 +50,28 @@ There are none.
 - Every creature leaves in time, so waiting always frees its place. Its kin keep up its news.
 - The octopus and the turtle come when the summit reaches their depth, and take the ledge that you'd
   build on next.
+- A wish is told straight after its creature's arrival. It's judged in every moon, also during a
+  journey or a crack, from that one until the moon before the creature leaves. The vent, rubble and
+  your own room all count, and a room that you only pass through within a moon isn't company.
+- In a moon, wishes are judged after all arrivals and stages, and before the bird and the news, in
+  the order tubeworms, lanternfish, crab, octopus, sponge, turtle. A met wish is told once, and an
+  unmet one lapses silently.
+- WISHES gives a paragraph to each creature that has come, in order of arrival. It says the first
+  that applies: it was buried, its gift is spent, its gift is owed, its wish lapsed, or how it stands.
+- CALL takes any name that LOOK knows for a creature, but not a direction. It works at any distance,
+  and when you're cut off. The gift is given and dated before its moon passes.
+- An owed gift outlasts cracks, and kin honor it once the creature has gone. BURY forfeits it, but
+  undoes no gift already given.
+- CALL is refused for the first that applies: it names no creature that has come; no gift is owed,
+  and the answer is that creature's paragraph from WISHES; or the gift would be wasted. It's wasted
+  as a lining for the vent, as a brace for a room that's on the seafloor or has a room above it, and
+  on a room that still has that kind of gift.
+- A lining is lost, and you're told, if a face of its room slides while the room is open, even with
+  you in it. The room can then be lined again. A brace or a word is never lost.
+- Straight after the bird's next crossing, even in the moon of the CALL, you hear that she has been
+  told each name, in the order sent. The closing passage says that she knows them all, even if she
+  hadn't crossed since.
+- Each gift joins its room's history, in LOOK and in the closing passage, even if it was later lost.
 - From above, the map follows a column's height with `@` if you're in it, or else `^` if the present
   vent is in it at any level, or else `*` if it has an open room. A creature's letter comes last. An
   old vent is only cold stone.

@@ -31,6 +31,24 @@ buried:
     printf '%s\n' e a u e a n a n a u e a n a u e a vent top s a s a s a s a z z z vent top \
       n a u e a n a s a u e a s a vent top w a n a u | tmp/main --seed 0
 
+## Wishes and gifts
+
+Each creature comes with a wish. Meet it before the creature leaves, and you're owed a gift. A room is
+*beside* a creature if it's in the next column north, east, south or west, and level with the
+creature, which lives on top of its home.
+
+| Who | Wish | Gift |
+|-|-|-|
+| tubeworms, sponge | open rooms beside it on two sides at once | lining |
+| lanternfish | cold stone beside it on three sides | word |
+| crab | the same | brace |
+| octopus | you in a room beside her at the end of three moons running | brace |
+| turtle | the same | word |
+
+A gift is spent on the room that you're in. A lining slows its cooling, until one of its faces
+slides. A brace lets you rise from it with cold stone on one side fewer. A word sends its name to the
+bird.
+
 ## What's proved
 
 These hold for any game, through any line that gets an answer. That every line does get one, with no
