@@ -8,6 +8,7 @@ pub data Lore {
   middle: Text,
   late: Text,
   gone: Text,
+  wish: Text,
   plea: Text,    // You've tried to build on its home.
   shaken: Text,  // A slide or a crack has put stone in its home.
   burial: Text,
@@ -41,6 +42,7 @@ const tubeworms = Lore {
   middle: "The tubeworms have built themselves white towers, and put out plumes as red as you are. They believe that they are doing what you do.",
   late: "The tubeworms spawn, all in one night, and the water round your feet is milk.",
   gone: "The tubeworms have finished. Their towers stand empty, and their children have settled all along your roots.",
+  wish: "The tubeworms have a wish. They would have open rooms beside them on two sides, and be warm. For that they will line a room against the cold.",
   plea: "The tubeworms lean toward you, all their plumes open. They think that you are bringing them more.",
   shaken: "The stone heaves among the tubeworms. They lengthen their towers, and come out on top of it.",
   burial: "The tubeworms open to you as they always have. It is very quick.",
@@ -54,6 +56,7 @@ const lanternfish = Lore {
   middle: "The lanternfish have doubled. Going up at dusk, they look like sparks from something that you said.",
   late: "The lanternfish grow dim, and old, and teach the small ones the way up and the way home.",
   gone: "The old lanternfish go up one evening and do not come down. The young ones sleep all about you, in no one place.",
+  wish: "The lanternfish have a wish. They would have cold stone beside them on three sides, and sleep in still water. For that they will carry a room's name to the bird.",
   plea: "The lanternfish hang there asleep, with their lights turned low. They would not wake in time.",
   shaken: "The lanternfish burst apart as the stone moves, and come together again above it.",
   burial: "All the little lights come on at once. Then there is only yours.",
@@ -67,6 +70,7 @@ const crab = Lore {
   middle: "The crab climbs out of his own back, and stands beside himself, soft and appalled. Then he eats the old one, and is larger.",
   late: "The crab has found another crab. They wave their furred arms at each other for a whole moon.",
   gone: "The crab knocks on you once more, and walks off into the dark. He leaves many small sons, all knocking.",
+  wish: "The crab has a wish. He would have cold stone beside him on three sides, and only one door to guard. For that he will brace a room, so that you can rise from it sooner.",
   plea: "The crab stands in his doorway and raises both claws against you. He is the size of a bubble. He does not intend to move.",
   shaken: "The stone shifts over the crab. After a time he digs out on top of it, having known that it would.",
   burial: "The crab gets one claw into you. It is there still.",
@@ -80,6 +84,7 @@ const octopus = Lore {
   middle: "The octopus has gone from purple to gray. She breathes on the eggs, one after another, and begins again. There are eyes in them now.",
   late: "The octopus is white, and thin as water. A shrimp walks across her arm, and she lets it. The eggs have started to turn over.",
   gone: "The eggs open. With her last breath the octopus blows her children out into the sea, and then lets go of the stone. The ledge is yours.",
+  wish: "The octopus has a wish. She would have you lie beside her for three moons together, for it is long, and no one comes. For that she will brace a room, so that you can rise from it sooner.",
   plea: "The octopus looks at you. She could be gone in a moment, and the eggs could not. She spreads herself a little wider.",
   shaken: "The ledge bucks under the octopus. She holds it together with six arms, and the eggs with two, and loses none.",
   burial: "She does not leave them. You knew that she would not.",
@@ -93,6 +98,7 @@ const sponge = Lore {
   middle: "The two shrimp have grown too large to leave the sponge. They have talked it over, and do not mind.",
   late: "The sponge is finished, a white tower of lattice. The shrimps' children slip out through the windows.",
   gone: "The two shrimp die on the same day. The sponge lets go its hold, and seeds your slopes with glass.",
+  wish: "The sponge has a wish. It would have open rooms beside it on two sides, so that the shrimp can see the glass shine. For that it will line a room against the cold.",
   plea: "The sponge stands there, finer than anything you will ever make. Two shrimp look out of it.",
   shaken: "The stone moves under the sponge. It rings from top to bottom, and stands.",
   burial: "Glass goes back to glass. The two shrimp are together, as they had planned.",
@@ -106,6 +112,7 @@ const turtle = Lore {
   middle: "The turtle rises, breathes once, and sinks back to the same spot. Weed has begun to grow on her.",
   late: "The turtle dreams, and her flippers dig. She has never seen sand, but her flippers have heard of it.",
   gone: "The turtle wakes. She looks at what you are doing, and understands it, and moves off a little way to wait.",
+  wish: "The turtle has a wish. She would have you lie beside her for three moons together, and dream that you are sand. For that she will carry a room's name to the bird.",
   plea: "The turtle is asleep, with her chin on your stone. She has been tired nearly as long as the bird.",
   shaken: "The ledge lifts under the turtle. She sleeps through it.",
   burial: "The turtle does not wake. The new stone is domed, and patterned in plates.",

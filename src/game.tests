@@ -1,3 +1,5 @@
+const worms_wish = "The tubeworms have a wish. They would have open rooms beside them on two sides, and be warm. For that they will line a room against the cold."
+
 // Types the commands, which are separated by commas, and returns the answer to the last.
 fn Game.say(edit self, commands: Str) -> Text {
   var reply = ""
@@ -168,8 +170,9 @@ test "you aren't told that you could rise when someone lives on your roof" {
 
 test "the tubeworms live through a crack, and bring news of the current" {
   var game = Game.new(77)
-  expect game.say("south, crack")
-    .contains("live on you alone.\nThe tubeworms, who feel the water before it comes, all speak")
+  expect game.say("south, crack").contains(
+    "live on you alone.\n{worms_wish} Type WISHES to see how it stands.\nThe tubeworms, who feel the water before it comes, all speak"
+  )
   expect game.say("listen").starts_with(
     "The tubeworms, who feel the water before it comes, all speak at once. \"In four moons the cold will come from the north."
   )
@@ -238,4 +241,19 @@ test "on the map you hide the vent, a creature follows it and an old vent is bar
     "  .   .   .   1   .   .   .",
     "  .   .   .   .   .l  .   .        ____________(@@)____________",
   ]
+}
+
+test "each creature tells its wish straight after it arrives" {
+  var game = Game.new(0), story = ""
+  while not game.is_over() { story.add(game.say("crack")) }
+  for told in [
+    "live on you alone.\n{worms_wish} Type WISHES to see how it stands.\n",
+    "each dawn they return.\nThe lanternfish have a wish. They would have cold stone beside them on three sides, and sleep in still water. For that they will carry a room's name to the bird.\n",
+    "and moves in.\nThe crab has a wish. He would have cold stone beside him on three sides, and only one door to guard. For that he will brace a room, so that you can rise from it sooner.\n",
+    "not eat again.\nThe octopus has a wish. She would have you lie beside her for three moons together, for it is long, and no one comes. For that she will brace a room, so that you can rise from it sooner.\n",
+    "go in to look.\nThe sponge has a wish. It would have open rooms beside it on two sides, so that the shrimp can see the glass shine. For that it will line a room against the cold.\n",
+    "nowhere to put.\nThe turtle has a wish. She would have you lie beside her for three moons together, and dream that you are sand. For that she will carry a room's name to the bird.\n",
+  ] {
+    expect story.count(told) == 1
+  }
 }

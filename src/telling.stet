@@ -2,6 +2,7 @@
 import ./bestiary { lore }
 import ./chronicle { Chronicle }
 import ./event { Entry, Refusal, Slide, moons_per_year }
+import ./life { Kind }
 import ./mountain { RoomId }
 import ./place { Direction }
 import ./sea
@@ -131,7 +132,10 @@ fn tell_entry(world: World, chronicle: Chronicle, entry: Entry) -> List<Text> {
       "The cold current turns, and comes from the {side.name}. Rooms that are bare on that side will close the sooner.",
     ]
     :slid(slide) => [landslide(chronicle, slide)]
-    :settled(kind, room) => ["{view.address(world, chronicle, kind, room)}, {lore(kind).early}"]
+    :settled(kind, room) => [
+      "{view.address(world, chronicle, kind, room)}, {lore(kind).early}",
+      first_asking(kind),
+    ]
     :aged(kind, stage) => [lore(kind).of(stage)]
     :shaken(_) if world.mountain.is_island() => []
     :shaken(kind) => [lore(kind).shaken]
@@ -146,6 +150,12 @@ fn tell_entry(world: World, chronicle: Chronicle, entry: Entry) -> List<Text> {
       "But the fire has not gone anywhere. Type CRACK, and find another way up.",
     ]
   }
+}
+
+// The tubeworms are always the first to come, so theirs is the wish that names the command.
+fn first_asking(kind: Kind) -> Text {
+  if kind != :tubeworms { return lore(kind).wish }
+  "{lore(kind).wish} Type WISHES to see how it stands."
 }
 
 fn landslide(chronicle: Chronicle, slide: Slide) -> Text {
