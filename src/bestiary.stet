@@ -9,6 +9,7 @@ pub data Lore {
   late: Text,
   gone: Text,
   wish: Text,
+  thanks: Text,  // Its wish has been met.
   plea: Text,    // You've tried to build on its home.
   shaken: Text,  // A slide or a crack has put stone in its home.
   burial: Text,
@@ -43,6 +44,7 @@ const tubeworms = Lore {
   late: "The tubeworms spawn, all in one night, and the water round your feet is milk.",
   gone: "The tubeworms have finished. Their towers stand empty, and their children have settled all along your roots.",
   wish: "The tubeworms have a wish. They would have open rooms beside them on two sides, and be warm. For that they will line a room against the cold.",
+  thanks: "The tubeworms are warm on two sides at once, and can think of nothing else to want.",
   plea: "The tubeworms lean toward you, all their plumes open. They think that you are bringing them more.",
   shaken: "The stone heaves among the tubeworms. They lengthen their towers, and come out on top of it.",
   burial: "The tubeworms open to you as they always have. It is very quick.",
@@ -57,6 +59,7 @@ const lanternfish = Lore {
   late: "The lanternfish grow dim, and old, and teach the small ones the way up and the way home.",
   gone: "The old lanternfish go up one evening and do not come down. The young ones sleep all about you, in no one place.",
   wish: "The lanternfish have a wish. They would have cold stone beside them on three sides, and sleep in still water. For that they will carry a room's name to the bird.",
+  thanks: "The water goes still around the lanternfish, and they put out their lights, one by one, and sleep.",
   plea: "The lanternfish hang there asleep, with their lights turned low. They would not wake in time.",
   shaken: "The lanternfish burst apart as the stone moves, and come together again above it.",
   burial: "All the little lights come on at once. Then there is only yours.",
@@ -71,6 +74,7 @@ const crab = Lore {
   late: "The crab has found another crab. They wave their furred arms at each other for a whole moon.",
   gone: "The crab knocks on you once more, and walks off into the dark. He leaves many small sons, all knocking.",
   wish: "The crab has a wish. He would have cold stone beside him on three sides, and only one door to guard. For that he will brace a room, so that you can rise from it sooner.",
+  thanks: "The crab walks round his walls, and knocks on each, and has no complaint. It unsettles him.",
   plea: "The crab stands in his doorway and raises both claws against you. He is the size of a bubble. He does not intend to move.",
   shaken: "The stone shifts over the crab. After a time he digs out on top of it, having known that it would.",
   burial: "The crab gets one claw into you. It is there still.",
@@ -85,6 +89,7 @@ const octopus = Lore {
   late: "The octopus is white, and thin as water. A shrimp walks across her arm, and she lets it. The eggs have started to turn over.",
   gone: "The eggs open. With her last breath the octopus blows her children out into the sea, and then lets go of the stone. The ledge is yours.",
   wish: "The octopus has a wish. She would have you lie beside her for three moons together, for it is long, and no one comes. For that she will brace a room, so that you can rise from it sooner.",
+  thanks: "The octopus lays the tip of one arm on your crust, and leaves it there as long as she can bear.",
   plea: "The octopus looks at you. She could be gone in a moment, and the eggs could not. She spreads herself a little wider.",
   shaken: "The ledge bucks under the octopus. She holds it together with six arms, and the eggs with two, and loses none.",
   burial: "She does not leave them. You knew that she would not.",
@@ -99,6 +104,7 @@ const sponge = Lore {
   late: "The sponge is finished, a white tower of lattice. The shrimps' children slip out through the windows.",
   gone: "The two shrimp die on the same day. The sponge lets go its hold, and seeds your slopes with glass.",
   wish: "The sponge has a wish. It would have open rooms beside it on two sides, so that the shrimp can see the glass shine. For that it will line a room against the cold.",
+  thanks: "Your light goes into the sponge from two sides, and does not come out. The shrimp hold still.",
   plea: "The sponge stands there, finer than anything you will ever make. Two shrimp look out of it.",
   shaken: "The stone moves under the sponge. It rings from top to bottom, and stands.",
   burial: "Glass goes back to glass. The two shrimp are together, as they had planned.",
@@ -113,6 +119,7 @@ const turtle = Lore {
   late: "The turtle dreams, and her flippers dig. She has never seen sand, but her flippers have heard of it.",
   gone: "The turtle wakes. She looks at what you are doing, and understands it, and moves off a little way to wait.",
   wish: "The turtle has a wish. She would have you lie beside her for three moons together, and dream that you are sand. For that she will carry a room's name to the bird.",
+  thanks: "The turtle sighs, and digs a little, and is for a moment on a beach.",
   plea: "The turtle is asleep, with her chin on your stone. She has been tired nearly as long as the bird.",
   shaken: "The ledge lifts under the turtle. She sleeps through it.",
   burial: "The turtle does not wake. The new stone is domed, and patterned in plates.",

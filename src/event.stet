@@ -21,6 +21,7 @@ pub type Event =
   | held(RoomId)           // Its weak face was due to slide, but had been propped.
   | settled(Kind, RoomId)  // The room is the summit, from which its home is pointed out.
   | aged(Kind, Stage)
+  | wish_met(Kind)
   | shaken(Kind)
   | buried(Kind, RoomId)
   | heard(News)

@@ -4,19 +4,20 @@ import ./mountain { Mountain }
 import ./place { Column }
 import ./promises { lives_in }
 import ./sea { Sea }
+import ./wishes { Wish }
 
 // Where a creature settles: on the summit's lowest flank, off one of its corners, or on the very
 // place that you'd build on next.
 type Haunt = low_flank | corner | in_your_way
 
 // A creature comes once it's the `earliest` moon and the summit has reached `level`.
-pub table Kind | earliest: Moon | level: Size | lifespan: Moon | haunt: Haunt {
-  tubeworms    | 2              | 0           | 45             | :low_flank
-  lanternfish  | 7              | 0           | 33             | :corner
-  crab         | 9              | 1           | 39             | :corner
-  octopus      | 0              | 3           | 21             | :in_your_way
-  sponge       | 31             | 3           | 54             | :corner
-  turtle       | 0              | 5           | 12             | :in_your_way
+pub table Kind | earliest: Moon | level: Size | lifespan: Moon | haunt: Haunt | wish: Wish {
+  tubeworms    | 2              | 0           | 45             | :low_flank   | :warmth
+  lanternfish  | 7              | 0           | 33             | :corner      | :shelter
+  crab         | 9              | 1           | 39             | :corner      | :shelter
+  octopus      | 0              | 3           | 21             | :in_your_way | :company
+  sponge       | 31             | 3           | 54             | :corner      | :warmth
+  turtle       | 0              | 5           | 12             | :in_your_way | :company
 }
 
 // A life has three equal stages. After them the creature is gone, and its kin remain.

@@ -1,4 +1,5 @@
 // Plays whole games by typing, and keeps each turn for other tests to look over.
+import random
 import ./chronicle { Chronicle }
 import ./game { Game }
 import ./place { Side }
@@ -51,6 +52,37 @@ fn careful_move(world: World, last_reply: Str) -> Text {
   side.name
 }
 
+pub fn Sitting.court(edit self) {
+  if courting_move(@game.world) is some(line) { @type_line(line) } else { @take_care() }
+}
+
+// Somebody who heeds no warning, but lies beside or builds around the newest creature with a wish.
+fn courting_move(world: World) -> Text? {
+  if not world.is_fed() { return none }
+  kind = try world.life.creatures.keys()
+    .last_where(kind => world.life.is_at_home(kind, world.moon) and not world.wishes.is_met(kind))
+  if kind is :octopus | :turtle {
+    return if world.wishes.tally(kind) > 0 { "wait" } else { none }
+  }
+
+  home = world.life.creatures[kind].home
+  column = world.mountain.pillows[world.heat.here].column
+  gaps = Side.all
+    .map(side => home.beside(side))
+    .filter(gap => world.mountain.height(gap) <= world.mountain.height(home))
+  gap = try gaps.min_by(gap => gap.distance(column))
+  sides = Side.all.filter(side => match world.way(:toward(side)) {
+    :room(room) => world.heat.is_open(room)
+    else => world.neighbor(:toward(side)) is none
+  })
+
+  // Of two ways that are as short, new stone is likelier to get round an obstacle.
+  side = try sides.min_by(
+    side => (column.beside(side).distance(gap), world.way(:toward(side)) is :room(_))
+  )
+  side.name
+}
+
 fn is_new(world: World, last_reply: Str) -> Bool {
   world.heat.here != world.heat.vent and last_reply.contains("\nTHE ")
 }
@@ -81,7 +113,24 @@ pub table Object | text: Str {
 
 pub type Word = back | wait | crack | listen | map | passage | help
 pub type Stretch = Int where 1 <= it <= 20
-pub type Move = phrase(Verb, Object) | word(Word) | take_care(Stretch) | idle(Stretch)
+
+pub type Move =
+  | phrase(Verb, Object)
+  | word(Word)
+  | take_care(Stretch)
+  | idle(Stretch)
+  | court(Stretch)
+
+// A long game that mixes building with courting, so that even the late and hard wishes are met.
+pub fn courtship(seed: Int) -> List<Move> {
+  var dice = random.new(u32(seed)), moves = List<Move>()
+  for _ in 0..12 {
+    moves.push(:court(1 + dice.below(8)))
+    moves.push(:take_care(1 + dice.below(20)))
+  }
+
+  moves
+}
 
 // Makes the moves, and then finishes with up to fifty cracks.
 pub fn play(seed: u32, moves: [Move]) -> Sitting {
@@ -91,6 +140,7 @@ pub fn play(seed: u32, moves: [Move]) -> Sitting {
       :phrase(verb, object) => sitting.type_line("{verb.text} {object.text}")
       :word(word) => sitting.type_line(word.name)
       :take_care(count) => for _ in 0..count { sitting.take_care() }
+      :court(count) => for _ in 0..count { sitting.court() }
       :idle(count) => for _ in 0..count { sitting.type_line("wait") }
     }
   }

@@ -137,6 +137,7 @@ fn tell_entry(world: World, chronicle: Chronicle, entry: Entry) -> List<Text> {
       first_asking(kind),
     ]
     :aged(kind, stage) => [lore(kind).of(stage)]
+    :wish_met(kind) => [lore(kind).thanks]
     :shaken(_) if world.mountain.is_island() => []
     :shaken(kind) => [lore(kind).shaken]
     :buried(kind, _) => [lore(kind).burial]

@@ -13,6 +13,7 @@ import ./promises {
 }
 import ./sea { Sea }
 import ./slopes { Fault }
+import ./wishes { Wishes }
 
 // What a room loses in a moon, and how much more for each side that's bare to the sea, and
 // again if one of those faces the current.
@@ -28,6 +29,7 @@ pub type World {
   pub readonly mountain: Mountain,
   pub readonly heat: Heat,
   pub readonly life: Life = Life.new(),
+  pub readonly wishes: Wishes = Wishes.new(),
   pub readonly moon: Moon = 0,
   pub readonly fault: Fault? = none,
   pub readonly untold: List<Entry> = [],
@@ -370,6 +372,7 @@ pub fn World.pass_moon(edit self) {
     @live(kind)
   }
 
+  @judge_wishes()
   if sea.is_crossing(@moon) { @report(:bird_crossed) }
   for subject in Subject.all {
     invariant reports_each_pillow(old self, self)
@@ -460,6 +463,15 @@ fn World.live(edit self, kind: Kind) {
     @report(:settled(kind, @mountain.summit_room()))
   } else if @life.stage(kind, @moon) is some(stage) and @life.stage(kind, @moon - 1) != stage {
     @report(:aged(kind, stage))
+  }
+}
+
+fn World.judge_wishes(edit self) {
+  for kind in Kind.all {
+    if not @life.is_at_home(kind, @moon) { continue }
+    if @wishes.judge(kind, @life.creatures[kind].home, @mountain, @heat) {
+      @report(:wish_met(kind))
+    }
   }
 }
 

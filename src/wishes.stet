@@ -1,0 +1,34 @@
+// What each creature wants of you, and how near it is to having it.
+import ./heat { Heat }
+import ./life { Kind }
+import ./mountain { Mountain }
+import ./place { Column, Side }
+
+// Open rooms on two sides, cold stone on three, or you beside it for three moons running.
+pub table Wish | needed: Size {
+  warmth       | 2
+  shelter      | 3
+  company      | 3
+}
+
+// A tally is the sides or moons that were counted when the wish was last judged.
+pub type Wishes { pub readonly tallies: Map<Kind, Size> = Map() }
+
+pub fn Wishes.new() -> Wishes { Wishes {} }
+
+pub fn Wishes.tally(self, kind: Kind) -> Size { @tallies.get(kind) else 0 }
+
+pub fn Wishes.is_met(self, kind: Kind) -> Bool { @tally(kind) >= kind.wish.needed }
+
+// Counts for one moon, and returns true if that met the wish. A met wish isn't judged again.
+pub fn Wishes.judge(edit self, kind: Kind, home: Column, mountain: Mountain, heat: Heat) -> Bool {
+  if @is_met(kind) { return false }
+  beside = Side.all.filter_map(side => mountain.room_at(home.beside(side), mountain.height(home)))
+  @tallies[kind] = match kind.wish {
+    :warmth => beside.count(room => heat.is_open(room))
+    :shelter => beside.count(room => not heat.is_open(room))
+    :company => if beside.has(heat.here) { @tally(kind) + 1 } else { 0 }
+  }
+
+  @is_met(kind)
+}

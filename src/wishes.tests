@@ -1,0 +1,102 @@
+// Holds the wishes against a plain model, which follows a game moon by moon from its chronicle.
+import ./chronicle { Room }
+import ./event { Moon }
+import ./mountain { RoomId }
+import ./players { Move, Sitting, Turn, play }
+
+table thanks(kind: Kind) -> Str {
+  :tubeworms   => "The tubeworms are warm on two sides at once"
+  :lanternfish => "The water goes still around the lanternfish"
+  :crab        => "The crab walks round his walls"
+  :octopus     => "The octopus lays the tip of one arm on your crust"
+  :sponge      => "Your light goes into the sponge from two sides"
+  :turtle      => "The turtle sighs, and digs a little"
+}
+
+// What you do is dated before its moon passes, and what the sea does is dated after.
+fn Room.stands_in(self, moon: Moon) -> Bool {
+  if @origin is :fallen_from(_) { @born <= moon } else { @born < moon }
+}
+
+fn Room.is_cold_in(self, moon: Moon) -> Bool {
+  @origin is :fallen_from(_)
+    or @memories.any(
+      memory => (memory.deed == :cooled and memory.moon <= moon)
+        or (memory.deed == :abandoned and memory.moon < moon)
+    )
+}
+
+// Where you were at the end of that moon. A journey names its rooms, and covers two in a moon.
+fn Turn.whereabouts(self, moon: Moon) -> RoomId {
+  if moon == @after.moon { return @after.heat.here }
+  route = @reply.lines()[0].strip_prefix("You flow through ") else return @after.heat.here
+  names = route.cut_text(", warming").0.replace(" and ", ", ")
+  name = names.split_text(", ").list()[2 * (moon - @before.moon) - 1]
+  @chronicle.rooms.find_where(room => room.name == name) else panic("a room has that name")
+}
+
+fn Turn.rooms_beside(self, home: Column, moon: Moon) -> List<RoomId> {
+  pillows = @after.mountain.pillows
+  standing = List
+    .filled_by(pillows.size, id => RoomId(id))
+    .filter(id => @chronicle.rooms[id].stands_in(moon))
+  level = standing.count(id => pillows[id].column == home)
+  standing.filter(id => pillows[id].level == level and pillows[id].column.distance(home) == 1)
+}
+
+// How many sides or moons the creature has, and the moon in which its wish was met.
+data Reckoning { count: Int = 0, met_in: Moon? = none }
+
+fn Reckoning.follow(edit self, turn: Turn, kind: Kind) {
+  creature = turn.after.life.creatures.get(kind) else return
+  for moon in turn.before.moon + 1..=turn.after.moon {
+    if creature.is_buried or @met_in is not none { return }
+    if not (creature.arrived <= moon < creature.arrived + kind.lifespan) { continue }
+    beside = turn.rooms_beside(creature.home, moon)
+    cold = beside.count(id => turn.chronicle.rooms[id].is_cold_in(moon))
+    (count, needed) = match kind {
+      :tubeworms | :sponge => (beside.size - cold, 2)
+      :lanternfish | :crab => (cold, 3)
+      :octopus | :turtle => (if beside.has(turn.whereabouts(moon)) { @count + 1 } else { 0 }, 3)
+    }
+
+    @count = count
+    if count >= needed { @met_in = moon }
+  }
+}
+
+fn check_wish(sitting: Sitting, kind: Kind) {
+  var model = Reckoning {}
+  for turn in sitting.turns {
+    model.follow(turn, kind)
+    is_newly_met = model.met_in is some(moon) and moon > turn.before.moon
+    expect turn.reply.count(thanks(kind)) == if is_newly_met { 1 } else { 0 }
+    expect turn.after.wishes.is_met(kind) == (model.met_in is not none)
+  }
+}
+
+test "a wish is met exactly when the table says, and you're told once" (
+  seed: u32,
+  moves: List<Move>,
+) {
+  set_time_limit(120s)
+  sitting = play(seed, moves)
+  for kind in Kind.all { check_wish(sitting, kind) }
+}
+
+test "every wish can be met, and some are met partway through a journey or a crack" {
+  set_time_limit(120s)
+  var met = Set<Kind>(), lines = Set<Text>()
+  for seed in 0..40 {
+    sitting = play(u32(seed), players.courtship(seed))
+    for kind in Kind.all {
+      check_wish(sitting, kind)
+      turn = sitting.turns.first_where(turn => turn.reply.contains(thanks(kind))) else continue
+      met.add(kind)
+      if turn.after.moon > turn.before.moon + 1 { lines.add(turn.line) }
+    }
+  }
+
+  expect met == Set.of(Kind.all)
+  expect lines.has("crack") and (lines.has("vent") or lines.has("top"))
+}
