@@ -23,7 +23,7 @@ keep a passage warm, and abandon the rest. The air is six rooms above the floor.
 | `bury east` | bud where a creature lives |
 | `wait` | let a moon go by |
 | `crack` | give up every open room, and a year, for a new vent |
-| `look`, `look east`, `look octopus`, `listen`, `map`, `passage`, `help`, `quit` | these take no time |
+| `look`, `look east`, `look octopus`, `listen`, `map`, `passage`, `wishes`, `help`, `quit` | these take no time |
 
 Most can be cut to their first letter, and `wait` to `z`. This is a whole game, in which nobody is
 buried:
@@ -35,7 +35,7 @@ buried:
 
 Each creature comes with a wish. Meet it before the creature leaves, and you're owed a gift. A room is
 *beside* a creature if it's in the next column north, east, south or west, and level with the
-creature, which lives on top of its home.
+creature, which lives on top of its home. `wishes` tells how each one stands.
 
 | Who | Wish | Gift |
 |-|-|-|

@@ -15,6 +15,7 @@ pub type Command =
   | listen
   | map
   | rooms
+  | wishes
   | help
   | quit
   | blank
@@ -40,6 +41,7 @@ pub fn parse(line: Str) -> Command {
     "crack" => :crack
     "map" | "m" => :map
     "rooms" | "passage" | "p" => :rooms
+    "wishes" => :wishes
     "help" | "h" | "?" => :help
     "quit" | "q" | "exit" => :quit
     else => :go(target(words))

@@ -106,6 +106,7 @@ fn Game.obey(edit self, order: Command) -> List<Text> {
     :listen => return @listen()
     :map => return chart.draw(@world)
     :rooms => return view.open_rooms(@world, @chronicle)
+    :wishes => return view.wishes(@world, @chronicle)
     :help => return telling.help
     :blank => return []
     :quit => {

@@ -27,7 +27,7 @@ test "looking, asking and being refused take no time" {
   _ = game.say("e")
   before = game.world
   _ = game.say(
-    each("look", "l n", "l w", "p", "help", "", "xyzzy", "u", "d", "a w", "a n", "cradle")
+    each("look", "l n", "l w", "p", "wishes", "help", "", "xyzzy", "u", "d", "a w", "a n", "cradle")
   )
   expect game.world == before
 }
@@ -256,4 +256,42 @@ test "each creature tells its wish straight after it arrives" {
   ] {
     expect story.count(told) == 1
   }
+}
+
+test "WISHES tells where a wish is to be met, how it stands and when it lapses" {
+  var game = Game.new(0)
+  expect game.say("wishes") == "No one has asked you for anything yet."
+  expect game.say("north, north, wishes")
+    == "{worms_wish} Southwest of the Loaf is the place, a thousand fathoms down, and only rooms at that depth count. You have one of the two, and the wish lapses in forty-five moons."
+  expect game.say("back, west").contains(
+    "everything.\nThe tubeworms are warm on two sides at once, and can think of nothing else to want. You may CALL the tubeworms once, to line the room that you are in.\n"
+  )
+}
+
+test "a wish can be met as its creature arrives, and stays met while others lapse" {
+  var game = Game.new(0)
+  expect game.say("north, west").contains("how it stands.\nThe tubeworms are warm on two sides")
+  [worms, fish, crab] =
+    game.say("crack, crack, crack, crack, wishes").lines() else panic("three have come")
+  expect worms == "You may CALL the tubeworms once, to line the room that you are in."
+  expect fish == "The wish of the lanternfish was never met."
+  expect crab.ends_with(
+    "rise from it sooner. Southeast of the Knee is the place, a thousand fathoms down, and only rooms at that depth count. You have two of the three, and the wish lapses in twenty-eight moons."
+  )
+}
+
+// With seed 0, this brings you to the Lantern Court in the moon that the octopus comes.
+const to_the_octopus = "e, a, u, e, a, n, a, n, a, u, e, a, n, a, u"
+
+test "the octopus counts only moons that you spend beside her one after another" {
+  var game = Game.new(0)
+  expect game.say("{to_the_octopus}, wait, wishes").ends_with(
+    "North of the Lantern Court is the place, two hundred fathoms down, and only rooms at that depth count. You have two of the three, and the wish lapses in twenty moons."
+  )
+  expect game.say("east, wishes")
+    .ends_with("none of the three, and the wish lapses in nineteen moons.")
+  expect not game.say("abandon, vent, top, wait").contains("CALL")
+  expect game.say("wait").contains(
+    "The octopus lays the tip of one arm on your crust, and leaves it there as long as she can bear. You may CALL the octopus once, to brace the room that you are in."
+  )
 }

@@ -1,5 +1,6 @@
 // The creatures. How far a life has got depends on the calendar alone, and never on your visits.
 import ./event { Moon }
+import ./gifts { Gift }
 import ./mountain { Mountain }
 import ./place { Column }
 import ./promises { lives_in }
@@ -11,13 +12,14 @@ import ./wishes { Wish }
 type Haunt = low_flank | corner | in_your_way
 
 // A creature comes once it's the `earliest` moon and the summit has reached `level`.
-pub table Kind | earliest: Moon | level: Size | lifespan: Moon | haunt: Haunt | wish: Wish {
-  tubeworms    | 2              | 0           | 45             | :low_flank   | :warmth
-  lanternfish  | 7              | 0           | 33             | :corner      | :shelter
-  crab         | 9              | 1           | 39             | :corner      | :shelter
-  octopus      | 0              | 3           | 21             | :in_your_way | :company
-  sponge       | 31             | 3           | 54             | :corner      | :warmth
-  turtle       | 0              | 5           | 12             | :in_your_way | :company
+pub table Kind | earliest: Moon | level: Size | lifespan: Moon | haunt: Haunt | wish: Wish
+    | gift: Gift {
+  tubeworms   | 2  | 0 | 45 | :low_flank   | :warmth  | :lining
+  lanternfish | 7  | 0 | 33 | :corner      | :shelter | :word
+  crab        | 9  | 1 | 39 | :corner      | :shelter | :brace
+  octopus     | 0  | 3 | 21 | :in_your_way | :company | :brace
+  sponge      | 31 | 3 | 54 | :corner      | :warmth  | :lining
+  turtle      | 0  | 5 | 12 | :in_your_way | :company | :word
 }
 
 // A life has three equal stages. After them the creature is gone, and its kin remain.

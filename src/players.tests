@@ -111,7 +111,7 @@ pub table Object | text: Str {
   octopus        | "octopus"
 }
 
-pub type Word = back | wait | crack | listen | map | passage | help
+pub type Word = back | wait | crack | listen | map | passage | wishes | help
 pub type Stretch = Int where 1 <= it <= 20
 
 pub type Move =

@@ -45,6 +45,7 @@ pub const help: List<Text> = [
     - LISTEN: ask the creatures for their news
     - MAP (M): see the shape of what you have made
     - PASSAGE (P): list the open rooms, and how long each has
+    - WISHES: see what each creature wants, and who owes you a gift
     - HELP, QUIT
     """,
 ]
@@ -137,7 +138,7 @@ fn tell_entry(world: World, chronicle: Chronicle, entry: Entry) -> List<Text> {
       first_asking(kind),
     ]
     :aged(kind, stage) => [lore(kind).of(stage)]
-    :wish_met(kind) => [lore(kind).thanks]
+    :wish_met(kind) => ["{lore(kind).thanks} {view.offer(kind)}"]
     :shaken(_) if world.mountain.is_island() => []
     :shaken(kind) => [lore(kind).shaken]
     :buried(kind, _) => [lore(kind).burial]

@@ -1,6 +1,7 @@
 // Describes where you are. Each function returns paragraphs, or one paragraph.
 import ./bestiary { lore }
 import ./chronicle { Chronicle }
+import ./gifts { Gift }
 import ./life { Kind }
 import ./mountain { RoomId }
 import ./place { Column, Direction, Side, shoulders_needed }
@@ -17,7 +18,14 @@ table depth(level: Size) -> Str {
   2    => "four hundred fathoms down"
   3    => "two hundred fathoms down"
   4    => "forty fathoms down"
-  else => "just under the waves"
+  5    => "just under the waves"
+  else => "up in the air"
+}
+
+table purpose(gift: Gift) -> Str {
+  :lining => "line"
+  :brace  => "brace"
+  :word   => "send the bird the name of"
 }
 
 pub fn heading(chronicle: Chronicle, room: RoomId) -> Text { chronicle.name(room).upper_ascii() }
@@ -78,7 +86,7 @@ pub fn footing(world: World) -> Text {
 
   if world.can_bear_another(room) { return "Cold stone shoulders you, {prospect(world)}." }
   needed = shoulders_needed(world.mountain.pillows[room].level)
-  "To rise, you need cold stone on {counted(needed, "side")}, and have it on {match world.shoulders(room) { 0 => "none"; n => words.number(n) }}."
+  "To rise, you need cold stone on {counted(needed, "side")}, and have it on {how_many(world.shoulders(room))}."
 }
 
 // Whether you can rise, given that you have the footing for it.
@@ -182,8 +190,40 @@ pub fn address(world: World, chronicle: Chronicle, kind: Kind, room: RoomId) -> 
 pub fn creature(world: World, chronicle: Chronicle, kind: Kind) -> Text? {
   if not world.life.creatures.has(kind) { return none }
   match world.life.stage(kind, world.moon) {
-    none => "You laid stone on {lore(kind).name}, and it is there still."
+    none => grave(kind)
     some(:gone) => "Only the kin of {lore(kind).name} are left, and they live all over you."
     some(stage) => "{address(world, chronicle, kind, world.heat.here)} is the home of {lore(kind).name}. You think of what last happened there. {lore(kind).of(stage)}"
   }
+}
+
+fn grave(kind: Kind) -> Text {
+  "You laid stone on {lore(kind).name}, and it is there still."
+}
+
+// A paragraph for each creature that has come, in order of arrival.
+pub fn wishes(world: World, chronicle: Chronicle) -> List<Text> {
+  if world.life.creatures.is_empty() { return ["No one has asked you for anything yet."] }
+  world.life.creatures.map((kind, _) => wish(world, chronicle, kind))
+}
+
+fn wish(world: World, chronicle: Chronicle, kind: Kind) -> Text {
+  creature = world.life.creatures[kind]
+  if creature.is_buried { return grave(kind) }
+  if world.wishes.is_met(kind) { return offer(kind) }
+  if not world.life.is_at_home(kind, world.moon) {
+    return "The wish of {lore(kind).name} was never met."
+  }
+
+  site = "{address(world, chronicle, kind, world.heat.here)} is the place, {depth(world.mountain.height(creature.home))}, and only rooms at that depth count."
+  tally = "{how_many(world.wishes.tally(kind))} of the {words.number(kind.wish.needed)}"
+  time = counted(world.life.moons_to_stay(kind, world.moon), "moon")
+  "{lore(kind).wish} {site} You have {tally}, and the wish lapses in {time}."
+}
+
+pub fn offer(kind: Kind) -> Text {
+  "You may CALL {lore(kind).name} once, to {purpose(kind.gift)} the room that you are in."
+}
+
+fn how_many(count: Size) -> Text {
+  if count == 0 { "none" } else { words.number(count) }
 }

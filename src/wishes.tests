@@ -1,8 +1,11 @@
 // Holds the wishes against a plain model, which follows a game moon by moon from its chronicle.
+import ./bestiary { lore }
 import ./chronicle { Room }
 import ./event { Moon }
 import ./mountain { RoomId }
 import ./players { Move, Sitting, Turn, play }
+import ./view
+import ./words
 
 table thanks(kind: Kind) -> Str {
   :tubeworms   => "The tubeworms are warm on two sides at once"
@@ -65,6 +68,36 @@ fn Reckoning.follow(edit self, turn: Turn, kind: Kind) {
   }
 }
 
+const depths = ["a thousand", "seven hundred", "four hundred", "two hundred", "forty"]
+
+// WISHES has the creature's paragraph in its place, and it says the first thing that applies.
+fn check_paragraph(turn: Turn, kind: Kind, model: Reckoning) {
+  world = turn.after
+  creature = world.life.creatures.get(kind) else return
+  arrivals = Kind.all
+    .filter(other => world.life.creatures.has(other))
+    .sorted_by(other => world.life.creatures[other].arrived)
+  paragraphs = view.wishes(world, turn.chronicle)
+  expect paragraphs.size == arrivals.size
+  told = paragraphs[arrivals.find(kind) else panic("it has come")]
+  name = lore(kind).name
+  left = creature.arrived + kind.lifespan - world.moon
+  if creature.is_buried {
+    expect told == "You laid stone on {name}, and it is there still."
+  } else if model.met_in is not none {
+    expect told.starts_with("You may CALL {name} once, to ")
+  } else if left <= 0 {
+    expect told == "The wish of {name} was never met."
+  } else {
+    level = world.mountain.pillows.count(pillow => pillow.column == creature.home)
+    had = ["none", "one", "two"][model.count]
+    expect told.starts_with(lore(kind).wish)
+    expect level >= depths.size or told.contains("is the place, {depths[level]} fathoms down,")
+    expect told.contains("You have {had} of the ")
+    expect told.ends_with("lapses in {words.counted(left, "moon")}.")
+  }
+}
+
 fn check_wish(sitting: Sitting, kind: Kind) {
   var model = Reckoning {}
   for turn in sitting.turns {
@@ -72,10 +105,11 @@ fn check_wish(sitting: Sitting, kind: Kind) {
     is_newly_met = model.met_in is some(moon) and moon > turn.before.moon
     expect turn.reply.count(thanks(kind)) == if is_newly_met { 1 } else { 0 }
     expect turn.after.wishes.is_met(kind) == (model.met_in is not none)
+    if not turn.after.mountain.is_island() { check_paragraph(turn, kind, model) }
   }
 }
 
-test "a wish is met exactly when the table says, and you're told once" (
+test "a wish is met exactly when the table says, you're told once, and WISHES is true" (
   seed: u32,
   moves: List<Move>,
 ) {

@@ -1,4 +1,6 @@
+import ./chronicle { Chronicle }
 import ./place { center }
+import ./view
 
 const north: Direction = :toward(:north)
 const east: Direction = :toward(:east)
@@ -285,4 +287,23 @@ test "you go back up a chute, even when it's the top's shortest way to the vent"
   world.go(:toward(side))
   world.go_back()
   expect world.heat.here == top
+}
+
+test "a wish can be met until the moon before its creature leaves, and no later" {
+  var world = World.new(0)
+  moon = each(46, 47)  // The tubeworms come to the west of the vent in moon 2, and stay for 45.
+  world.wait(moon - 2)
+  world.walk([north, west])
+  expect world.moon == moon and world.wishes.is_met(:tubeworms) == (moon == 46)
+}
+
+test "a creature on top of a tower that's as tall as the sea is said to be in the air" {
+  var world = shouldered_tower(5, Side.all), chronicle = Chronicle.new(0)
+  for room in 1..world.mountain.pillows.size {
+    chronicle.record(world.mountain, Entry { moon: 0, event: :cracked(room) })
+  }
+
+  world.wait(1)
+  expect view.wishes(world, chronicle).last() is some(turtle)
+    and turtle.contains("is the place, up in the air, and only")
 }

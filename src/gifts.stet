@@ -1,0 +1,3 @@
+// What the creatures give in return for their wishes.
+
+pub type Gift = lining | brace | word
