@@ -21,6 +21,7 @@ keep a passage warm, and abandon the rest. The air is six rooms above the floor.
 | `back`, `vent`, `top`, or a room's name | go back through open rooms, which warms them |
 | `abandon`, `abandon east` | leave a room as cold foundation |
 | `bury east` | bud where a creature lives |
+| `call crab`, or another creature | spend its gift on the room that you're in |
 | `wait` | let a moon go by |
 | `crack` | give up every open room, and a year, for a new vent |
 | `look`, `look east`, `look octopus`, `listen`, `map`, `passage`, `wishes`, `help`, `quit` | these take no time |
@@ -45,7 +46,7 @@ creature, which lives on top of its home. `wishes` tells how each one stands.
 | octopus | you in a room beside her at the end of three moons running | brace |
 | turtle | the same | word |
 
-A gift is spent on the room that you're in. A lining slows its cooling, until one of its faces
+`call crab` spends the crab's gift on the room that you're in, and takes a moon. A lining slows its cooling, until one of its faces
 slides. A brace lets you rise from it with cold stone on one side fewer. A word sends its name to the
 bird.
 

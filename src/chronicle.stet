@@ -2,13 +2,14 @@
 import ./bestiary { lore }
 import ./characters { Character }
 import ./event { Entry, Moon }
+import ./gifts { Gift }
 import ./life { Kind }
 import ./mountain { Mountain, Origin, RoomId }
 import ./place { air_level }
 import ./promises { births, keeps_names }
 import ./words
 
-pub type Deed = cooled | abandoned | sheared | hosted(Kind) | buried(Kind)
+pub type Deed = cooled | abandoned | sheared | hosted(Kind) | buried(Kind) | received(Kind)
 
 pub data Memory { moon: Moon, deed: Deed }
 
@@ -52,6 +53,7 @@ pub fn Chronicle.record(edit self, mountain: Mountain, entry: Entry) {
     }
     :settled(kind, room) => @remember(room, entry.moon, :hosted(kind))
     :buried(kind, room) => @remember(room, entry.moon, :buried(kind))
+    :gave(kind, room) => @remember(room, entry.moon, :received(kind))
     :held(_) | :heard(_) | :wish_met(_) => {}
     :aged(_, _) | :shaken(_) | :current_turned(_) | :bird_crossed | :cut_off => {}
   }
@@ -109,7 +111,7 @@ pub fn Chronicle.distinctions(self, id: RoomId) -> List<Text> {
       :abandoned => {}
       :hosted(kind) => neighbors.push(lore(kind).name)
       :sheared => sentences.push_unique("It bears a scar.")
-      :cooled | :buried(_) => sentences.push(recall(memory))
+      :cooled | :buried(_) | :received(_) => sentences.push(recall(memory))
     }
   }
 
@@ -135,6 +137,12 @@ fn times(n: Int) -> Text {
   }
 }
 
+table favor(gift: Gift) -> Str {
+  :lining => "It was lined"
+  :brace  => "It was braced"
+  :word   => "Its name was sent to the bird"
+}
+
 fn recall(memory: Memory) -> Text {
   year = words.year(memory.moon)
   match memory.deed {
@@ -143,5 +151,6 @@ fn recall(memory: Memory) -> Text {
     :sheared => "Its side fell away in {year}."
     :hosted(kind) => "In {year}, {lore(kind).name} came to live by it."
     :buried(kind) => "It is the tomb of {lore(kind).name}."
+    :received(kind) => "{favor(kind.gift)} in {year}, as a gift from {lore(kind).name}."
   }
 }

@@ -9,6 +9,7 @@ pub type Command =
   | back
   | abandon(Target)
   | bury(Target)
+  | call(Target)
   | wait
   | crack
   | look(Target)
@@ -33,6 +34,7 @@ pub fn parse(line: Str) -> Command {
     "go" | "flow" | "bud" | "swell" | "return" if not rest.is_empty() => :go(target(rest))
     "abandon" | "seal" | "a" => :abandon(target(rest))
     "bury" => :bury(target(rest))
+    "call" => :call(target(rest))
     "look" | "l" | "examine" | "x" | "remember" => :look(target(rest))
     "listen" | "news" | "ask" | "talk" => :listen
     _ if not rest.is_empty() => :go(target(words))
@@ -82,6 +84,7 @@ expect parse("cradle") == :go(:named(["cradle"])) and parse("go back") == :back
 expect parse("abandon") == :abandon(:here) and parse("a w") == :abandon(:way(:toward(:west)))
 expect parse("look at the vent") == :look(:vent) and parse(" \t") == :blank
 expect parse("bury the octopus") == :bury(:creature(:octopus))
+expect parse("CALL the fish") == :call(:creature(:lanternfish)) and parse("call") == :call(:here)
 
 // These can't be undone, so they aren't guessed from a longer line.
 expect parse("crack open") is :go(:named(_)) and parse("quit it") is :go(:named(_))

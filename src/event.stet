@@ -22,6 +22,7 @@ pub type Event =
   | settled(Kind, RoomId)  // The room is the summit, from which its home is pointed out.
   | aged(Kind, Stage)
   | wish_met(Kind)
+  | gave(Kind, RoomId)
   | shaken(Kind)
   | buried(Kind, RoomId)
   | heard(News)
@@ -47,3 +48,6 @@ pub type Refusal =
   | is_vent
   | is_passage(RoomId)
   | passage_is_failing(RoomId)
+  | nobody_to_call
+  | not_owed(Kind)
+  | wasted_on(RoomId)

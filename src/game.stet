@@ -97,6 +97,8 @@ fn Game.obey(edit self, order: Command) -> List<Text> {
     :back => @world.go_back()
     :abandon(target) => @world.abandon(@find(target))
     :bury(target) => @world.bury(@direction_of(target))
+    :call(:creature(kind)) => @world.call(kind)
+    :call(_) => fail Refusal.nobody_to_call
     :crack => @world.crack()
     :wait => {
       @world.pass_moon()

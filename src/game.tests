@@ -295,3 +295,47 @@ test "the octopus counts only moons that you spend beside her one after another"
     "The octopus lays the tip of one arm on your crust, and leaves it there as long as she can bear. You may CALL the octopus once, to brace the room that you are in."
   )
 }
+
+test "CALL is refused until a gift is owed and would be of use, and spends it once" {
+  var game = Game.new(0)
+  for line in ["call crab", "call", "call north", "call hearth"] {
+    expect game.say(line) == "Call whom? WISHES tells who owes you a gift."
+  }
+
+  standing = game.say("north, north, wishes")
+  expect game.say("call worms") == standing
+  expect game.say("back, west, vent, call worms")
+    == "That gift would be wasted on the Hearth. Keep it for another room."
+  expect game.say("north, call the tubeworms").starts_with(
+    "You call the tubeworms. A white lining creeps over the Cradle. The sea can hardly get at it now, unless a face should slide.\nSouthwest of the Hearth, a shoal"
+  )
+  expect game.say("call worms") == "You have had the gift of the tubeworms."
+  expect game.say("vent, look cradle").ends_with(
+    "You came back to it three times. It was lined in the first year, as a gift from the tubeworms."
+  )
+}
+
+test "burial forfeits a gift that's owed, and undoes none that was given" {
+  var game = Game.new(0)
+  has_called = each(true, false)
+  _ = game.say(if has_called { "north, west, call worms" } else { "north, west" })
+  expect game.say("bury south, call worms")
+    == "You laid stone on the tubeworms, and it is there still."
+  expect game.say("wishes") == "You laid stone on the tubeworms, and it is there still."
+  expect game.world.gifts.holds(2, :lining) == has_called
+}
+
+test "an owed gift outlasts cracks, and kin honor it" {
+  var game = Game.new(0)
+  expect game.say("north, west, crack, crack, crack, crack, call lanternfish")
+    == "The wish of the lanternfish was never met."
+  expect game.say("west, call worms")
+    .starts_with("You call the kin of the tubeworms. A white lining creeps over the Black Mirror.")
+  expect game.say("look").contains("It was lined in the fifth year, as a gift from the tubeworms.")
+}
+
+test "HELP tells of wishes and gifts" {
+  var game = Game.new(0)
+  help = game.say("help")
+  expect help.contains("- WISHES: ") and help.contains("- CALL CRAB")
+}

@@ -2,6 +2,7 @@
 import random
 import ./chronicle { Chronicle }
 import ./game { Game }
+import ./life { Kind }
 import ./place { Side }
 import ./world { World }
 
@@ -52,15 +53,14 @@ fn careful_move(world: World, last_reply: Str) -> Text {
   side.name
 }
 
-pub fn Sitting.court(edit self) {
-  if courting_move(@game.world) is some(line) { @type_line(line) } else { @take_care() }
+pub fn Sitting.court(edit self, kind: Kind) {
+  if courting_move(@game.world, kind) is some(line) { @type_line(line) } else { @take_care() }
 }
 
-// Somebody who heeds no warning, but lies beside or builds around the newest creature with a wish.
-fn courting_move(world: World) -> Text? {
+// Somebody who heeds no warning, but lies beside or builds around a creature that has a wish.
+fn courting_move(world: World, kind: Kind) -> Text? {
   if not world.is_fed() { return none }
-  kind = try world.life.creatures.keys()
-    .last_where(kind => world.life.is_at_home(kind, world.moon) and not world.wishes.is_met(kind))
+  if not world.life.is_at_home(kind, world.moon) or world.wishes.is_met(kind) { return none }
   if kind is :octopus | :turtle {
     return if world.wishes.tally(kind) > 0 { "wait" } else { none }
   }
@@ -92,6 +92,7 @@ pub table Verb | text: Str {
   abandon      | "abandon"
   bury         | "bury"
   look         | "look"
+  call         | "call"
 }
 
 pub table Object | text: Str {
@@ -119,14 +120,18 @@ pub type Move =
   | word(Word)
   | take_care(Stretch)
   | idle(Stretch)
-  | court(Stretch)
+  | court(Kind, Stretch)
+  | call_everyone
 
-// A long game that mixes building with courting, so that even the late and hard wishes are met.
+// A long game that mixes building, courting and journeys, so that even the hard wishes are met.
 pub fn courtship(seed: Int) -> List<Move> {
   var dice = random.new(u32(seed)), moves = List<Move>()
   for _ in 0..12 {
-    moves.push(:court(1 + dice.below(8)))
-    moves.push(:take_care(1 + dice.below(20)))
+    for kind in Kind.all { moves.push(:court(kind, 1 + dice.below(6))) }
+    moves.push(:call_everyone)
+    moves.push(:phrase(:go, if dice.below(2) == 0 { :vent } else { :top }))
+    moves.push(:take_care(1 + dice.below(8)))
+    moves.push(:call_everyone)
   }
 
   moves
@@ -140,7 +145,8 @@ pub fn play(seed: u32, moves: [Move]) -> Sitting {
       :phrase(verb, object) => sitting.type_line("{verb.text} {object.text}")
       :word(word) => sitting.type_line(word.name)
       :take_care(count) => for _ in 0..count { sitting.take_care() }
-      :court(count) => for _ in 0..count { sitting.court() }
+      :court(kind, count) => for _ in 0..count { sitting.court(kind) }
+      :call_everyone => for kind in Kind.all { sitting.type_line("call {kind.name}") }
       :idle(count) => for _ in 0..count { sitting.type_line("wait") }
     }
   }

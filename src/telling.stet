@@ -1,7 +1,7 @@
 // Puts the world's events into words.
 import ./bestiary { lore }
 import ./chronicle { Chronicle }
-import ./event { Entry, Refusal, Slide, moons_per_year }
+import ./event { Entry, Moon, Refusal, Slide, moons_per_year }
 import ./life { Kind }
 import ./mountain { RoomId }
 import ./place { Direction }
@@ -33,6 +33,7 @@ pub const help: List<Text> = [
     - ABANDON (A): draw back, and leave this room as cold foundation
     - ABANDON EAST, or a name: let that room go cold
     - BURY EAST: bud there, even though something lives there
+    - CALL CRAB, or another creature: spend its gift on this room
     - WAIT (Z): let a moon go by
     """,
   """
@@ -139,6 +140,7 @@ fn tell_entry(world: World, chronicle: Chronicle, entry: Entry) -> List<Text> {
     ]
     :aged(kind, stage) => [lore(kind).of(stage)]
     :wish_met(kind) => ["{lore(kind).thanks} {view.offer(kind)}"]
+    :gave(kind, room) => [giving(world, kind, chronicle.name(room), entry.moon)]
     :shaken(_) if world.mountain.is_island() => []
     :shaken(kind) => [lore(kind).shaken]
     :buried(kind, _) => [lore(kind).burial]
@@ -158,6 +160,18 @@ fn tell_entry(world: World, chronicle: Chronicle, entry: Entry) -> List<Text> {
 fn first_asking(kind: Kind) -> Text {
   if kind != :tubeworms { return lore(kind).wish }
   "{lore(kind).wish} Type WISHES to see how it stands."
+}
+
+fn giving(world: World, kind: Kind, room: Str, moon: Moon) -> Text {
+  kin = if world.life.is_at_home(kind, moon) { "" } else { "the kin of " }
+  gift = match kind.gift {
+    :lining => "A white lining creeps over {room}. The sea can hardly get at it now, unless a face should slide."
+    :brace =>
+      "Small stones are brought, one by one, and wedged about {room}. It will need less to lean on."
+    :word => "The name of {room} goes up through the water, to wait for the bird."
+  }
+
+  "You call {kin}{lore(kind).name}. {gift}"
 }
 
 fn landslide(chronicle: Chronicle, slide: Slide) -> Text {
@@ -215,5 +229,9 @@ pub fn refusal(world: World, chronicle: Chronicle, reason: Refusal) -> Text {
     :is_vent => "The vent will not go cold while you draw on it."
     :is_passage(room) =>
       "All your fire comes through {chronicle.name(room)}. You cannot give it up from here."
+    :nobody_to_call => "Call whom? WISHES tells who owes you a gift."
+    :not_owed(kind) => view.wish(world, chronicle, kind)
+    :wasted_on(room) =>
+      "That gift would be wasted on {chronicle.name(room)}. Keep it for another room."
   }
 }

@@ -206,9 +206,10 @@ pub fn wishes(world: World, chronicle: Chronicle) -> List<Text> {
   world.life.creatures.map((kind, _) => wish(world, chronicle, kind))
 }
 
-fn wish(world: World, chronicle: Chronicle, kind: Kind) -> Text {
+pub fn wish(world: World, chronicle: Chronicle, kind: Kind) -> Text {
   creature = world.life.creatures[kind]
   if creature.is_buried { return grave(kind) }
+  if world.gifts.given.has(kind) { return "You have had the gift of {lore(kind).name}." }
   if world.wishes.is_met(kind) { return offer(kind) }
   if not world.life.is_at_home(kind, world.moon) {
     return "The wish of {lore(kind).name} was never met."

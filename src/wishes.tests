@@ -84,6 +84,8 @@ fn check_paragraph(turn: Turn, kind: Kind, model: Reckoning) {
   left = creature.arrived + kind.lifespan - world.moon
   if creature.is_buried {
     expect told == "You laid stone on {name}, and it is there still."
+  } else if world.gifts.given.has(kind) {
+    expect model.met_in is not none and told == "You have had the gift of {name}."
   } else if model.met_in is not none {
     expect told.starts_with("You may CALL {name} once, to ")
   } else if left <= 0 {

@@ -1,5 +1,6 @@
 // The rules of the game. Each thing that you do takes a moon, in which the world moves too.
 import ./event { Entry, Event, Moon, Refusal, Slide, moons_per_year }
+import ./gifts { Gift, Gifts }
 import ./heat { Heat, full_warmth }
 import ./life { Kind, Life }
 import ./mountain { Mountain, RoomId }
@@ -30,6 +31,7 @@ pub type World {
   pub readonly heat: Heat,
   pub readonly life: Life = Life.new(),
   pub readonly wishes: Wishes = Wishes.new(),
+  pub readonly gifts: Gifts = Gifts.new(),
   pub readonly moon: Moon = 0,
   pub readonly fault: Fault? = none,
   pub readonly untold: List<Entry> = [],
@@ -326,6 +328,31 @@ pub fn World.abandon(edit self, room: RoomId) {
 
 fn World.open_rooms_but(self, room: RoomId) -> List<RoomId> {
   @heat.open_rooms().filter(other => other != room)
+}
+
+// Spends the creature's gift on the room that you're in.
+pub fn World.call(edit self, kind: Kind) {
+  claim if fails { identical(self, old self) }
+
+  if not @life.creatures.has(kind) { fail Refusal.nobody_to_call }
+  if not @is_owed(kind) { fail Refusal.not_owed(kind) }
+  if @would_waste(kind.gift) { fail Refusal.wasted_on(@heat.here) }
+  @gifts.give(kind, @heat.here)
+  @report(:gave(kind, @heat.here))
+  @pass_moon()
+}
+
+fn World.is_owed(self, kind: Kind) -> Bool {
+  @wishes.is_met(kind) and not @life.creatures[kind].is_buried and not @gifts.given.has(kind)
+}
+
+fn World.would_waste(self, gift: Gift) -> Bool {
+  if @gifts.holds(@heat.here, gift) { return true }
+  match gift {
+    :lining => @heat.here == @heat.vent
+    :brace => @mountain.pillows[@heat.here].level == 0 or @way(:up) is :room(_)
+    :word => false
+  }
 }
 
 // Gives up every open room for a new vent, in which you then lie spent for a year.
