@@ -30,7 +30,7 @@ pub type Event =
   | cut_off  // Your last passage to the vent has closed.
 
 // A side of `room` has fallen and become `rubble`. It's a breach if it let the sea in.
-pub data Slide { room: RoomId, side: Side, rubble: RoomId, is_breach: Bool }
+pub data Slide { room: RoomId, side: Side, rubble: RoomId, is_breach: Bool, took_lining: Bool }
 
 pub data Entry { moon: Moon, event: Event }
 

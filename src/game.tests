@@ -339,3 +339,41 @@ test "HELP tells of wishes and gifts" {
   help = game.say("help")
   expect help.contains("- WISHES: ") and help.contains("- CALL CRAB")
 }
+
+test "a lined room cools slowly, and every forecast says so" {
+  var game = Game.new(0)
+  expect game.say("north, north, back, west, vent, north, call worms, vent, passage").contains(
+    "- the Cradle, which closes in twenty-nine moons\n- the Loaf, which closes in four moons\n"
+  )
+  for _ in 0..28 { _ = game.say("wait") }
+  expect game.say("passage").contains("- the Cradle, which closes in one moon")
+  expect game.say("wait").contains("The Cradle lets go of its last red")
+}
+
+// With seed 0, this lines the Knee, whose west face slides ten moons later.
+const line_the_knee = "north, west, abandon, abandon, up, call worms"
+
+test "a slide takes a lining, and the forecast is put right" {
+  var game = Game.new(0)
+  expect game.say("{line_the_knee}, vent").contains("TOP closes in twenty-nine moons.")
+  expect game.say("z, z, z, z, z, z, z, z, passage").contains("closes in twenty-one moons")
+  reply = game.say("wait")
+  expect reply.contains("is drinking its heat. The lining has gone down with the face.\n")
+  expect reply.contains("TOP closes in four moons.")
+  expect game.say("look knee").contains(
+    "It was lined in the first year, as a gift from the tubeworms. In the first year, the lanternfish"
+  )
+}
+
+test "a slide takes a lining even with you in the room, but you aren't told of a cold one" {
+  var game = Game.new(0)
+  is_open = each(true, false)
+  _ = game.say("{line_the_knee}, {if is_open { "wait" } else { "abandon" }}")
+  reply = game.say("z, z, z, z, z, z, z, z, z")
+  expect reply.contains("face of the Knee lets go") and not reply.contains("The sea has got into")
+  expect reply.contains("never warm. The lining has gone down with the face.") == is_open
+  if is_open {
+    // Bare on all four sides, it loses 8 a moon again.
+    expect game.say("down").contains("TOP closes in seven moons.")
+  }
+}

@@ -19,9 +19,10 @@ table favor_of(kind: Kind) -> Favor {
 
 data Receipt { kind: Kind, room: RoomId, moon: Size }
 
-type Ledger { owed: Set<Kind> = Set(), receipts: List<Receipt> = [] }
+type Ledger { owed: Set<Kind> = Set(), receipts: List<Receipt> = [], lined: Set<RoomId> = Set() }
 
 fn Ledger.holds(self, room: RoomId, favor: Favor) -> Bool {
+  if favor == :lining { return @lined.has(room) }
   @receipts.any(receipt => receipt.room == room and favor_of(receipt.kind) == favor)
 }
 
@@ -62,11 +63,29 @@ fn Ledger.read_call(edit self, turn: Turn, object: Str) {
     expect after.moon == before.moon + 1 and after.heat.here == room
     _ = @owed.swap_remove(kind)
     @receipts.push(Receipt { kind, room, moon: before.moon })
+    if favor == :lining { @lined.add(room) }
   }
+}
+
+// A slide takes the lining of a room that's open, and you're told just then.
+fn Ledger.read_slide(edit self, turn: Turn, heap: RoomId) {
+  :fallen_from(room) = turn.after.mountain.pillows[heap].origin else return
+  told = turn.reply.lines()
+      .first_where(line => line.contains("is called {turn.chronicle.name(heap)}."))
+    else panic("the slide is told")
+  is_open = not turn.chronicle.rooms[room].memories.any(
+    memory => memory.deed is :cooled | :abandoned and memory.moon <= turn.chronicle.rooms[heap].born
+  )
+  is_lost = is_open and @lined.swap_remove(room)
+  expect told.ends_with(" The lining has gone down with the face.") == is_lost
 }
 
 fn Ledger.read(edit self, turn: Turn) {
   if turn.line.strip_prefix("call ") is some(object) { @read_call(turn, object) }
+  for heap in turn.before.mountain.pillows.size..turn.after.mountain.pillows.size {
+    @read_slide(turn, heap)
+  }
+
   for kind in Kind.all {
     if turn.reply.contains(lore(kind).thanks) { @owed.add(kind) }
     if turn.reply.contains(lore(kind).burial) { _ = @owed.swap_remove(kind) }

@@ -6,7 +6,9 @@ import ./mountain { RoomId }
 import ./place { center }
 import ./world { World }
 
-const wanderings: List<Text> = ["n", "e", "s", "w", "n", "e", "s", "w", "u", "b", "a", "z"]
+const wanderings: List<Text> = [
+  "n", "e", "s", "w", "n", "e", "s", "w", "u", "b", "a", "z", "call worms",
+]
 
 // Wanders close to the vent, heeding no warning, and returns the game as it stood after each move.
 pub fn tangles(seed: u32) -> List<Game> {
@@ -112,4 +114,12 @@ test "abandoning never costs a passage that you could keep, and is refused only 
       expect can_reach_vent(after) or has_slid(world, after)
     }
   }
+}
+
+test "tangles have linings that outlast the rooms around them" {
+  expect tangles(0).any(
+    game => game.world.heat.open_rooms().any(
+      room => game.world.gifts.holds(room, :lining) and game.world.moons_left(room) is some(25..=29)
+    )
+  )
 }

@@ -176,12 +176,13 @@ fn giving(world: World, kind: Kind, room: Str, moon: Moon) -> Text {
 
 fn landslide(chronicle: Chronicle, slide: Slide) -> Text {
   name = chronicle.name(slide.room)
-  fall = "With a groan, the {slide.side.name} face of {name} lets go, and slides. The heap where it stops is called {chronicle.name(slide.rubble)}. {chronicle.rooms[slide.rubble].character.nature}"
+  var told = "With a groan, the {slide.side.name} face of {name} lets go, and slides. The heap where it stops is called {chronicle.name(slide.rubble)}. {chronicle.rooms[slide.rubble].character.nature}"
   if slide.is_breach {
-    "{fall} The sea has got into {name}, and is drinking its heat."
-  } else {
-    fall
+    told.add(" The sea has got into {name}, and is drinking its heat.")
   }
+
+  if slide.took_lining { told.add(" The lining has gone down with the face.") }
+  told
 }
 
 fn birth(chronicle: Chronicle, room: RoomId) -> Text {

@@ -20,7 +20,19 @@ fn World.room_off(self, room: RoomId, east: Int, north: Int, up: Int, laid: Size
   )
 }
 
-fn World.modeled_loss(self, room: RoomId, moon: Size, laid: Size) -> Int {
+// Whether the room's history gives it a lining when the sea cools it in that moon.
+fn is_lined(chronicle: Chronicle, room: RoomId, moon: Size) -> Bool {
+  var has_lining = false
+  for memory in chronicle.rooms[room].memories {
+    if memory.deed is :received(:tubeworms | :sponge) { has_lining = true }
+    if memory.deed == :sheared and memory.moon < moon { has_lining = false }
+  }
+
+  has_lining
+}
+
+fn World.modeled_loss(self, chronicle: Chronicle, room: RoomId, moon: Size, laid: Size) -> Int {
+  if is_lined(chronicle, room, moon) { return 2 }
   var loss = 2
   for (side, east, north) in compass {
     if @room_off(room, east, north, 0, laid) is none {
@@ -31,11 +43,11 @@ fn World.modeled_loss(self, room: RoomId, moon: Size, laid: Size) -> Int {
   loss
 }
 
-fn World.modeled_closing(self, room: RoomId) -> Text {
+fn World.modeled_closing(self, chronicle: Chronicle, room: RoomId) -> Text {
   var lost = 0, moons = 0
   while lost < @heat.warmth[room] {
     moons += 1
-    lost += @modeled_loss(room, @moon + moons, @mountain.pillows.size)
+    lost += @modeled_loss(chronicle, room, @moon + moons, @mountain.pillows.size)
   }
 
   counted(moons, "moon")
@@ -55,7 +67,7 @@ fn check_cooling(turn: Turn) {
       was
     }
 
-    var left = start - after.modeled_loss(room, after.moon, laid)
+    var left = start - after.modeled_loss(chronicle, room, after.moon, laid)
     if has_slid and after.mountain.pillows[newest].origin == :fallen_from(room) {
       left = min(left, 30)
     }
@@ -121,7 +133,7 @@ fn check_forecasts(world: World, chronicle: Chronicle, told: Str) {
   cooling = world.heat.open_rooms().filter(room => not world.heat.is_burning(room))
   listing = "{open_rooms(world, chronicle).join("\n")}\n"
   for room in cooling {
-    closing = world.modeled_closing(room)
+    closing = world.modeled_closing(chronicle, room)
     expect listing.contains("- {chronicle.name(room)}, which closes in {closing}\n")
   }
 
@@ -134,7 +146,9 @@ fn check_forecasts(world: World, chronicle: Chronicle, told: Str) {
   expect passage.size <= 2
     or passage.any(
       room => cooling.has(room)
-        and told.contains("closes at {chronicle.name(room)} in {world.modeled_closing(room)}")
+        and told.contains(
+          "closes at {chronicle.name(room)} in {world.modeled_closing(chronicle, room)}"
+        )
     )
 }
 
@@ -180,5 +194,18 @@ test "the exits, footing and forecast are true however many ways there are" (see
     check_exits(world, chronicle, told)
     check_forecasts(world, chronicle, told)
     check_countdowns(world, told)
+  }
+}
+
+test "cooling, footing and forecasts stay true in games that are full of gifts" (seed: u32) {
+  set_time_limit(120s)
+  for turn in play(seed, players.courtship(seed)).turns {
+    Turn { reply, before, after, chronicle, .. } = turn
+    if after.moon == before.moon { continue }
+    if after.moon == before.moon + 1 { check_cooling(turn) }
+    told = reply.lines().last_items(2).join("\n")
+    check_exits(after, chronicle, told)
+    check_forecasts(after, chronicle, told)
+    check_countdowns(after, told)
   }
 }

@@ -17,7 +17,7 @@ import ./slopes { Fault }
 import ./wishes { Wishes }
 
 // What a room loses in a moon, and how much more for each side that's bare to the sea, and
-// again if one of those faces the current.
+// again if one of those faces the current. A lining saves it all but the first.
 const base_loss = 2
 const loss_per_bare_side = 1
 const loss_to_current = 2
@@ -148,6 +148,7 @@ pub fn World.can_bear_another(self, room: RoomId) -> Bool {
 }
 
 fn World.loss_in(self, moon: Moon, room: RoomId) -> Size {
+  if @gifts.holds(room, :lining) { return base_loss }
   bare_sides = Side.all.filter(side => @room_beside(room, side) is none)
   draft = if bare_sides.has(@sea.current(moon)) { loss_to_current } else { 0 }
   base_loss + loss_per_bare_side * bare_sides.size + draft
@@ -472,7 +473,8 @@ fn World.shift_slopes(edit self) {
   if fault.is_propped(@mountain) { return @report(:held(fault.room)) }
   rubble = @mountain.lay(fault.foot(@mountain), :fallen_from(fault.room))
   is_breach = @heat.breach(fault.room)
-  @report(:slid(Slide { room: fault.room, side: fault.side, rubble, is_breach }))
+  took_lining = @heat.is_open(fault.room) and @gifts.strip_lining(fault.room)
+  @report(:slid(Slide { room: fault.room, side: fault.side, rubble, is_breach, took_lining }))
   @shake(fault.foot(@mountain))
 }
 

@@ -219,8 +219,14 @@ test "a steep face slides when it's due, leaving cold rubble and letting the sea
   while world.moon < fault.due - 2 { world.walk([:down, :up]) }
   world.wait(fault.due - world.moon)
   rubble = world.mountain.pillows.size - 1
-  expect world.events()
-    .has(:slid(Slide { room: fault.room, side: fault.side, rubble, is_breach: true }))
+  expect world.events().has(:slid(Slide {
+    room: fault.room,
+    side: fault.side,
+    rubble,
+    is_breach: true,
+    took_lining: false,
+  }))
+
   expect not world.heat.is_open(rubble) and world.heat.warmth[fault.room] <= 30
 }
 
