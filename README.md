@@ -63,7 +63,7 @@ src/promises.stet.
 - You're fed exactly when a chain of open rooms joins you to the vent. If you aren't, only a crack
   opens a new room.
 - A bud into empty water is allowed exactly when you're fed and, if it's upward, have cold stone on
-  one, two or three sides as your level needs. Which place a direction points to is only tested.
+  one, two or three sides as your level needs, or one fewer from a braced room. Which place a direction points to is only tested.
 - Until you reach the air, `crack` is never refused, and it leaves you in the vent. Each crack brings
   the air nearer and nothing sets it back, so at most 175 finish the island from any position.
 - Only the verb `bury` buries a creature. It buries the one that lives where you bud and no other,

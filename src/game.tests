@@ -377,3 +377,19 @@ test "a slide takes a lining even with you in the room, but you aren't told of a
     expect game.say("down").contains("TOP closes in seven moons.")
   }
 }
+
+test "a brace lets you rise with a side fewer, from that room alone" {
+  var game = Game.new(0)
+  expect game.say("{to_the_octopus}, z, e, a, vent, top, z, z, down, call octopus")
+    == "That gift would be wasted on the Snowfield. Keep it for another room."
+  expect game.say("up").contains("on three sides, and have it on one.")
+  reply = game.say("call octopus")
+  expect reply.starts_with(
+    "You call the octopus. Small stones are brought, one by one, and wedged about the Lantern Court. It will need less to lean on.\n"
+  )
+  expect reply.contains("on two sides, and have it on one.")
+  expect game.say("up").contains("You would only slump. To rise, you need cold stone on two sides")
+  expect game.say("s, a, s, a, vent, top, s").contains("on three sides, and have it on none.")
+  expect game.say("abandon").contains("Cold stone shoulders you, and you could rise.")
+  expect game.say("up").contains("THE BLUE ROOM")
+}

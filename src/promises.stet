@@ -3,6 +3,7 @@
 import ./chronicle { Chronicle }
 import ./ending
 import ./event { Entry, Moon }
+import ./gifts { Gifts }
 import ./life { Kind, Life, Stage }
 import ./mountain { Mountain, RoomId }
 import ./place { Column, Direction }
@@ -184,11 +185,17 @@ pub spec fn ends_the_story(paragraphs: [Text], world: World, chronicle: Chronicl
 }
 
 // You can bud while you're fed, but upward only with cold stone on one side at the seafloor, on two
-// at the next two levels, and on three after that.
+// at the next two levels, and on three after that. In a room that the crab or the octopus has
+// braced, it takes one fewer.
 pub spec fn may_bud(world: World, direction: Direction) -> Bool {
   level = world.mountain.pillows[world.heat.here].level
-  needed = if level == 0 { 1 } else if level <= 2 { 2 } else { 3 }
+  unbraced = if level == 0 { 1 } else if level <= 2 { 2 } else { 3 }
+  needed = if is_braced(world.gifts, world.heat.here) { unbraced - 1 } else { unbraced }
   world.is_fed() and (direction != :up or cold_sides(world, world.heat.here) >= needed)
+}
+
+pub spec fn is_braced(gifts: Gifts, room: RoomId) -> Bool {
+  gifts.given.get(:crab) == room or gifts.given.get(:octopus) == room
 }
 
 spec fn cold_sides(world: World, room: RoomId) -> Int {

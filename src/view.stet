@@ -4,7 +4,7 @@ import ./chronicle { Chronicle }
 import ./gifts { Gift }
 import ./life { Kind }
 import ./mountain { RoomId }
-import ./place { Column, Direction, Side, shoulders_needed }
+import ./place { Column, Direction, Side }
 import ./words { capitalized, counted }
 import ./world { World }
 import ./event { moons_per_year }
@@ -85,7 +85,7 @@ pub fn footing(world: World) -> Text {
   }
 
   if world.can_bear_another(room) { return "Cold stone shoulders you, {prospect(world)}." }
-  needed = shoulders_needed(world.mountain.pillows[room].level)
+  needed = world.footing_needed(room)
   "To rise, you need cold stone on {counted(needed, "side")}, and have it on {how_many(world.shoulders(room))}."
 }
 

@@ -119,7 +119,8 @@ fn check_exits(world: World, chronicle: Chronicle, told: Str) {
   }
 
   cold = ways[..4].count(((_, neighbor)) => neighbor is some(room) and not world.heat.is_open(room))
-  needed = [1, 2, 2, 3, 3, 3][world.mountain.pillows[here].level]
+  braces = chronicle.history(here).count("It was braced")
+  needed = [1, 2, 2, 3, 3, 3][world.mountain.pillows[here].level] - braces
   if told.contains("you could rise") { expect cold >= needed }
   if is_at_top(world) { expect told.contains("you could rise") == world.does_rise() }
   if told.contains("To rise") {

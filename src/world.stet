@@ -143,8 +143,14 @@ pub fn World.shoulders(self, room: RoomId) -> Size {
   Side.all.count(side => @room_beside(room, side) is some(other) and not @heat.is_open(other))
 }
 
+// How many it takes to rise from the room. A brace stands in for one.
+pub fn World.footing_needed(self, room: RoomId) -> Int {
+  brace = if @gifts.holds(room, :brace) { 1 } else { 0 }
+  shoulders_needed(@mountain.pillows[room].level) - brace
+}
+
 pub fn World.can_bear_another(self, room: RoomId) -> Bool {
-  @shoulders(room) >= shoulders_needed(@mountain.pillows[room].level)
+  @shoulders(room) >= @footing_needed(room)
 }
 
 fn World.loss_in(self, moon: Moon, room: RoomId) -> Size {

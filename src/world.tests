@@ -313,3 +313,15 @@ test "a creature on top of a tower that's as tall as the sea is said to be in th
   expect view.wishes(world, chronicle).last() is some(turtle)
     and turtle.contains("is the place, up in the air, and only")
 }
+
+test "a brace stands in for exactly one cold side, at any level above the seafloor" {
+  level = each(1..6)
+  sides = Side.all.filter(_ => each(true, false))
+  var world = shouldered_tower(level, sides)
+  world.gifts.give(each(Kind.crab, Kind.octopus), world.heat.here)
+  if sides.size < [1, 1, 2, 2, 2][level - 1] {
+    expect world.go(:up) fails :unshouldered
+  } else {
+    world.go(:up)
+  }
+}
