@@ -54,7 +54,7 @@ pub fn Chronicle.record(edit self, mountain: Mountain, entry: Entry) {
     :settled(kind, room) => @remember(room, entry.moon, :hosted(kind))
     :buried(kind, room) => @remember(room, entry.moon, :buried(kind))
     :gave(kind, room) => @remember(room, entry.moon, :received(kind))
-    :held(_) | :heard(_) | :wish_met(_) => {}
+    :held(_) | :heard(_) | :wish_met(_) | :bird_told(_) => {}
     :aged(_, _) | :shaken(_) | :current_turned(_) | :bird_crossed | :cut_off => {}
   }
 }

@@ -16,7 +16,6 @@ const folding =
   "It takes her some time to learn how wings are folded. And this is what lies beneath her feet."
 
 const last_words: List<Text> = [
-  "She knows none of their names. She knows that it does not move, and that it is a little warm. She puts her head under her wing.",
   "And that was the first land, and the first sleep. You keep very still.",
   "THE END",
 ]
@@ -42,6 +41,7 @@ pub fn closing_passage(world: World, chronicle: Chronicle) -> List<Text> {
     + foundations(world, chronicle)
     + ["{capitalized(counted(chronicle.rooms.size, "room"))}, and she stands on them all."]
     + fates(world.life)
+    + [knowledge(world.gifts.sent().map(room => "{chronicle.name(room)}"))]
     + last_words
 }
 
@@ -62,6 +62,11 @@ fn fates(life: Life) -> List<Text> {
   } else {
     lore(kind).if_spared
   })
+}
+
+fn knowledge(names: [Text]) -> Text {
+  exceptions = if names.is_empty() { "" } else { " but what you sent her: {words.listed(names)}" }
+  "She knows none of their names{exceptions}. She knows that it does not move, and that it is a little warm. She puts her head under her wing."
 }
 
 // Every room, from the air down to the seafloor.

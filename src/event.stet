@@ -27,6 +27,7 @@ pub type Event =
   | buried(Kind, RoomId)
   | heard(News)
   | bird_crossed
+  | bird_told(RoomId)
   | cut_off  // Your last passage to the vent has closed.
 
 // A side of `room` has fallen and become `rubble`. It's a breach if it let the sea in.

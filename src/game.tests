@@ -393,3 +393,82 @@ test "a brace lets you rise with a side fewer, from that room alone" {
   expect game.say("abandon").contains("Cold stone shoulders you, and you could rise.")
   expect game.say("up").contains("THE BLUE ROOM")
 }
+
+// With seed 2, this meets the wishes of the tubeworms, the lanternfish and the crab, by moon 20.
+const to_the_sleeper = "n, a, s, e, a, hearth, u, w, a, s, s, w, a, n, a, u, w, w, n, a"
+
+test "a word can be sent while you're cut off, and reaches the bird at her next crossing" {
+  var game = Game.new(2)
+  expect game.say(to_the_sleeper).contains(
+    "The crab walks round his walls, and knocks on each, and has no complaint. It unsettles him. You may CALL the crab once, to brace the room that you are in."
+  )
+  expect game.say("call crab")
+    == "That gift would be wasted on the Sleeper. Keep it for another room."
+  expect game.say("z, z, z, z, z, z, z, z, z, z").contains("You are cut off.")
+  expect game.say("call fish").starts_with(
+    "You call the lanternfish. The name of the Sleeper goes up through the water, to wait for the bird.\n"
+  )
+  expect game.say("z, z, z").contains(
+    "and do not stop.\nShe has been told of the Sleeper. She says it over as she flies.\nThe lanternfish come down"
+  )
+  expect game.say("wishes").lines() == [
+    "You may CALL the tubeworms once, to line the room that you are in.",
+    "You have had the gift of the lanternfish.",
+    "You may CALL the crab once, to brace the room that you are in.",
+  ]
+}
+
+test "a word reaches the bird in the very moon that it's sent, and only once" {
+  var game = Game.new(2)
+  expect game.say("{to_the_sleeper}, wait, call fish").contains("She has been told of the Sleeper.")
+  expect not game.say("crack").contains("She has been told")
+}
+
+// With seed 2, this meets every wish, and spends every gift but the turtle's.
+const to_the_turtle: List<Text> = [
+  "n, a, s, e, a, hearth, u, call tubeworms, w, a, s, s, w, a, n, a, u, w, w, n, a, anvil",
+  "call lanternfish, n, a, u, n, a, s, a, u, call crab, w, a, n, n, e, e, s, hearth, loom",
+  "call sponge, z, call octopus, w, a, e, a, e, loom, u, call octopus, n, a, e, a, u, z, z",
+]
+
+test "the closing passage tells of every gift, and of the names that she knows" {
+  var game = Game.new(2)
+  story = to_the_turtle.join(",").split(',').map(line => game.say(line)).join("\n")
+  for told in [
+    "The water goes still around the lanternfish, and they put out their lights, one by one, and sleep. You may CALL the lanternfish once, to send the bird the name of the room that you are in.",
+    "Your light goes into the sponge from two sides, and does not come out. The shrimp hold still. You may CALL the sponge once, to line the room that you are in.",
+    "The turtle sighs, and digs a little, and is for a moment on a beach. You may CALL the turtle once, to send the bird the name of the room that you are in.",
+    "That gift would be wasted on the Loom. Keep it for another room.",
+    "You call the kin of the octopus. Small stones are brought, one by one, and wedged about the Honeycomb.",
+  ] {
+    expect story.count(told) == 1
+  }
+
+  ending = game.say("call turtle, n, a, s, a, hearth, net of light, e, a, s, a, u")
+  for told in [
+    "five times. Its name was sent to the bird in the sixth year, as a gift from the turtle. It knew the turtle.",
+    "four times. It was braced in the fifth year, as a gift from the octopus. It bears a scar.",
+    "eight times. It was braced in the third year, as a gift from the crab. It was lined in the fourth year, as a gift from the sponge. It knew",
+    "It was lined in the first year, as a gift from the tubeworms. It bears a scar. Its name was sent to the bird in the second year, as a gift from the lanternfish.",
+    "\nShe knows none of their names but what you sent her: the Anvil and the Net of Light. She knows that it does not move,",
+  ] {
+    expect ending.count(told) == 1
+  }
+}
+
+test "she knows a name that was sent after her last crossing" {
+  var game = Game.new(2)
+  _ = game.say("{to_the_turtle.join(",")}, n, a, s, a, hearth, net of light, e, a, s, a")
+  expect not game.say("call turtle").contains("She has been told")
+  expect game.say("up").contains("what you sent her: the Anvil and the Net of Light.")
+}
+
+test "a name isn't sent twice, and two that wait together are told in the order sent" {
+  var game = Game.new(2)
+  _ = game.say(to_the_turtle.join(",").replace("call lanternfish", "wait"))
+  expect game.say("call turtle, call fish")
+    == "That gift would be wasted on the Net of Light. Keep it for another room."
+  expect game.say("north, call fish, crack").contains(
+    "\nShe has been told of the Net of Light. She says it over as she flies.\nShe has been told of the Rain's Floor. She says it over as she flies.\n"
+  )
+}

@@ -114,10 +114,39 @@ fn Ledger.check_histories(self, sitting: Sitting) {
   }
 }
 
+// The bird crosses in the eleventh moon of each year, and hears each name at her first chance.
+fn Ledger.check_words(self, sitting: Sitting) {
+  sent = @receipts.filter(receipt => favor_of(receipt.kind) == :word)
+  chronicle = sitting.game.chronicle
+  for Turn { reply, before, after, .. } in sitting.turns {
+    due = sent.filter(receipt => before.moon < (receipt.moon + 2) / 12 * 12 + 10 <= after.moon)
+    expect reply.count("She has been told of") == due.size
+    if due.is_empty() { continue }
+    lines = reply.lines()
+    passings = [
+      "the bird crosses",
+      "the bird's season",
+      "two wings go over",
+      "round the world again",
+    ]
+    crossing = lines.find_where(line => passings.any(passing => line.contains(passing)))
+      else panic("she crosses")
+    for index, receipt in due {
+      expect lines[crossing + 1 + index]
+        == "She has been told of {chronicle.name(receipt.room)}. She says it over as she flies."
+    }
+  }
+
+  names = sent.map(receipt => chronicle.name(receipt.room)).join(" and ")
+  known = if sent.is_empty() { "" } else { " but what you sent her: {names}" }
+  expect sitting.last_reply().contains("\nShe knows none of their names{known}. She knows that")
+}
+
 fn audit(sitting: Sitting) -> Ledger {
   var ledger = Ledger {}
   for turn in sitting.turns { ledger.read(turn) }
   ledger.check_histories(sitting)
+  ledger.check_words(sitting)
   ledger
 }
 

@@ -149,6 +149,9 @@ fn tell_entry(world: World, chronicle: Chronicle, entry: Entry) -> List<Text> {
     ]
     :heard(news) => [voices.speak(world, chronicle, news, entry.moon)]
     :bird_crossed => [in_turn(crossings, sea.crossings(entry.moon) - 1)]
+    :bird_told(room) => [
+      "She has been told of {chronicle.name(room)}. She says it over as she flies.",
+    ]
     :cut_off => [
       "The long pulse from below falters, and stops. Your passage has closed. You are a little heat in a stone, a long way from the fire.",
       "But the fire has not gone anywhere. Type CRACK, and find another way up.",

@@ -407,7 +407,7 @@ pub fn World.pass_moon(edit self) {
   }
 
   @judge_wishes()
-  if sea.is_crossing(@moon) { @report(:bird_crossed) }
+  if sea.is_crossing(@moon) { @let_bird_cross() }
   for subject in Subject.all {
     invariant reports_each_pillow(old self, self)
 
@@ -508,6 +508,11 @@ fn World.judge_wishes(edit self) {
       @report(:wish_met(kind))
     }
   }
+}
+
+fn World.let_bird_cross(edit self) {
+  @report(:bird_crossed)
+  for room in @gifts.deliver() { @report(:bird_told(room)) }
 }
 
 fn World.report(edit self, take event: Event) { @untold.push(Entry { moon: @moon, event }) }
