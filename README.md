@@ -46,9 +46,9 @@ creature, which lives on top of its home. `wishes` tells how each one stands.
 | octopus | you in a room beside her at the end of three moons running | brace |
 | turtle | the same | word |
 
-`call crab` spends the crab's gift on the room that you're in, and takes a moon. A lining slows its cooling, until one of its faces
-slides. A brace lets you rise from it with cold stone on one side fewer. A word sends its name to the
-bird.
+`call crab` spends the crab's gift on the room that you're in, and takes a moon. A lining slows the
+room's cooling, until one of its faces slides. A brace lets you rise from it with cold stone on one
+side fewer. A word sends its name to the bird.
 
 ## What's proved
 
@@ -63,7 +63,8 @@ src/promises.stet.
 - You're fed exactly when a chain of open rooms joins you to the vent. If you aren't, only a crack
   opens a new room.
 - A bud into empty water is allowed exactly when you're fed and, if it's upward, have cold stone on
-  one, two or three sides as your level needs, or one fewer from a braced room. Which place a direction points to is only tested.
+  one, two or three sides as your level needs, or one fewer from a braced room. Which place a
+  direction points to is only tested.
 - Until you reach the air, `crack` is never refused, and it leaves you in the vent. Each crack brings
   the air nearer and nothing sets it back, so at most 175 finish the island from any position.
 - Only the verb `bury` buries a creature. It buries the one that lives where you bud and no other,
@@ -73,6 +74,14 @@ src/promises.stet.
   and where it comes, how long it lives and the words of the report are only tested.
 - No creature's home or date of arrival ever changes, and none that was buried comes back or brings
   news.
+- In each moon that passes, a wish is met exactly when the table says, if its creature is at home. It
+  changes at no other time, and once met it stays met. Telling you so, and that a journey or a crack
+  passes its moons one at a time, are only tested.
+- A creature gives its gift at most once, only after its wish was met, and never once it's buried. It
+  gives it only to the verb `call`, and to the room that you're in. Which creature a name means is
+  only tested.
+- A call succeeds exactly when the gift is owed and wouldn't be wasted, and otherwise changes nothing.
+  Which rooms still have a lining or a word is only tested.
 - A face never slides before it's due, which is at least seven moons after it weakens. In that moon it
   slides, unless it has been propped. The news of rock holds that very face and moon, and the news of
   currents holds the next turn. Putting the news into words, and bringing it unasked, are only tested.
@@ -90,8 +99,12 @@ Most of these are tested on generated games, by reading the words of each answer
 - The bird crosses once a year, and the creatures tell of that crossing.
 - Each creature comes and ages at its own moons, lives where you're told, and rides out slides and
   cracks. Unless you buried it, its kind of news reaches you, even after it has gone.
-- Rooms cool by the rule in NOTES.md. The date, the rooms beside you and your footing are true. A move
-  of one moon doesn't cut you off without a warning, though a longer journey can.
+- Each wish is told on arrival, and once when it's met, even partway through a journey or a crack.
+  `wishes` is true of each creature.
+- A slide takes the lining of an open room, and you're told. The bird is told each name at her next
+  crossing, and knows them all at the end. Each gift is in its room's history.
+- Rooms cool by the rule in NOTES.md, lined or not. The date, the rooms beside you and your footing are
+  true. A move of one moon doesn't cut you off without a warning, though a longer journey can.
 - Unless a face slides meanwhile, your passage and the way to the top close when you're told, a
   journey arrives if any way would get you there in time, and `abandon` never costs you such a way
   back to the vent.

@@ -24,6 +24,7 @@ pub type Command =
 // A line that doesn't begin with a verb is taken as somewhere to go.
 pub fn parse(line: Str) -> Command {
   claim (result is :bury(_)) == (keywords(line).first() == "bury")
+  claim (result is :call(_)) == (keywords(line).first() == "call")
   claim (result == :crack) == (keywords(line) == ["crack"])
 
   words = keywords(line)

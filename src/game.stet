@@ -9,8 +9,8 @@ import ./mountain { RoomId }
 import ./news { Subject }
 import ./place { Direction }
 import ./promises {
-  births, buries_nobody, ends_the_story, is_buried, keeps_cold, keeps_lives, keeps_names,
-  keeps_stone, opens_nothing,
+  births, buries_nobody, gives_only, keeps_wishes, ends_the_story, is_buried, keeps_cold,
+  keeps_lives, keeps_names, keeps_stone, opens_nothing,
 }
 import ./telling
 import ./view
@@ -29,7 +29,9 @@ pub type Game {
   claim every method {
     keeps_stone(old @world, @world) and keeps_cold(old @world, @world)
   }
-  claim every method { keeps_lives(old @world, @world) }
+  claim every method {
+    keeps_lives(old @world, @world) and keeps_wishes(old @world, @world)
+  }
   claim every method {
     @world.mountain.work_left() <= old @world.mountain.work_left()
   }
@@ -49,6 +51,7 @@ spec fn does_as_told(before: Game, after: Game, order: Command) -> Bool {
         was.neighbor(direction) == kind or is_buried(now, kind) == is_buried(was, kind)
       }
     })
+    and gives_only(was, now, if order is :call(:creature(named)) { named } else { none })
     and if order == :crack {
       now.heat.here == now.heat.vent and now.mountain.work_left() < was.mountain.work_left()
     } else {
@@ -125,6 +128,7 @@ fn Game.obey(edit self, order: Command) -> List<Text> {
 fn aftermath(edit world: World, edit chronicle: Chronicle) -> List<Text> {
   claim world.untold.is_empty() and identical(world.mountain, old world.mountain)
   claim identical(world.heat, old world.heat) and identical(world.life, old world.life)
+  claim identical(world.wishes, old world.wishes) and identical(world.gifts, old world.gifts)
   claim chronicle.rooms.size == old chronicle.rooms.size + births(old world.untold)
   claim keeps_names(old chronicle, chronicle)
   claim if world.mountain.is_island() { ends_the_story(result, world, chronicle) }

@@ -1,6 +1,7 @@
 // What the creatures give in return for their wishes, and which rooms have it.
 import ./life { Kind }
 import ./mountain { RoomId }
+import ./promises { is_braced }
 
 pub type Gift = lining | brace | word
 
@@ -9,10 +10,14 @@ pub type Gifts {
   held: Set<(RoomId, Gift)> = Set(),              // Those that haven't been lost since.
   undelivered: List<RoomId> = [],                 // Names that wait for the bird's next crossing.
 }
+  // A room has a brace just if the crab or the octopus gave it one.
+  claim every room: RoomId { @held.has((room, :brace)) == is_braced(self, room) }
 
 pub fn Gifts.new() -> Gifts { Gifts {} }
 
 pub fn Gifts.give(edit self, kind: Kind, room: RoomId) {
+  proved require not @given.has(kind)
+
   @given[kind] = room
   @held.add((room, kind.gift))
   if kind.gift == :word { @undelivered.push(room) }

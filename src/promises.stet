@@ -4,10 +4,12 @@ import ./chronicle { Chronicle }
 import ./ending
 import ./event { Entry, Moon }
 import ./gifts { Gifts }
+import ./heat { Heat }
 import ./life { Kind, Life, Stage }
-import ./mountain { Mountain, RoomId }
+import ./mountain { Mountain, Pillow, RoomId }
 import ./place { Column, Direction }
 import ./slopes { Fault }
+import ./wishes { Wishes }
 import ./world { World }
 
 // No pillow is moved or taken away.
@@ -216,4 +218,106 @@ spec fn cold_side(world: World, room: RoomId, east: Int, north: Int) -> Int {
   }
 
   if is_cold { 1 } else { 0 }
+}
+
+// The table of wishes: two open sides, or three cold ones, or three moons of your company.
+pub spec fn has_its_wish(wishes: Wishes, kind: Kind) -> Bool {
+  (wishes.tallies.get(kind) else 0) >= if kind is :tubeworms | :sponge { 2 } else { 3 }
+}
+
+// What a creature that lives in `home` has in this moon, if it `had` that much in the last.
+pub spec fn due_tally(kind: Kind, had: Int, home: Column, mountain: Mountain, heat: Heat) -> Int {
+  own = mountain.pillows[heat.here]
+  match kind {
+    :tubeworms | :sponge => sides_of(home, mountain, heat, is_open: true)
+    :lanternfish | :crab => sides_of(home, mountain, heat, is_open: false)
+    :octopus | :turtle => {
+      is_beside = lies_off(own, home, mountain, east: 0, north: 1)
+        or lies_off(own, home, mountain, east: 1, north: 0)
+        or lies_off(own, home, mountain, east: 0, north: -1)
+        or lies_off(own, home, mountain, east: -1, north: 0)
+      if is_beside { had + 1 } else { 0 }
+    }
+  }
+}
+
+spec fn sides_of(home: Column, mountain: Mountain, heat: Heat, is_open: Bool) -> Int {
+  side_of(home, mountain, heat, is_open, east: 0, north: 1)
+    + side_of(home, mountain, heat, is_open, east: 1, north: 0)
+    + side_of(home, mountain, heat, is_open, east: 0, north: -1)
+    + side_of(home, mountain, heat, is_open, east: -1, north: 0)
+}
+
+// It's 1 if there's such a room on that side of the creature, and otherwise 0.
+spec fn side_of(
+  home: Column,
+  mountain: Mountain,
+  heat: Heat,
+  is_open: Bool,
+  east: Int,
+  north: Int,
+) -> Int {
+  is_there = any room, pillow in mountain.pillows {
+    lies_off(pillow, home, mountain, east, north) and heat.warmth.has(room) == is_open
+  }
+
+  if is_there { 1 } else { 0 }
+}
+
+// Whether the pillow is this far from a creature, and level with it on top of its home.
+spec fn lies_off(pillow: Pillow, home: Column, mountain: Mountain, east: Int, north: Int) -> Bool {
+  pillow.level == mountain.height(home)
+    and pillow.column.east == home.east + east
+    and pillow.column.north == home.north + north
+}
+
+// The wish was judged on the world as it now is, if it was unmet and its creature is at home.
+// Otherwise it's as it was.
+pub spec fn judges_wish(before: Wishes, world: World, kind: Kind) -> Bool {
+  had = before.tallies.get(kind) else 0
+  has = world.wishes.tallies.get(kind) else 0
+  creature = world.life.creatures.get(kind) else return has == had
+  if has_its_wish(before, kind) or not lives_in(world.life, kind, creature.home, world.moon) {
+    return has == had
+  }
+
+  has == due_tally(kind, had, creature.home, world.mountain, world.heat)
+}
+
+// A met wish stays met.
+pub spec fn keeps_wishes(before: World, after: World) -> Bool {
+  every kind: Kind {
+    has_its_wish(after.wishes, kind) or not has_its_wish(before.wishes, kind)
+  }
+}
+
+pub spec fn owes_a_gift(world: World, kind: Kind) -> Bool {
+  world.life.creatures.has(kind)
+    and has_its_wish(world.wishes, kind)
+    and not is_buried(world, kind)
+    and not world.gifts.given.has(kind)
+}
+
+// No gift is given, moved or taken back, except that `giver` may give what it owes to your room.
+pub spec fn gives_only(before: World, after: World, giver: Kind?) -> Bool {
+  every kind: Kind {
+    after.gifts.given.get(kind) == before.gifts.given.get(kind)
+      or (giver == kind
+        and owes_a_gift(before, kind)
+        and after.gifts.given.get(kind) == before.heat.here)
+  }
+}
+
+// A lining is wasted on the vent, a brace on the seafloor or under another room, and any gift on a
+// room that still has its like.
+pub spec fn wastes_its_gift(world: World, kind: Kind) -> Bool {
+  here = world.heat.here
+  own = world.mountain.pillows[here]
+  match kind {
+    :tubeworms | :sponge => here == world.heat.vent or world.gifts.holds(here, :lining)
+    :crab | :octopus => is_braced(world.gifts, here)
+      or own.level == 0
+      or world.mountain.height(own.column) > own.level + 1
+    :lanternfish | :turtle => world.gifts.holds(here, :word)
+  }
 }

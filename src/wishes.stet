@@ -3,6 +3,7 @@ import ./heat { Heat }
 import ./life { Kind }
 import ./mountain { Mountain }
 import ./place { Column, Side }
+import ./promises { due_tally, has_its_wish }
 
 // Open rooms on two sides, cold stone on three, or you beside it for three moons running.
 pub table Wish | needed: Size {
@@ -18,10 +19,26 @@ pub fn Wishes.new() -> Wishes { Wishes {} }
 
 pub fn Wishes.tally(self, kind: Kind) -> Size { @tallies.get(kind) else 0 }
 
-pub fn Wishes.is_met(self, kind: Kind) -> Bool { @tally(kind) >= kind.wish.needed }
+pub fn Wishes.is_met(self, kind: Kind) -> Bool {
+  claim result == has_its_wish(self, kind)
+
+  @tally(kind) >= kind.wish.needed
+}
 
 // Counts for one moon, and returns true if that met the wish. A met wish isn't judged again.
 pub fn Wishes.judge(edit self, kind: Kind, home: Column, mountain: Mountain, heat: Heat) -> Bool {
+  proved require heat.here < mountain.pillows.size
+  claim result == (has_its_wish(self, kind) and not has_its_wish(old self, kind))
+  claim every other: Kind {
+    other == kind or @tallies.get(other) == (old @tallies).get(other)
+  }
+
+  claim if has_its_wish(old self, kind) {
+    identical(self, old self)
+  } else {
+    @tally(kind) == due_tally(kind, old @tally(kind), home, mountain, heat)
+  }
+
   if @is_met(kind) { return false }
   beside = Side.all.filter_map(side => mountain.room_at(home.beside(side), mountain.height(home)))
   @tallies[kind] = match kind.wish {

@@ -8,9 +8,10 @@ import ./news { News, Subject }
 import ./passage
 import ./place { Column, Direction, Side, shoulders_needed }
 import ./promises {
-  buds_over, buries_nobody, is_up_to_date, keeps_cold, keeps_lives, keeps_reports, keeps_stone,
-  lives_in, may_bud, opens_nothing, overhang, reports_each_pillow, reports_each_stage,
-  slides_no_sooner, slides_when_due,
+  buds_over, buries_nobody, gives_only, judges_wish, keeps_wishes, owes_a_gift, wastes_its_gift,
+  is_up_to_date, keeps_cold, keeps_lives, keeps_reports, keeps_stone, lives_in, may_bud,
+  opens_nothing, overhang, reports_each_pillow, reports_each_stage, slides_no_sooner,
+  slides_when_due,
 }
 import ./sea { Sea }
 import ./slopes { Fault }
@@ -48,6 +49,9 @@ pub type World {
   claim every method { reports_each_stage(old self, self) }
   claim every method { slides_no_sooner(old self, self) }
   claim every method except [take_events, report] { reports_each_pillow(old self, self) }
+  claim every method { keeps_wishes(old self, self) }
+  claim every method except [judge_wishes] { @moon > old @moon or identical(@wishes, old @wishes) }
+  claim every method except [call] { identical(@gifts.given, old @gifts.given) }
   // Nothing that you or the world can do sets the island back.
   claim every method { @mountain.work_left() <= old @mountain.work_left() }
 
@@ -340,6 +344,8 @@ fn World.open_rooms_but(self, room: RoomId) -> List<RoomId> {
 // Spends the creature's gift on the room that you're in.
 pub fn World.call(edit self, kind: Kind) {
   claim if fails { identical(self, old self) }
+  claim succeeds == (owes_a_gift(old self, kind) and not wastes_its_gift(old self, kind))
+  claim gives_only(old self, self, kind) and (fails or @gifts.given.get(kind) == old @heat.here)
 
   if not @life.creatures.has(kind) { fail Refusal.nobody_to_call }
   if not @is_owed(kind) { fail Refusal.not_owed(kind) }
@@ -388,6 +394,8 @@ pub fn World.pass_moon(edit self) {
   claim if not (old @mountain).is_island() {
     @moon == old @moon + 1 and slides_when_due(old self, self)
   }
+
+  claim (old @mountain).is_island() or every kind: Kind { judges_wish(old @wishes, self, kind) }
 
   if @mountain.is_island() { return }  // The story is over, and the ending takes it from here.
   was_fed = @is_fed()
@@ -502,7 +510,20 @@ fn World.live(edit self, kind: Kind) {
 }
 
 fn World.judge_wishes(edit self) {
-  for kind in Kind.all {
+  claim identical(self, World { ..old self, wishes: @wishes, untold: @untold })
+  claim every kind: Kind { judges_wish(old @wishes, self, kind) }
+
+  for at, kind in Kind.all {
+    invariant identical(self, World { ..old self, wishes: @wishes, untold: @untold })
+    invariant keeps_reports(old self, self) and reports_each_pillow(old self, self)
+    invariant every other: Kind {
+      if Int(other) < at {
+        judges_wish(old @wishes, self, other)
+      } else {
+        @wishes.tallies.get(other) == (old @wishes).tallies.get(other)
+      }
+    }
+
     if not @life.is_at_home(kind, @moon) { continue }
     if @wishes.judge(kind, @life.creatures[kind].home, @mountain, @heat) {
       @report(:wish_met(kind))
