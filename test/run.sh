@@ -28,3 +28,15 @@ expect_text 'THE END'
 "$PROGRAM" --seed 1 < in > all
 tail -n 5 all > out
 expect_text 'THE END'
+
+# A gift that is owed keeps through thousands of years of asking after it.
+{
+  printf '%s\n' north west
+  yes "$(printf '%s\n' wishes 'call crab' 'call fish' wait)" | head -n 200000
+  printf '%s\n' 'call worms' 'call worms'
+  yes crack | head -n 50
+} > in
+"$PROGRAM" --seed 0 < in > all
+tail -n 400 all > out
+expect_text 'as a gift from the tubeworms.'
+expect_text 'THE END'
