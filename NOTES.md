@@ -58,6 +58,8 @@ There are none.
   unmet one lapses silently.
 - WISHES gives a paragraph to each creature that has come, in order of arrival. It says the first
   that applies: it was buried, its gift is spent, its gift is owed, its wish lapsed, or how it stands.
+- A creature on a column that's six rooms tall is "up in the air" in WISHES. Its wish can't be met,
+  since the first room at that level ends the game.
 - CALL takes any name that LOOK knows for a creature, but not a direction. It works at any distance,
   and when you're cut off. The gift is given and dated before its moon passes.
 - An owed gift outlasts cracks, and kin honor it once the creature has gone. BURY forfeits it, but
