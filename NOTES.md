@@ -1,7 +1,9 @@
 # Notes
 
 ## Open questions
-There are none.
+- Should PROP work while you're cut off? Its ticket says "from any room", but PROP buds, and the
+  ticket doesn't lift rule 3. So it's refused, in the words of any other bud, and takes no time. The
+  warning about an open face still names PROP then.
 
 ## Rules that must always hold
 1. Each pillow rests on the seafloor or on another pillow, and no two are in the same place.
@@ -16,6 +18,8 @@ There are none.
    no other does.
 9. A creature gives its gift at most once, only after its wish was met, and never once it's buried.
 10. A wish is met exactly when the table in README.md says, and then stays met.
+11. A face that I've propped never slides in the moon that was foretold.
+12. PROP lays at most one pillow, and buries nobody.
 
 ## Other rules that a player would notice
 - You can rise only beside cold stone, on as many sides as README.md gives for your level, or
@@ -40,11 +44,17 @@ There are none.
 - Every nine moons a steep face of the summit or its flanks may weaken. It slides seven moons later,
   unless a pillow is laid at its foot. The rubble is a cold room with a name, and the room that it
   fell from, if it's open and you're not in it, is left with at most 30 warmth.
+- PROP buds one cold pillow on the column at the foot of the face that LISTEN would tell of, open or
+  cold, at any distance. The pillow is laid and dated before its moon passes, so the last moon is soon
+  enough. You stay where you are, no room is warmed, and any words after PROP are ignored.
+- PROP is refused for the first that applies: LISTEN would tell of no weak face, or you're cut off.
+- A prop is named like any bud at its depth. Its history says that it was budded from the room that
+  you were in, and which room it was made to prop. The closing passage says only the second.
 - News counts its moons from the date at the end of the answer, even if it came partway through a
   journey or a crack. If the same answer tells that it happened, it counts from when it was said.
 - A crack opens on the summit's tallest unfinished flank, or on the summit once all four are level
   with it. You may ask for one at any time.
-- Slides and cracks bury nobody. Whoever lives there ends up on top.
+- Slides, cracks and props bury nobody. Whoever lives there ends up on top.
 - No two creatures share a column. One that finds all its places taken comes when one is free.
 - The tubeworms stay where they settled for 45 moons. Nothing is said when your warmth leaves them.
 - Every creature leaves in time, so waiting always frees its place. Its kin keep up its news.
