@@ -9,7 +9,14 @@ import ./place { air_level }
 import ./promises { births, keeps_names }
 import ./words
 
-pub type Deed = cooled | abandoned | sheared | hosted(Kind) | buried(Kind) | received(Kind)
+pub type Deed =
+  | cooled
+  | abandoned
+  | sheared
+  | propped(RoomId)
+  | hosted(Kind)
+  | buried(Kind)
+  | received(Kind)
 
 pub data Memory { moon: Moon, deed: Deed }
 
@@ -50,6 +57,10 @@ pub fn Chronicle.record(edit self, mountain: Mountain, entry: Entry) {
     :slid(slide) => {
       @add_room(mountain, slide.rubble, entry.moon)
       @remember(slide.room, entry.moon, :sheared)
+    }
+    :propped(room, fault) => {
+      @add_room(mountain, room, entry.moon)
+      @remember(room, entry.moon, :propped(fault.room))
     }
     :settled(kind, room) => @remember(room, entry.moon, :hosted(kind))
     :buried(kind, room) => @remember(room, entry.moon, :buried(kind))
@@ -95,7 +106,7 @@ pub fn Chronicle.history(self, id: RoomId) -> Text {
   room = @rooms[id]
   var sentences: List<Text> = [@beginning(room)]
   if room.returns > 0 { sentences.push("You came back to it {times(room.returns)}.") }
-  for memory in room.memories { sentences.push(recall(memory)) }
+  for memory in room.memories { sentences.push(@recall(memory)) }
   sentences.join(" ")
 }
 
@@ -111,7 +122,7 @@ pub fn Chronicle.distinctions(self, id: RoomId) -> List<Text> {
       :abandoned => {}
       :hosted(kind) => neighbors.push(lore(kind).name)
       :sheared => sentences.push_unique("It bears a scar.")
-      :cooled | :buried(_) | :received(_) => sentences.push(recall(memory))
+      :cooled | :propped(_) | :buried(_) | :received(_) => sentences.push(@recall(memory))
     }
   }
 
@@ -143,12 +154,13 @@ table favor(gift: Gift) -> Str {
   :word   => "Its name was sent to the bird"
 }
 
-fn recall(memory: Memory) -> Text {
+fn Chronicle.recall(self, memory: Memory) -> Text {
   year = words.year(memory.moon)
   match memory.deed {
     :cooled => "It went cold in {year}, while you were elsewhere."
     :abandoned => "You gave it up in {year}."
     :sheared => "Its side fell away in {year}."
+    :propped(room) => "It was made to prop {@name(room)}."
     :hosted(kind) => "In {year}, {lore(kind).name} came to live by it."
     :buried(kind) => "It is the tomb of {lore(kind).name}."
     :received(kind) => "{favor(kind.gift)} in {year}, as a gift from {lore(kind).name}."

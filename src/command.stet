@@ -10,6 +10,7 @@ pub type Command =
   | abandon(Target)
   | bury(Target)
   | call(Target)
+  | prop
   | wait
   | crack
   | look(Target)
@@ -36,6 +37,7 @@ pub fn parse(line: Str) -> Command {
     "abandon" | "seal" | "a" => :abandon(target(rest))
     "bury" => :bury(target(rest))
     "call" => :call(target(rest))
+    "prop" => :prop
     "look" | "l" | "examine" | "x" | "remember" => :look(target(rest))
     "listen" | "news" | "ask" | "talk" => :listen
     _ if not rest.is_empty() => :go(target(words))
@@ -86,6 +88,7 @@ expect parse("abandon") == :abandon(:here) and parse("a w") == :abandon(:way(:to
 expect parse("look at the vent") == :look(:vent) and parse(" \t") == :blank
 expect parse("bury the octopus") == :bury(:creature(:octopus))
 expect parse("CALL the fish") == :call(:creature(:lanternfish)) and parse("call") == :call(:here)
+expect parse("PROP") == :prop and parse("prop up the east face") == :prop
 
 // These can't be undone, so they aren't guessed from a longer line.
 expect parse("crack open") is :go(:named(_)) and parse("quit it") is :go(:named(_))

@@ -3,6 +3,7 @@ import ./life { Kind, Stage }
 import ./mountain { RoomId }
 import ./news { News }
 import ./place { Direction, Side }
+import ./slopes { Fault }
 
 // Time is counted in moons since you woke.
 pub type Moon = Size
@@ -18,8 +19,9 @@ pub type Event =
   | cracked(RoomId)
   | current_turned(Side)
   | slid(Slide)
-  | held(RoomId)           // Its weak face was due to slide, but had been propped.
-  | settled(Kind, RoomId)  // The room is the summit, from which its home is pointed out.
+  | propped(RoomId, Fault)  // The room is the new one, at the foot of the face.
+  | held(RoomId)            // Its weak face was due to slide, but had been propped.
+  | settled(Kind, RoomId)   // The room is the summit, from which its home is pointed out.
   | aged(Kind, Stage)
   | wish_met(Kind)
   | gave(Kind, RoomId)
@@ -52,3 +54,4 @@ pub type Refusal =
   | nobody_to_call
   | not_owed(Kind)
   | wasted_on(RoomId)
+  | nothing_to_prop

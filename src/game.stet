@@ -102,6 +102,7 @@ fn Game.obey(edit self, order: Command) -> List<Text> {
     :bury(target) => @world.bury(@direction_of(target))
     :call(:creature(kind)) => @world.call(kind)
     :call(_) => fail Refusal.nobody_to_call
+    :prop => @world.prop()
     :crack => @world.crack()
     :wait => {
       @world.pass_moon()

@@ -472,3 +472,93 @@ test "a name isn't sent twice, and two that wait together are told in the order 
     "\nShe has been told of the Net of Light. She says it over as she flies.\nShe has been told of the Rain's Floor. She says it over as she flies.\n"
   )
 }
+
+const no_face = "You know of no face that needs a prop."
+
+// With seed 3, the south face of the Ear weakens in the next moon, above the tubeworms.
+const to_the_knot = "north, abandon, up, north, abandon, east, abandon, east"
+
+const propping_the_ear = """
+  You send a thread of yourself down the south face of the Ear, and bud at its foot, and let it go cold.
+  THE ROOT
+  It sinks a little as it spreads, feeling for the bedrock, and finds it, and takes hold.
+  The stone heaves among the tubeworms. They lengthen their towers, and come out on top of it.
+  """
+
+const ear_holds = "The Ear groans, and leans on the stone at its foot, and holds."
+
+test "PROP lays one cold pillow under whoever lives at the foot, and the face holds in its moon" {
+  var game = Game.new(3)
+  expect game.say("prop") == no_face
+  expect game.say("{to_the_knot}, prop") == no_face
+  reply = game.say("abandon, prop")
+  expect reply.starts_with("{propping_the_ear}\nFar overhead, the bird crosses.")
+  expect reply.ends_with("[Year 1, moon 11, seven hundred fathoms down. The vent is at hand.]")
+  expect game.say("prop") == no_face
+  expect game.say("listen").contains("It will all stand, for now.")
+  expect game.say("map").lines()[5] == "  .   .   .   1w  .c  .   ."
+  expect game.say("hearth").contains("South, the Root (cold).")
+  expect game.say("z, z, z, z, z").contains(ear_holds)
+}
+
+test "PROP is in time with one moon left, whatever words follow it" {
+  var game = Game.new(3)
+  expect game.say("{to_the_knot}, abandon, hearth, z, z, z, z, z, listen")
+    .contains("In one moon it will slide")
+  reply = game.say("prop {each("the face", "north", "hearth", "crack")}")
+  expect reply.starts_with("{propping_the_ear}\n{ear_holds}\n")
+  expect reply.ends_with("The way to the TOP closes in eight moons.]")
+}
+
+test "a cold face can be propped from afar, and the new room remembers why it was made" {
+  var game = Game.new(127)
+  expect game.say("n, a, u, n, a, a, crack, prop").starts_with(
+    "You send a thread of yourself down the north face of the Knee, and bud at its foot, and let it go cold.\nTHE THRESHOLD\n"
+  )
+  expect game.say("map").lines()[2] == "  .   .   1   .   .   .   ."
+  expect game.say("look threshold").ends_with(
+    "the step. It was budded from the Sleeper in the second year. It was made to prop the Knee."
+  )
+  expect game.say("threshold") == "The Threshold has gone cold, and what is cold stays cold."
+}
+
+test "a prop lifts one creature's wish, and is cold stone for its neighbors'" {
+  var game = Game.new(167)
+  [worms, fish, crab] =
+    game.say("n, a, u, a, crack, n, back, prop, wishes").lines() else panic("three have come")
+  expect worms.contains("is the place, seven hundred fathoms down,")
+  expect fish.contains("You have one of the three") and crab.contains("You have two of the three")
+}
+
+test "the closing passage tells what each prop was made for" {
+  var game = Game.new(0)
+  _ = game.say("n, a, u, n, a, e, a, e, a, u, n, a, e, a, u, e, hearth, lantern court, prop")
+  _ = game.say("s, a, s, a, s, a, z, z, z, z, z, hearth, lantern court, prop")
+  ending = game.say("n, a, u, n, a, e, a, s, a, u, e, a, s, hearth, drum, prop, w, a, n, a, u")
+  for told in [
+    "The Ember, which was the only lamp. It was made to prop the Snowfield.",
+    "The Heel, on which you first stood. It was made to prop the Knee.",
+    "The Whale's Rest, which keeps the old bones. It was made to prop the Knee.",
+    "Thirty-one rooms, and she stands on them all.",
+  ] {
+    expect ending.lines().has(told)
+  }
+}
+
+test "PROP can't bud while you're cut off" {
+  var game = Game.new(3)
+  _ = game.say(to_the_knot)
+  while game.world.is_fed() { _ = game.say("wait") }
+  while game.say("listen").contains("face of") { _ = game.say("wait") }
+  expect game.say("prop") == no_face
+  while not game.say("listen").contains("face of") { _ = game.say("wait") }
+  before = game.world
+  expect game.say("prop").starts_with("You press, and nothing comes. No open passage")
+  expect game.world == before
+}
+
+test "PROP knows of no face when there's nobody to tell of it" {
+  var game = Game.new(3)
+  expect game.say("{to_the_knot}, wait, bury crab, prop") == no_face
+  expect game.say("z, z, z, z, z, z").contains("lets go, and slides")
+}

@@ -148,7 +148,7 @@ pub spec fn slides_when_due(before: World, after: World) -> Bool {
 
 // How many new pillows these events tell of.
 pub spec fn births(entries: [Entry]) -> Int {
-  entries.count(entry => entry.event is :budded(_, _) | :cracked(_) | :slid(_))
+  entries.count(entry => entry.event is :budded(_, _) | :propped(_, _) | :cracked(_) | :slid(_))
 }
 
 // There's a report of each new pillow, from which its room is named.

@@ -134,6 +134,10 @@ fn tell_entry(world: World, chronicle: Chronicle, entry: Entry) -> List<Text> {
       "The cold current turns, and comes from the {side.name}. Rooms that are bare on that side will close the sooner.",
     ]
     :slid(slide) => [landslide(chronicle, slide)]
+    :propped(room, fault) => [
+      "You send a thread of yourself down the {fault.side.name} face of {chronicle.name(fault.room)}, and bud at its foot, and let it go cold.",
+      birth(chronicle, room),
+    ]
     :settled(kind, room) => [
       "{view.address(world, chronicle, kind, room)}, {lore(kind).early}",
       first_asking(kind),
@@ -237,5 +241,6 @@ pub fn refusal(world: World, chronicle: Chronicle, reason: Refusal) -> Text {
     :not_owed(kind) => view.wish(world, chronicle, kind)
     :wasted_on(room) =>
       "That gift would be wasted on {chronicle.name(room)}. Keep it for another room."
+    :nothing_to_prop => "You know of no face that needs a prop."
   }
 }

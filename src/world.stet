@@ -239,6 +239,18 @@ fn World.bud(edit self, direction: Direction, column: Column) {
   @report(:budded(room, direction))
 }
 
+// Buds a cold pillow at the foot of the weak face that you'd be told of. Like any bud, it needs a
+// passage to the vent.
+pub fn World.prop(edit self) {
+  some(:rock_is_weak(fault)) = @news_of(:weak_rock)?.tidings else fail Refusal.nothing_to_prop
+  if not @is_fed() { fail Refusal.no_passage }
+  foot = fault.foot(@mountain)
+  room = @mountain.lay(foot, :budded_from(@heat.here))
+  @report(:propped(room, fault))
+  @shake(foot)
+  @pass_moon()
+}
+
 // Flows through open rooms to the goal, two in each moon, and stops early if the way closes. At one
 // a moon, a high summit would close before you could get back to it from the vent.
 pub fn World.travel(edit self, goal: RoomId) {
@@ -492,7 +504,7 @@ fn World.shift_slopes(edit self) {
   @shake(fault.foot(@mountain))
 }
 
-// Stone that you didn't aim buries nobody. Whoever lives in the column ends up on top of it.
+// A slide, a crack or a prop buries nobody. Whoever lives in the column ends up on top of it.
 fn World.shake(edit self, column: Column) {
   if @resident(column) is some(kind) { @report(:shaken(kind)) }
 }
