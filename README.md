@@ -22,6 +22,7 @@ keep a passage warm, and abandon the rest. The air is six rooms above the floor.
 | `abandon`, `abandon east` | leave a room as cold foundation |
 | `bury east` | bud where a creature lives |
 | `call crab`, or another creature | spend its gift on the room that you're in |
+| `prop` | bud a cold pillow under the weak face that `listen` tells of, from any distance |
 | `wait` | let a moon go by |
 | `crack` | give up every open room, and a year, for a new vent |
 | `look`, `look east`, `look octopus`, `listen`, `map`, `passage`, `wishes`, `help`, `quit` | these take no time |

@@ -562,3 +562,11 @@ test "PROP knows of no face when there's nobody to tell of it" {
   expect game.say("{to_the_knot}, wait, bury crab, prop") == no_face
   expect game.say("z, z, z, z, z, z").contains("lets go, and slides")
 }
+
+test "HELP and the warning about an open face tell of PROP" {
+  var game = Game.new(3)
+  expect game.say("help").contains("- PROP: ")
+  expect game.say("{to_the_knot}, abandon").contains(
+    "The south face of the Ear is rotten. In seven moons it will slide, unless you PROP it with a pillow at its foot. If it finds"
+  )
+}

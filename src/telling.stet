@@ -34,6 +34,7 @@ pub const help: List<Text> = [
     - ABANDON EAST, or a name: let that room go cold
     - BURY EAST: bud there, even though something lives there
     - CALL CRAB, or another creature: spend its gift on this room
+    - PROP: bud a cold pillow under the weak face that you were told of
     - WAIT (Z): let a moon go by
     """,
   """

@@ -70,7 +70,7 @@ pub fn speak(world: World, chronicle: Chronicle, item: News, moon: Moon) -> Text
       face = "{fault.side.name} face of {chronicle.name(fault.room)}"
       time = counted(moons_until(fault.due, moon, world.moon), "moon")
       if world.heat.is_open(fault.room) {
-        "The {face} is rotten. In {time} it will slide, unless you lay a pillow at its foot. If it finds the room open, and you elsewhere, it will let the sea in."
+        "The {face} is rotten. In {time} it will slide, unless you PROP it with a pillow at its foot. If it finds the room open, and you elsewhere, it will let the sea in."
       } else {
         "The {face} means to go in {time}. It is cold already, and you may as well let it."
       }
