@@ -112,7 +112,7 @@ pub table Object | text: Str {
   octopus        | "octopus"
 }
 
-pub type Word = back | wait | crack | listen | map | passage | wishes | help
+pub type Word = back | wait | prop | crack | listen | map | passage | wishes | help
 pub type Stretch = Int where 1 <= it <= 20
 
 pub type Move =
@@ -122,6 +122,7 @@ pub type Move =
   | idle(Stretch)
   | court(Kind, Stretch)
   | call_everyone
+  | prop_as_you_build(Stretch)
 
 // A long game that mixes building, courting and journeys, so that even the hard wishes are met.
 pub fn courtship(seed: Int) -> List<Move> {
@@ -147,6 +148,12 @@ pub fn play(seed: u32, moves: [Move]) -> Sitting {
       :take_care(count) => for _ in 0..count { sitting.take_care() }
       :court(kind, count) => for _ in 0..count { sitting.court(kind) }
       :call_everyone => for kind in Kind.all { sitting.type_line("call {kind.name}") }
+      :prop_as_you_build(count) => for _ in 0..count {
+        sitting.take_care()
+        if sitting.turns.last() is some(turn) and turn.news.contains(" face of ") {
+          sitting.type_line("prop")
+        }
+      }
       :idle(count) => for _ in 0..count { sitting.type_line("wait") }
     }
   }

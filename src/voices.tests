@@ -1,4 +1,5 @@
 // Reads the news as a player does, from its words alone, and holds it against what happens next.
+import random
 import ./mountain { RoomId }
 import ./place { Side }
 import ./players { Move, Sitting, Turn, play }
@@ -145,6 +146,44 @@ fn check_rock(turns: [Turn]) {
   for turn in turns { watch.read(turn) }
 }
 
+// PROP props just the face that LISTEN told of, if you're fed. Returns the warning that it heeded.
+fn check_prop(told: Turn, turn: Turn) -> Warning? {
+  Turn { reply, before, after, chronicle, .. } = turn
+  [warning] = told.news.lines().filter_map(line => told.warning(line, was_asked: true)) else {
+    expect reply == "You know of no face that needs a prop." and after == before
+    return none
+  }
+
+  if not before.is_fed() {
+    expect reply.starts_with("You press, and nothing comes.") and after == before
+    return none
+  }
+
+  room = before.mountain.pillows.size
+  name = chronicle.name(warning.face.room)
+  expect reply.contains("down the {warning.face.side.name} face of {name}, and bud")
+  expect after.mountain.pillows.size == room + 1 and turn.drop_from(warning.face) == 0
+  expect after.moon == before.moon + 1 and after.heat.here == before.heat.here
+  expect after.heat.warmth.all((open, warmth) => warmth <= (before.heat.warmth.get(open) else 0))
+  expect chronicle.history(room)
+    == "It was budded from {chronicle.name(before.heat.here)} in {words.year(before.moon)}. It was made to prop {name}."
+  warning
+}
+
+// Returns how many moons each face had left when it was propped. None of them ever slides.
+fn check_props(turns: [Turn]) -> List<Int> {
+  var margins = List<Int>()
+  for at, turn in turns {
+    if turn.line != "prop" or at == 0 { continue }
+    warning = check_prop(turns[at - 1], turn) else continue
+    face = "{warning.face.side.name} face of {turn.chronicle.name(warning.face.room)}"
+    expect not turns[at..].any(later => later.reply.contains("{face} lets go"))
+    margins.push(warning.moons)
+  }
+
+  margins
+}
+
 data Forecast { side: Side, moons: Int, read_at: Moon }
 
 fn Turn.forecast(self, line: Str) -> Forecast? {
@@ -246,7 +285,30 @@ test "a face slides or holds where and when you were told, and never without a w
   moves: List<Move>,
 ) {
   set_time_limit(120s)
-  check_rock(play(seed, moves).turns)
+  turns = play(seed, moves).turns
+  check_rock(turns)
+  _ = check_props(turns)
+}
+
+test "a face holds however late it's propped, and PROP is refused just when it should be" {
+  set_time_limit(120s)
+  var margins = Set<Int>(), replies = List<Text>()
+  for seed in 0..20 {
+    var dice = random.new(u32(seed)), moves = List<Move>()
+    for _ in 0..15 {
+      moves.extend([:take_care(1 + dice.below(6)), :idle(1 + dice.below(6)), :word(:prop)])
+    }
+
+    turns = play(u32(seed), moves).turns
+    check_rock(turns)
+    margins.extend(check_props(turns))
+    replies.extend(turns.filter(turn => turn.line == "prop").map(turn => turn.reply))
+  }
+
+  expect margins.keys().sorted() == [1, 2, 3, 4, 5, 6, 7]
+  for refusal in ["You know of no face", "You press"] {
+    expect replies.any(reply => reply.starts_with(refusal))
+  }
 }
 
 test "the current turns where and when you were told" (seed: u32, moves: List<Move>) {

@@ -24,7 +24,8 @@ fn Room.stands_in(self, moon: Moon) -> Bool {
 fn Room.is_cold_in(self, moon: Moon) -> Bool {
   @origin is :fallen_from(_)
     or @memories.any(
-      memory => (memory.deed == :cooled and memory.moon <= moon)
+      memory => memory.deed is :propped(_)
+        or (memory.deed == :cooled and memory.moon <= moon)
         or (memory.deed == :abandoned and memory.moon < moon)
     )
 }

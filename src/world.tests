@@ -339,3 +339,16 @@ test "a room can't be lined twice, until a slide has taken its lining" {
   world.call(:tubeworms)
   expect world.loss_in(world.moon, 3) == 2
 }
+
+test "a prop is cold stone, which shelters the room beside it and can be risen on" {
+  var world = shouldered_tower(1, [])
+  vent = world.mountain.lay(center.beside(:east).beside(:east), :crack)
+  world.heat = Heat.new(vent)
+  world.wait(9)  // The crab has come to tell of it.
+  world.fault = Fault { room: 1, side: :east, due: 16 }
+  loss = world.loss_in(10, vent)
+  expect world.go(:up) fails :unshouldered
+  world.prop()
+  expect world.loss_in(10, vent) == loss - 3  // The current is from the west.
+  world.go(:up)
+}
