@@ -55,14 +55,14 @@ side fewer. A word sends its name to the bird.
 
 These hold for any game, through any line that gets an answer. That every line does get one, with no
 panic and no endless loop, is only tested. So are splitting the line into words, printing the
-answer, and that a command other than `crack` makes the move that it names. The claims' terms are in
-src/promises.stet.
+answer, and that a command other than `crack` or `prop` makes the move that it names. The claims'
+terms are in src/promises.stet.
 
 - Each pillow rests on the seafloor or on another pillow. No two share a place, and none is ever
   moved or removed.
 - A room that has gone cold never opens again. The vent and the room that you're in are open.
-- You're fed exactly when a chain of open rooms joins you to the vent. If you aren't, only a crack
-  opens a new room.
+- You're fed exactly when a chain of open rooms joins you to the vent. If you aren't, nothing is
+  budded, not even by `prop`, and only a crack opens a new room.
 - A bud into empty water is allowed exactly when you're fed and, if it's upward, have cold stone on
   one, two or three sides as your level needs, or one fewer from a braced room. Which place a
   direction points to is only tested.
@@ -86,7 +86,11 @@ src/promises.stet.
 - A face never slides before it's due, which is at least seven moons after it weakens. In that moon it
   slides, unless it has been propped. The news of rock holds that very face and moon, and the news of
   currents holds the next turn. Putting the news into words, and bringing it unasked, are only tested.
-- After every answer, each pillow has a room with a name, and no name ever changes. That rooms are
+- `prop` succeeds exactly when you're fed, a face is weak and unpropped, and the crab or the octopus
+  has come and wasn't buried. Otherwise it changes nothing. It lays just one pillow, cold, on top of
+  the column at that face's foot, and that props the face. You stay where you are.
+- A face that's propped never slides, in the moon that was foretold or later.
+ each pillow has a room with a name, and no name ever changes. That rooms are
   named in the order that their pillows were laid is checked at run time.
 - In the answer that takes you into the air, the bird lands, and each room has a paragraph that opens
   with its name.
@@ -97,18 +101,20 @@ Most of these are tested on generated games, by reading the words of each answer
 
 - A face slides or holds, and the current turns, where and when you were told, even across a journey
   or a crack. If there's a creature to warn you, it does, and is right about whether the sea gets in.
-- The bird crosses once a year, and the creatures tell of that crossing.
-- Each creature comes and ages at its own moons, lives where you're told, and rides out slides and
-  cracks. Unless you buried it, its kind of news reaches you, even after it has gone.
+- `prop` takes one moon and warms no room. Its answer and its room's history name the room that you
+  were warned of, and so does the closing passage.
+ a year, and the creatures tell of that crossing.
+- Each creature comes and ages at its own moons, lives where you're told, and rides out slides,
+  cracks and props. Unless you buried it, its kind of news reaches you, even after it has gone.
 - Each wish is told on arrival, and once when it's met, even partway through a journey or a crack.
   `wishes` is true of each creature.
 - A slide takes the lining of an open room, and you're told. The bird is told each name at her next
   crossing, and knows them all at the end. Each gift is in its room's history.
 - Rooms cool by the rule in NOTES.md, lined or not. The date, the rooms beside you and your footing are
   true. A move of one moon doesn't cut you off without a warning, though a longer journey can.
-- Unless a face slides meanwhile, your passage and the way to the top close when you're told, a
-  journey arrives if any way would get you there in time, and `abandon` never costs you such a way
-  back to the vent.
+- Unless a face slides or is propped meanwhile, your passage and the way to the top close when you're
+  told, a journey arrives if any way would get you there in time, and `abandon` never costs you such
+  a way back to the vent.
 - From above, the map shows each column's height and who lives on it, and marks where you, the vent
   and the open rooms are. Only the vent's column has a `^`, and it does unless you're in it.
 - Each move takes as many moons as it should, and a refusal changes nothing.

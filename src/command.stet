@@ -26,6 +26,7 @@ pub type Command =
 pub fn parse(line: Str) -> Command {
   claim (result is :bury(_)) == (keywords(line).first() == "bury")
   claim (result is :call(_)) == (keywords(line).first() == "call")
+  claim (result == :prop) == (keywords(line).first() == "prop")
   claim (result == :crack) == (keywords(line) == ["crack"])
 
   words = keywords(line)

@@ -10,7 +10,8 @@ import ./news { Subject }
 import ./place { Direction }
 import ./promises {
   births, buries_nobody, gives_only, keeps_wishes, ends_the_story, is_buried, keeps_cold,
-  keeps_lives, keeps_names, keeps_stone, opens_nothing,
+  keeps_lives, keeps_names, keeps_stone, opens_nothing, buds_nothing, keeps_propped_faces,
+  knows_of_weak_face, props_the_face,
 }
 import ./telling
 import ./view
@@ -29,6 +30,7 @@ pub type Game {
   claim every method {
     keeps_stone(old @world, @world) and keeps_cold(old @world, @world)
   }
+  claim every method { keeps_propped_faces(old @world, @world) }
   claim every method {
     keeps_lives(old @world, @world) and keeps_wishes(old @world, @world)
   }
@@ -52,6 +54,14 @@ spec fn does_as_told(before: Game, after: Game, order: Command) -> Bool {
       }
     })
     and gives_only(was, now, if order is :call(:creature(named)) { named } else { none })
+    and (was.is_fed() or buds_nothing(was, now))
+    and (if order == :prop {
+      if knows_of_weak_face(was) and was.is_fed() {
+        props_the_face(was, now) and now.heat.here == was.heat.here
+      } else {
+        identical(now, was)
+      }
+    })
     and if order == :crack {
       now.heat.here == now.heat.vent and now.mountain.work_left() < was.mountain.work_left()
     } else {

@@ -89,6 +89,10 @@ spec fn Mountain.lack(self, side: Side) -> Int {
 pub fn Mountain.lay(edit self, column: Column, origin: Origin) -> RoomId {
   claim result == old @pillows.size
   claim @pillows == old @pillows + [Pillow { column, level: old @height(column), origin }]
+  claim every other: Column {
+    @height(other) == (old self).height(other) + if other == column { 1 } else { 0 }
+  }
+
   claim @work_left() <= old @work_left()
   claim if not (old self).is_island() and column == (old self).crack_site() {
     @work_left() < old @work_left()

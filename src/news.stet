@@ -2,6 +2,7 @@
 import ./event { Moon, moons_per_year }
 import ./life { Kind, Life }
 import ./place { Side }
+import ./promises { has_rock_teller }
 import ./sea { Sea }
 import ./slopes { Fault }
 
@@ -27,6 +28,8 @@ pub fn teller(life: Life, subject: Subject, moon: Moon) -> Kind? {
   claim if result is some(kind) {
     life.creatures.get(kind) is some(creature) and not creature.is_buried
   }
+
+  claim if subject == :weak_rock { (result is not none) == has_rock_teller(life) }
 
   tellers = Kind.all.filter(
     kind => subject_of(kind) == subject

@@ -29,6 +29,13 @@ pub spec fn opens_nothing(before: World, after: World) -> Bool {
   every room, _ in after.heat.warmth { before.heat.warmth.has(room) }
 }
 
+// Unlike `opens_nothing`, this also rules out a bud that's cold from the start.
+pub spec fn buds_nothing(before: World, after: World) -> Bool {
+  every room, pillow in after.mountain.pillows {
+    room < before.mountain.pillows.size or pillow.origin is not :budded_from(_)
+  }
+}
+
 // No creature is removed, moved, set back in its life or raised from the dead.
 pub spec fn keeps_lives(before: World, after: World) -> Bool {
   every kind, was in before.life.creatures {
@@ -118,6 +125,16 @@ pub spec fn overhang(mountain: Mountain, fault: Fault) -> Int {
   face.level - mountain.height(face.column.beside(fault.side))
 }
 
+pub spec fn one_pillow_would_prop(mountain: Mountain, fault: Fault) -> Bool {
+  face = mountain.pillows.get(fault.room) else return false
+  every foot: Column {
+    if foot.east == face.column.east + fault.side.eastward
+        and foot.north == face.column.north + fault.side.northward {
+      mountain.height(foot) + 1 >= face.level
+    }
+  }
+}
+
 // Until a fault is due it stays as it was foretold, and nothing slides. A new one gives seven
 // moons.
 pub spec fn slides_no_sooner(before: World, after: World) -> Bool {
@@ -144,6 +161,47 @@ pub spec fn slides_when_due(before: World, after: World) -> Bool {
     and after.mountain.pillows.last() is some(heap)
     and heap.origin == :fallen_from(fault.room)
     and heap.column == face.column.beside(fault.side)
+}
+
+// No column sinks, and no face drops rubble on one that had already reached its underside.
+pub spec fn keeps_propped_faces(before: World, after: World) -> Bool {
+  (every column: Column {
+    before.mountain.height(column) <= after.mountain.height(column)
+  })
+    and every room, heap in after.mountain.pillows {
+      if room >= before.mountain.pillows.size
+          and heap.origin is :fallen_from(above)
+          and before.mountain.pillows.get(above) is some(face) {
+        before.mountain.height(heap.column) < face.level
+      }
+    }
+}
+
+// There's an unpropped face, and somebody to tell you of it.
+pub spec fn knows_of_weak_face(world: World) -> Bool {
+  world.fault is some(fault) and overhang(world.mountain, fault) > 0 and has_rock_teller(world.life)
+}
+
+pub spec fn has_rock_teller(life: Life) -> Bool {
+  is_spared(life, :crab) or is_spared(life, :octopus)
+}
+
+spec fn is_spared(life: Life, kind: Kind) -> Bool {
+  life.creatures.get(kind) is some(creature) and not creature.is_buried
+}
+
+// Just one pillow was laid. It's a cold bud of your room, on top of the column at the foot of the
+// weak face, and it reaches that face's underside.
+pub spec fn props_the_face(before: World, after: World) -> Bool {
+  fault = before.fault else return false
+  room = before.mountain.pillows.size
+  after.mountain.pillows.size == room + 1
+    and after.mountain.pillows.get(room) is some(pillow)
+    and pillow.column == before.mountain.pillows[fault.room].column.beside(fault.side)
+    and pillow.level == before.mountain.height(pillow.column)
+    and pillow.origin == :budded_from(before.heat.here)
+    and not after.heat.warmth.has(room)
+    and overhang(after.mountain, fault) <= 0
 }
 
 // How many new pillows these events tell of.

@@ -3,6 +3,7 @@ import ./event { Moon }
 import ./heat { Heat }
 import ./mountain { Mountain, RoomId }
 import ./place { Column, Side }
+import ./promises { overhang }
 import ./sea { Sea }
 
 const moons_between_faults = 9
@@ -25,6 +26,7 @@ pub fn Fault.is_propped(self, mountain: Mountain) -> Bool {
 // The fault that forms in this moon, if any. Every second one is in an open room, if it can be.
 pub fn new_fault(sea: Sea, mountain: Mountain, heat: Heat, moon: Moon) -> Fault? {
   claim if result is some(fault) { fault.room < mountain.pillows.size and fault.due == moon + 7 }
+  claim if result is some(fault) { overhang(mountain, fault) == 1 }
 
   if moon % moons_between_faults != 0 { return none }
   faces = steep_faces(mountain, moon + moons_until_slide).filter(face => face.room != heat.vent)
@@ -37,6 +39,7 @@ pub fn new_fault(sea: Sea, mountain: Mountain, heat: Heat, moon: Moon) -> Fault?
 // The faces of the summit and its flanks that a single pillow would prop.
 fn steep_faces(mountain: Mountain, due: Moon) -> List<Fault> {
   claim every face in result { face.room < mountain.pillows.size and face.due == due }
+  claim every face in result { overhang(mountain, face) == 1 }
 
   var faces = List<Fault>()
   for column in [mountain.summit] + mountain.flanks() {

@@ -11,7 +11,8 @@ import ./promises {
   buds_over, buries_nobody, gives_only, judges_wish, keeps_wishes, owes_a_gift, wastes_its_gift,
   is_up_to_date, keeps_cold, keeps_lives, keeps_reports, keeps_stone, lives_in, may_bud,
   opens_nothing, overhang, reports_each_pillow, reports_each_stage, slides_no_sooner,
-  slides_when_due,
+  slides_when_due, buds_nothing, keeps_propped_faces, knows_of_weak_face, props_the_face,
+  has_rock_teller, one_pillow_would_prop,
 }
 import ./sea { Sea }
 import ./slopes { Fault }
@@ -40,14 +41,17 @@ pub type World {
   claim every room, _ in @heat.warmth { room < @mountain.pillows.size }
   claim every _, creature in @life.creatures { creature.arrived <= @moon }
   claim if @fault is some(fault) { fault.room < @mountain.pillows.size }
+  claim if @fault is some(fault) { one_pillow_would_prop(@mountain, fault) }
   claim every method { keeps_stone(old self, self) and keeps_cold(old self, self) }
   claim every method except [go, bury, bud, crack] { opens_nothing(old self, self) }
+  claim every method except [go, bury, bud, prop] { buds_nothing(old self, self) }
   claim every method except [crack] { @heat.vent == old @heat.vent }
   claim every method { keeps_lives(old self, self) }
   claim every method except [bury] { buries_nobody(old self, self) }
   claim every method except [take_events] { keeps_reports(old self, self) }
   claim every method { reports_each_stage(old self, self) }
   claim every method { slides_no_sooner(old self, self) }
+  claim every method { keeps_propped_faces(old self, self) }
   claim every method except [take_events, report] { reports_each_pillow(old self, self) }
   claim every method { keeps_wishes(old self, self) }
   claim every method except [judge_wishes] { @moon > old @moon or identical(@wishes, old @wishes) }
@@ -180,7 +184,7 @@ pub fn World.moons_left(self, room: RoomId) -> Int? {
 // Flows into the room that lies that way, or buds a new one if there's only water.
 pub fn World.go(edit self, direction: Direction) {
   claim if fails { identical(self, old self) }
-  claim (old self).is_fed() or opens_nothing(old self, self)
+  claim (old self).is_fed() or (opens_nothing(old self, self) and buds_nothing(old self, self))
   claim if (old self).neighbor(direction) is not none { fails }
   claim if (old self).way(direction) is :water(_) and (old self).neighbor(direction) is none {
     succeeds == may_bud(old self, direction)
@@ -242,12 +246,17 @@ fn World.bud(edit self, direction: Direction, column: Column) {
 // Buds a cold pillow at the foot of the weak face that you'd be told of. Like any bud, it needs a
 // passage to the vent.
 pub fn World.prop(edit self) {
+  claim if fails { identical(self, old self) } else { props_the_face(old self, self) }
+  claim succeeds == (knows_of_weak_face(old self) and (old self).is_fed())
+  claim @heat.here == old @heat.here
+
   some(:rock_is_weak(fault)) = @news_of(:weak_rock)?.tidings else fail Refusal.nothing_to_prop
   if not @is_fed() { fail Refusal.no_passage }
   foot = fault.foot(@mountain)
   room = @mountain.lay(foot, :budded_from(@heat.here))
   @report(:propped(room, fault))
   @shake(foot)
+  prove props_the_face(old self, self)  // So nothing slides in the moon that follows.
   @pass_moon()
 }
 
@@ -443,6 +452,7 @@ pub fn World.news_of(self, subject: Subject) -> News? {
     @life.creatures.get(item.teller) is some(creature) and not creature.is_buried
   }
 
+  claim if subject == :weak_rock { (result is not none) == has_rock_teller(@life) }
   claim if result is some(item) and subject == :weak_rock {
     if @fault is some(fault) and overhang(@mountain, fault) > 0 {
       item.tidings == :rock_is_weak(fault)
@@ -506,6 +516,8 @@ fn World.shift_slopes(edit self) {
 
 // A slide, a crack or a prop buries nobody. Whoever lives in the column ends up on top of it.
 fn World.shake(edit self, column: Column) {
+  claim identical(self, World { ..old self, untold: @untold })
+
   if @resident(column) is some(kind) { @report(:shaken(kind)) }
 }
 
