@@ -40,3 +40,16 @@ expect_text 'THE END'
 tail -n 400 all > out
 expect_text 'as a gift from the tubeworms.'
 expect_text 'THE END'
+
+# Once you prop every face, none slides in thousands of years, and a huge line can be a PROP too.
+{
+  printf '%s\n' n a u n a e a e a vent
+  printf 'prop '
+  head -c 5000000 /dev/zero | tr '\0' x
+  echo
+  yes "$(printf '%s\n' prop wait)" | head -n 200000
+} > in
+"$PROGRAM" --seed 3 < in > all
+head -n 2000 all > out
+expect_text 'The Ear groans, and leans on the stone at its foot, and holds.'
+if grep 'With a groan' all; then exit 1; fi
