@@ -53,45 +53,60 @@ side fewer. A word sends its name to the bird.
 
 ## What's proved
 
-These hold for any game, through any line that gets an answer. That every line does get one, with no
-panic and no endless loop, is only tested. So are splitting the line into words, printing the
-answer, and that a command other than `crack` or `prop` makes the move that it names. The claims'
-terms are in src/promises.stet.
+These rules are proved of any game, in the terms of src/promises.stet. They're about what happens in
+the sea. Apart from the last rule, the words that tell you of it are only tested. It's also only
+tested that:
+
+- every line gets an answer, with no panic and no endless loop, and the answer is printed;
+- a line is split into the right words, and a direction or a name means the right place or creature;
+- a command other than `crack` or `prop` makes the move that it names;
+- a journey or a crack passes its moons one at a time.
+
+**Stone and heat**
 
 - Each pillow rests on the seafloor or on another pillow. No two share a place, and none is ever
   moved or removed.
 - A room that has gone cold never opens again. The vent and the room that you're in are open.
-- You're fed exactly when a chain of open rooms joins you to the vent. If you aren't, nothing is
+- You're *fed* exactly when a chain of open rooms joins you to the vent. If you aren't, nothing is
   budded, not even by `prop`, and only a crack opens a new room.
-- A bud into empty water is allowed exactly when you're fed and, if it's upward, have cold stone on
-  one, two or three sides as your level needs, or one fewer from a braced room. Which place a
-  direction points to is only tested.
+- You can bud into water where nobody lives exactly when you're fed. To bud upward, you also need
+  cold stone on as many sides as your level asks, or on one fewer from a braced room.
 - Until you reach the air, `crack` is never refused, and it leaves you in the vent. Each crack brings
   the air nearer and nothing sets it back, so at most 175 finish the island from any position.
-- Only the verb `bury` buries a creature. It buries the one that lives where you bud and no other,
-  and a plain direction is refused if one lives there.
-- Once a creature has come, it lives in its home for its whole life, and each later stage is reported
-  in the moon that it's due, wherever you are and whatever has gone cold, unless it was buried. When
-  and where it comes, how long it lives and the words of the report are only tested.
-- No creature's home or date of arrival ever changes, and none that was buried comes back or brings
-  news.
-- In each moon that passes, a wish is met exactly when the table says, if its creature is at home. It
-  changes at no other time, and once met it stays met. Telling you so, and that a journey or a crack
-  passes its moons one at a time, are only tested.
+
+**Creatures**
+
+- Only `bury` buries a creature. It buries the one that lives where you bud and no other, and a plain
+  direction is refused if one lives there.
+- Once a creature has come, it lives its whole life unless you bury it, wherever you are and whatever
+  has gone cold. It ages and leaves in the moons when it's due to. When and where it comes, and how
+  long a life is, are only tested.
+- No creature's home column or date of arrival ever changes. None that was buried comes back or
+  brings news.
+- While a creature is at home, its wish is met in the first moon that ends as the table asks, and at
+  no other time. Once met, it stays met.
 - A creature gives its gift at most once, only after its wish was met, and never once it's buried. It
-  gives it only to the verb `call`, and to the room that you're in. Which creature a name means is
-  only tested.
-- A call succeeds exactly when the gift is owed and wouldn't be wasted, and otherwise changes nothing.
-  Which rooms still have a lining or a word is only tested.
-- A face never slides before it's due, which is at least seven moons after it weakens. In that moon it
-  slides, unless it has been propped. The news of rock holds that very face and moon, and the news of
-  currents holds the next turn. Putting the news into words, and bringing it unasked, are only tested.
+  gives it only when you `call`, and to the room that you're in.
+- `call` succeeds exactly when the gift is owed and wouldn't be wasted, and otherwise changes nothing.
+  A lining is wasted on the vent, a brace on the seafloor or under another room, and any gift on a
+  room that still has one like it. Which rooms still have a lining or a word is only tested.
+
+**Weak rock and news**
+
+- A weak *face*, which is one side of a room, is due to slide at least seven moons after it weakens.
+  It never slides sooner. In that moon it slides, unless it has been propped.
+- News of rock gives the unpropped weak face, if there is one, and the moon that it's due. News of
+  currents gives the next turn. It isn't proved that news comes unasked, or in time to act on.
 - `prop` succeeds exactly when you're fed, a face is weak and unpropped, and the crab or the octopus
   has come and wasn't buried. Otherwise it changes nothing. It lays just one pillow, cold, on top of
   the column at that face's foot, and that props the face. You stay where you are.
-- A face that's propped never slides, in the moon that was foretold or later.
- each pillow has a room with a name, and no name ever changes. That rooms are
-  named in the order that their pillows were laid is checked at run time.
+- A face that's propped never slides, in the moon that was foretold or later. The room's other faces
+  still may.
+
+**Names and the ending**
+
+- After every answer, each pillow is a room with a name, and no name ever changes. That rooms are
+  named in the order that their pillows were laid is checked each time that one is named.
 - In the answer that takes you into the air, the bird lands, and each room has a paragraph that opens
   with its name.
 
@@ -103,7 +118,7 @@ Most of these are tested on generated games, by reading the words of each answer
   or a crack. If there's a creature to warn you, it does, and is right about whether the sea gets in.
 - `prop` takes one moon and warms no room. Its answer and its room's history name the room that you
   were warned of, and so does the closing passage.
- a year, and the creatures tell of that crossing.
+- The bird crosses once a year, and the creatures tell of that crossing.
 - Each creature comes and ages at its own moons, lives where you're told, and rides out slides,
   cracks and props. Unless you buried it, its kind of news reaches you, even after it has gone.
 - Each wish is told on arrival, and once when it's met, even partway through a journey or a crack.
