@@ -45,3 +45,48 @@ To play an input below: `echo 'INPUT' | tr , '\n' | tmp/main --seed N`.
 
 I couldn't bring about two other gaps that NOTES.md names: a slide that leaves a sound passage too
 short-lived to get back along, and a creature "up in the air", whose wish can't be met.
+
+## 2027-01-06, a second look (e199b5d)
+
+This one looked at what the review above didn't: wishes, gifts, the map, BACK, ABANDON, LOOK and
+names. Inputs are played in the same way. The code hasn't changed, so the two bugs above still stand.
+
+### What I tried
+- 4,000 games (621,000 commands) beside a separate model of the rules, which took only names, homes,
+  currents, weak faces and the rooms entered from the game's words. After each move it checked both
+  drawings of MAP, every countdown in PASSAGE, the tallies in WISHES, NARROWING, and whether a
+  direction, BURY or CALL should have been refused. All agreed. All six gifts were spent, 234 games
+  lost a lining to a slide, and 2,971 reached the closing passage, which had each room once, with its
+  gifts. ABANDON never cost a passage that could have been kept.
+- LOOK by name, with capitals and curly apostrophes, at all 1,400 rooms of twelve long games. Each name
+  found its own room.
+- A real terminal with Ctrl-D, a closed input, and an output with no space left. Each ended the game
+  with a plain message.
+
+### Bugs, worst first
+Both are slight.
+1. **ABANDON is refused, for a false reason, in a room beside the vent.** Seed 0:
+   `n,e,s,z,z,z,z,z,z,z,z,passage,abandon`
+   - Right: you draw back into the Hearth, and the Heel goes cold. NOTES.md refuses only "a room
+     without which you'd lose a passage that you could still keep". The status says "The vent is at
+     hand", and PASSAGE gives your passage as just the Heel and the Hearth, so none of it can close.
+   - Seen: "If you gave up the Heel now, the rest of your passage would close before you could warm
+     it." With one more `z`, the same ABANDON does take you into the Hearth.
+2. **LOOK says that only the turtle's kin are left, while she's alive and talking to you.**
+   `(yes crack | head -n 27; echo look turtle; echo listen) | tmp/main --seed 0`
+   - Right: LOOK tells that she's waiting nearby. She only "moves off a little way to wait", with her
+     eggs unlaid, and in the closing passage she "waits beyond the breakers".
+   - Seen: "Only the kin of the turtle are left, and they live all over you." The very next answer
+     has "The turtle swims by, and slows."
+
+### For the owner to decide
+- **Should the game understand its own warning?** NARROWING says "Go back to the VENT." Type that, or
+  `back to the vent`, and the answer is "Nothing in the sea has that name yet." It takes no time, and
+  both `go back` and `go to the vent` work. Seed 0: `e,e,z,z,z,z,z,z,z,z,z,z,Go back to the VENT.`
+- **Should BACK always do what HELP says, "return to the room that this one came from"?** Even when
+  that room is open and beside you, BACK goes toward the vent instead if the room is fed only through
+  yours. A test expects this, but no page tells of it. Seed 0: `n,e,s,a cradle,back` ends in the
+  Hearth, not the Loaf. And while you're cut off, BACK and ABANDON are both refused, though a
+  direction takes you to that same room. Seed 0: `e,e,e,z,z,z,z,z,z,z,z,z,z,z,z,back,abandon,w`
+
+My games also watched for the two gaps that the review above couldn't bring about, and met neither.
