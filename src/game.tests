@@ -570,3 +570,20 @@ test "HELP and the warning about an open face tell of PROP" {
     "The south face of the Ear is rotten. In seven moons it will slide, unless you PROP it with a pillow at its foot. If it finds"
   )
 }
+
+test "the octopus warns of a weak face as she arrives, if the crab was buried" {
+  var game = Game.new(0)
+  _ = game.say("z, z, crack, u, s, a, n, a, n, a, u, n, bury crab, z, z, z, z, z, vent, top")
+  expect game.say("n, a, e, a, s, a, u").contains(
+    "surprised at you.\"\nThe octopus can taste stone. She speaks without lifting from her eggs. \"The west face of the Knee is rotten. In four moons it will slide,"
+  )
+  for _ in 0..3 { expect not game.say("wait").contains("face of the Knee") }
+  expect game.say("wait").contains("the west face of the Knee lets go")
+}
+
+test "the octopus's arrival adds no warning, if the crab was spared" {
+  var game = Game.new(0)
+  reply = game.say("n, a, u, n, a, e, a, e, a, u, n, a, e, a, u")
+  expect reply.contains("She hangs her eggs") and not reply.contains(" face of ")
+  expect game.say("listen").contains(" face of ")
+}
