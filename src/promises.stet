@@ -182,6 +182,18 @@ pub spec fn knows_of_weak_face(world: World) -> Bool {
   world.fault is some(fault) and overhang(world.mountain, fault) > 0 and has_rock_teller(world.life)
 }
 
+// If somebody can tell you of a weak face, and nobody could before, then you've been warned of it.
+pub spec fn warns_unasked(before: World, after: World) -> Bool {
+  fault = after.fault else return true
+  not knows_of_weak_face(after)
+    or (knows_of_weak_face(before) and before.fault == fault)
+    or any at in before.untold.size..after.untold.size { is_warning(after.untold[at], fault) }
+}
+
+pub spec fn is_warning(entry: Entry, fault: Fault) -> Bool {
+  entry.event is :heard(item) and item.tidings == :rock_is_weak(fault)
+}
+
 pub spec fn has_rock_teller(life: Life) -> Bool {
   is_spared(life, :crab) or is_spared(life, :octopus)
 }

@@ -47,6 +47,15 @@ fn Turn.has_teller(self, kinds: [Kind], moon: Int) -> Bool {
   )
 }
 
+// The first moon in which somebody could have told of a face that slides when it's `due`.
+fn Turn.first_chance_to_warn(self, due: Moon) -> Int {
+  for moon in due - 7..due {
+    if @has_teller([:crab, :octopus], moon) { return moon }
+  }
+
+  panic("somebody warned of it")
+}
+
 // A player counts `moons` from the date at the end of the answer, which is `read_at`.
 data Warning { face: Face, moons: Int, read_at: Moon, says_open: Bool, was_asked: Bool, line: Text }
 
@@ -119,13 +128,18 @@ fn RockWatch.see_slide(edit self, turn: Turn, face: Face, heap: RoomId) {
   expect rubble.origin == :fallen_from(face.room) and not turn.after.heat.is_open(heap)
   expect turn.before.moon < moon <= turn.after.moon and moon > @stands_through
   expect moon % 9 == 7  // It weakened in a ninth moon, and had seven to go.
-  if turn.has_teller([:crab, :octopus], moon - 7) {
+  if turn.has_teller([:crab, :octopus], moon - 1) {
     expect @warnings.any(warning => not warning.was_asked)
   }
 
   for warning in replace(edit @warnings, []) {
-    // One answer may tell of both the warning and the slide, seven moons apart.
-    counted_from = if warning.read_at == turn.after.moon { moon - 7 } else { warning.read_at }
+    // One answer may tell of both the warning and the slide.
+    counted_from = if warning.read_at == turn.after.moon {
+      turn.first_chance_to_warn(moon)
+    } else {
+      warning.read_at
+    }
+
     expect warning.face == face and counted_from + warning.moons == moon
     if moon == turn.after.moon {
       has_let_sea_in = turn.reply.contains("The sea has got into {turn.chronicle.name(face.room)},")
@@ -288,6 +302,31 @@ test "a face slides or holds where and when you were told, and never without a w
   turns = play(seed, moves).turns
   check_rock(turns)
   _ = check_props(turns)
+}
+
+test "with the crab buried, the octopus warns once, however near the slide is when she comes" {
+  set_time_limit(120s)
+  is_careful = each(true, false)
+  var margins = Set<Int>()
+  for delay in 0..18 {
+    var sitting = Sitting.new(0)
+    for line in "z,z,crack,u,s,a,n,a,n,a,u,n,bury crab,crack".split(',') { sitting.type_line(line) }
+    for _ in 0..delay { sitting.type_line("wait") }
+    while not sitting.game.world.life.creatures.has(:octopus) {
+      if is_careful { sitting.take_care() } else { sitting.type_line("crack") }
+    }
+
+    for _ in 0..7 { sitting.type_line("wait") }
+    check_rock(sitting.turns)
+    story = sitting.turns.map(turn => turn.reply).join("\n")
+    margin = 7 - sitting.game.world.life.creatures[:octopus].arrived % 9
+    if margin > 0 and between(story, "hangs her eggs", "With a groan") is some(meanwhile) {
+      expect meanwhile.count(" face of ") == 1
+      margins.add(margin)
+    }
+  }
+
+  expect margins.keys().sorted() == [1, 2, 3, 4, 5, 6, 7]
 }
 
 test "a face holds however late it's propped, and PROP is refused just when it should be" {

@@ -12,7 +12,7 @@ import ./promises {
   is_up_to_date, keeps_cold, keeps_lives, keeps_reports, keeps_stone, lives_in, may_bud,
   opens_nothing, overhang, reports_each_pillow, reports_each_stage, slides_no_sooner,
   slides_when_due, buds_nothing, keeps_propped_faces, knows_of_weak_face, props_the_face,
-  has_rock_teller, one_pillow_would_prop,
+  has_rock_teller, one_pillow_would_prop, warns_unasked,
 }
 import ./sea { Sea }
 import ./slopes { Fault }
@@ -52,6 +52,8 @@ pub type World {
   claim every method { reports_each_stage(old self, self) }
   claim every method { slides_no_sooner(old self, self) }
   claim every method { keeps_propped_faces(old self, self) }
+  // These two are early parts of a moon, and the news comes at its end.
+  claim every method except [shift_slopes, live] { warns_unasked(old self, self) }
   claim every method except [take_events, report] { reports_each_pillow(old self, self) }
   claim every method { keeps_wishes(old self, self) }
   claim every method except [judge_wishes] { @moon > old @moon or identical(@wishes, old @wishes) }
