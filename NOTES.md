@@ -20,6 +20,7 @@
 10. A wish is met exactly when the table in README.md says, and then stays met.
 11. A face that I've propped never slides in the moon that was foretold.
 12. PROP lays at most one pillow, and buries nobody.
+13. If a creature could tell me of a weak face, I'm warned of it, unasked, before it slides.
 
 ## Other rules that a player would notice
 - You can rise only beside cold stone, on as many sides as README.md gives for your level, or
@@ -44,6 +45,8 @@
 - Every nine moons a steep face of the summit or its flanks may weaken. It slides seven moons later,
   unless a pillow is laid at its foot. The rubble is a cold room with a name, and the room that it
   fell from, if it's open and you're not in it, is left with at most 30 warmth.
+- You're warned of a face once, in the moon that it weakens. If the octopus comes after the crab was
+  buried, she warns in that moon of a face that's still weak and unpropped, even if he had told you.
 - PROP buds one cold pillow on the column at the foot of the face that LISTEN would tell of, open or
   cold, at any distance. The pillow is laid and dated before its moon passes, so the last moon is soon
   enough. You stay where you are, no room is warmed, and any words after PROP are ignored.

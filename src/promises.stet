@@ -184,14 +184,19 @@ pub spec fn knows_of_weak_face(world: World) -> Bool {
 
 // If somebody can tell you of a weak face, and nobody could before, then you've been warned of it.
 pub spec fn warns_unasked(before: World, after: World) -> Bool {
-  fault = after.fault else return true
   not knows_of_weak_face(after)
-    or (knows_of_weak_face(before) and before.fault == fault)
-    or any at in before.untold.size..after.untold.size { is_warning(after.untold[at], fault) }
+    or (knows_of_weak_face(before) and before.fault == after.fault)
+    or has_warned(before, after)
 }
 
-pub spec fn is_warning(entry: Entry, fault: Fault) -> Bool {
-  entry.event is :heard(item) and item.tidings == :rock_is_weak(fault)
+// The face that's now weak was told of in between.
+pub spec fn has_warned(before: World, after: World) -> Bool {
+  any at, entry in after.untold {
+    at >= before.untold.size
+      and entry.event is :heard(item)
+      and item.tidings is :rock_is_weak(fault)
+      and after.fault == fault
+  }
 }
 
 pub spec fn has_rock_teller(life: Life) -> Bool {

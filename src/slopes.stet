@@ -11,8 +11,6 @@ const moons_until_slide = 7
 
 pub data Fault { room: RoomId, side: Side, due: Moon }
 
-pub fn Fault.formed(self) -> Int { @due - moons_until_slide }
-
 // The column that the face overhangs, where its rubble would land.
 pub fn Fault.foot(self, mountain: Mountain) -> Column {
   mountain.pillows[@room].column.beside(@side)

@@ -12,7 +12,7 @@ import ./promises {
   is_up_to_date, keeps_cold, keeps_lives, keeps_reports, keeps_stone, lives_in, may_bud,
   opens_nothing, overhang, reports_each_pillow, reports_each_stage, slides_no_sooner,
   slides_when_due, buds_nothing, keeps_propped_faces, knows_of_weak_face, props_the_face,
-  has_rock_teller, one_pillow_would_prop, warns_unasked,
+  has_rock_teller, one_pillow_would_prop, warns_unasked, has_warned,
 }
 import ./sea { Sea }
 import ./slopes { Fault }
@@ -252,7 +252,7 @@ pub fn World.prop(edit self) {
   claim succeeds == (knows_of_weak_face(old self) and (old self).is_fed())
   claim @heat.here == old @heat.here
 
-  some(:rock_is_weak(fault)) = @news_of(:weak_rock)?.tidings else fail Refusal.nothing_to_prop
+  fault = @known_fault() else fail Refusal.nothing_to_prop
   if not @is_fed() { fail Refusal.no_passage }
   foot = fault.foot(@mountain)
   room = @mountain.lay(foot, :budded_from(@heat.here))
@@ -422,6 +422,7 @@ pub fn World.pass_moon(edit self) {
 
   if @mountain.is_island() { return }  // The story is over, and the ending takes it from here.
   was_fed = @is_fed()
+  old_fault = @known_fault()
   @moon += 1
   @cool()
   @shift_slopes()
@@ -439,13 +440,30 @@ pub fn World.pass_moon(edit self) {
 
   @judge_wishes()
   if sea.is_crossing(@moon) { @let_bird_cross() }
-  for subject in Subject.all {
-    invariant reports_each_pillow(old self, self)
-
-    if @is_fresh(subject) and @news_of(subject) is some(item) { @report(:heard(item)) }
-  }
-
+  @bring_news(old_fault)
   if was_fed and not @is_fed() { @report(:cut_off) }
+}
+
+// The creatures come to you unasked. `old_fault` is the one that they could tell of a moon ago.
+fn World.bring_news(edit self, old_fault: Fault?) {
+  claim identical(self, World { ..old self, untold: @untold })
+  claim if knows_of_weak_face(self) and @fault != old_fault { has_warned(old self, self) }
+
+  if sea.is_turning(@moon + notice_of_turning) { @hear(:currents) }
+  if @known_fault() is some(fault) and fault != old_fault { @hear(:weak_rock) }
+  if sea.is_crossing(@moon) { @hear(:bird) }
+}
+
+fn World.hear(edit self, subject: Subject) {
+  if @news_of(subject) is some(item) { @report(:heard(item)) }
+}
+
+// The weak face that you'd be told of, if you asked.
+fn World.known_fault(self) -> Fault? {
+  claim result == if knows_of_weak_face(self) { @fault } else { none }
+
+  some(:rock_is_weak(fault)) = @news_of(:weak_rock)?.tidings else return none
+  fault
 }
 
 // What you'd hear if you asked, or none if there's nobody to tell you.
@@ -479,15 +497,6 @@ pub fn World.news_of(self, subject: Subject) -> News? {
   }
 
   News { teller, tidings }
-}
-
-// Whether the creatures would come to you with it in this moon, unasked.
-fn World.is_fresh(self, subject: Subject) -> Bool {
-  match subject {
-    :currents => sea.is_turning(@moon + notice_of_turning)
-    :weak_rock => @fault is some(fault) and fault.formed() == @moon
-    :bird => sea.is_crossing(@moon)
-  }
 }
 
 fn World.cool(edit self) {
