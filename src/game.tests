@@ -587,3 +587,18 @@ test "the octopus's arrival adds no warning, if the crab was spared" {
   expect reply.contains("She hangs her eggs") and not reply.contains(" face of ")
   expect game.say("listen").contains(" face of ")
 }
+
+test "you can go back to the vent in the very words of the warning" {
+  var game = Game.new(0)
+  expect game.say("e, e, z, z, z, z, z, z, z, z, z, z").ends_with("Go back to the VENT.]")
+  expect game.say("Go back to the VENT.")
+    .starts_with("You flow through the Cradle, warming the way, and come to the Hearth.")
+  expect game.say("back to the vent") == "You are there already."
+  expect game.say("back to the Cradle").starts_with("You flow into the Cradle.")
+  expect game.say("go back to the top").starts_with("You flow into the Hearth.")
+  for line in ["go back to the moon", "back north"] {
+    expect game.say(line) == "Nothing in the sea has that name yet. HELP tells what you can do."
+  }
+
+  expect game.say("go back") == "This is the vent. There is no further back."
+}
