@@ -35,6 +35,8 @@
 - A journey covers two rooms in a moon, by the shortest way that will stay open ahead of you. If none
   will, it takes the shortest of all, and stops where that closes. It doesn't stop because your
   passage starts to narrow. A refusal takes no time.
+- Any way of saying BACK, such as B or FLOW BACK, may come before VENT, TOP or a room's name, and
+  does just what that place alone does. Before a direction or a creature, it isn't understood.
 - You can't abandon the vent, or a room without which you'd lose a passage that you could still keep.
 - Forecasts count cooling alone, linings included, and leave slides to the creatures' news, so a
   count is put right only once the face has slid. Journeys and the rule for abandoning also allow for

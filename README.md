@@ -27,8 +27,8 @@ keep a passage warm, and abandon the rest. The air is six rooms above the floor.
 | `crack` | give up every open room, and a year, for a new vent |
 | `look`, `look east`, `look octopus`, `listen`, `map`, `passage`, `wishes`, `help`, `quit` | these take no time |
 
-Most can be cut to their first letter, and `wait` to `z`. This is a whole game, in which nobody is
-buried:
+Most can be cut to their first letter, and `wait` to `z`. `go back to the vent` is the same as `vent`,
+and so it is for `top` and a room's name. This is a whole game, in which nobody is buried:
 
     printf '%s\n' e a u e a n a n a u e a n a u e a vent top s a s a s a s a z z z vent top \
       n a u e a n a s a u e a s a vent top w a n a u | tmp/main --seed 0

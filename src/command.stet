@@ -33,8 +33,10 @@ pub fn parse(line: Str) -> Command {
   verb = words.first() else return :blank
   rest = words[1..]
   match verb {
-    "go" | "flow" | "bud" | "swell" | "return" if rest == ["back"] => :back
+    "go" | "flow" | "bud" | "swell" | "return" if rest.first() == "back" =>
+      back_to(rest[1..]) else :go(target(rest))
     "go" | "flow" | "bud" | "swell" | "return" if not rest.is_empty() => :go(target(rest))
+    "back" | "b" => back_to(rest) else :go(target(words))
     "abandon" | "seal" | "a" => :abandon(target(rest))
     "bury" => :bury(target(rest))
     "call" => :call(target(rest))
@@ -42,7 +44,7 @@ pub fn parse(line: Str) -> Command {
     "look" | "l" | "examine" | "x" | "remember" => :look(target(rest))
     "listen" | "news" | "ask" | "talk" => :listen
     _ if not rest.is_empty() => :go(target(words))
-    "back" | "b" | "return" => :back
+    "return" => :back
     "wait" | "z" => :wait
     "crack" => :crack
     "map" | "m" => :map
@@ -52,6 +54,13 @@ pub fn parse(line: Str) -> Command {
     "quit" | "q" | "exit" => :quit
     else => :go(target(words))
   }
+}
+
+// Reads the words after BACK. It's none if they can't be a place, as a direction can't.
+fn back_to(words: [Text]) -> Command? {
+  if words.is_empty() { return :back }
+  place = target(words)
+  if place is :vent | :top | :named(_) { :go(place) } else { none }
 }
 
 // The words that matter, in lower case. Names are compared in this form too.
