@@ -602,3 +602,22 @@ test "you can go back to the vent in the very words of the warning" {
 
   expect game.say("go back") == "This is the vent. There is no further back."
 }
+
+test "ABANDON draws back into the vent beside you, when the usual room would cut you off" {
+  var game = Game.new(0)
+  expect game.say("n, e, s, z, z, z, z, z, z, z, z, abandon")
+    .starts_with("You flow into the Hearth.\nYou take your heat out of the Heel.")
+  expect game.say("passage").starts_with("Your passage:\n- the Hearth, where you are\n")
+}
+
+test "when no other room will do, ABANDON's refusal names the usual one" {
+  var game = Game.new(2)
+  expect game.say("n, n, w, w, w, a, e, s, n, w, n, abandon")
+    == "If you gave up the Sleeper now, you would draw back into the Root, and be cut off there. Leave it open for now."
+}
+
+test "ABANDON doesn't draw back into a room that's lower than the usual one" {
+  var game = Game.new(541)
+  expect game.say("n, a, u, n, a, e, a, e, a, u, n, a, e, a, u, n, e, loom, w, abandon")
+    == "If you gave up the Whale's Rest now, you would draw back into the Loom, and be cut off there. Leave it open for now."
+}
