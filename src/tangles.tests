@@ -2,6 +2,7 @@
 // still get to. The careful player of players.tests seldom has more than one passage.
 import random
 import ./game { Game }
+import ./heat { Heat }
 import ./mountain { RoomId }
 import ./place { center }
 import ./world { World }
@@ -41,9 +42,10 @@ pub fn touches(world: World, a: RoomId, b: RoomId) -> Bool {
     or other.origin == :budded_from(a)
 }
 
-// Whether any way through `rooms` gets you to the goal, at two rooms a moon, if you set out after
-// `delay` moons. It spreads one step at a time, and shares nothing with the game's search.
-pub fn can_reach(world: World, rooms: [RoomId], start: RoomId, goal: RoomId, delay: Int) -> Bool {
+// The fewest steps through `rooms` that get you to the goal in time, at two rooms a moon, if you
+// set out after `delay` moons. It spreads one step at a time, and shares nothing with the game's
+// search.
+fn steps_to(world: World, rooms: [RoomId], start: RoomId, goal: RoomId, delay: Int) -> Int? {
   var reached = Set<RoomId>()
   for step in 0..rooms.size {
     moons = delay + (step + 1) / 2
@@ -53,9 +55,14 @@ pub fn can_reach(world: World, rooms: [RoomId], start: RoomId, goal: RoomId, del
           and (world.moons_left(room) else moons) >= moons
       )
     )
+    if reached.has(goal) { return step }
   }
 
-  reached.has(goal)
+  none
+}
+
+pub fn can_reach(world: World, rooms: [RoomId], start: RoomId, goal: RoomId, delay: Int) -> Bool {
+  steps_to(world, rooms, start, goal, delay) is not none
 }
 
 pub fn can_reach_vent(world: World, delay: Int = 0) -> Bool {
@@ -97,20 +104,43 @@ test "a journey arrives if any way would get you there in time" (seed: u32) {
   }
 }
 
-test "abandoning never costs a passage that you could keep, and is refused only if it would" (
+// Where you should be once you've abandoned the room, or none if that should be refused.
+fn due_refuge(world: World, room: RoomId) -> RoomId? {
+  Heat { here, vent, .. } = world.heat
+  rest = world.heat.open_rooms().filter(other => other != room)
+  if room != here {
+    return if can_reach(world, rest, here, vent, delay: 1) { here } else { none }
+  }
+
+  usual = try world.way_back()
+  if can_reach(world, rest, usual, vent, delay: 1) { return usual }
+
+  var best: RoomId? = none, fewest = rest.size
+  for other, pillow in world.mountain.pillows {
+    if rest.has(other)
+        and touches(world, here, other)
+        and pillow.level >= world.mountain.pillows[usual].level
+        and steps_to(world, rest, other, vent, delay: 1) is some(steps)
+        and steps < fewest {
+      best = other
+      fewest = steps
+    }
+  }
+
+  best
+}
+
+test "abandoning never costs a passage that you could keep, and is refused only if it must" (
   seed: u32,
 ) {
   set_time_limit(120s)
   for Game { world, .. } in tangles(seed) {
     if not can_reach_vent(world) { continue }
-    open = world.heat.open_rooms()
-    for room in open.filter(room => room != world.heat.vent) {
-      refuge = if room == world.heat.here { world.way_back() } else { world.heat.here }
-      rest = open.filter(other => other != room)
-      is_safe = refuge is some(start) and can_reach(world, rest, start, world.heat.vent, delay: 1)
+    for room in world.heat.open_rooms().filter(room => room != world.heat.vent) {
       var after = copy world
       after.abandon(room) catch _ {}
-      expect after.heat.is_open(room) == not is_safe
+      refuge: RoomId? = if after.heat.is_open(room) { none } else { after.heat.here }
+      expect refuge == due_refuge(world, room)
       expect can_reach_vent(after) or has_slid(world, after)
     }
   }
