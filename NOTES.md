@@ -21,6 +21,8 @@
 11. A face that I've propped never slides in the moon that was foretold.
 12. PROP lays at most one pillow, and buries nobody.
 13. If a creature could tell me of a weak face, I'm warned of it, unasked, before it slides.
+14. ABANDON never costs me a passage that I could keep, and isn't refused for my passage's sake when
+    I could keep it by drawing back into a room that's joined to mine and no lower than the usual one.
 
 ## Other rules that a player would notice
 - You can rise only beside cold stone, on as many sides as README.md gives for your level, or
@@ -38,6 +40,10 @@
 - Any way of saying BACK, such as B or FLOW BACK, may come before VENT, TOP or a room's name, and
   does just what that place alone does. Before a direction or a creature, it isn't understood.
 - You can't abandon the vent, or a room without which you'd lose a passage that you could still keep.
+- When you abandon your own room, you draw back into the usual one, which is where BACK would go. If
+  that would cost you a passage that you could keep, you take another open room that's joined to
+  yours, is no lower than the usual one, and lets you reach the vent in time. Of several, it's the one
+  with the shortest such way, and then the oldest. If there's none, the refusal names the usual room.
 - Forecasts count cooling alone, linings included, and leave slides to the creatures' news, so a
   count is put right only once the face has slid. Journeys and the rule for abandoning also allow for
   linings, and assume that no face slides.

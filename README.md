@@ -129,7 +129,8 @@ Most of these are tested on generated games, by reading the words of each answer
   true. A move of one moon doesn't cut you off without a warning, though a longer journey can.
 - Unless a face slides or is propped meanwhile, your passage and the way to the top close when you're
   told, a journey arrives if any way would get you there in time, and `abandon` never costs you such
-  a way back to the vent.
+  a way back to the vent. It draws back into the room that NOTES.md gives, and is refused for your
+  passage's sake only when there's none.
 - From above, the map shows each column's height and who lives on it, and marks where you, the vent
   and the open rooms are. Only the vent's column has a `^`, and it does unless you're in it.
 - Each move takes as many moons as it should, and a refusal changes nothing.

@@ -51,6 +51,7 @@ pub type Refusal =
   | is_vent
   | is_passage(RoomId)
   | passage_is_failing(RoomId)
+  | no_refuge(RoomId)  // You'd draw back into this room and be cut off, and no other will do.
   | nobody_to_call
   | not_owed(Kind)
   | wasted_on(RoomId)

@@ -621,3 +621,15 @@ test "ABANDON doesn't draw back into a room that's lower than the usual one" {
   expect game.say("n, a, u, n, a, e, a, e, a, u, n, a, e, a, u, n, e, loom, w, abandon")
     == "If you gave up the Whale's Rest now, you would draw back into the Loom, and be cut off there. Leave it open for now."
 }
+
+test "of several rooms to draw back into, ABANDON takes the shortest way, and then the oldest" {
+  // The Cradle is older, but it's two steps further from the vent.
+  var game = Game.new(18)
+  expect game.say("e, n, n, s, w, w, z, n, e, s, b, e, z, b, n, w, abandon")
+    .starts_with("You flow into the Loaf.")
+
+  // The Loaf is as near, but it's newer.
+  game = Game.new(47)
+  expect game.say("n, n, w, z, s, b, s, s, s, a, n, abandon")
+    .starts_with("You flow into the Slow Bell.")
+}

@@ -3,7 +3,7 @@ import ./mountain { Mountain, RoomId }
 
 // Rooms are joined if they share a face. A room that was poured over an edge is also joined to the
 // room that it came from, by the chute that it left.
-fn are_joined(mountain: Mountain, a: RoomId, b: RoomId) -> Bool {
+pub fn are_joined(mountain: Mountain, a: RoomId, b: RoomId) -> Bool {
   first = mountain.pillows[a]
   second = mountain.pillows[b]
   distance = first.column.distance(second.column) + (first.level - second.level).abs()

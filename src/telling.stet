@@ -235,6 +235,7 @@ pub fn refusal(world: World, chronicle: Chronicle, reason: Refusal) -> Text {
       "This is the vent. There is no further back."
     :no_way_back => "There is no open way back to the vent. Type CRACK to find another way up."
     :passage_is_failing(room) => "If you gave up {chronicle.name(room)} now, the rest of your passage would close before you could warm it. Leave it open for now."
+    :no_refuge(usual) => "If you gave up {chronicle.name(world.heat.here)} now, you would draw back into {chronicle.name(usual)}, and be cut off there. Leave it open for now."
     :is_vent => "The vent will not go cold while you draw on it."
     :is_passage(room) =>
       "All your fire comes through {chronicle.name(room)}. You cannot give it up from here."
