@@ -633,3 +633,14 @@ test "of several rooms to draw back into, ABANDON takes the shortest way, and th
   expect game.say("n, n, w, z, s, b, s, s, s, a, n, abandon")
     .starts_with("You flow into the Slow Bell.")
 }
+
+test "once the turtle has woken she's waiting nearby, and answers a CALL herself" {
+  var game = Game.new(391)
+  _ = game.say("n, a, u, n, a, s, a, s, a, u, n, a, s, z, a, prop, u, s, a, vent, vigil, a, crack")
+  _ = game.say("w, a, w, a, n, a, n, rumor, n, z, rib, a, n, a, u, n, a, s, a, w, a, u, n, a, w, a")
+  expect game.say("z, z, z, z, z, z, z, z, look turtle")
+    == "The turtle has moved off a little way, and is waiting."
+  expect game.say("call turtle").starts_with("You call the turtle. The name of the Green Door goes")
+  expect game.say("look tubeworms")
+    == "Only the kin of the tubeworms are left, and they live all over you."
+}
