@@ -56,9 +56,8 @@ fn Ledger.read_call(edit self, turn: Turn, object: Str) {
     expect after == before
   } else {
     has_gone = before.moon >= before.life.creatures[kind].arrived + kind.lifespan
-    expect reply.starts_with(
-      "You call {if has_gone { "the kin of " } else { "" }}{lore(kind).name}. "
-    )
+    kin = if has_gone and kind != :turtle { "the kin of " } else { "" }
+    expect reply.starts_with("You call {kin}{lore(kind).name}. ")
     expect reply.contains("{favor.opening}{chronicle.name(room)}{favor.closing}")
     expect after.moon == before.moon + 1 and after.heat.here == room
     _ = @owed.swap_remove(kind)

@@ -1,7 +1,7 @@
 import ./bestiary
 import ./place
 import ./words
-import ./players { Move, Sitting, Turn, play }
+import ./players { Move, Sitting, Stretch, Turn, play }
 import ./view
 import ./world { World }
 
@@ -74,6 +74,38 @@ test "whole lives are told, whether you wait in the vent, on the summit or far a
       or sitting.game.world.life.stage(kind, sitting.game.world.moon) == :gone
     check_life(sitting, kind)
   }
+}
+
+test "nothing speaks of the turtle's kin, at any time of her life, and all the others leave some" (
+  seed: u32,
+  stay: Stretch,
+) {
+  set_time_limit(120s)
+  var sitting = Sitting.new(seed)
+  while not sitting.game.world.wishes.is_met(:turtle) and not sitting.game.is_over() {
+    sitting.court(:turtle)
+  }
+
+  for moon in 0..60 {
+    if moon == stay { sitting.type_line("call turtle") }
+    for line in ["look turtle", "wishes", "wait"] { sitting.type_line(line) }
+  }
+
+  for kind in Kind.all.filter(kind => kind != :turtle and not sitting.game.is_over()) {
+    sitting.type_line("look {kind.name}")
+    expect sitting.last_reply().starts_with("Only the kin of the {kind.name} are left")
+  }
+
+  while not sitting.game.is_over() { sitting.type_line("crack") }
+  for turn in sitting.turns {
+    of_her = "{turn.reply}\n{turn.news}".lines().filter(line => line.contains("turtle"))
+    expect of_her.filter(line => speaks_of_kin(line)) == []
+  }
+}
+
+fn speaks_of_kin(line: Str) -> Bool {
+  line.split_in(ascii_set(" ,.'"))
+    .any(word => word is "kin" | "young" | "children" | "son" | "sons")
 }
 
 // Which way the place lies, as in "Northeast of".
