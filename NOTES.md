@@ -23,6 +23,7 @@
 13. If a creature could tell me of a weak face, I'm warned of it, unasked, before it slides.
 14. ABANDON never costs me a passage that I could keep, and isn't refused for my passage's sake when
     I could keep it by drawing back into a room that's joined to mine and no lower than the usual one.
+15. Nothing speaks of the turtle's kin.
 
 ## Other rules that a player would notice
 - You can rise only beside cold stone, on as many sides as README.md gives for your level, or
@@ -69,6 +70,8 @@
 - No two creatures share a column. One that finds all its places taken comes when one is free.
 - The tubeworms stay where they settled for 45 moons. Nothing is said when your warmth leaves them.
 - Every creature leaves in time, so waiting always frees its place. Its kin keep up its news.
+- The turtle leaves no kin. Once she has woken she waits nearby, as LOOK says, and she brings her
+  news and answers a CALL herself.
 - The octopus and the turtle come when the summit reaches their depth, and take the ledge that you'd
   build on next.
 - A wish is told straight after its creature's arrival. It's judged in every moon, also during a
@@ -83,7 +86,7 @@
   since the first room at that level ends the game.
 - CALL takes any name that LOOK knows for a creature, but not a direction. It works at any distance,
   and when you're cut off. The gift is given and dated before its moon passes.
-- An owed gift outlasts cracks, and kin honor it once the creature has gone. BURY forfeits it, but
+- An owed gift outlasts cracks, and is still honored once the creature has gone. BURY forfeits it, but
   undoes no gift already given.
 - CALL is refused for the first that applies: it names no creature that has come; no gift is owed,
   and the answer is that creature's paragraph from WISHES; or the gift would be wasted. It's wasted

@@ -121,6 +121,7 @@ Most of these are tested on generated games, by reading the words of each answer
 - The bird crosses once a year, and the creatures tell of that crossing.
 - Each creature comes and ages at its own moons, lives where you're told, and rides out slides,
   cracks and props. Unless you buried it, its kind of news reaches you, even after it has gone.
+  Nothing speaks of the turtle's kin.
 - Each wish is told on arrival, and once when it's met, even partway through a journey or a crack.
   `wishes` is true of each creature.
 - A slide takes the lining of an open room, and you're told. The bird is told each name at her next

@@ -8,6 +8,7 @@ pub data Lore {
   middle: Text,
   late: Text,
   gone: Text,
+  lingering: Text? = none,  // What you see of one that stays near after leaving, and so has no kin.
   wish: Text,
   thanks: Text,  // Its wish has been met.
   plea: Text,    // You've tried to build on its home.
@@ -118,6 +119,7 @@ const turtle = Lore {
   middle: "The turtle rises, breathes once, and sinks back to the same spot. Weed has begun to grow on her.",
   late: "The turtle dreams, and her flippers dig. She has never seen sand, but her flippers have heard of it.",
   gone: "The turtle wakes. She looks at what you are doing, and understands it, and moves off a little way to wait.",
+  lingering: "The turtle has moved off a little way, and is waiting.",
   wish: "The turtle has a wish. She would have you lie beside her for three moons together, and dream that you are sand. For that she will carry a room's name to the bird.",
   thanks: "The turtle sighs, and digs a little, and is for a moment on a beach.",
   plea: "The turtle is asleep, with her chin on your stone. She has been tired nearly as long as the bird.",

@@ -22,7 +22,7 @@ pub table Kind | earliest: Moon | level: Size | lifespan: Moon | haunt: Haunt | 
   turtle      | 0  | 5 | 12 | :in_your_way | :company | :word
 }
 
-// A life has three equal stages. After them the creature is gone, and its kin remain.
+// A life has three equal stages. After them the creature is gone from its home.
 pub type Stage = early | middle | late | gone
 
 // A creature lives on top of whatever is in its home column.

@@ -1,4 +1,4 @@
-// What the creatures know. Each kind has a subject, and its kin keep that up after it has gone.
+// What the creatures know. Each kind has a subject, whose news still comes after it has gone.
 import ./event { Moon, moons_per_year }
 import ./life { Kind, Life }
 import ./place { Side }

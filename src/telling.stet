@@ -171,7 +171,8 @@ fn first_asking(kind: Kind) -> Text {
 }
 
 fn giving(world: World, kind: Kind, room: Str, moon: Moon) -> Text {
-  kin = if world.life.is_at_home(kind, moon) { "" } else { "the kin of " }
+  is_near = world.life.is_at_home(kind, moon) or lore(kind).lingering is not none
+  kin = if is_near { "" } else { "the kin of " }
   gift = match kind.gift {
     :lining => "A white lining creeps over {room}. The sea can hardly get at it now, unless a face should slide."
     :brace =>

@@ -191,7 +191,8 @@ pub fn creature(world: World, chronicle: Chronicle, kind: Kind) -> Text? {
   if not world.life.creatures.has(kind) { return none }
   match world.life.stage(kind, world.moon) {
     none => grave(kind)
-    some(:gone) => "Only the kin of {lore(kind).name} are left, and they live all over you."
+    some(:gone) => lore(kind).lingering
+      else "Only the kin of {lore(kind).name} are left, and they live all over you."
     some(stage) => "{address(world, chronicle, kind, world.heat.here)} is the home of {lore(kind).name}. You think of what last happened there. {lore(kind).of(stage)}"
   }
 }

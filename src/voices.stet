@@ -15,7 +15,8 @@ table voice(kind: Kind) -> Str {
   :turtle      => "The turtle has been up to breathe, and talks in her sleep."
 }
 
-table voice_of_kin(kind: Kind) -> Str {
+// Once a creature has gone, its kin speak for it. The turtle still comes herself.
+table later_voice(kind: Kind) -> Str {
   :tubeworms   => "The tubeworms' children remember that you let them be."
   :lanternfish => "The young lanternfish bring you the night's news, as they were taught."
   :crab        => "A son of the crab comes knocking."
@@ -62,8 +63,8 @@ fn moons_until(due: Moon, said: Moon, now: Moon) -> Int {
 
 // `moon` is when it's said.
 pub fn speak(world: World, chronicle: Chronicle, item: News, moon: Moon) -> Text {
-  is_kin = world.life.creatures[item.teller].arrived + item.teller.lifespan <= moon
-  speaker = if is_kin { voice_of_kin(item.teller) } else { voice(item.teller) }
+  has_gone = world.life.creatures[item.teller].arrived + item.teller.lifespan <= moon
+  speaker = if has_gone { later_voice(item.teller) } else { voice(item.teller) }
   speech = match item.tidings {
     :current_will_turn(side, due) => "In {counted(moons_until(due, moon, world.moon), "moon")} the cold will come from the {side.name}. {words.in_turn(counsels, due / moons_per_year)}"
     :rock_is_weak(fault) => {

@@ -272,14 +272,14 @@ fn check_bird(turn: Turn) {
   }
 }
 
-// A creature speaks for itself while it's at home, and through its kin after that.
+// A creature has one voice while it's at home, and another after that.
 fn check_speakers(turn: Turn) {
   for line in turn.news.lines() {
     (speaker, some(_)) = line.cut_text(" \"") else continue
     [kind] = Kind.all.filter(kind => speaker.contains(kind.name)) else panic("one creature speaks")
     expect turn.has_teller([kind], turn.after.moon)
     is_home = turn.after.life.is_at_home(kind, turn.after.moon)
-    expect speaker == if is_home { voice(kind) } else { voice_of_kin(kind) }
+    expect speaker == if is_home { voice(kind) } else { later_voice(kind) }
   }
 }
 
