@@ -644,3 +644,12 @@ test "once the turtle has woken she's waiting nearby, and answers a CALL herself
   expect game.say("look tubeworms")
     == "Only the kin of the tubeworms are left, and they live all over you."
 }
+
+test "the crab doesn't call a room cold when it closes only later in the journey" {
+  var game = Game.new(4294967295)
+  expect game.say("e, n, a, u, call tubeworms, e, n, a, a, e, w, n, n, w, z, e, w, vent").contains(
+    "The east face of the Knee is rotten. In five moons it will slide, unless you PROP it with a pillow at its foot. If it finds the room open, and you elsewhere, it will let the sea in.\"\nThe Knee ticks, and darkens, and is stone."
+  )
+  expect game.say("listen")
+    .contains("The east face of the Knee means to go in five moons. It is cold already")
+}
