@@ -84,12 +84,28 @@ fn Turn.warning(self, line: Str, was_asked: Bool) -> Warning? {
   }
 }
 
+// Whether these lines tell of the room's closing.
+fn Turn.tells_of_closing(self, lines: [Str], room: RoomId) -> Bool {
+  name = words.capitalized(@chronicle.name(room))
+  ["ticks, and darkens", "lets go of its last red", "has gone cold, and will not"].any(
+    closing => lines.any(line => line.starts_with("{name} {closing}"))
+  )
+}
+
 // What has been said of the rock, and hasn't come to pass yet.
-type RockWatch { warnings: List<Warning> = [], stands_through: Moon = 0 }
+type RockWatch {
+  warnings: List<Warning> = [],
+  stands_through: Moon = 0,
+  overtaken: Size = 0,  // How many warnings were of a room that closed later in the same answer.
+}
 
 fn RockWatch.read(edit self, turn: Turn) {
-  for line in turn.reply.lines() {
+  lines = turn.reply.lines()
+  for at, line in lines {
     if turn.warning(line, was_asked: turn.line == "listen") is some(warning) {
+      closes_later = turn.tells_of_closing(lines[at..], warning.face.room)
+      expect warning.says_open == (closes_later or turn.after.heat.is_open(warning.face.room))
+      if closes_later { @overtaken += 1 }
       @warnings.push(warning)
     } else if between(line, "With a groan, the ", " lets go") is some(face) {
       heap = between(line, "is called ", ".") else panic("the heap has a name")
@@ -110,11 +126,11 @@ fn RockWatch.read(edit self, turn: Turn) {
   if turn.after.mountain.is_island() { return }
   expect (asked.size + if is_sound { 1 } else { 0 })
     == if turn.has_teller([:crab, :octopus], turn.after.moon) { 1 } else { 0 }
+  expect asked.all(warning => warning.says_open == turn.after.heat.is_open(warning.face.room))
   @warnings.extend(asked)
   for warning in @warnings {
     expect warning.read_at + warning.moons > turn.after.moon
     if warning.read_at == turn.after.moon {
-      expect warning.says_open == turn.after.heat.is_open(warning.face.room)
       expect turn.drop_from(warning.face) == 1  // So one pillow would prop it.
     }
   }
@@ -327,6 +343,29 @@ test "with the crab buried, the octopus warns once, however near the slide is wh
   }
 
   expect margins.keys().sorted() == [1, 2, 3, 4, 5, 6, 7]
+}
+
+test "a warning calls a room open or cold as it was then, whenever in a journey it closes" {
+  set_time_limit(120s)
+  var overtaken = 0
+  for seed in 0..100 {
+    var dice = random.new(u32(seed)), sitting = Sitting.new(u32(seed))
+
+    // You build a little, stray from the vent, and set out for it just before a face weakens.
+    for _ in 0..3 + dice.below(12) { sitting.take_care() }
+    sitting.type_line("vent")
+    for _ in 0..8 {
+      if sitting.game.world.moon % 9 == 8 { break }
+      sitting.type_line(["north", "west"][dice.below(2)])
+    }
+
+    sitting.type_line("vent")
+    var watch = RockWatch {}
+    for turn in sitting.turns { watch.read(turn) }
+    overtaken += watch.overtaken
+  }
+
+  expect overtaken > 0
 }
 
 test "a face holds however late it's propped, and PROP is refused just when it should be" {
