@@ -20,7 +20,8 @@
 10. A wish is met exactly when the table in README.md says, and then stays met.
 11. A face that I've propped never slides in the moon that was foretold.
 12. PROP lays at most one pillow, and buries nobody.
-13. If a creature could tell me of a weak face, I'm warned of it, unasked, before it slides.
+13. If a creature could tell me of a weak face, I'm warned of it, unasked, before it slides, and the
+    warning is true when it's spoken.
 14. ABANDON never costs me a passage that I could keep, and isn't refused for my passage's sake when
     I could keep it by drawing back into a room that's joined to mine and no lower than the usual one.
 15. Nothing speaks of the turtle's kin.
@@ -64,6 +65,8 @@
   you were in, and which room it was made to prop. The closing passage says only the second.
 - News counts its moons from the date at the end of the answer, even if it came partway through a
   journey or a crack. If the same answer tells that it happened, it counts from when it was said.
+- A warning calls its room open or cold by how the room was when it was spoken, even if the same
+  answer goes on to tell that it closed.
 - A crack opens on the summit's tallest unfinished flank, or on the summit once all four are level
   with it. You may ask for one at any time.
 - Slides, cracks and props bury nobody. Whoever lives there ends up on top.

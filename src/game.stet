@@ -175,7 +175,7 @@ fn Game.listen(self) -> List<Text> {
     return ["You listen. There is only the sea, and it has nothing to tell you."]
   }
 
-  items.map(item => voices.speak(@world, @chronicle, item, @world.moon))
+  items.map(item => voices.speak(@world.life, @chronicle, item, @world.moon, @world.moon))
 }
 
 fn Game.find(self, target: Target) -> RoomId {

@@ -10,7 +10,7 @@ pub type Subject = currents | weak_rock | bird
 
 pub type Tidings =
   | current_will_turn(Side, Moon)
-  | rock_is_weak(Fault)
+  | rock_is_weak(Fault, is_open: Bool)  // Whether its room is open as this is said.
   | rock_is_sound
   | bird_was_seen(Size)  // On her crossing of this year, counted from 0.
   | bird_is_awaited

@@ -63,7 +63,7 @@ fn check_slide(before: World, after: World, reply: Str) {
     pillow => pillow.origin is :fallen_from(_)
   )
   told = before.news_of(:weak_rock) else return
-  :rock_is_weak(fault) = told.tidings else {
+  :rock_is_weak(fault, _) = told.tidings else {
     expect fallen.is_empty()
     return
   }

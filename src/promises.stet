@@ -194,7 +194,7 @@ pub spec fn has_warned(before: World, after: World) -> Bool {
   any at, entry in after.untold {
     at >= before.untold.size
       and entry.event is :heard(item)
-      and item.tidings is :rock_is_weak(fault)
+      and item.tidings is :rock_is_weak(fault, _)
       and after.fault == fault
   }
 }

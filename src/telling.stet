@@ -152,7 +152,7 @@ fn tell_entry(world: World, chronicle: Chronicle, entry: Entry) -> List<Text> {
     :held(room) => [
       "{capitalized(chronicle.name(room))} groans, and leans on the stone at its foot, and holds.",
     ]
-    :heard(news) => [voices.speak(world, chronicle, news, entry.moon)]
+    :heard(news) => [voices.speak(world.life, chronicle, news, said: entry.moon, now: world.moon)]
     :bird_crossed => [in_turn(crossings, sea.crossings(entry.moon) - 1)]
     :bird_told(room) => [
       "She has been told of {chronicle.name(room)}. She says it over as she flies.",

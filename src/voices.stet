@@ -1,10 +1,9 @@
 // The creatures' news, in their own words.
 import ./chronicle { Chronicle }
 import ./event { Moon, moons_per_year }
-import ./life { Kind }
+import ./life { Kind, Life }
 import ./news { News }
 import ./words { counted }
-import ./world { World }
 
 table voice(kind: Kind) -> Str {
   :tubeworms   => "The tubeworms, who feel the water before it comes, all speak at once."
@@ -61,16 +60,17 @@ fn moons_until(due: Moon, said: Moon, now: Moon) -> Int {
   due - if due > now { now } else { said }
 }
 
-// `moon` is when it's said.
-pub fn speak(world: World, chronicle: Chronicle, item: News, moon: Moon) -> Text {
-  has_gone = world.life.creatures[item.teller].arrived + item.teller.lifespan <= moon
+// It's `said` in one moon and read `now`. The rooms may have changed in between, so all that's told
+// of them comes from the item.
+pub fn speak(life: Life, chronicle: Chronicle, item: News, said: Moon, now: Moon) -> Text {
+  has_gone = life.creatures[item.teller].arrived + item.teller.lifespan <= said
   speaker = if has_gone { later_voice(item.teller) } else { voice(item.teller) }
   speech = match item.tidings {
-    :current_will_turn(side, due) => "In {counted(moons_until(due, moon, world.moon), "moon")} the cold will come from the {side.name}. {words.in_turn(counsels, due / moons_per_year)}"
-    :rock_is_weak(fault) => {
+    :current_will_turn(side, due) => "In {counted(moons_until(due, said, now), "moon")} the cold will come from the {side.name}. {words.in_turn(counsels, due / moons_per_year)}"
+    :rock_is_weak(fault, is_open) => {
       face = "{fault.side.name} face of {chronicle.name(fault.room)}"
-      time = counted(moons_until(fault.due, moon, world.moon), "moon")
-      if world.heat.is_open(fault.room) {
+      time = counted(moons_until(fault.due, said, now), "moon")
+      if is_open {
         "The {face} is rotten. In {time} it will slide, unless you PROP it with a pillow at its foot. If it finds the room open, and you elsewhere, it will let the sea in."
       } else {
         "The {face} means to go in {time}. It is cold already, and you may as well let it."

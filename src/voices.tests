@@ -3,6 +3,7 @@ import random
 import ./mountain { RoomId }
 import ./place { Side }
 import ./players { Move, Sitting, Turn, play }
+import ./world { World }
 
 fn between(text: Str, opening: Str, closing: Str) -> Str? {
   (inside, rest) = (try text.cut_text(opening).1).cut_text(closing)

@@ -482,7 +482,7 @@ fn World.hear(edit self, subject: Subject) {
 fn World.known_fault(self) -> Fault? {
   claim result == if knows_of_weak_face(self) { @fault } else { none }
 
-  some(:rock_is_weak(fault)) = @news_of(:weak_rock)?.tidings else return none
+  some(:rock_is_weak(fault, _)) = @news_of(:weak_rock)?.tidings else return none
   fault
 }
 
@@ -495,7 +495,7 @@ pub fn World.news_of(self, subject: Subject) -> News? {
   claim if subject == :weak_rock { (result is not none) == has_rock_teller(@life) }
   claim if result is some(item) and subject == :weak_rock {
     if @fault is some(fault) and overhang(@mountain, fault) > 0 {
-      item.tidings == :rock_is_weak(fault)
+      item.tidings == :rock_is_weak(fault, @heat.warmth.has(fault.room))
     } else {
       item.tidings == :rock_is_sound
     }
@@ -512,7 +512,8 @@ pub fn World.news_of(self, subject: Subject) -> News? {
   tidings = match subject {
     :currents => news.of_currents(@sea, @moon)
     :bird => news.of_bird(@moon)
-    :weak_rock if @fault is some(fault) and not fault.is_propped(@mountain) => :rock_is_weak(fault)
+    :weak_rock if @fault is some(fault) and not fault.is_propped(@mountain) =>
+      :rock_is_weak(fault, @heat.is_open(fault.room))
     :weak_rock => :rock_is_sound
   }
 
