@@ -1,9 +1,7 @@
 # Notes
 
 ## Open questions
-- Should PROP work while you're cut off? Its ticket says "from any room", but PROP buds, and the
-  ticket doesn't lift rule 3. So it's refused, in the words of any other bud, and takes no time. The
-  warning about an open face still names PROP then.
+None.
 
 ## Rules that must always hold
 1. Each pillow rests on the seafloor or on another pillow, and no two are in the same place.
@@ -38,7 +36,10 @@
   the vent lose none.
 - A journey covers two rooms in a moon, by the shortest way that will stay open ahead of you. If none
   will, it takes the shortest of all, and stops where that closes. It doesn't stop because your
-  passage starts to narrow. A refusal takes no time.
+  passage starts to narrow, so it may cut you off with no NARROWING first. A refusal takes no time.
+- TOP is the highest open room that you can reach, and of equally high ones the oldest.
+- BACK goes to the room that yours came from. If that's cold, or is fed only through yours, it goes
+  toward the vent. While you're cut off, BACK and abandoning your own room are refused.
 - Any way of saying BACK, such as B or FLOW BACK, may come before VENT, TOP or a room's name, and
   does just what that place alone does. Before a direction or a creature, it isn't understood.
 - You can't abandon the vent, or a room without which you'd lose a passage that you could still keep.
@@ -60,7 +61,9 @@
 - PROP buds one cold pillow on the column at the foot of the face that LISTEN would tell of, open or
   cold, at any distance. The pillow is laid and dated before its moon passes, so the last moon is soon
   enough. You stay where you are, no room is warmed, and any words after PROP are ignored.
-- PROP is refused for the first that applies: LISTEN would tell of no weak face, or you're cut off.
+- PROP is refused for the first that applies: LISTEN would tell of no weak face, or you're cut off. The
+  warning about an open face names PROP even while you're cut off.
+- PROP may roof the room that you're in, and gives no warning of it.
 - A prop is named like any bud at its depth. Its history says that it was budded from the room that
   you were in, and which room it was made to prop. The closing passage says only the second.
 - News counts its moons from the date at the end of the answer, even if it came partway through a
