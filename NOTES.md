@@ -1,7 +1,7 @@
 # Notes
 
 ## Open questions
-None.
+There are none.
 
 ## Rules that must always hold
 1. Each pillow rests on the seafloor or on another pillow, and no two are in the same place.

@@ -95,8 +95,10 @@ tested that:
 
 - A weak *face*, which is one side of a room, is due to slide at least seven moons after it weakens.
   It never slides sooner. In that moon it slides, unless it has been propped.
-- News of rock gives the unpropped weak face, if there is one, and the moon that it's due. News of
-  currents gives the next turn. It isn't proved that news comes unasked, or in time to act on.
+- News of rock gives the unpropped weak face, if there is one, the moon that it's due, and whether its
+  room is open. News of currents gives the next turn, but it's only tested that this comes unasked.
+- You're warned of an unpropped weak face, unasked, in the first moon in which the crab or the octopus
+  can tell of it, and while it still stands. That the warning isn't repeated is only tested.
 - `prop` succeeds exactly when you're fed, a face is weak and unpropped, and the crab or the octopus
   has come and wasn't buried. Otherwise it changes nothing. It lays just one pillow, cold, on top of
   the column at that face's foot, and that props the face. You stay where you are.
@@ -116,6 +118,9 @@ Most of these are tested on generated games, by reading the words of each answer
 
 - A face slides or holds, and the current turns, where and when you were told, even across a journey
   or a crack. If there's a creature to warn you, it does, and is right about whether the sea gets in.
+  It calls the room open or cold as it was when it spoke.
+- What an answer tells you to type is understood: the way back to the vent, a crack, a call, a burial
+  or `wishes`. `back` and a place does just what the place alone does.
 - `prop` takes one moon and warms no room. Its answer and its room's history name the room that you
   were warned of, and so does the closing passage.
 - The bird crosses once a year, and the creatures tell of that crossing.

@@ -182,10 +182,11 @@ pub spec fn knows_of_weak_face(world: World) -> Bool {
   world.fault is some(fault) and overhang(world.mountain, fault) > 0 and has_rock_teller(world.life)
 }
 
-// If somebody can tell you of a weak face, and nobody could before, then you've been warned of it.
+// If somebody can tell you of a weak face, you've just been warned of it, unless the face and a
+// teller were both there before. No column sinks, so the face was unpropped then too.
 pub spec fn warns_unasked(before: World, after: World) -> Bool {
   not knows_of_weak_face(after)
-    or (knows_of_weak_face(before) and before.fault == after.fault)
+    or (has_rock_teller(before.life) and before.fault == after.fault)
     or has_warned(before, after)
 }
 

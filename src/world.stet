@@ -271,6 +271,8 @@ pub fn World.travel(edit self, goal: RoomId) {
   if not @heat.is_open(goal) { fail Refusal.cold_stone(goal) }
   if @step_toward(goal) is none { fail Refusal.out_of_reach(goal) }
   while @course_to(goal) is some(course) and course.get(1) is some(room) {
+    invariant warns_unasked(old self, self)
+
     @enter(room)
     if course.get(2) is some(next) { @enter(next) }
     @pass_moon()
@@ -423,7 +425,11 @@ pub fn World.crack(edit self) {
   @heat = Heat.new(vent)
   @report(:cracked(vent))
   @shake(site)
-  for _ in 0..moons_per_year { @pass_moon() }
+  for _ in 0..moons_per_year {
+    invariant warns_unasked(old self, self) and reports_each_pillow(old self, self)
+
+    @pass_moon()
+  }
 }
 
 fn World.enter(edit self, room: RoomId) {
@@ -439,6 +445,7 @@ pub fn World.pass_moon(edit self) {
   }
 
   claim (old @mountain).is_island() or every kind: Kind { judges_wish(old @wishes, self, kind) }
+  claim if knows_of_weak_face(self) { knows_of_weak_face(old self) or has_warned(old self, self) }
 
   if @mountain.is_island() { return }  // The story is over, and the ending takes it from here.
   was_fed = @is_fed()
@@ -461,6 +468,7 @@ pub fn World.pass_moon(edit self) {
   @judge_wishes()
   if sea.is_crossing(@moon) { @let_bird_cross() }
   @bring_news(old_fault)
+  prove warns_unasked(old self, self)  // What's reported after the news keeps the warning.
   if was_fed and not @is_fed() { @report(:cut_off) }
 }
 
