@@ -1,7 +1,9 @@
 # Notes
 
 ## Open questions
-There are none.
+- Should ABANDON reckon with a slide that's due? Rule 14 says "never", but ABANDON judges your passage
+  as forecasts and journeys do, by cooling alone. So a slide that lets the sea in, or takes a lining,
+  could still close a passage that ABANDON had judged sound.
 
 ## Rules that must always hold
 1. Each pillow rests on the seafloor or on another pillow, and no two are in the same place.
