@@ -1,87 +1,80 @@
 # Notes
 
-## Open questions
-- Should ABANDON reckon with a slide that's due? Rule 14 says "never", but ABANDON judges your passage
-  as forecasts and journeys do, by cooling alone. So a slide that lets the sea in, or takes a lining,
-  could still close a passage that ABANDON had judged sound.
-
 ## Rules that must always hold
+
+### Stone and heat
 1. Each pillow rests on the seafloor or on another pillow, and no two are in the same place.
 2. Stone that has gone cold stays cold.
-3. I can only bud while a passage of open rooms joins me to the vent.
-4. Whatever I have done, a fresh crack is on offer, and the island can still be raised.
-5. Once a creature has come, it lives its whole life, wherever I am and whatever has gone cold,
-   unless I BURY it.
-6. The news that creatures bring me is true.
-7. When I break into the air the bird lands, and the closing passage tells of every room.
-8. Whenever the vent's column is on the map and I'm not in it, that column has a `^` from above, and
-   no other does.
+3. You can bud only while a passage of open rooms joins you to the vent.
+4. Whatever you have done, a fresh crack is on offer, and the island can still be raised.
+
+### Journeys and abandoning
+5. ABANDON judges by cooling alone, as journeys and forecasts do, and doesn't reckon with a slide
+   that's due. By that measure, it never costs you a passage that you could keep. So it's refused for
+   the vent, and for any room that such a passage can't do without.
+
+   When you abandon your own room, you draw back into the usual one, which is where BACK would go. If
+   that would cost you such a passage, you take another open room that's joined to yours, is no lower
+   than the usual one, and lets you reach the vent in time. Of several, it's the one with the shortest
+   such way, and then the oldest. Only if there's none are you refused for your passage's sake, and
+   the refusal names the usual room.
+
+### Creatures
+6. Once a creature has come, it lives its whole life, wherever you are and whatever has gone cold,
+   unless you BURY it.
+7. The turtle leaves no kin, and nothing speaks of any. Once she has woken she waits nearby, as LOOK
+   says, and she brings her news and answers a CALL herself.
+
+### Wishes and gifts
+8. A wish is met exactly when the table in README.md says, and then stays met.
 9. A creature gives its gift at most once, only after its wish was met, and never once it's buried.
-10. A wish is met exactly when the table in README.md says, and then stays met.
-11. A face that I've propped never slides in the moon that was foretold.
+
+### Weak rock and news
+10. The news that creatures bring you is true when it's spoken. If one of them could tell you of a weak
+    face, you're warned of it, unasked, before it slides.
+11. A face that you've propped never slides in the moon that was foretold.
 12. PROP lays at most one pillow, and buries nobody.
-13. If a creature could tell me of a weak face, I'm warned of it, unasked, before it slides, and the
-    warning is true when it's spoken.
-14. ABANDON never costs me a passage that I could keep, and isn't refused for my passage's sake when
-    I could keep it by drawing back into a room that's joined to mine and no lower than the usual one.
-15. Nothing speaks of the turtle's kin.
+
+### The map and the ending
+13. From above, the map follows a column's height with `@` if you're in it, or else `^` if the present
+    vent is in it at any level, or else `*` if it has an open room. No other column has a `^`, since an
+    old vent is only cold stone. A creature's letter comes last.
+14. When you break into the air the bird lands, and the closing passage tells of every room.
 
 ## Other rules that a player would notice
-- You can rise only beside cold stone, on as many sides as README.md gives for your level, or
-  on one fewer from a braced room.
-- The game can't be lost, and the bird never dies. Cracks alone will raise the island, though far
-  more slowly than building does.
+
+### Stone and heat
 - A pillow budded over an edge falls to the top of the next column. It stays joined to the room that
   it came from by a chute, which counts as passage. Open rooms that share a face are joined too.
 - A room has 60 warmth when you leave it. Each moon it loses 2, 1 more for each side that's bare to
   the sea, and 2 more if one of those faces the current. A lined room loses only the 2. Your room and
   the vent lose none.
-- A journey covers two rooms in a moon, by the shortest way that will stay open ahead of you. If none
-  will, it takes the shortest of all, and stops where that closes. It doesn't stop because your
-  passage starts to narrow, so it may cut you off with no NARROWING first. A refusal takes no time.
+- Forecasts count cooling alone, linings included, and leave slides to the creatures' news. So a
+  count is put right only once the face has slid.
+- Of several passages, you're told of the one that will last longest. It's NARROWING when you could
+  put off going back to the vent for two moons at most.
+- A crack opens on the summit's tallest unfinished flank, or on the summit once all four are level
+  with it. Cracks alone will raise the island, though far more slowly than building does.
+
+### Journeys and abandoning
+- A journey covers two rooms in a moon, by the shortest way that the forecasts say will stay open ahead
+  of you. If none will, it takes the shortest of all, and stops where that closes. It doesn't stop
+  because your passage starts to narrow, so it may cut you off with no NARROWING first.
 - TOP is the highest open room that you can reach, and of equally high ones the oldest.
 - BACK goes to the room that yours came from. If that's cold, or is fed only through yours, it goes
   toward the vent. While you're cut off, BACK and abandoning your own room are refused.
 - Any way of saying BACK, such as B or FLOW BACK, may come before VENT, TOP or a room's name, and
   does just what that place alone does. Before a direction or a creature, it isn't understood.
-- You can't abandon the vent, or a room without which you'd lose a passage that you could still keep.
-- When you abandon your own room, you draw back into the usual one, which is where BACK would go. If
-  that would cost you a passage that you could keep, you take another open room that's joined to
-  yours, is no lower than the usual one, and lets you reach the vent in time. Of several, it's the one
-  with the shortest such way, and then the oldest. If there's none, the refusal names the usual room.
-- Forecasts count cooling alone, linings included, and leave slides to the creatures' news, so a
-  count is put right only once the face has slid. Journeys and the rule for abandoning also allow for
-  linings, and assume that no face slides.
-- Of several passages, you're told of the one that will last longest. It's NARROWING when you could
-  put off going back to the vent for two moons at most.
-- The current turns in the sixth moon of each year, and the bird crosses in the eleventh.
-- Every nine moons a steep face of the summit or its flanks may weaken. It slides seven moons later,
-  unless a pillow is laid at its foot. The rubble is a cold room with a name, and the room that it
-  fell from, if it's open and you're not in it, is left with at most 30 warmth.
-- You're warned of a face once, in the moon that it weakens. If the octopus comes after the crab was
-  buried, she warns in that moon of a face that's still weak and unpropped, even if he had told you.
-- PROP buds one cold pillow on the column at the foot of the face that LISTEN would tell of, open or
-  cold, at any distance. The pillow is laid and dated before its moon passes, so the last moon is soon
-  enough. You stay where you are, no room is warmed, and any words after PROP are ignored.
-- PROP is refused for the first that applies: LISTEN would tell of no weak face, or you're cut off. The
-  warning about an open face names PROP even while you're cut off.
-- PROP may roof the room that you're in, and gives no warning of it.
-- A prop is named like any bud at its depth. Its history says that it was budded from the room that
-  you were in, and which room it was made to prop. The closing passage says only the second.
-- News counts its moons from the date at the end of the answer, even if it came partway through a
-  journey or a crack. If the same answer tells that it happened, it counts from when it was said.
-- A warning calls its room open or cold by how the room was when it was spoken, even if the same
-  answer goes on to tell that it closed.
-- A crack opens on the summit's tallest unfinished flank, or on the summit once all four are level
-  with it. You may ask for one at any time.
-- Slides, cracks and props bury nobody. Whoever lives there ends up on top.
+
+### Creatures
 - No two creatures share a column. One that finds all its places taken comes when one is free.
-- The tubeworms stay where they settled for 45 moons. Nothing is said when your warmth leaves them.
-- Every creature leaves in time, so waiting always frees its place. Its kin keep up its news.
-- The turtle leaves no kin. Once she has woken she waits nearby, as LOOK says, and she brings her
-  news and answers a CALL herself.
 - The octopus and the turtle come when the summit reaches their depth, and take the ledge that you'd
   build on next.
+- Every creature leaves in time, so waiting always frees its place. The tubeworms stay for 45 moons.
+  A creature's kin keep up its news.
+- Slides and cracks, like props, bury nobody. Whoever lives there ends up on top.
+
+### Wishes and gifts
 - A wish is told straight after its creature's arrival. It's judged in every moon, also during a
   journey or a crack, from that one until the moon before the creature leaves. The vent, rubble and
   your own room all count, and a room that you only pass through within a moon isn't company.
@@ -92,10 +85,10 @@
   that applies: it was buried, its gift is spent, its gift is owed, its wish lapsed, or how it stands.
 - A creature on a column that's six rooms tall is "up in the air" in WISHES. Its wish can't be met,
   since the first room at that level ends the game.
-- CALL takes any name that LOOK knows for a creature, but not a direction. It works at any distance,
-  and when you're cut off. The gift is given and dated before its moon passes.
 - An owed gift outlasts cracks, and is still honored once the creature has gone. BURY forfeits it, but
   undoes no gift already given.
+- CALL takes any name that LOOK knows for a creature, but not a direction. It works at any distance,
+  and when you're cut off. The gift is given and dated before its moon passes.
 - CALL is refused for the first that applies: it names no creature that has come; no gift is owed,
   and the answer is that creature's paragraph from WISHES; or the gift would be wasted. It's wasted
   as a lining for the vent, as a brace for a room that's on the seafloor or has a room above it, and
@@ -106,7 +99,26 @@
   told each name, in the order sent. The closing passage says that she knows them all, even if she
   hadn't crossed since.
 - Each gift joins its room's history, in LOOK and in the closing passage, even if it was later lost.
-- From above, the map follows a column's height with `@` if you're in it, or else `^` if the present
-  vent is in it at any level, or else `*` if it has an open room. A creature's letter comes last. An
-  old vent is only cold stone.
-- The game ends at `quit`, at the end of the input, or when the bird lands. There are no saved games.
+
+### Weak rock and news
+- The current turns in the sixth moon of each year, and the bird crosses in the eleventh.
+- News counts its moons from the date at the end of the answer, even if it came partway through a
+  journey or a crack. If the same answer tells that it happened, it counts from when it was said.
+- Every nine moons a steep face of the summit or its flanks may weaken. It slides seven moons later,
+  unless a pillow is laid at its foot. The rubble is a cold room with a name, and the room that it
+  fell from, if it's open and you're not in it, is left with at most 30 warmth.
+- You're warned of a face once, in the moon that it weakens. If the octopus comes after the crab was
+  buried, she warns in that moon of a face that's still weak and unpropped, even if he had told you.
+- A warning calls its room open or cold as it then is, even if the same answer goes on to tell that it
+  closed. The warning about an open face names PROP, even while you're cut off.
+- PROP works on an open face or a cold one. Its pillow is laid and dated before its moon passes, so
+  the last moon is soon enough. You stay where you are, no room is warmed, and any words after PROP
+  are ignored. It may roof the room that you're in, and gives no warning of that.
+- PROP is refused for the first that applies: LISTEN would tell of no weak face, or you're cut off.
+- A prop is named like any bud at its depth. Its history says that it was budded from the room that
+  you were in, and which room it was made to prop. The closing passage says only the second.
+
+### The game as a whole
+- A refusal takes no time.
+- The bird never dies, however long you take.
+- The game ends at QUIT, at the end of the input, or when the bird lands. There are no saved games.
