@@ -1,108 +1,103 @@
+import ./players { Sitting }
+
 const worms_wish = "The tubeworms have a wish. They would have open rooms beside them on two sides, and be warm. For that they will line a room against the cold."
 
-// Types the commands, which are separated by commas, and returns the answer to the last.
-fn Game.say(edit self, commands: Str) -> Text {
-  var reply = ""
-  for line in commands.split(',') { reply = @answer(line).join("\n") }
-  reply
-}
-
 test "a direction makes a room with a name, and says what's around it" {
-  var game = Game.new(0)
-  reply = game.say("east")
+  var sitting = Sitting.new(0)
+  reply = sitting.say("east")
   expect reply.contains("eastward.\nTHE CRADLE\nThe mud has waited")
   expect reply.contains("North, east and south, bare mud. West, the Hearth (the vent).")
 }
 
 test "rooms can be visited and remembered by name" {
-  var game = Game.new(0)
-  expect game.say("e, e, e, go to the cradle")
+  var sitting = Sitting.new(0)
+  expect sitting.say("e, e, e, go to the cradle")
     .contains("through the Loaf, warming the way, and come to the Cradle")
-  expect game.say("look loaf")
+  expect sitting.say("look loaf")
     .contains("budded from the Cradle in the first year. You came back to it once.")
 }
 
 test "looking, asking and being refused take no time" {
-  var game = Game.new(0)
-  _ = game.say("e")
-  before = game.world
-  _ = game.say(
+  var sitting = Sitting.new(0)
+  _ = sitting.say("e")
+  before = sitting.game.world
+  _ = sitting.say(
     each("look", "l n", "l w", "p", "wishes", "help", "", "xyzzy", "u", "d", "a w", "a n", "cradle")
   )
-  expect game.world == before
+  expect sitting.game.world == before
 }
 
 test "you're warned in time to save the passage" {
-  var game = Game.new(0)
-  var reply = game.say("e, e, e, e")
-  while not reply.contains("NARROWING") { reply = game.say("wait") }
-  expect game.say("vent").contains("come to the Hearth")
+  var sitting = Sitting.new(0)
+  var reply = sitting.say("e, e, e, e")
+  while not reply.contains("NARROWING") { reply = sitting.say("wait") }
+  expect sitting.say("vent").contains("come to the Hearth")
 }
 
 test "when you're cut off, you're told of the crack" {
-  var game = Game.new(0)
-  _ = game.say("e, e")
-  while game.world.is_fed() { _ = game.say("wait") }
-  expect game.say(each("n", "back", "abandon", "look")).contains("CRACK")
-  expect game.say("crack").contains("The vent is at hand.")
+  var sitting = Sitting.new(0)
+  _ = sitting.say("e, e")
+  while sitting.game.world.is_fed() { _ = sitting.say("wait") }
+  expect sitting.say(each("n", "back", "abandon", "look")).contains("CRACK")
+  expect sitting.say("crack").contains("The vent is at hand.")
 }
 
 test "the bird crosses once a year" {
-  var game = Game.new(0)
-  _ = game.say("z, z, z, z, z, z, z, z, z")
-  expect game.say("z").contains("the bird crosses")
-  expect game.say("crack").count("the bird's season") == 1
+  var sitting = Sitting.new(0)
+  _ = sitting.say("z, z, z, z, z, z, z, z, z")
+  expect sitting.say("z").contains("the bird crosses")
+  expect sitting.say("crack").count("the bird's season") == 1
 }
 
 test "when you reach the air she lands, and each room is told of once" {
-  var game = Game.new(0)
-  var reply = game.say("e, e, n, a")
-  while not game.is_over() { reply = game.say("crack") }
+  var sitting = Sitting.new(0)
+  var reply = sitting.say("e, e, n, a")
+  while not sitting.game.is_over() { reply = sitting.say("crack") }
   expect reply.contains("She lets down her feet") and reply.ends_with("THE END")
-  for room in game.chronicle.rooms {
+  for room in sitting.game.chronicle.rooms {
     expect reply.count("\n{words.capitalized(room.name)}, {room.character.elegy}.") == 1
   }
 
-  expect game.chronicle.rooms.size == game.world.mountain.pillows.size
+  expect sitting.game.chronicle.rooms.size == sitting.game.world.mountain.pillows.size
 }
 
 test "a creature is buried only when you say so, and it's remembered to the end" {
-  var game = Game.new(0)
-  _ = game.say("z, z")
-  way = place.directions.first_where(way => game.world.neighbor(way) is not none)
+  var sitting = Sitting.new(0)
+  _ = sitting.say("z, z")
+  way = place.directions.first_where(way => sitting.game.world.neighbor(way) is not none)
     else panic("they have come")
-  expect game.say(way.word())
+  expect sitting.say(way.word())
     .contains("free in forty-five moons. You can build elsewhere, or WAIT, or BURY")
-  expect game.say("look {way.word()}").contains("of the Hearth is the home of the tubeworms.")
-  expect game.say("bury up") == "No one lives in your way there."
-  expect game.say("bury {each(way.word(), "the worms")}").contains("It is very quick.")
-  expect game.say("look").contains("It is the tomb of the tubeworms.")
+  expect sitting.say("look {way.word()}").contains("of the Hearth is the home of the tubeworms.")
+  expect sitting.say("bury up") == "No one lives in your way there."
+  expect sitting.say("bury {each(way.word(), "the worms")}").contains("It is very quick.")
+  expect sitting.say("look").contains("It is the tomb of the tubeworms.")
   var reply = ""
-  while not game.is_over() { reply = game.say("crack") }
+  while not sitting.game.is_over() { reply = sitting.say("crack") }
   expect reply.contains("the island hums") and reply.contains("The lanternfish rise at dusk")
 }
 
 test "spared creatures bring news, their kin keep it up, and buried ones are silent" {
-  var game = Game.new(0)
-  expect game.say("listen").contains("only the sea")
-  expect game.say("z, z, z").contains("In two moons the cold will come from the west.")
-  expect game.say("z, z").contains("The cold current turns, and comes from the west.")
-  expect game.say("z, z, z, z, z").contains("a place to stop")
-  expect game.say("listen").contains("The tubeworms, who feel")
-  expect not game.say("bury worms, listen").contains("tubeworms")
-  while game.world.moon < 40 { _ = game.say("z") }
-  expect game.say("listen").contains("The young lanternfish")
+  var sitting = Sitting.new(0)
+  expect sitting.say("listen").contains("only the sea")
+  expect sitting.say("z, z, z").contains("In two moons the cold will come from the west.")
+  expect sitting.say("z, z").contains("The cold current turns, and comes from the west.")
+  expect sitting.say("z, z, z, z, z").contains("a place to stop")
+  expect sitting.say("listen").contains("The tubeworms, who feel")
+  expect not sitting.say("bury worms, listen").contains("tubeworms")
+  while sitting.game.world.moon < 40 { _ = sitting.say("z") }
+  expect sitting.say("listen").contains("The young lanternfish")
 }
 
 test "when you're below your highest room, you're told how long it has" {
-  var game = Game.new(0)
-  expect game.say("e, a, u, d").contains("The way to the TOP closes in seven moons.")
-  expect not game.say("top").contains("TOP")
+  var sitting = Sitting.new(0)
+  expect sitting.say("e, a, u, d").contains("The way to the TOP closes in seven moons.")
+  expect not sitting.say("top").contains("TOP")
 }
 
 test "the map shows heights, open rooms and creatures" {
-  var game = Game.new(0)
-  rows = game.say("e, a, u, e, a, n, a, n, a, u, e, b, map").lines()
+  var sitting = Sitting.new(0)
+  rows = sitting.say("e, a, u, e, a, n, a, n, a, u, e, b, map").lines()
   expect rows[3..8] == [
     "  .   .   .c  2   .   .   .",
     "  .   .   .w  3@  3*  .   .",
@@ -113,112 +108,116 @@ test "the map shows heights, open rooms and creatures" {
 }
 
 test "when cold stone roofs you in, you're told of the crack" {
-  var game = Game.new(0)
-  expect game.say("e, a, u, a").contains("Stone roofs you here. Work your way round it, or CRACK")
+  var sitting = Sitting.new(0)
+  expect sitting.say("e, a, u, a")
+    .contains("Stone roofs you here. Work your way round it, or CRACK")
 }
 
 test "VENT takes a longer way when the shortest would close before you got through" {
-  var game = Game.new(3)
-  _ = game.say("w, e, n, n, w, w, s, s, b, b, w, z")
-  expect game.say("vent")
+  var sitting = Sitting.new(3)
+  _ = sitting.say("w, e, n, n, w, w, s, s, b, b, w, z")
+  expect sitting.say("vent")
     .contains("the Root and the First Word, warming the way, and come to the Hearth")
 }
 
 test "you can't abandon a room in the last moon in which a longer way would get you back" {
-  var game = Game.new(2)
-  expect game.say("n, n, w, w, w, a, e, s, n, w, n, abandon").contains("Leave it open for now.")
-  expect game.say("vent").contains("come to the Hearth")
+  var sitting = Sitting.new(2)
+  expect sitting.say("n, n, w, w, w, a, e, s, n, w, n, abandon").contains("Leave it open for now.")
+  expect sitting.say("vent").contains("come to the Hearth")
 }
 
 test "you can abandon a room when only a longer way will last" {
-  var game = Game.new(3)
-  expect game.say("s, b, z, n, z, a, w, s, w, abandon").contains("your heat out of the Slow Bell")
-  expect game.say("vent").contains("come to the Hearth")
+  var sitting = Sitting.new(3)
+  expect sitting.say("s, b, z, n, z, a, w, s, w, abandon")
+    .contains("your heat out of the Slow Bell")
+  expect sitting.say("vent").contains("come to the Hearth")
 }
 
 test "the forecast names the first room of your passage to close" {
-  var game = Game.new(3)
-  expect game.say("w, w, w, n, n, w").contains("closes at the Toothbed in eight moons.")
-  expect not game.say("z, z, z, z, z, z, z").contains("cut off")
-  expect game.say("z").contains("cut off")
+  var sitting = Sitting.new(3)
+  expect sitting.say("w, w, w, n, n, w").contains("closes at the Toothbed in eight moons.")
+  expect not sitting.say("z, z, z, z, z, z, z").contains("cut off")
+  expect sitting.say("z").contains("cut off")
 }
 
 test "you aren't told that it's too late while a longer way is sound" {
-  var game = Game.new(1)
-  reply = game.say("s, w, n, w, s, w, w, s, z")
+  var sitting = Sitting.new(1)
+  reply = sitting.say("s, w, n, w, s, w, w, s, z")
   expect not reply.contains("too soon") and not reply.contains("NARROWING")
-  expect game.say("vent").contains("come to the Hearth")
+  expect sitting.say("vent").contains("come to the Hearth")
 }
 
 test "the way to the top is counted down to the moon in which the last one closes" {
-  var game = Game.new(28)
-  expect game.say("w, a, u, w, s, e, w").contains("The way to the TOP closes in eight moons.")
-  expect game.say("z, z, z, z, z, z, z").contains("The way to the TOP closes in one moon.")
+  var sitting = Sitting.new(28)
+  expect sitting.say("w, a, u, w, s, e, w").contains("The way to the TOP closes in eight moons.")
+  expect sitting.say("z, z, z, z, z, z, z").contains("The way to the TOP closes in one moon.")
 }
 
 test "you aren't told that you could rise when you're cut off" {
-  var game = Game.new(4)
-  reply = game.say("s, s, s, w, w, z, w, w, w, vent")
+  var sitting = Sitting.new(4)
+  reply = sitting.say("s, s, s, w, w, z, w, w, w, vent")
   expect reply.contains("You are cut off.") and not reply.contains("you could rise")
 }
 
 test "you aren't told that you could rise when someone lives on your roof" {
-  var game = Game.new(7)
-  reply = game.say("n, a, u, n, b, a, crack")
+  var sitting = Sitting.new(7)
+  reply = sitting.say("n, a, u, n, b, a, crack")
   expect reply.contains("Above, the tubeworms.") and not reply.contains("you could rise")
 }
 
 test "the tubeworms live through a crack, and bring news of the current" {
-  var game = Game.new(77)
-  expect game.say("south, crack").contains(
+  var sitting = Sitting.new(77)
+  expect sitting.say("south, crack").contains(
     "live on you alone.\n{worms_wish} Type WISHES to see how it stands.\nThe tubeworms, who feel the water before it comes, all speak"
   )
-  expect game.say("listen").starts_with(
+  expect sitting.say("listen").starts_with(
     "The tubeworms, who feel the water before it comes, all speak at once. \"In four moons the cold will come from the north."
   )
-  expect game.say("look worms")
+  expect sitting.say("look worms")
     .starts_with("Southeast of the Sleeper is the home of the tubeworms.")
 }
 
 test "the tubeworms live out their lives far from your warmth, and leave their children" {
-  var game = Game.new(0)
-  expect game.say("east, abandon cradle").contains("live on you alone.")
-  expect game.say("crack").contains("and fill.\nThe tubeworms, who feel")
+  var sitting = Sitting.new(0)
+  expect sitting.say("east, abandon cradle").contains("live on you alone.")
+  expect sitting.say("crack").contains("and fill.\nThe tubeworms, who feel")
   for moon in 15..=47 {
-    reply = game.say("wait")
+    reply = sitting.say("wait")
     expect reply.contains("The tubeworms have built themselves white towers") == (moon == 17)
     expect reply.contains("The tubeworms spawn") == (moon == 32)
     expect reply.contains("The tubeworms have finished.") == (moon == 47)
   }
 
-  expect game.say("look worms")
+  expect sitting.say("look worms")
     == "Only the kin of the tubeworms are left, and they live all over you."
-  expect game.say("z, listen").contains("The tubeworms' children remember that you let them be.")
+  expect sitting.say("z, listen").contains("The tubeworms' children remember that you let them be.")
 }
 
 test "after a crack the tubeworms still keep their home, until you bury them" {
-  var game = Game.new(77)
-  expect game.say("south, crack, east, south")
+  var sitting = Sitting.new(77)
+  expect sitting.say("south, crack, east, south")
     .ends_with("free in thirty-three moons. You can build elsewhere, or WAIT, or BURY SOUTH.")
-  expect game.say("bury south").contains("The tubeworms open to you as they always have.")
-  expect game.say("look worms") == "You laid stone on the tubeworms, and it is there still."
+  expect sitting.say("bury south").contains("The tubeworms open to you as they always have.")
+  expect sitting.say("look worms") == "You laid stone on the tubeworms, and it is there still."
 }
 
 test "the closing passage tells of the tubeworms as spared, though a crack left them cold" {
-  var game = Game.new(0)
-  _ = game.say("e, a cradle, crack, u, s, a black mirror, n, a heel, n, a anvil, u")
-  _ = game.say("n, a bowl, s, snowfield, e, a ear, e, a rib, u, e, loaf, lantern court")
-  _ = game.say("s, a loom, w, a whale's rest, w, a ember, w, a rust garden, w, a halfway house, u")
-  _ = game.say("e, a shadow's birth, s, a honeycomb, w, blue room, n, a ink well, n, a morning")
-  expect game.say("loaf, blue room, u, n, a green door, e, a net of light, s, a rain's floor, u")
+  var sitting = Sitting.new(0)
+  _ = sitting.say("e, a cradle, crack, u, s, a black mirror, n, a heel, n, a anvil, u")
+  _ = sitting.say("n, a bowl, s, snowfield, e, a ear, e, a rib, u, e, loaf, lantern court")
+  _ = sitting.say(
+    "s, a loom, w, a whale's rest, w, a ember, w, a rust garden, w, a halfway house, u"
+  )
+  _ = sitting.say("e, a shadow's birth, s, a honeycomb, w, blue room, n, a ink well, n, a morning")
+  expect sitting.say("loaf, blue room, u, n, a green door, e, a net of light, s, a rain's floor, u")
     .contains(
       "Thirty-four rooms, and she stands on them all.\nThe tubeworms' children ring the island's root."
     )
 }
 
 test "the map marks the vent's column from above" {
-  var game = Game.new(0)
-  expect game.say("north, north, map").lines()[4..] == [
+  var sitting = Sitting.new(0)
+  expect sitting.say("north, north, map").lines()[4..] == [
     "  .   .   .   1@  .   .   .",
     "  .   .   .   1*  .   .   .",
     "  .   .   .w  1^  .   .   .",
@@ -228,14 +227,14 @@ test "the map marks the vent's column from above" {
 }
 
 test "on the map you hide the vent, a creature follows it and an old vent is bare" {
-  var game = Game.new(1)
-  expect game.say("wait, wait, crack, map").lines()[4..8] == [
+  var sitting = Sitting.new(1)
+  expect sitting.say("wait, wait, crack, map").lines()[4..8] == [
     "  .   .   .   1@w .   .   .",
     "  .   .   .   1   .   .   .",
     "  .   .   .   .   .l  .   .                     w",
     "  .   .   .   .   .   .   .        ____________(@@)____________",
   ]
-  expect game.say("north, map").lines()[4..8] == [
+  expect sitting.say("north, map").lines()[4..8] == [
     "  .   .   .   1@  .   .   .",
     "  .   .   .   1^w .   .   .",
     "  .   .   .   1   .   .   .",
@@ -244,8 +243,8 @@ test "on the map you hide the vent, a creature follows it and an old vent is bar
 }
 
 test "each creature tells its wish straight after it arrives" {
-  var game = Game.new(0), story = ""
-  while not game.is_over() { story.add(game.say("crack")) }
+  var sitting = Sitting.new(0), story = ""
+  while not sitting.game.is_over() { story.add(sitting.say("crack")) }
   for told in [
     "live on you alone.\n{worms_wish} Type WISHES to see how it stands.\n",
     "each dawn they return.\nThe lanternfish have a wish. They would have cold stone beside them on three sides, and sleep in still water. For that they will carry a room's name to the bird.\n",
@@ -259,20 +258,20 @@ test "each creature tells its wish straight after it arrives" {
 }
 
 test "WISHES tells where a wish is to be met, how it stands and when it lapses" {
-  var game = Game.new(0)
-  expect game.say("wishes") == "No one has asked you for anything yet."
-  expect game.say("north, north, wishes")
+  var sitting = Sitting.new(0)
+  expect sitting.say("wishes") == "No one has asked you for anything yet."
+  expect sitting.say("north, north, wishes")
     == "{worms_wish} Southwest of the Loaf is the place, a thousand fathoms down, and only rooms at that depth count. You have one of the two, and the wish lapses in forty-five moons."
-  expect game.say("back, west").contains(
+  expect sitting.say("back, west").contains(
     "everything.\nThe tubeworms are warm on two sides at once, and can think of nothing else to want. You may CALL the tubeworms once, to line the room that you are in.\n"
   )
 }
 
 test "a wish can be met as its creature arrives, and stays met while others lapse" {
-  var game = Game.new(0)
-  expect game.say("north, west").contains("how it stands.\nThe tubeworms are warm on two sides")
+  var sitting = Sitting.new(0)
+  expect sitting.say("north, west").contains("how it stands.\nThe tubeworms are warm on two sides")
   [worms, fish, crab] =
-    game.say("crack, crack, crack, crack, wishes").lines() else panic("three have come")
+    sitting.say("crack, crack, crack, crack, wishes").lines() else panic("three have come")
   expect worms == "You may CALL the tubeworms once, to line the room that you are in."
   expect fish == "The wish of the lanternfish was never met."
   expect crab.ends_with(
@@ -284,134 +283,136 @@ test "a wish can be met as its creature arrives, and stays met while others laps
 const to_the_octopus = "e, a, u, e, a, n, a, n, a, u, e, a, n, a, u"
 
 test "the octopus counts only moons that you spend beside her one after another" {
-  var game = Game.new(0)
-  expect game.say("{to_the_octopus}, wait, wishes").ends_with(
+  var sitting = Sitting.new(0)
+  expect sitting.say("{to_the_octopus}, wait, wishes").ends_with(
     "North of the Lantern Court is the place, two hundred fathoms down, and only rooms at that depth count. You have two of the three, and the wish lapses in twenty moons."
   )
-  expect game.say("east, wishes")
+  expect sitting.say("east, wishes")
     .ends_with("none of the three, and the wish lapses in nineteen moons.")
-  expect not game.say("abandon, vent, top, wait").contains("CALL")
-  expect game.say("wait").contains(
+  expect not sitting.say("abandon, vent, top, wait").contains("CALL")
+  expect sitting.say("wait").contains(
     "The octopus lays the tip of one arm on your crust, and leaves it there as long as she can bear. You may CALL the octopus once, to brace the room that you are in."
   )
 }
 
 test "CALL is refused until a gift is owed and would be of use, and spends it once" {
-  var game = Game.new(0)
+  var sitting = Sitting.new(0)
   for line in ["call crab", "call", "call north", "call hearth"] {
-    expect game.say(line) == "Call whom? WISHES tells who owes you a gift."
+    expect sitting.say(line) == "Call whom? WISHES tells who owes you a gift."
   }
 
-  standing = game.say("north, north, wishes")
-  expect game.say("call worms") == standing
-  expect game.say("back, west, vent, call worms")
+  standing = sitting.say("north, north, wishes")
+  expect sitting.say("call worms") == standing
+  expect sitting.say("back, west, vent, call worms")
     == "That gift would be wasted on the Hearth. Keep it for another room."
-  expect game.say("north, call the tubeworms").starts_with(
+  expect sitting.say("north, call the tubeworms").starts_with(
     "You call the tubeworms. A white lining creeps over the Cradle. The sea can hardly get at it now, unless a face should slide.\nSouthwest of the Hearth, a shoal"
   )
-  expect game.say("call worms") == "You have had the gift of the tubeworms."
-  expect game.say("vent, look cradle").ends_with(
+  expect sitting.say("call worms") == "You have had the gift of the tubeworms."
+  expect sitting.say("vent, look cradle").ends_with(
     "You came back to it three times. It was lined in the first year, as a gift from the tubeworms."
   )
 }
 
 test "burial forfeits a gift that's owed, and undoes none that was given" {
-  var game = Game.new(0)
+  var sitting = Sitting.new(0)
   has_called = each(true, false)
-  _ = game.say(if has_called { "north, west, call worms" } else { "north, west" })
-  expect game.say("bury south, call worms")
+  _ = sitting.say(if has_called { "north, west, call worms" } else { "north, west" })
+  expect sitting.say("bury south, call worms")
     == "You laid stone on the tubeworms, and it is there still."
-  expect game.say("wishes") == "You laid stone on the tubeworms, and it is there still."
-  expect game.world.gifts.holds(2, :lining) == has_called
+  expect sitting.say("wishes") == "You laid stone on the tubeworms, and it is there still."
+  expect sitting.game.world.gifts.holds(2, :lining) == has_called
 }
 
 test "an owed gift outlasts cracks, and kin honor it" {
-  var game = Game.new(0)
-  expect game.say("north, west, crack, crack, crack, crack, call lanternfish")
+  var sitting = Sitting.new(0)
+  expect sitting.say("north, west, crack, crack, crack, crack, call lanternfish")
     == "The wish of the lanternfish was never met."
-  expect game.say("west, call worms")
+  expect sitting.say("west, call worms")
     .starts_with("You call the kin of the tubeworms. A white lining creeps over the Black Mirror.")
-  expect game.say("look").contains("It was lined in the fifth year, as a gift from the tubeworms.")
+  expect sitting.say("look")
+    .contains("It was lined in the fifth year, as a gift from the tubeworms.")
 }
 
 test "HELP tells of wishes and gifts" {
-  var game = Game.new(0)
-  help = game.say("help")
+  var sitting = Sitting.new(0)
+  help = sitting.say("help")
   expect help.contains("- WISHES: ") and help.contains("- CALL CRAB")
 }
 
 test "a lined room cools slowly, and every forecast says so" {
-  var game = Game.new(0)
-  expect game.say("north, north, back, west, vent, north, call worms, vent, passage").contains(
+  var sitting = Sitting.new(0)
+  expect sitting.say("north, north, back, west, vent, north, call worms, vent, passage").contains(
     "- the Cradle, which closes in twenty-nine moons\n- the Loaf, which closes in four moons\n"
   )
-  for _ in 0..28 { _ = game.say("wait") }
-  expect game.say("passage").contains("- the Cradle, which closes in one moon")
-  expect game.say("wait").contains("The Cradle lets go of its last red")
+  for _ in 0..28 { _ = sitting.say("wait") }
+  expect sitting.say("passage").contains("- the Cradle, which closes in one moon")
+  expect sitting.say("wait").contains("The Cradle lets go of its last red")
 }
 
 // With seed 0, this lines the Knee, whose west face slides ten moons later.
 const line_the_knee = "north, west, abandon, abandon, up, call worms"
 
 test "a slide takes a lining, and the forecast is put right" {
-  var game = Game.new(0)
-  expect game.say("{line_the_knee}, vent").contains("TOP closes in twenty-nine moons.")
-  expect game.say("z, z, z, z, z, z, z, z, passage").contains("closes in twenty-one moons")
-  reply = game.say("wait")
+  var sitting = Sitting.new(0)
+  expect sitting.say("{line_the_knee}, vent").contains("TOP closes in twenty-nine moons.")
+  expect sitting.say("z, z, z, z, z, z, z, z, passage").contains("closes in twenty-one moons")
+  reply = sitting.say("wait")
   expect reply.contains("is drinking its heat. The lining has gone down with the face.\n")
   expect reply.contains("TOP closes in four moons.")
-  expect game.say("look knee").contains(
+  expect sitting.say("look knee").contains(
     "It was lined in the first year, as a gift from the tubeworms. In the first year, the lanternfish"
   )
 }
 
 test "a slide takes a lining even with you in the room, but you aren't told of a cold one" {
-  var game = Game.new(0)
+  var sitting = Sitting.new(0)
   is_open = each(true, false)
-  _ = game.say("{line_the_knee}, {if is_open { "wait" } else { "abandon" }}")
-  reply = game.say("z, z, z, z, z, z, z, z, z")
+  _ = sitting.say("{line_the_knee}, {if is_open { "wait" } else { "abandon" }}")
+  reply = sitting.say("z, z, z, z, z, z, z, z, z")
   expect reply.contains("face of the Knee lets go") and not reply.contains("The sea has got into")
   expect reply.contains("never warm. The lining has gone down with the face.") == is_open
   if is_open {
     // Bare on all four sides, it loses 8 a moon again.
-    expect game.say("down").contains("TOP closes in seven moons.")
+    expect sitting.say("down").contains("TOP closes in seven moons.")
   }
 }
 
 test "a brace lets you rise with a side fewer, from that room alone" {
-  var game = Game.new(0)
-  expect game.say("{to_the_octopus}, z, e, a, vent, top, z, z, down, call octopus")
+  var sitting = Sitting.new(0)
+  expect sitting.say("{to_the_octopus}, z, e, a, vent, top, z, z, down, call octopus")
     == "That gift would be wasted on the Snowfield. Keep it for another room."
-  expect game.say("up").contains("on three sides, and have it on one.")
-  reply = game.say("call octopus")
+  expect sitting.say("up").contains("on three sides, and have it on one.")
+  reply = sitting.say("call octopus")
   expect reply.starts_with(
     "You call the octopus. Small stones are brought, one by one, and wedged about the Lantern Court. It will need less to lean on.\n"
   )
   expect reply.contains("on two sides, and have it on one.")
-  expect game.say("up").contains("You would only slump. To rise, you need cold stone on two sides")
-  expect game.say("s, a, s, a, vent, top, s").contains("on three sides, and have it on none.")
-  expect game.say("abandon").contains("Cold stone shoulders you, and you could rise.")
-  expect game.say("up").contains("THE BLUE ROOM")
+  expect sitting.say("up")
+    .contains("You would only slump. To rise, you need cold stone on two sides")
+  expect sitting.say("s, a, s, a, vent, top, s").contains("on three sides, and have it on none.")
+  expect sitting.say("abandon").contains("Cold stone shoulders you, and you could rise.")
+  expect sitting.say("up").contains("THE BLUE ROOM")
 }
 
 // With seed 2, this meets the wishes of the tubeworms, the lanternfish and the crab, by moon 20.
 const to_the_sleeper = "n, a, s, e, a, hearth, u, w, a, s, s, w, a, n, a, u, w, w, n, a"
 
 test "a word can be sent while you're cut off, and reaches the bird at her next crossing" {
-  var game = Game.new(2)
-  expect game.say(to_the_sleeper).contains(
+  var sitting = Sitting.new(2)
+  expect sitting.say(to_the_sleeper).contains(
     "The crab walks round his walls, and knocks on each, and has no complaint. It unsettles him. You may CALL the crab once, to brace the room that you are in."
   )
-  expect game.say("call crab")
+  expect sitting.say("call crab")
     == "That gift would be wasted on the Sleeper. Keep it for another room."
-  expect game.say("z, z, z, z, z, z, z, z, z, z").contains("You are cut off.")
-  expect game.say("call fish").starts_with(
+  expect sitting.say("z, z, z, z, z, z, z, z, z, z").contains("You are cut off.")
+  expect sitting.say("call fish").starts_with(
     "You call the lanternfish. The name of the Sleeper goes up through the water, to wait for the bird.\n"
   )
-  expect game.say("z, z, z").contains(
+  expect sitting.say("z, z, z").contains(
     "and do not stop.\nShe has been told of the Sleeper. She says it over as she flies.\nThe lanternfish come down"
   )
-  expect game.say("wishes").lines() == [
+  expect sitting.say("wishes").lines() == [
     "You may CALL the tubeworms once, to line the room that you are in.",
     "You have had the gift of the lanternfish.",
     "You may CALL the crab once, to brace the room that you are in.",
@@ -419,9 +420,10 @@ test "a word can be sent while you're cut off, and reaches the bird at her next 
 }
 
 test "a word reaches the bird in the very moon that it's sent, and only once" {
-  var game = Game.new(2)
-  expect game.say("{to_the_sleeper}, wait, call fish").contains("She has been told of the Sleeper.")
-  expect not game.say("crack").contains("She has been told")
+  var sitting = Sitting.new(2)
+  expect sitting.say("{to_the_sleeper}, wait, call fish")
+    .contains("She has been told of the Sleeper.")
+  expect not sitting.say("crack").contains("She has been told")
 }
 
 // With seed 2, this meets every wish, and spends every gift but the turtle's.
@@ -432,8 +434,9 @@ const to_the_turtle: List<Text> = [
 ]
 
 test "the closing passage tells of every gift, and of the names that she knows" {
-  var game = Game.new(2)
-  story = to_the_turtle.join(",").split(',').map(line => game.say(line)).join("\n")
+  var sitting = Sitting.new(2)
+  _ = sitting.say(to_the_turtle.join(","))
+  story = sitting.story()
   for told in [
     "The water goes still around the lanternfish, and they put out their lights, one by one, and sleep. You may CALL the lanternfish once, to send the bird the name of the room that you are in.",
     "Your light goes into the sponge from two sides, and does not come out. The shrimp hold still. You may CALL the sponge once, to line the room that you are in.",
@@ -444,7 +447,7 @@ test "the closing passage tells of every gift, and of the names that she knows" 
     expect story.count(told) == 1
   }
 
-  ending = game.say("call turtle, n, a, s, a, hearth, net of light, e, a, s, a, u")
+  ending = sitting.say("call turtle, n, a, s, a, hearth, net of light, e, a, s, a, u")
   for told in [
     "five times. Its name was sent to the bird in the sixth year, as a gift from the turtle. It knew the turtle.",
     "four times. It was braced in the fifth year, as a gift from the octopus. It bears a scar.",
@@ -457,18 +460,18 @@ test "the closing passage tells of every gift, and of the names that she knows" 
 }
 
 test "she knows a name that was sent after her last crossing" {
-  var game = Game.new(2)
-  _ = game.say("{to_the_turtle.join(",")}, n, a, s, a, hearth, net of light, e, a, s, a")
-  expect not game.say("call turtle").contains("She has been told")
-  expect game.say("up").contains("what you sent her: the Anvil and the Net of Light.")
+  var sitting = Sitting.new(2)
+  _ = sitting.say("{to_the_turtle.join(",")}, n, a, s, a, hearth, net of light, e, a, s, a")
+  expect not sitting.say("call turtle").contains("She has been told")
+  expect sitting.say("up").contains("what you sent her: the Anvil and the Net of Light.")
 }
 
 test "a name isn't sent twice, and two that wait together are told in the order sent" {
-  var game = Game.new(2)
-  _ = game.say(to_the_turtle.join(",").replace("call lanternfish", "wait"))
-  expect game.say("call turtle, call fish")
+  var sitting = Sitting.new(2)
+  _ = sitting.say(to_the_turtle.join(",").replace("call lanternfish", "wait"))
+  expect sitting.say("call turtle, call fish")
     == "That gift would be wasted on the Net of Light. Keep it for another room."
-  expect game.say("north, call fish, crack").contains(
+  expect sitting.say("north, call fish, crack").contains(
     "\nShe has been told of the Net of Light. She says it over as she flies.\nShe has been told of the Rain's Floor. She says it over as she flies.\n"
   )
 }
@@ -488,53 +491,53 @@ const propping_the_ear = """
 const ear_holds = "The Ear groans, and leans on the stone at its foot, and holds."
 
 test "PROP lays one cold pillow under whoever lives at the foot, and the face holds in its moon" {
-  var game = Game.new(3)
-  expect game.say("prop") == no_face
-  expect game.say("{to_the_knot}, prop") == no_face
-  reply = game.say("abandon, prop")
+  var sitting = Sitting.new(3)
+  expect sitting.say("prop") == no_face
+  expect sitting.say("{to_the_knot}, prop") == no_face
+  reply = sitting.say("abandon, prop")
   expect reply.starts_with("{propping_the_ear}\nFar overhead, the bird crosses.")
   expect reply.ends_with("[Year 1, moon 11, seven hundred fathoms down. The vent is at hand.]")
-  expect game.say("prop") == no_face
-  expect game.say("listen").contains("It will all stand, for now.")
-  expect game.say("map").lines()[5] == "  .   .   .   1w  .c  .   ."
-  expect game.say("hearth").contains("South, the Root (cold).")
-  expect game.say("z, z, z, z, z").contains(ear_holds)
+  expect sitting.say("prop") == no_face
+  expect sitting.say("listen").contains("It will all stand, for now.")
+  expect sitting.say("map").lines()[5] == "  .   .   .   1w  .c  .   ."
+  expect sitting.say("hearth").contains("South, the Root (cold).")
+  expect sitting.say("z, z, z, z, z").contains(ear_holds)
 }
 
 test "PROP is in time with one moon left, whatever words follow it" {
-  var game = Game.new(3)
-  expect game.say("{to_the_knot}, abandon, hearth, z, z, z, z, z, listen")
+  var sitting = Sitting.new(3)
+  expect sitting.say("{to_the_knot}, abandon, hearth, z, z, z, z, z, listen")
     .contains("In one moon it will slide")
-  reply = game.say("prop {each("the face", "north", "hearth", "crack")}")
+  reply = sitting.say("prop {each("the face", "north", "hearth", "crack")}")
   expect reply.starts_with("{propping_the_ear}\n{ear_holds}\n")
   expect reply.ends_with("The way to the TOP closes in eight moons.]")
 }
 
 test "a cold face can be propped from afar, and the new room remembers why it was made" {
-  var game = Game.new(127)
-  expect game.say("n, a, u, n, a, a, crack, prop").starts_with(
+  var sitting = Sitting.new(127)
+  expect sitting.say("n, a, u, n, a, a, crack, prop").starts_with(
     "You send a thread of yourself down the north face of the Knee, and bud at its foot, and let it go cold.\nTHE THRESHOLD\n"
   )
-  expect game.say("map").lines()[2] == "  .   .   1   .   .   .   ."
-  expect game.say("look threshold").ends_with(
+  expect sitting.say("map").lines()[2] == "  .   .   1   .   .   .   ."
+  expect sitting.say("look threshold").ends_with(
     "the step. It was budded from the Sleeper in the second year. It was made to prop the Knee."
   )
-  expect game.say("threshold") == "The Threshold has gone cold, and what is cold stays cold."
+  expect sitting.say("threshold") == "The Threshold has gone cold, and what is cold stays cold."
 }
 
 test "a prop lifts one creature's wish, and is cold stone for its neighbors'" {
-  var game = Game.new(167)
+  var sitting = Sitting.new(167)
   [worms, fish, crab] =
-    game.say("n, a, u, a, crack, n, back, prop, wishes").lines() else panic("three have come")
+    sitting.say("n, a, u, a, crack, n, back, prop, wishes").lines() else panic("three have come")
   expect worms.contains("is the place, seven hundred fathoms down,")
   expect fish.contains("You have one of the three") and crab.contains("You have two of the three")
 }
 
 test "the closing passage tells what each prop was made for" {
-  var game = Game.new(0)
-  _ = game.say("n, a, u, n, a, e, a, e, a, u, n, a, e, a, u, e, hearth, lantern court, prop")
-  _ = game.say("s, a, s, a, s, a, z, z, z, z, z, hearth, lantern court, prop")
-  ending = game.say("n, a, u, n, a, e, a, s, a, u, e, a, s, hearth, drum, prop, w, a, n, a, u")
+  var sitting = Sitting.new(0)
+  _ = sitting.say("n, a, u, n, a, e, a, e, a, u, n, a, e, a, u, e, hearth, lantern court, prop")
+  _ = sitting.say("s, a, s, a, s, a, z, z, z, z, z, hearth, lantern court, prop")
+  ending = sitting.say("n, a, u, n, a, e, a, s, a, u, e, a, s, hearth, drum, prop, w, a, n, a, u")
   for told in [
     "The Ember, which was the only lamp. It was made to prop the Snowfield.",
     "The Heel, on which you first stood. It was made to prop the Knee.",
@@ -546,110 +549,116 @@ test "the closing passage tells what each prop was made for" {
 }
 
 test "PROP can't bud while you're cut off" {
-  var game = Game.new(3)
-  _ = game.say(to_the_knot)
-  while game.world.is_fed() { _ = game.say("wait") }
-  while game.say("listen").contains("face of") { _ = game.say("wait") }
-  expect game.say("prop") == no_face
-  while not game.say("listen").contains("face of") { _ = game.say("wait") }
-  before = game.world
-  expect game.say("prop").starts_with("You press, and nothing comes. No open passage")
-  expect game.world == before
+  var sitting = Sitting.new(3)
+  _ = sitting.say(to_the_knot)
+  while sitting.game.world.is_fed() { _ = sitting.say("wait") }
+  while sitting.say("listen").contains("face of") { _ = sitting.say("wait") }
+  expect sitting.say("prop") == no_face
+  while not sitting.say("listen").contains("face of") { _ = sitting.say("wait") }
+  before = sitting.game.world
+  expect sitting.say("prop").starts_with("You press, and nothing comes. No open passage")
+  expect sitting.game.world == before
 }
 
 test "PROP knows of no face when there's nobody to tell of it" {
-  var game = Game.new(3)
-  expect game.say("{to_the_knot}, wait, bury crab, prop") == no_face
-  expect game.say("z, z, z, z, z, z").contains("lets go, and slides")
+  var sitting = Sitting.new(3)
+  expect sitting.say("{to_the_knot}, wait, bury crab, prop") == no_face
+  expect sitting.say("z, z, z, z, z, z").contains("lets go, and slides")
 }
 
 test "HELP and the warning about an open face tell of PROP" {
-  var game = Game.new(3)
-  expect game.say("help").contains("- PROP: ")
-  expect game.say("{to_the_knot}, abandon").contains(
+  var sitting = Sitting.new(3)
+  expect sitting.say("help").contains("- PROP: ")
+  expect sitting.say("{to_the_knot}, abandon").contains(
     "The south face of the Ear is rotten. In seven moons it will slide, unless you PROP it with a pillow at its foot. If it finds"
   )
 }
 
 test "the octopus warns of a weak face as she arrives, if the crab was buried" {
-  var game = Game.new(0)
-  _ = game.say("z, z, crack, u, s, a, n, a, n, a, u, n, bury crab, z, z, z, z, z, vent, top")
-  expect game.say("n, a, e, a, s, a, u").contains(
+  var sitting = Sitting.new(0)
+  _ = sitting.say("z, z, crack, u, s, a, n, a, n, a, u, n, bury crab, z, z, z, z, z, vent, top")
+  expect sitting.say("n, a, e, a, s, a, u").contains(
     "surprised at you.\"\nThe octopus can taste stone. She speaks without lifting from her eggs. \"The west face of the Knee is rotten. In four moons it will slide,"
   )
-  for _ in 0..3 { expect not game.say("wait").contains("face of the Knee") }
-  expect game.say("wait").contains("the west face of the Knee lets go")
+  for _ in 0..3 { expect not sitting.say("wait").contains("face of the Knee") }
+  expect sitting.say("wait").contains("the west face of the Knee lets go")
 }
 
 test "the octopus's arrival adds no warning, if the crab was spared" {
-  var game = Game.new(0)
-  reply = game.say("n, a, u, n, a, e, a, e, a, u, n, a, e, a, u")
+  var sitting = Sitting.new(0)
+  reply = sitting.say("n, a, u, n, a, e, a, e, a, u, n, a, e, a, u")
   expect reply.contains("She hangs her eggs") and not reply.contains(" face of ")
-  expect game.say("listen").contains(" face of ")
+  expect sitting.say("listen").contains(" face of ")
 }
 
 test "you can go back to the vent in the very words of the warning" {
-  var game = Game.new(0)
-  expect game.say("e, e, z, z, z, z, z, z, z, z, z, z").ends_with("Go back to the VENT.]")
-  expect game.say("Go back to the VENT.")
+  var sitting = Sitting.new(0)
+  expect sitting.say("e, e, z, z, z, z, z, z, z, z, z, z").ends_with("Go back to the VENT.]")
+  expect sitting.say("Go back to the VENT.")
     .starts_with("You flow through the Cradle, warming the way, and come to the Hearth.")
-  expect game.say("back to the vent") == "You are there already."
-  expect game.say("back to the Cradle").starts_with("You flow into the Cradle.")
-  expect game.say("go back to the top").starts_with("You flow into the Hearth.")
+  expect sitting.say("back to the vent") == "You are there already."
+  expect sitting.say("back to the Cradle").starts_with("You flow into the Cradle.")
+  expect sitting.say("go back to the top").starts_with("You flow into the Hearth.")
   for line in ["go back to the moon", "back north"] {
-    expect game.say(line) == "Nothing in the sea has that name yet. HELP tells what you can do."
+    expect sitting.say(line) == "Nothing in the sea has that name yet. HELP tells what you can do."
   }
 
-  expect game.say("go back") == "This is the vent. There is no further back."
+  expect sitting.say("go back") == "This is the vent. There is no further back."
 }
 
 test "ABANDON draws back into the vent beside you, when the usual room would cut you off" {
-  var game = Game.new(0)
-  expect game.say("n, e, s, z, z, z, z, z, z, z, z, abandon")
+  var sitting = Sitting.new(0)
+  expect sitting.say("n, e, s, z, z, z, z, z, z, z, z, abandon")
     .starts_with("You flow into the Hearth.\nYou take your heat out of the Heel.")
-  expect game.say("passage").starts_with("Your passage:\n- the Hearth, where you are\n")
+  expect sitting.say("passage").starts_with("Your passage:\n- the Hearth, where you are\n")
 }
 
 test "when no other room will do, ABANDON's refusal names the usual one" {
-  var game = Game.new(2)
-  expect game.say("n, n, w, w, w, a, e, s, n, w, n, abandon")
+  var sitting = Sitting.new(2)
+  expect sitting.say("n, n, w, w, w, a, e, s, n, w, n, abandon")
     == "If you gave up the Sleeper now, you would draw back into the Root, and be cut off there. Leave it open for now."
 }
 
 test "ABANDON doesn't draw back into a room that's lower than the usual one" {
-  var game = Game.new(541)
-  expect game.say("n, a, u, n, a, e, a, e, a, u, n, a, e, a, u, n, e, loom, w, abandon")
+  var sitting = Sitting.new(541)
+  expect sitting.say("n, a, u, n, a, e, a, e, a, u, n, a, e, a, u, n, e, loom, w, abandon")
     == "If you gave up the Whale's Rest now, you would draw back into the Loom, and be cut off there. Leave it open for now."
 }
 
 test "of several rooms to draw back into, ABANDON takes the shortest way, and then the oldest" {
   // The Cradle is older, but it's two steps further from the vent.
-  var game = Game.new(18)
-  expect game.say("e, n, n, s, w, w, z, n, e, s, b, e, z, b, n, w, abandon")
+  var sitting = Sitting.new(18)
+  expect sitting.say("e, n, n, s, w, w, z, n, e, s, b, e, z, b, n, w, abandon")
     .starts_with("You flow into the Loaf.")
 
   // The Loaf is as near, but it's newer.
-  game = Game.new(47)
-  expect game.say("n, n, w, z, s, b, s, s, s, a, n, abandon")
+  sitting = Sitting.new(47)
+  expect sitting.say("n, n, w, z, s, b, s, s, s, a, n, abandon")
     .starts_with("You flow into the Slow Bell.")
 }
 
 test "once the turtle has woken she's waiting nearby, and answers a CALL herself" {
-  var game = Game.new(391)
-  _ = game.say("n, a, u, n, a, s, a, s, a, u, n, a, s, z, a, prop, u, s, a, vent, vigil, a, crack")
-  _ = game.say("w, a, w, a, n, a, n, rumor, n, z, rib, a, n, a, u, n, a, s, a, w, a, u, n, a, w, a")
-  expect game.say("z, z, z, z, z, z, z, z, look turtle")
+  var sitting = Sitting.new(391)
+  _ = sitting.say(
+    "n, a, u, n, a, s, a, s, a, u, n, a, s, z, a, prop, u, s, a, vent, vigil, a, crack"
+  )
+  _ = sitting.say(
+    "w, a, w, a, n, a, n, rumor, n, z, rib, a, n, a, u, n, a, s, a, w, a, u, n, a, w, a"
+  )
+  expect sitting.say("z, z, z, z, z, z, z, z, look turtle")
     == "The turtle has moved off a little way, and is waiting."
-  expect game.say("call turtle").starts_with("You call the turtle. The name of the Green Door goes")
-  expect game.say("look tubeworms")
+  expect sitting.say("call turtle")
+    .starts_with("You call the turtle. The name of the Green Door goes")
+  expect sitting.say("look tubeworms")
     == "Only the kin of the tubeworms are left, and they live all over you."
 }
 
 test "the crab doesn't call a room cold when it closes only later in the journey" {
-  var game = Game.new(4294967295)
-  expect game.say("e, n, a, u, call tubeworms, e, n, a, a, e, w, n, n, w, z, e, w, vent").contains(
-    "The east face of the Knee is rotten. In five moons it will slide, unless you PROP it with a pillow at its foot. If it finds the room open, and you elsewhere, it will let the sea in.\"\nThe Knee ticks, and darkens, and is stone."
-  )
-  expect game.say("listen")
+  var sitting = Sitting.new(4294967295)
+  expect sitting.say("e, n, a, u, call tubeworms, e, n, a, a, e, w, n, n, w, z, e, w, vent")
+    .contains(
+      "The east face of the Knee is rotten. In five moons it will slide, unless you PROP it with a pillow at its foot. If it finds the room open, and you elsewhere, it will let the sea in.\"\nThe Knee ticks, and darkens, and is stone."
+    )
+  expect sitting.say("listen")
     .contains("The east face of the Knee means to go in five moons. It is cold already")
 }

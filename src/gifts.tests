@@ -1,6 +1,6 @@
 // Keeps a ledger of gifts from the words of each answer alone, and holds the game to it.
 import ./bestiary { lore }
-import ./players { Move, Sitting, Turn, play }
+import ./players { Move, Sitting, Turn, bird_passings, play }
 import ./view
 import ./words
 
@@ -122,13 +122,7 @@ fn Ledger.check_words(self, sitting: Sitting) {
     expect reply.count("She has been told of") == due.size
     if due.is_empty() { continue }
     lines = reply.lines()
-    passings = [
-      "the bird crosses",
-      "the bird's season",
-      "two wings go over",
-      "round the world again",
-    ]
-    crossing = lines.find_where(line => passings.any(passing => line.contains(passing)))
+    crossing = lines.find_where(line => bird_passings.any(passing => line.contains(passing)))
       else panic("she crosses")
     for index, receipt in due {
       expect lines[crossing + 1 + index]

@@ -67,7 +67,7 @@ test "whole lives are told, whether you wait in the vent, on the summit or far a
   set_time_limit(120s)
   var sitting = Sitting.new(seed)
   while sitting.game.world.mountain.pillows.all(pillow => pillow.level < 5) { sitting.take_care() }
-  for line in each("vent", "top", "n,e,s,w,w,w,w,w,w").split(',') { sitting.type_line(line) }
+  _ = sitting.say(each("vent", "top", "n, e, s, w, w, w, w, w, w"))
   for _ in 0..60 { sitting.type_line("wait") }
   for kind in Kind.all {
     expect sitting.game.world.has_buried(kind)

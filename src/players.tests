@@ -3,6 +3,7 @@ import random
 import ./chronicle { Chronicle }
 import ./game { Game }
 import ./life { Kind }
+import ./mountain { RoomId }
 import ./place { Side }
 import ./world { World }
 
@@ -14,6 +15,18 @@ pub data Turn {
   after: World,
   chronicle: Chronicle,  // As it stands after the turn.
 }
+
+pub fn Turn.room_named(self, name: Str) -> RoomId {
+  @chronicle.rooms.find_where(room => room.name == name) else panic("a room has that name")
+}
+
+// Each year's crossing is told with one of these.
+pub const bird_passings: List<Text> = [
+  "the bird crosses",
+  "the bird's season",
+  "two wings go over",
+  "round the world again",
+]
 
 pub data Sitting { game: Game, turns: List<Turn> = [] }
 
@@ -27,7 +40,20 @@ pub fn Sitting.type_line(edit self, line: Str) {
   @turns.push(Turn { line, reply, news, before, after: @game.world, chronicle: @game.chronicle })
 }
 
+// Types the commands, which are separated by commas, and returns the answer to the last.
+pub fn Sitting.say(edit self, commands: Str) -> Text {
+  for line in commands.split(',') {
+    expect not @game.is_over()
+    @type_line(line.trim())
+  }
+
+  @last_reply()
+}
+
 pub fn Sitting.last_reply(self) -> Text { @turns.last()?.reply else "" }
+
+// All the answers so far.
+pub fn Sitting.story(self) -> Text { @turns.map(turn => turn.reply).join("\n") }
 
 pub fn Sitting.take_care(edit self) { @type_line(careful_move(@game.world, @last_reply())) }
 

@@ -2,7 +2,7 @@
 import random
 import ./mountain { RoomId }
 import ./place { Side }
-import ./players { Move, Sitting, Turn, play }
+import ./players { Move, Sitting, Turn, bird_passings, play }
 import ./world { World }
 
 fn between(text: Str, opening: Str, closing: Str) -> Str? {
@@ -19,10 +19,6 @@ fn moons_in(phrase: Str) -> Int {
 
 fn side_named(name: Str) -> Side {
   Side.from_name(name) else panic("it's one of the four sides")
-}
-
-fn Turn.room_named(self, name: Str) -> RoomId {
-  @chronicle.rooms.find_where(room => room.name == name) else panic("a room has that name")
 }
 
 data Face { room: RoomId, side: Side }
@@ -277,8 +273,7 @@ fn tale_of(crossing: Int) -> Text {
 fn check_bird(turn: Turn) {
   crossed = crossings_by(turn.after.moon)
   has_crossed = crossed > crossings_by(turn.before.moon)
-  passings = ["the bird crosses", "the bird's season", "two wings go over", "round the world again"]
-  expect passings.sum(words => turn.reply.count(words)) == if has_crossed { 1 } else { 0 }
+  expect bird_passings.sum(words => turn.reply.count(words)) == if has_crossed { 1 } else { 0 }
   tellers = [Kind.lanternfish, :turtle]
   if has_crossed {
     expect turn.reply.contains(tale_of(crossed)) == turn.has_teller(tellers, crossed * 12 - 2)
@@ -327,7 +322,7 @@ test "with the crab buried, the octopus warns once, however near the slide is wh
   var margins = Set<Int>()
   for delay in 0..18 {
     var sitting = Sitting.new(0)
-    for line in "z,z,crack,u,s,a,n,a,n,a,u,n,bury crab,crack".split(',') { sitting.type_line(line) }
+    _ = sitting.say("z, z, crack, u, s, a, n, a, n, a, u, n, bury crab, crack")
     for _ in 0..delay { sitting.type_line("wait") }
     while not sitting.game.world.life.creatures.has(:octopus) {
       if is_careful { sitting.take_care() } else { sitting.type_line("crack") }
@@ -335,7 +330,7 @@ test "with the crab buried, the octopus warns once, however near the slide is wh
 
     for _ in 0..7 { sitting.type_line("wait") }
     check_rock(sitting.turns)
-    story = sitting.turns.map(turn => turn.reply).join("\n")
+    story = sitting.story()
     margin = 7 - sitting.game.world.life.creatures[:octopus].arrived % 9
     if margin > 0 and between(story, "hangs her eggs", "With a groan") is some(meanwhile) {
       expect meanwhile.count(" face of ") == 1
@@ -423,7 +418,7 @@ test "you aren't promised that the sea will get into a room that keeps it out" {
   // The room has closed by the time of the first slide, and you're in it for the second.
   (seed, lines) = each((u32(33), "n,a,z,u,n,w,v,s"), (u32(26), "e,n,e,e,z,t,a e,u"))
   var sitting = Sitting.new(seed)
-  for line in lines.split(',') { sitting.type_line(line) }
+  _ = sitting.say(lines)
   while not sitting.last_reply().contains("lets go, and slides") { sitting.type_line("wait") }
   expect not sitting.last_reply().contains("The sea has got into")
   expect sitting.turns.any(turn => turn.reply.contains("is rotten"))

@@ -35,8 +35,7 @@ fn Turn.whereabouts(self, moon: Moon) -> RoomId {
   if moon == @after.moon { return @after.heat.here }
   route = @reply.lines()[0].strip_prefix("You flow through ") else return @after.heat.here
   names = route.cut_text(", warming").0.replace(" and ", ", ")
-  name = names.split_text(", ").list()[2 * (moon - @before.moon) - 1]
-  @chronicle.rooms.find_where(room => room.name == name) else panic("a room has that name")
+  @room_named(names.split_text(", ").list()[2 * (moon - @before.moon) - 1])
 }
 
 fn Turn.rooms_beside(self, home: Column, moon: Moon) -> List<RoomId> {
