@@ -1,6 +1,6 @@
 import ./bestiary
 import ./life { Kind }
-import ./players { Move, play }
+import ./players { Move, Sitting, play }
 
 const headings: List<Text> = [
   "And under all, on the floor of the world:",
@@ -61,7 +61,7 @@ test "the closing passage tells of each room once, at its own depth" (
 }
 
 test "the closing passage tells what became of each creature" {
-  var sitting = players.Sitting.new(0)
+  var sitting = Sitting.new(0)
   victim = each(Kind.all)
   while not sitting.game.is_over() { sitting.take_care() }
   var life = sitting.game.world.life
@@ -84,4 +84,35 @@ test "the closing passage tells of each creature as spared, unless you saw it bu
     expect sitting.last_reply().contains(fate(kind, is_buried))
     expect not sitting.last_reply().contains(fate(kind, not is_buried))
   }
+}
+
+test "if you bury everyone, there's no news, and the closing passage tells of each tomb" {
+  var sitting = Sitting.new(147)
+  _ = sitting.say("n, a slow bell, w, bury west, a sleeper, u, n, a ember, w, a knot, u, n, e")
+  _ = sitting.say("bury east, a threshold, rib, w, a doubt, e, s, bury south, a cradle, hearth")
+  _ = sitting.say("rib, e, a granary, u, w, bury west, lantern court, n, a loom, e")
+  _ = sitting.say("a halfway house, s, w, bury west, a heel, lantern court, u, n, a morning, e")
+  _ = sitting.say("a collarbone, w, a blue room, u, w, bury west")
+  expect sitting.say("listen")
+    == "You listen. There is only the sea, and it has nothing to tell you."
+  expect sitting.say("wishes")
+    == Kind.all.map(kind => "You laid stone on the {kind.name}, and it is there still.").join("\n")
+  ending = sitting.say("crack, crack, crack, crack, crack, crack")
+  expect ending.contains("\nForty-one rooms, and she stands on them all.\n")
+  for kind in Kind.all {
+    expect ending.count("It is the tomb of the {kind.name}.") == 1
+    expect ending.contains(fate(kind, is_buried: true))
+  }
+}
+
+test "after cracks alone she lands in the thirtieth year, on sixty rooms" {
+  var sitting = Sitting.new(0)
+  for _ in 0..29 { _ = sitting.say("crack") }
+  ending = sitting.say("crack")
+  expect ending.contains("You find it, and force it, and it goes all the way.\nSOMEWHERE\n")
+  expect ending.contains(
+    "Twenty-nine times since you woke she has crossed this place and found water. Now, in her season, she comes again, more memory than feather, held up by habit alone."
+  )
+  expect ending.contains("\nSixty rooms, and she stands on them all.\n")
+  expect Kind.all.all(kind => ending.contains(fate(kind, is_buried: false)))
 }

@@ -662,3 +662,89 @@ test "the crab doesn't call a room cold when it closes only later in the journey
   expect sitting.say("listen")
     .contains("The east face of the Knee means to go in five moons. It is cold already")
 }
+
+test "what can't be done or seen at the start gets a plain answer" {
+  var sitting = Sitting.new(0)
+  for (line, reply) in [
+    ("listen", "You listen. There is only the sea, and it has nothing to tell you."),
+    ("down", "Below is only where you came from. Nothing there needs an island."),
+    ("abandon", "The vent will not go cold while you draw on it."),
+    ("bury east", "No one lives in your way there."),
+    ("bury crab", "Nothing like that lives in your way. Name a direction."),
+    ("abandon east", "You have made no room there."),
+    ("look up", "The whole weight of the sea."),
+    ("look east", "Bare mud."),
+  ] {
+    expect sitting.say(line) == reply
+  }
+
+  expect sitting.say("up")
+    == "You would only slump. To rise, you need cold stone on one side, and have it on none. Bud to one side, and ABANDON what you have made, until cold stone stands level with you."
+}
+
+test "a room can be given up once there's a way round it, and BACK then takes that way" {
+  var sitting = Sitting.new(0)
+  expect sitting.say("north, east, abandon cradle")
+    == "All your fire comes through the Cradle. You cannot give it up from here."
+  expect sitting.say("south, abandon cradle").starts_with("You take your heat out of the Cradle.")
+  expect sitting.say("back").starts_with("You flow into the Hearth.\n")
+  expect sitting.say("cradle") == "The Cradle has gone cold, and what is cold stays cold."
+  expect sitting.say("look cradle")
+    .ends_with("It was budded from the Hearth in the first year. You gave it up in the first year.")
+}
+
+test "while you're cut off, you can't bud or go back until you crack" {
+  var sitting = Sitting.new(2)
+  _ = sitting.say("n, a, s, e, a, hearth, u, w, a, s, s, w, a, n, a, u, w, w, n, a")
+  expect sitting.say("z, z, z, z, z, z").contains("Your passage has closed.")
+  expect sitting.say("wait, listen").contains("The north face of the Ember means to go in seven")
+  expect sitting.say(each("prop", "south"))
+    == "You press, and nothing comes. No open passage joins you to the vent. Type CRACK to find another way up."
+  expect sitting.say(each("back", "abandon"))
+    == "There is no open way back to the vent. Type CRACK to find another way up."
+  expect sitting.say("vent") == "Cold stone lies between you and the Hearth."
+  expect sitting.say("passage").lines() == [
+    "Open, but off the passage:",
+    "- the Hearth, which holds the vent",
+    "- the Anvil, which closes in four moons",
+    "- the Sleeper, where you are",
+    "You have left eleven rooms as foundation.",
+  ]
+  expect sitting.say("crack")
+    .ends_with("[Year 4, moon 4, seven hundred fathoms down. The vent is at hand.]")
+  expect sitting.say("prop") == "You know of no face that needs a prop."
+}
+
+test "of equally high rooms, TOP is the oldest" {
+  var sitting = Sitting.new(3)
+  expect sitting.say("west, abandon, up, west, west, up, east, west, east, top")
+    .starts_with("You flow into the Ear.\n")
+  expect sitting.say("passage").lines() == [
+    "Your passage:",
+    "- the Ear, where you are",
+    "- the Hearth, which holds the vent",
+    "Open, but off the passage:",
+    "- the Ember, which closes in twelve moons",
+    "- the First Word, which closes in seven moons",
+    "- the Knot, which closes in nine moons",
+    "You have left one room as foundation.",
+  ]
+}
+
+test "a failing passage leaves no moon to abandon a room in, and then no time to get back" {
+  var sitting = Sitting.new(2263)
+  expect sitting.say("west, north, north, north, north, south, east, north, abandon west")
+    == "If you gave up the Slow Bell now, the rest of your passage would close before you could warm it. Leave it open for now."
+  expect sitting.say("passage").contains(
+    "- the Whale's Rest, which closes in three moons\n- the Hearth, which holds the vent\nOpen, but off the passage:\n- the Sleeper,"
+  )
+  expect sitting.say("wait").ends_with(
+    "Your passage closes at the Whale's Rest in two moons, too soon for you to flow back to the vent.]"
+  )
+  reply = sitting.say("vent")
+  expect reply.starts_with(
+    "You flow through the Slow Bell, the Toothbed and the Root, warming the way, and come to the First Word.\n"
+  )
+  expect reply.ends_with("You are cut off. Only a CRACK will feed you now.]")
+  expect sitting.say("passage").starts_with("Open, but off the passage:\n- the Hearth,")
+}

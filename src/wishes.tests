@@ -136,3 +136,11 @@ test "every wish can be met, and some are met partway through a journey or a cra
   expect met == Set.of(Kind.all)
   expect lines.has("crack") and (lines.has("vent") or lines.has("top"))
 }
+
+test "a wish that's met in the moon that the bird crosses is told before her crossing" {
+  var sitting = Sitting.new(4647)
+  expect sitting.say("north, abandon, up, wait, down, west, wait, back, east, south").contains(
+    "You may CALL the tubeworms once, to line the room that you are in.\nFar overhead, the bird crosses. She looks down, and it is water.\nThe lanternfish come down"
+  )
+  expect sitting.say("wishes").starts_with("You may CALL the tubeworms once,")
+}
