@@ -9,10 +9,10 @@ import ./passage
 import ./place { Column, Direction, Side, shoulders_needed }
 import ./promises {
   buds_over, buries_nobody, gives_only, judges_wish, keeps_wishes, owes_a_gift, wastes_its_gift,
-  is_up_to_date, keeps_cold, keeps_lives, keeps_reports, keeps_stone, lives_in, may_bud,
-  opens_nothing, overhang, reports_each_pillow, reports_each_stage, slides_no_sooner,
-  slides_when_due, buds_nothing, keeps_propped_faces, knows_of_weak_face, props_the_face,
-  has_rock_teller, one_pillow_would_prop, warns_unasked, has_warned,
+  is_up_to_date, keeps_cold, keeps_lives, keeps_reports, keeps_stone, may_bud, opens_nothing,
+  overhang, reports_each_pillow, reports_each_stage, slides_no_sooner, slides_when_due,
+  buds_nothing, keeps_propped_faces, knows_of_weak_face, props_the_face, has_rock_teller,
+  one_pillow_would_prop, warns_unasked, has_warned,
 }
 import ./sea { Sea }
 import ./slopes { Fault }
@@ -97,17 +97,17 @@ pub fn World.passage(self) -> List<RoomId>? {
       and every at in 1..rooms.size { passage.is_step(@mountain, rooms[at - 1], rooms[at]) }
   }
 
-  @lasting_route(@heat.open_rooms(), @heat.vent)
+  @longest_lasting_route(@heat.open_rooms(), @heat.vent)
 }
 
 // The room whose closing would part you from the goal, if you lay still. It's none if you're parted
 // already, or never would be.
 pub fn World.parting_from(self, goal: RoomId) -> Closing? {
-  @first_to_close(try @lasting_route(@heat.open_rooms(), goal))
+  @first_to_close(try @longest_lasting_route(@heat.open_rooms(), goal))
 }
 
 // The route through `rooms` that will stay open longest.
-fn World.lasting_route(self, rooms: [RoomId], goal: RoomId) -> List<RoomId>? {
+fn World.longest_lasting_route(self, rooms: [RoomId], goal: RoomId) -> List<RoomId>? {
   claim (result is not none)
     == any chain: List<RoomId> { passage.is_chain(@mountain, rooms, chain, @heat.here, goal) }
   claim if result is some(chain) { passage.is_chain(@mountain, rooms, chain, @heat.here, goal) }
@@ -116,7 +116,7 @@ fn World.lasting_route(self, rooms: [RoomId], goal: RoomId) -> List<RoomId>? {
   closing = @first_to_close(route) else return route
   outlasting =
     rooms.filter(room => not (@moons_left(room) is some(moons) and moons <= closing.moons))
-  @lasting_route(outlasting, goal) else route
+  @longest_lasting_route(outlasting, goal) else route
 }
 
 fn World.first_to_close(self, route: [RoomId]) -> Closing? {
@@ -124,7 +124,8 @@ fn World.first_to_close(self, route: [RoomId]) -> Closing? {
   closings.min_by(closing => closing.moons)
 }
 
-fn World.route_to(self, goal: RoomId) -> List<RoomId>? {
+// The route with the fewest steps, however soon its rooms will close.
+fn World.shortest_route(self, goal: RoomId) -> List<RoomId>? {
   passage.route(@mountain, @heat.open_rooms(), @heat.here, goal)
 }
 
@@ -133,7 +134,7 @@ pub fn World.is_fed(self) -> Bool {
     passage.is_chain(@mountain, @heat.warmth.keys(), rooms, @heat.here, @heat.vent)
   }
 
-  @route_to(@heat.vent) is not none
+  @shortest_route(@heat.vent) is not none
 }
 
 pub fn World.resident(self, column: Column) -> Kind? { @life.resident(column, @moon) }
@@ -269,33 +270,32 @@ pub fn World.travel(edit self, goal: RoomId) {
 
   if goal == @heat.here { fail Refusal.already_there }
   if not @heat.is_open(goal) { fail Refusal.cold_stone(goal) }
-  if @step_toward(goal) is none { fail Refusal.out_of_reach(goal) }
-  while @course_to(goal) is some(course) and course.get(1) is some(room) {
+  if @shortest_route(goal) is none { fail Refusal.out_of_reach(goal) }
+  while @plan_journey(goal) is some(route) and route.get(1) is some(room) {
     invariant warns_unasked(old self, self)
 
     @enter(room)
-    if course.get(2) is some(next) { @enter(next) }
+    if route.get(2) is some(next) { @enter(next) }
     @pass_moon()
   }
 }
 
 fn moons_to_travel(steps: Int) -> Int { steps.ceil_div(2) }
 
-// The shortest route that will stay open ahead of you. If none will, it's the shortest of all.
-fn World.course_to(self, goal: RoomId) -> List<RoomId>? {
-  @timely_route(@heat.open_rooms(), @heat.here, goal, delay: 0) else @route_to(goal)
+// A journey takes the shortest route that will stay open ahead of you. If none will, it takes the
+// shortest of all.
+fn World.plan_journey(self, goal: RoomId) -> List<RoomId>? {
+  @route_in_time(@heat.open_rooms(), @heat.here, goal, delay: 0) else @shortest_route(goal)
 }
-
-fn World.step_toward(self, goal: RoomId) -> RoomId? { (try @course_to(goal)).get(1) }
 
 // Whether you could still get to the vent, if you set out after `delay` moons.
 pub fn World.can_reach_vent(self, delay: Int) -> Bool {
-  @timely_route(@heat.open_rooms(), @heat.here, @heat.vent, delay) is not none
+  @route_in_time(@heat.open_rooms(), @heat.here, @heat.vent, delay) is not none
 }
 
 // The shortest route through `rooms` on which you'd get to each before it closed, if you set out
 // after `delay` moons.
-fn World.timely_route(
+fn World.route_in_time(
   self,
   rooms: [RoomId],
   start: RoomId,
@@ -306,7 +306,7 @@ fn World.timely_route(
   for steps, room in route {
     if @moons_left(room) is some(moons) and moons < delay + moons_to_travel(steps) {
       // No route gets to this room sooner than a shortest one, so it's of no use to any.
-      return @timely_route(rooms.filter(other => other != room), start, goal, delay)
+      return @route_in_time(rooms.filter(other => other != room), start, goal, delay)
     }
   }
 
@@ -321,7 +321,7 @@ pub fn World.way_back(self) -> RoomId? {
     return parent
   }
 
-  @step_toward(@heat.vent)
+  (try @plan_journey(@heat.vent)).get(1)
 }
 
 pub fn World.go_back(edit self) {
@@ -334,9 +334,12 @@ pub fn World.go_back(edit self) {
 // The highest room that you can get to. Of equals it's the oldest, which the others came from.
 pub fn World.highest_open_room(self) -> RoomId {
   highest_first = @heat.open_rooms().sorted_by(room => (-@mountain.pillows[room].level, room))
-  highest_first.first_where(room => @route_to(room) is not none)
+  highest_first.first_where(room => @shortest_route(room) is not none)
     else panic("the room that you're in is open")
 }
+
+// ABANDON takes a moon, so a journey back to the vent can't set out until that has passed.
+const moons_to_abandon = 1
 
 // Lets a room go cold at once. If you're in it, you draw back first. It's refused if it would
 // cost you a passage that you could otherwise keep.
@@ -363,7 +366,8 @@ fn World.refuge(self) -> RoomId {
     room => passage.are_joined(@mountain, @heat.here, room)
       and @mountain.pillows[room].level >= @mountain.pillows[usual].level
   )
-  routes = neighbors.filter_map(room => @timely_route(rest, room, @heat.vent, delay: 1))
+  routes =
+    neighbors.filter_map(room => @route_in_time(rest, room, @heat.vent, delay: moons_to_abandon))
   shortest = routes.min_by(route => (route.size, route[0])) else fail Refusal.no_refuge(usual)
   shortest[0]
 }
@@ -377,9 +381,11 @@ fn World.check_can_spare(self, room: RoomId) {
   if @would_strand(rest, @heat.here) { fail Refusal.passage_is_failing(room) }
 }
 
-// Whether you can get to the vent now, but couldn't a moon later, from `start` and through `rooms`.
+// Whether you can get to the vent now, but couldn't after an ABANDON that left you in `start`, with
+// only `rooms` open.
 fn World.would_strand(self, rooms: [RoomId], start: RoomId) -> Bool {
-  @can_reach_vent(delay: 0) and @timely_route(rooms, start, @heat.vent, delay: 1) is none
+  @can_reach_vent(delay: 0)
+    and @route_in_time(rooms, start, @heat.vent, delay: moons_to_abandon) is none
 }
 
 fn World.open_rooms_but(self, room: RoomId) -> List<RoomId> {
