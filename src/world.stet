@@ -1,4 +1,6 @@
 // The rules of the game. Each thing that you do takes a moon, in which the world moves too.
+part world/journeys, world/abandoning, world/routes, world/forecasts
+
 import ./event { Entry, Event, Moon, Refusal, Slide, moons_per_year }
 import ./gifts { Gift, Gifts }
 import ./heat { Heat, full_warmth }
@@ -17,12 +19,6 @@ import ./promises {
 import ./sea { Sea }
 import ./slopes { Fault }
 import ./wishes { Wishes }
-
-// What a room loses in a moon, and how much more for each side that's bare to the sea, and
-// again if one of those faces the current. A lining saves it all but the first.
-const base_loss = 2
-const loss_per_bare_side = 1
-const loss_to_current = 2
 
 // How many moons ahead the creatures warn you that the current will turn.
 const notice_of_turning = 2
@@ -64,9 +60,6 @@ pub type World {
 // What you'd meet if you went in some direction.
 pub type Way = room(RoomId) | water(Column) | seafloor
 
-// A room that will close in this many moons.
-pub data Closing { room: RoomId, moons: Int }
-
 pub fn World.new(seed: u32) -> World {
   World { sea: Sea { seed }, mountain: Mountain.new(), heat: Heat.new(0) }
 }
@@ -84,57 +77,6 @@ pub fn World.way(self, direction: Direction) -> Way {
 
   if level < 0 { return :seafloor }
   if @mountain.room_at(column, level) is some(room) { :room(room) } else { :water(column) }
-}
-
-// The open rooms from you to the vent, by the way that will last longest, or none if you're cut
-// off.
-pub fn World.passage(self) -> List<RoomId>? {
-  claim (result is not none) == @is_fed()
-  claim if result is some(rooms) {
-    rooms.first() == @heat.here
-      and rooms.last() == @heat.vent
-      and every room in rooms { @heat.warmth.has(room) }
-      and every at in 1..rooms.size { passage.is_step(@mountain, rooms[at - 1], rooms[at]) }
-  }
-
-  @longest_lasting_route(@heat.open_rooms(), @heat.vent)
-}
-
-// The room whose closing would part you from the goal, if you lay still. It's none if you're parted
-// already, or never would be.
-pub fn World.parting_from(self, goal: RoomId) -> Closing? {
-  @first_to_close(try @longest_lasting_route(@heat.open_rooms(), goal))
-}
-
-// The route through `rooms` that will stay open longest.
-fn World.longest_lasting_route(self, rooms: [RoomId], goal: RoomId) -> List<RoomId>? {
-  claim (result is not none)
-    == any chain: List<RoomId> { passage.is_chain(@mountain, rooms, chain, @heat.here, goal) }
-  claim if result is some(chain) { passage.is_chain(@mountain, rooms, chain, @heat.here, goal) }
-
-  route = try passage.route(@mountain, rooms, @heat.here, goal)
-  closing = @first_to_close(route) else return route
-  outlasting =
-    rooms.filter(room => not (@moons_left(room) is some(moons) and moons <= closing.moons))
-  @longest_lasting_route(outlasting, goal) else route
-}
-
-fn World.first_to_close(self, route: [RoomId]) -> Closing? {
-  closings = route.filter_map(room => Closing { room, moons: try @moons_left(room) })
-  closings.min_by(closing => closing.moons)
-}
-
-// The route with the fewest steps, however soon its rooms will close.
-fn World.shortest_route(self, goal: RoomId) -> List<RoomId>? {
-  passage.route(@mountain, @heat.open_rooms(), @heat.here, goal)
-}
-
-pub fn World.is_fed(self) -> Bool {
-  claim result == any rooms: List<RoomId> {
-    passage.is_chain(@mountain, @heat.warmth.keys(), rooms, @heat.here, @heat.vent)
-  }
-
-  @shortest_route(@heat.vent) is not none
 }
 
 pub fn World.resident(self, column: Column) -> Kind? { @life.resident(column, @moon) }
@@ -162,26 +104,6 @@ pub fn World.footing_needed(self, room: RoomId) -> Int {
 
 pub fn World.can_bear_another(self, room: RoomId) -> Bool {
   @shoulders(room) >= @footing_needed(room)
-}
-
-fn World.loss_in(self, moon: Moon, room: RoomId) -> Size {
-  if @gifts.holds(room, :lining) { return base_loss }
-  bare_sides = Side.all.filter(side => @room_beside(room, side) is none)
-  draft = if bare_sides.has(@sea.current(moon)) { loss_to_current } else { 0 }
-  base_loss + loss_per_bare_side * bare_sides.size + draft
-}
-
-// How long until the room closes, if no stone is laid or slides. It's none for one that's cold or
-// burning.
-pub fn World.moons_left(self, room: RoomId) -> Int? {
-  if @heat.is_burning(room) { return none }
-  var warmth: Int = try @heat.warmth.get(room), moons = 0
-  while warmth > 0 {
-    moons += 1
-    warmth -= @loss_in(@moon + moons, room)
-  }
-
-  moons
 }
 
 // Flows into the room that lies that way, or buds a new one if there's only water.
@@ -263,135 +185,6 @@ pub fn World.prop(edit self) {
   @pass_moon()
 }
 
-// Flows through open rooms to the goal, two in each moon, and stops early if the way closes. At one
-// a moon, a high summit would close before you could get back to it from the vent.
-pub fn World.travel(edit self, goal: RoomId) {
-  claim if fails { identical(self, old self) }
-
-  if goal == @heat.here { fail Refusal.already_there }
-  if not @heat.is_open(goal) { fail Refusal.cold_stone(goal) }
-  if @shortest_route(goal) is none { fail Refusal.out_of_reach(goal) }
-  while @plan_journey(goal) is some(route) and route.get(1) is some(room) {
-    invariant warns_unasked(old self, self)
-
-    @enter(room)
-    if route.get(2) is some(next) { @enter(next) }
-    @pass_moon()
-  }
-}
-
-fn moons_to_travel(steps: Int) -> Int { steps.ceil_div(2) }
-
-// A journey takes the shortest route that will stay open ahead of you. If none will, it takes the
-// shortest of all.
-fn World.plan_journey(self, goal: RoomId) -> List<RoomId>? {
-  @route_in_time(@heat.open_rooms(), @heat.here, goal, delay: 0) else @shortest_route(goal)
-}
-
-// Whether you could still get to the vent, if you set out after `delay` moons.
-pub fn World.can_reach_vent(self, delay: Int) -> Bool {
-  @route_in_time(@heat.open_rooms(), @heat.here, @heat.vent, delay) is not none
-}
-
-// The shortest route through `rooms` on which you'd get to each before it closed, if you set out
-// after `delay` moons.
-fn World.route_in_time(
-  self,
-  rooms: [RoomId],
-  start: RoomId,
-  goal: RoomId,
-  delay: Int,
-) -> List<RoomId>? {
-  route = try passage.route(@mountain, rooms, start, goal)
-  for steps, room in route {
-    if @moons_left(room) is some(moons) and moons < delay + moons_to_travel(steps) {
-      // No route gets to this room sooner than a shortest one, so it's of no use to any.
-      return @route_in_time(rooms.filter(other => other != room), start, goal, delay)
-    }
-  }
-
-  route
-}
-
-// The room that this one was budded from, provided that the vent can be reached from there without
-// coming through here. Otherwise it's the next room toward the vent.
-pub fn World.way_back(self) -> RoomId? {
-  if @mountain.pillows[@heat.here].origin is :budded_from(parent)
-      and passage.route(@mountain, @open_rooms_but(@heat.here), parent, @heat.vent) is not none {
-    return parent
-  }
-
-  (try @plan_journey(@heat.vent)).get(1)
-}
-
-pub fn World.go_back(edit self) {
-  claim if fails { identical(self, old self) }
-
-  @enter(@way_back() else fail Refusal.no_way_back)
-  @pass_moon()
-}
-
-// The highest room that you can get to. Of equals it's the oldest, which the others came from.
-pub fn World.highest_open_room(self) -> RoomId {
-  highest_first = @heat.open_rooms().sorted_by(room => (-@mountain.pillows[room].level, room))
-  highest_first.first_where(room => @shortest_route(room) is not none)
-    else panic("the room that you're in is open")
-}
-
-// ABANDON takes a moon, so a journey back to the vent can't set out until that has passed.
-const moons_to_abandon = 1
-
-// Lets a room go cold at once. If you're in it, you draw back first. It's refused if it would
-// cost you a passage that you could otherwise keep.
-pub fn World.abandon(edit self, room: RoomId) {
-  claim if fails { identical(self, old self) } else { not @heat.is_open(room) }
-
-  if not @heat.is_open(room) { fail Refusal.cold_stone(room) }
-  if room == @heat.vent { fail Refusal.is_vent }
-  if room == @heat.here { @enter(@refuge()) } else { @check_can_spare(room) }
-  _ = @heat.chill(room, full_warmth)
-  @report(:abandoned(room))
-  prove not @heat.is_open(room)  // The moon that follows opens nothing.
-  @pass_moon()
-}
-
-// The room that you draw back into. It's the way back, unless that would cost you a passage that
-// you could keep. Then it's a neighbor that's no lower, and has the shortest way to the vent.
-fn World.refuge(self) -> RoomId {
-  usual = @way_back() else fail Refusal.no_way_back
-  rest = @open_rooms_but(@heat.here)
-  if not @would_strand(rest, usual) { return usual }
-
-  neighbors = rest.filter(
-    room => passage.are_joined(@mountain, @heat.here, room)
-      and @mountain.pillows[room].level >= @mountain.pillows[usual].level
-  )
-  routes =
-    neighbors.filter_map(room => @route_in_time(rest, room, @heat.vent, delay: moons_to_abandon))
-  shortest = routes.min_by(route => (route.size, route[0])) else fail Refusal.no_refuge(usual)
-  shortest[0]
-}
-
-fn World.check_can_spare(self, room: RoomId) {
-  rest = @open_rooms_but(room)
-  if @is_fed() and passage.route(@mountain, rest, @heat.here, @heat.vent) is none {
-    fail Refusal.is_passage(room)
-  }
-
-  if @would_strand(rest, @heat.here) { fail Refusal.passage_is_failing(room) }
-}
-
-// Whether you can get to the vent now, but couldn't after an ABANDON that left you in `start`, with
-// only `rooms` open.
-fn World.would_strand(self, rooms: [RoomId], start: RoomId) -> Bool {
-  @can_reach_vent(delay: 0)
-    and @route_in_time(rooms, start, @heat.vent, delay: moons_to_abandon) is none
-}
-
-fn World.open_rooms_but(self, room: RoomId) -> List<RoomId> {
-  @heat.open_rooms().filter(other => other != room)
-}
-
 // Spends the creature's gift on the room that you're in.
 pub fn World.call(edit self, kind: Kind) {
   claim if fails { identical(self, old self) }
@@ -436,13 +229,6 @@ pub fn World.crack(edit self) {
 
     @pass_moon()
   }
-}
-
-fn World.enter(edit self, room: RoomId) {
-  require @heat.is_open(room) and room != @heat.here
-
-  @heat.fill(room)
-  @report(:entered(room))
 }
 
 pub fn World.pass_moon(edit self) {
