@@ -20,6 +20,15 @@ pub fn Turn.room_named(self, name: Str) -> RoomId {
   @chronicle.rooms.find_where(room => room.name == name) else panic("a room has that name")
 }
 
+// Whether one of these creatures had come by that moon, and is still spared after the turn.
+pub fn Turn.has_teller(self, kinds: [Kind], moon: Int) -> Bool {
+  kinds.any(
+    kind => @after.life.creatures.get(kind) is some(creature)
+      and creature.arrived <= moon
+      and not creature.is_buried
+  )
+}
+
 // Each year's crossing is told with one of these.
 pub const bird_passings: List<Text> = [
   "the bird crosses",

@@ -2,8 +2,7 @@
 import ./command
 import ./game { Game }
 import ./life { Kind }
-import ./mountain { Pillow }
-import ./place { Side }
+import ./listener { check_currents, check_rock }
 import ./players { Move, Sitting, Turn, play }
 import ./tangles { tangles, touches }
 import ./view
@@ -37,7 +36,7 @@ fn is_fed_by_flooding(world: World) -> Bool {
 }
 
 fn check_turn(turn: Turn) {
-  Turn { line, reply, before, after, chronicle, .. } = turn
+  Turn { line, before, after, chronicle, .. } = turn
   expect after.is_fed() == is_fed_by_flooding(after)
   expect chronicle.rooms.size == after.mountain.pillows.size
   if line == "crack" {
@@ -45,59 +44,11 @@ fn check_turn(turn: Turn) {
     expect after.mountain.pillows[after.heat.vent].column == before.mountain.crack_site()
   }
 
-  if not after.mountain.is_island() {
-    if after.moon == before.moon { expect after == before }
-    check_slide(before, after, reply)
-  }
+  if not after.mountain.is_island() and after.moon == before.moon { expect after == before }
 
   if before.is_fed() and not after.is_fed() and after.moon == before.moon + 1 {
     status = view.bearings(before, chronicle).join(" ")
     expect status.contains("NARROWING") or status.contains("too soon")
-  }
-}
-
-// A face slides only as foretold, and only stone at its foot keeps it from doing so.
-fn check_slide(before: World, after: World, reply: Str) {
-  if after.moon - before.moon > 1 { return }  // voices.tests follows faults through longer turns.
-  fallen = after.mountain.pillows[before.mountain.pillows.size..].filter(
-    pillow => pillow.origin is :fallen_from(_)
-  )
-  told = before.news_of(:weak_rock) else return
-  :rock_is_weak(fault, _) = told.tidings else {
-    expect fallen.is_empty()
-    return
-  }
-
-  if fault.due != after.moon or after.moon == before.moon {
-    expect fallen.is_empty()
-    return
-  }
-
-  face = after.mountain.pillows[fault.room]
-  foot = Pillow {
-    column: face.column.beside(fault.side),
-    level: face.level - 1,
-    origin: :fallen_from(fault.room),
-  }
-
-  if reply.contains("lets go, and slides") {
-    expect fallen == [foot]
-  } else {
-    expect fallen.is_empty() and after.mountain.room_at(foot.column, foot.level) is not none
-  }
-}
-
-fn check_currents(turns: [Turn]) {
-  var foretold = Map<Int, Side>()
-  for turn in turns {
-    world = turn.after
-    if foretold.get(world.moon) is some(side) {
-      expect world.sea.current(world.moon) == side and world.sea.current(world.moon - 1) != side
-    }
-
-    if world.news_of(:currents)?.tidings is some(:current_will_turn(side, due)) {
-      foretold[due] = side
-    }
   }
 }
 
@@ -108,6 +59,7 @@ test "whatever is typed, the rules hold, the news is true and cracks can still f
   set_time_limit(120s)
   sitting = play(seed, moves)
   for turn in sitting.turns { check_turn(turn) }
+  check_rock(sitting.turns)
   check_currents(sitting.turns)
   expect sitting.game.world.mountain.is_island()
 }
@@ -211,6 +163,7 @@ test "a fallen room can't be abandoned when the tower behind it is about to clos
   sitting.type_line("bury west")
   sitting.type_line("abandon")
   for turn in sitting.turns { check_turn(turn) }
+  check_rock(sitting.turns)
   check_currents(sitting.turns)
   expect sitting.last_reply().contains("Leave it open for now.") and sitting.game.world.is_fed()
 }
