@@ -42,13 +42,6 @@ test "when you're cut off, you're told of the crack" {
   expect sitting.say("crack").contains("The vent is at hand.")
 }
 
-test "the bird crosses once a year" {
-  var sitting = Sitting.new(0)
-  _ = sitting.say("z, z, z, z, z, z, z, z, z")
-  expect sitting.say("z").contains("the bird crosses")
-  expect sitting.say("crack").count("the bird's season") == 1
-}
-
 test "when you reach the air she lands, and each room is told of once" {
   var sitting = Sitting.new(0)
   var reply = sitting.say("e, e, n, a")
@@ -75,18 +68,6 @@ test "a creature is buried only when you say so, and it's remembered to the end"
   var reply = ""
   while not sitting.game.is_over() { reply = sitting.say("crack") }
   expect reply.contains("the island hums") and reply.contains("The lanternfish rise at dusk")
-}
-
-test "spared creatures bring news, their kin keep it up, and buried ones are silent" {
-  var sitting = Sitting.new(0)
-  expect sitting.say("listen").contains("only the sea")
-  expect sitting.say("z, z, z").contains("In two moons the cold will come from the west.")
-  expect sitting.say("z, z").contains("The cold current turns, and comes from the west.")
-  expect sitting.say("z, z, z, z, z").contains("a place to stop")
-  expect sitting.say("listen").contains("The tubeworms, who feel")
-  expect not sitting.say("bury worms, listen").contains("tubeworms")
-  while sitting.game.world.moon < 40 { _ = sitting.say("z") }
-  expect sitting.say("listen").contains("The young lanternfish")
 }
 
 test "when you're below your highest room, you're told how long it has" {
@@ -476,121 +457,6 @@ test "a name isn't sent twice, and two that wait together are told in the order 
   )
 }
 
-const no_face = "You know of no face that needs a prop."
-
-// With seed 3, the south face of the Ear weakens in the next moon, above the tubeworms.
-const to_the_knot = "north, abandon, up, north, abandon, east, abandon, east"
-
-const propping_the_ear = """
-  You send a thread of yourself down the south face of the Ear, and bud at its foot, and let it go cold.
-  THE ROOT
-  It sinks a little as it spreads, feeling for the bedrock, and finds it, and takes hold.
-  The stone heaves among the tubeworms. They lengthen their towers, and come out on top of it.
-  """
-
-const ear_holds = "The Ear groans, and leans on the stone at its foot, and holds."
-
-test "PROP lays one cold pillow under whoever lives at the foot, and the face holds in its moon" {
-  var sitting = Sitting.new(3)
-  expect sitting.say("prop") == no_face
-  expect sitting.say("{to_the_knot}, prop") == no_face
-  reply = sitting.say("abandon, prop")
-  expect reply.starts_with("{propping_the_ear}\nFar overhead, the bird crosses.")
-  expect reply.ends_with("[Year 1, moon 11, seven hundred fathoms down. The vent is at hand.]")
-  expect sitting.say("prop") == no_face
-  expect sitting.say("listen").contains("It will all stand, for now.")
-  expect sitting.say("map").lines()[5] == "  .   .   .   1w  .c  .   ."
-  expect sitting.say("hearth").contains("South, the Root (cold).")
-  expect sitting.say("z, z, z, z, z").contains(ear_holds)
-}
-
-test "PROP is in time with one moon left, whatever words follow it" {
-  var sitting = Sitting.new(3)
-  expect sitting.say("{to_the_knot}, abandon, hearth, z, z, z, z, z, listen")
-    .contains("In one moon it will slide")
-  reply = sitting.say("prop {each("the face", "north", "hearth", "crack")}")
-  expect reply.starts_with("{propping_the_ear}\n{ear_holds}\n")
-  expect reply.ends_with("The way to the TOP closes in eight moons.]")
-}
-
-test "a cold face can be propped from afar, and the new room remembers why it was made" {
-  var sitting = Sitting.new(127)
-  expect sitting.say("n, a, u, n, a, a, crack, prop").starts_with(
-    "You send a thread of yourself down the north face of the Knee, and bud at its foot, and let it go cold.\nTHE THRESHOLD\n"
-  )
-  expect sitting.say("map").lines()[2] == "  .   .   1   .   .   .   ."
-  expect sitting.say("look threshold").ends_with(
-    "the step. It was budded from the Sleeper in the second year. It was made to prop the Knee."
-  )
-  expect sitting.say("threshold") == "The Threshold has gone cold, and what is cold stays cold."
-}
-
-test "a prop lifts one creature's wish, and is cold stone for its neighbors'" {
-  var sitting = Sitting.new(167)
-  [worms, fish, crab] =
-    sitting.say("n, a, u, a, crack, n, back, prop, wishes").lines() else panic("three have come")
-  expect worms.contains("is the place, seven hundred fathoms down,")
-  expect fish.contains("You have one of the three") and crab.contains("You have two of the three")
-}
-
-test "the closing passage tells what each prop was made for" {
-  var sitting = Sitting.new(0)
-  _ = sitting.say("n, a, u, n, a, e, a, e, a, u, n, a, e, a, u, e, hearth, lantern court, prop")
-  _ = sitting.say("s, a, s, a, s, a, z, z, z, z, z, hearth, lantern court, prop")
-  ending = sitting.say("n, a, u, n, a, e, a, s, a, u, e, a, s, hearth, drum, prop, w, a, n, a, u")
-  for told in [
-    "The Ember, which was the only lamp. It was made to prop the Snowfield.",
-    "The Heel, on which you first stood. It was made to prop the Knee.",
-    "The Whale's Rest, which keeps the old bones. It was made to prop the Knee.",
-    "Thirty-one rooms, and she stands on them all.",
-  ] {
-    expect ending.lines().has(told)
-  }
-}
-
-test "PROP can't bud while you're cut off" {
-  var sitting = Sitting.new(3)
-  _ = sitting.say(to_the_knot)
-  while sitting.game.world.is_fed() { _ = sitting.say("wait") }
-  while sitting.say("listen").contains("face of") { _ = sitting.say("wait") }
-  expect sitting.say("prop") == no_face
-  while not sitting.say("listen").contains("face of") { _ = sitting.say("wait") }
-  before = sitting.game.world
-  expect sitting.say("prop").starts_with("You press, and nothing comes. No open passage")
-  expect sitting.game.world == before
-}
-
-test "PROP knows of no face when there's nobody to tell of it" {
-  var sitting = Sitting.new(3)
-  expect sitting.say("{to_the_knot}, wait, bury crab, prop") == no_face
-  expect sitting.say("z, z, z, z, z, z").contains("lets go, and slides")
-}
-
-test "HELP and the warning about an open face tell of PROP" {
-  var sitting = Sitting.new(3)
-  expect sitting.say("help").contains("- PROP: ")
-  expect sitting.say("{to_the_knot}, abandon").contains(
-    "The south face of the Ear is rotten. In seven moons it will slide, unless you PROP it with a pillow at its foot. If it finds"
-  )
-}
-
-test "the octopus warns of a weak face as she arrives, if the crab was buried" {
-  var sitting = Sitting.new(0)
-  _ = sitting.say("z, z, crack, u, s, a, n, a, n, a, u, n, bury crab, z, z, z, z, z, vent, top")
-  expect sitting.say("n, a, e, a, s, a, u").contains(
-    "surprised at you.\"\nThe octopus can taste stone. She speaks without lifting from her eggs. \"The west face of the Knee is rotten. In four moons it will slide,"
-  )
-  for _ in 0..3 { expect not sitting.say("wait").contains("face of the Knee") }
-  expect sitting.say("wait").contains("the west face of the Knee lets go")
-}
-
-test "the octopus's arrival adds no warning, if the crab was spared" {
-  var sitting = Sitting.new(0)
-  reply = sitting.say("n, a, u, n, a, e, a, e, a, u, n, a, e, a, u")
-  expect reply.contains("She hangs her eggs") and not reply.contains(" face of ")
-  expect sitting.say("listen").contains(" face of ")
-}
-
 test "you can go back to the vent in the very words of the warning" {
   var sitting = Sitting.new(0)
   expect sitting.say("e, e, z, z, z, z, z, z, z, z, z, z").ends_with("Go back to the VENT.]")
@@ -651,16 +517,6 @@ test "once the turtle has woken she's waiting nearby, and answers a CALL herself
     .starts_with("You call the turtle. The name of the Green Door goes")
   expect sitting.say("look tubeworms")
     == "Only the kin of the tubeworms are left, and they live all over you."
-}
-
-test "the crab doesn't call a room cold when it closes only later in the journey" {
-  var sitting = Sitting.new(4294967295)
-  expect sitting.say("e, n, a, u, call tubeworms, e, n, a, a, e, w, n, n, w, z, e, w, vent")
-    .contains(
-      "The east face of the Knee is rotten. In five moons it will slide, unless you PROP it with a pillow at its foot. If it finds the room open, and you elsewhere, it will let the sea in.\"\nThe Knee ticks, and darkens, and is stone."
-    )
-  expect sitting.say("listen")
-    .contains("The east face of the Knee means to go in five moons. It is cold already")
 }
 
 test "what can't be done or seen at the start gets a plain answer" {

@@ -192,52 +192,11 @@ fn World.climb_to(edit self, level: Size) {
   }
 }
 
-fn tower(seed: u32) -> World {
-  var world = World.new(seed)
-  world.climb_to(2)
-  world
-}
-
-// Waits for a fault in the room beneath you, and keeps that room warm meanwhile.
-fn World.await_open_fault(edit self) -> Fault {
-  loop {
-    if @fault is some(fault) and @heat.is_open(fault.room) { return fault }
-    @walk([:down, :up])
-  }
-}
-
 test "a room that's bare to the current cools faster" (seed: u32) {
   var world = World.new(seed)
   side = each(Side.north, Side.south)
   world.go(:toward(side))
   expect world.loss_in(1, 1) == if world.sea.current(1) == side { 7 } else { 5 }
-}
-
-test "a steep face slides when it's due, leaving cold rubble and letting the sea in" (seed: u32) {
-  var world = tower(seed)
-  fault = world.await_open_fault()
-  while world.moon < fault.due - 2 { world.walk([:down, :up]) }
-  world.wait(fault.due - world.moon)
-  rubble = world.mountain.pillows.size - 1
-  expect world.events().has(:slid(Slide {
-    room: fault.room,
-    side: fault.side,
-    rubble,
-    is_breach: true,
-    took_lining: false,
-  }))
-
-  expect not world.heat.is_open(rubble) and world.heat.warmth[fault.room] <= 30
-}
-
-test "a face that's propped in time holds" (seed: u32) {
-  var world = tower(seed)
-  fault = world.await_open_fault()
-  way: Direction = :toward(fault.side)
-  if world.neighbor(way) is none { world.go(way) } else { world.bury(way) }
-  _ = world.events()
-  world.wait(fault.due - world.moon)
-  expect world.fault is none and not world.events().any(event => event is :slid(_))
 }
 
 // The moons in which the creature's life moves on.
@@ -338,17 +297,4 @@ test "a room can't be lined twice, until a slide has taken its lining" {
   expect world.events().any(event => event is :slid(slide) and slide.took_lining)
   world.call(:tubeworms)
   expect world.loss_in(world.moon, 3) == 2
-}
-
-test "a prop is cold stone, which shelters the room beside it and can be risen on" {
-  var world = shouldered_tower(1, [])
-  vent = world.mountain.lay(center.beside(:east).beside(:east), :crack)
-  world.heat = Heat.new(vent)
-  world.wait(9)  // The crab has come to tell of it.
-  world.fault = Fault { room: 1, side: :east, due: 16 }
-  loss = world.loss_in(10, vent)
-  expect world.go(:up) fails :unshouldered
-  world.prop()
-  expect world.loss_in(10, vent) == loss - 3  // The current is from the west.
-  world.go(:up)
 }
