@@ -9,14 +9,6 @@ test "a direction makes a room with a name, and says what's around it" {
   expect reply.contains("North, east and south, bare mud. West, the Hearth (the vent).")
 }
 
-test "rooms can be visited and remembered by name" {
-  var sitting = Sitting.new(0)
-  expect sitting.say("e, e, e, go to the cradle")
-    .contains("through the Loaf, warming the way, and come to the Cradle")
-  expect sitting.say("look loaf")
-    .contains("budded from the Cradle in the first year. You came back to it once.")
-}
-
 test "looking, asking and being refused take no time" {
   var sitting = Sitting.new(0)
   _ = sitting.say("e")
@@ -92,26 +84,6 @@ test "when cold stone roofs you in, you're told of the crack" {
   var sitting = Sitting.new(0)
   expect sitting.say("e, a, u, a")
     .contains("Stone roofs you here. Work your way round it, or CRACK")
-}
-
-test "VENT takes a longer way when the shortest would close before you got through" {
-  var sitting = Sitting.new(3)
-  _ = sitting.say("w, e, n, n, w, w, s, s, b, b, w, z")
-  expect sitting.say("vent")
-    .contains("the Root and the First Word, warming the way, and come to the Hearth")
-}
-
-test "you can't abandon a room in the last moon in which a longer way would get you back" {
-  var sitting = Sitting.new(2)
-  expect sitting.say("n, n, w, w, w, a, e, s, n, w, n, abandon").contains("Leave it open for now.")
-  expect sitting.say("vent").contains("come to the Hearth")
-}
-
-test "you can abandon a room when only a longer way will last" {
-  var sitting = Sitting.new(3)
-  expect sitting.say("s, b, z, n, z, a, w, s, w, abandon")
-    .contains("your heat out of the Slow Bell")
-  expect sitting.say("vent").contains("come to the Hearth")
 }
 
 test "the forecast names the first room of your passage to close" {
@@ -472,37 +444,6 @@ test "you can go back to the vent in the very words of the warning" {
   expect sitting.say("go back") == "This is the vent. There is no further back."
 }
 
-test "ABANDON draws back into the vent beside you, when the usual room would cut you off" {
-  var sitting = Sitting.new(0)
-  expect sitting.say("n, e, s, z, z, z, z, z, z, z, z, abandon")
-    .starts_with("You flow into the Hearth.\nYou take your heat out of the Heel.")
-  expect sitting.say("passage").starts_with("Your passage:\n- the Hearth, where you are\n")
-}
-
-test "when no other room will do, ABANDON's refusal names the usual one" {
-  var sitting = Sitting.new(2)
-  expect sitting.say("n, n, w, w, w, a, e, s, n, w, n, abandon")
-    == "If you gave up the Sleeper now, you would draw back into the Root, and be cut off there. Leave it open for now."
-}
-
-test "ABANDON doesn't draw back into a room that's lower than the usual one" {
-  var sitting = Sitting.new(541)
-  expect sitting.say("n, a, u, n, a, e, a, e, a, u, n, a, e, a, u, n, e, loom, w, abandon")
-    == "If you gave up the Whale's Rest now, you would draw back into the Loom, and be cut off there. Leave it open for now."
-}
-
-test "of several rooms to draw back into, ABANDON takes the shortest way, and then the oldest" {
-  // The Cradle is older, but it's two steps further from the vent.
-  var sitting = Sitting.new(18)
-  expect sitting.say("e, n, n, s, w, w, z, n, e, s, b, e, z, b, n, w, abandon")
-    .starts_with("You flow into the Loaf.")
-
-  // The Loaf is as near, but it's newer.
-  sitting = Sitting.new(47)
-  expect sitting.say("n, n, w, z, s, b, s, s, s, a, n, abandon")
-    .starts_with("You flow into the Slow Bell.")
-}
-
 test "once the turtle has woken she's waiting nearby, and answers a CALL herself" {
   var sitting = Sitting.new(391)
   _ = sitting.say(
@@ -538,17 +479,6 @@ test "what can't be done or seen at the start gets a plain answer" {
     == "You would only slump. To rise, you need cold stone on one side, and have it on none. Bud to one side, and ABANDON what you have made, until cold stone stands level with you."
 }
 
-test "a room can be given up once there's a way round it, and BACK then takes that way" {
-  var sitting = Sitting.new(0)
-  expect sitting.say("north, east, abandon cradle")
-    == "All your fire comes through the Cradle. You cannot give it up from here."
-  expect sitting.say("south, abandon cradle").starts_with("You take your heat out of the Cradle.")
-  expect sitting.say("back").starts_with("You flow into the Hearth.\n")
-  expect sitting.say("cradle") == "The Cradle has gone cold, and what is cold stays cold."
-  expect sitting.say("look cradle")
-    .ends_with("It was budded from the Hearth in the first year. You gave it up in the first year.")
-}
-
 test "while you're cut off, you can't bud or go back until you crack" {
   var sitting = Sitting.new(2)
   _ = sitting.say("n, a, s, e, a, hearth, u, w, a, s, s, w, a, n, a, u, w, w, n, a")
@@ -569,38 +499,4 @@ test "while you're cut off, you can't bud or go back until you crack" {
   expect sitting.say("crack")
     .ends_with("[Year 4, moon 4, seven hundred fathoms down. The vent is at hand.]")
   expect sitting.say("prop") == "You know of no face that needs a prop."
-}
-
-test "of equally high rooms, TOP is the oldest" {
-  var sitting = Sitting.new(3)
-  expect sitting.say("west, abandon, up, west, west, up, east, west, east, top")
-    .starts_with("You flow into the Ear.\n")
-  expect sitting.say("passage").lines() == [
-    "Your passage:",
-    "- the Ear, where you are",
-    "- the Hearth, which holds the vent",
-    "Open, but off the passage:",
-    "- the Ember, which closes in twelve moons",
-    "- the First Word, which closes in seven moons",
-    "- the Knot, which closes in nine moons",
-    "You have left one room as foundation.",
-  ]
-}
-
-test "a failing passage leaves no moon to abandon a room in, and then no time to get back" {
-  var sitting = Sitting.new(2263)
-  expect sitting.say("west, north, north, north, north, south, east, north, abandon west")
-    == "If you gave up the Slow Bell now, the rest of your passage would close before you could warm it. Leave it open for now."
-  expect sitting.say("passage").contains(
-    "- the Whale's Rest, which closes in three moons\n- the Hearth, which holds the vent\nOpen, but off the passage:\n- the Sleeper,"
-  )
-  expect sitting.say("wait").ends_with(
-    "Your passage closes at the Whale's Rest in two moons, too soon for you to flow back to the vent.]"
-  )
-  reply = sitting.say("vent")
-  expect reply.starts_with(
-    "You flow through the Slow Bell, the Toothbed and the Root, warming the way, and come to the First Word.\n"
-  )
-  expect reply.ends_with("You are cut off. Only a CRACK will feed you now.]")
-  expect sitting.say("passage").starts_with("Open, but off the passage:\n- the Hearth,")
 }

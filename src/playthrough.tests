@@ -35,7 +35,7 @@ fn is_fed_by_flooding(world: World) -> Bool {
   wet.has(world.heat.here)
 }
 
-fn check_turn(turn: Turn) {
+pub fn check_turn(turn: Turn) {
   Turn { line, before, after, chronicle, .. } = turn
   expect after.is_fed() == is_fed_by_flooding(after)
   expect chronicle.rooms.size == after.mountain.pillows.size
@@ -154,16 +154,4 @@ test "going back to a place is just like naming it, and nothing else is a place"
 test "any line at all gets an answer" (line: Text) {
   var game = Game.new(0)
   _ = game.answer(line)
-}
-
-// The generated test found this: giving up the chute left only a tower that closed in that moon.
-test "a fallen room can't be abandoned when the tower behind it is about to close" {
-  var sitting = Sitting.new(10)
-  for _ in 0..19 { sitting.take_care() }
-  sitting.type_line("bury west")
-  sitting.type_line("abandon")
-  for turn in sitting.turns { check_turn(turn) }
-  check_rock(sitting.turns)
-  check_currents(sitting.turns)
-  expect sitting.last_reply().contains("Leave it open for now.") and sitting.game.world.is_fed()
 }

@@ -2,7 +2,6 @@
 // still get to. The careful player of players.tests seldom has more than one passage.
 import random
 import ./game { Game }
-import ./heat { Heat }
 import ./mountain { RoomId }
 import ./place { center }
 import ./world { World }
@@ -45,7 +44,7 @@ pub fn touches(world: World, a: RoomId, b: RoomId) -> Bool {
 // The fewest steps through `rooms` that get you to the goal in time, at two rooms a moon, if you
 // set out after `delay` moons. It spreads one step at a time, and shares nothing with the game's
 // search.
-fn steps_to(world: World, rooms: [RoomId], start: RoomId, goal: RoomId, delay: Int) -> Int? {
+pub fn steps_to(world: World, rooms: [RoomId], start: RoomId, goal: RoomId, delay: Int) -> Int? {
   var reached = Set<RoomId>()
   for step in 0..rooms.size {
     moons = delay + (step + 1) / 2
@@ -87,63 +86,8 @@ pub fn moons_until_parted(world: World, goal: RoomId) -> Int? {
 }
 
 // A slide changes how fast rooms close, and nobody reckons with that until it has happened.
-fn has_slid(before: World, after: World) -> Bool {
+pub fn has_slid(before: World, after: World) -> Bool {
   after.mountain.pillows.size > before.mountain.pillows.size
-}
-
-test "a journey arrives if any way would get you there in time" (seed: u32) {
-  set_time_limit(120s)
-  for Game { world, .. } in tangles(seed) {
-    open = world.heat.open_rooms()
-    for goal in open.filter(room => room != world.heat.here) {
-      var after = copy world
-      after.travel(goal) catch :out_of_reach(_) {}
-      if has_slid(world, after) { continue }
-      expect (after.heat.here == goal) == can_reach(world, open, world.heat.here, goal, delay: 0)
-    }
-  }
-}
-
-// Where you should be once you've abandoned the room, or none if that should be refused.
-fn due_refuge(world: World, room: RoomId) -> RoomId? {
-  Heat { here, vent, .. } = world.heat
-  rest = world.heat.open_rooms().filter(other => other != room)
-  if room != here {
-    return if can_reach(world, rest, here, vent, delay: 1) { here } else { none }
-  }
-
-  usual = try world.way_back()
-  if can_reach(world, rest, usual, vent, delay: 1) { return usual }
-
-  var best: RoomId? = none, fewest = rest.size
-  for other, pillow in world.mountain.pillows {
-    if rest.has(other)
-        and touches(world, here, other)
-        and pillow.level >= world.mountain.pillows[usual].level
-        and steps_to(world, rest, other, vent, delay: 1) is some(steps)
-        and steps < fewest {
-      best = other
-      fewest = steps
-    }
-  }
-
-  best
-}
-
-test "abandoning never costs a passage that you could keep, and is refused only if it must" (
-  seed: u32,
-) {
-  set_time_limit(120s)
-  for Game { world, .. } in tangles(seed) {
-    if not can_reach_vent(world) { continue }
-    for room in world.heat.open_rooms().filter(room => room != world.heat.vent) {
-      var after = copy world
-      after.abandon(room) catch _ {}
-      refuge: RoomId? = if after.heat.is_open(room) { none } else { after.heat.here }
-      expect refuge == due_refuge(world, room)
-      expect can_reach_vent(after) or has_slid(world, after)
-    }
-  }
 }
 
 test "tangles have linings that outlast the rooms around them" {

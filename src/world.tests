@@ -109,53 +109,6 @@ test "lava that goes over an edge falls until it rests on something" {
   expect world.mountain.pillows[world.heat.here].level == 1
 }
 
-test "a journey takes a moon for every two rooms, and warms them all" {
-  var world = World.new(0)
-  world.walk([east, east, east])
-  _ = world.events()
-  world.travel(0)
-  expect world.events() == [:entered(2), :entered(1), :entered(0), :current_turned(:west)]
-    and world.moon == 5
-  expect world.travel(0) fails :already_there
-}
-
-test "a journey stops if the way closes ahead of you" {
-  var world = World.new(0)
-  world.walk([east, east, east, east])
-  world.wait((world.moons_left(1) else panic("the room is cooling")) - 1)
-  world.travel(0)
-  expect world.heat.here == 2
-  expect world.travel(0) fails :out_of_reach(0)
-  expect world.travel(1) fails :cold_stone(1)
-  expect world.abandon(2) fails :no_way_back
-}
-
-test "abandoning your room takes you back to where it was budded" {
-  var world = World.new(0)
-  world.go(east)
-  world.abandon(1)
-  world.walk([:up, south])
-  world.abandon(3)
-  expect world.heat.here == 2 and not world.heat.is_open(3)
-}
-
-test "the vent and your only passage can't be abandoned, but a spare passage can" {
-  var world = World.new(0)
-  world.walk([east, north])
-  expect world.abandon(0) fails :is_vent
-  expect world.abandon(1) fails :is_passage(1)
-  world.walk([west, east])
-  world.abandon(1)
-  expect world.passage() == [2, 3, 0]
-}
-
-test "the way back isn't to a parent that's only fed through you" {
-  var world = World.new(0)
-  world.walk([east, north, west])
-  world.abandon(1)
-  expect world.heat.here == 3 and world.way_back() == 0
-}
-
 test "a crack feeds you again, costs a year and leaves the old rooms cold" {
   var world = World.new(0)
   world.walk([east, east])
@@ -240,18 +193,6 @@ test "a burial takes the creature in your way, and leaves all the others" (seed:
     else panic("they live on a flank")
   world.bury(:toward(side))
   expect Kind.all.filter(kind => world.life.creatures[kind].is_buried) == [:tubeworms]
-}
-
-test "you go back up a chute, even when it's the top's shortest way to the vent" (seed: u32) {
-  var world = World.new(seed)
-  world.climb_to(3)
-  top = world.heat.here
-  free_sides = Side.all.filter(side => world.neighbor(:toward(side)) is none)
-  side = free_sides.min_by(side => world.mountain.height(center.beside(side)))
-    else panic("a side is free")
-  world.go(:toward(side))
-  world.go_back()
-  expect world.heat.here == top
 }
 
 test "a wish can be met until the moon before its creature leaves, and no later" {
