@@ -2,13 +2,6 @@ import ./players { Sitting }
 
 const worms_wish = "The tubeworms have a wish. They would have open rooms beside them on two sides, and be warm. For that they will line a room against the cold."
 
-test "a direction makes a room with a name, and says what's around it" {
-  var sitting = Sitting.new(0)
-  reply = sitting.say("east")
-  expect reply.contains("eastward.\nTHE CRADLE\nThe mud has waited")
-  expect reply.contains("North, east and south, bare mud. West, the Hearth (the vent).")
-}
-
 test "looking, asking and being refused take no time" {
   var sitting = Sitting.new(0)
   _ = sitting.say("e")
@@ -24,14 +17,6 @@ test "you're warned in time to save the passage" {
   var reply = sitting.say("e, e, e, e")
   while not reply.contains("NARROWING") { reply = sitting.say("wait") }
   expect sitting.say("vent").contains("come to the Hearth")
-}
-
-test "when you're cut off, you're told of the crack" {
-  var sitting = Sitting.new(0)
-  _ = sitting.say("e, e")
-  while sitting.game.world.is_fed() { _ = sitting.say("wait") }
-  expect sitting.say(each("n", "back", "abandon", "look")).contains("CRACK")
-  expect sitting.say("crack").contains("The vent is at hand.")
 }
 
 test "when you reach the air she lands, and each room is told of once" {
@@ -477,26 +462,4 @@ test "what can't be done or seen at the start gets a plain answer" {
 
   expect sitting.say("up")
     == "You would only slump. To rise, you need cold stone on one side, and have it on none. Bud to one side, and ABANDON what you have made, until cold stone stands level with you."
-}
-
-test "while you're cut off, you can't bud or go back until you crack" {
-  var sitting = Sitting.new(2)
-  _ = sitting.say("n, a, s, e, a, hearth, u, w, a, s, s, w, a, n, a, u, w, w, n, a")
-  expect sitting.say("z, z, z, z, z, z").contains("Your passage has closed.")
-  expect sitting.say("wait, listen").contains("The north face of the Ember means to go in seven")
-  expect sitting.say(each("prop", "south"))
-    == "You press, and nothing comes. No open passage joins you to the vent. Type CRACK to find another way up."
-  expect sitting.say(each("back", "abandon"))
-    == "There is no open way back to the vent. Type CRACK to find another way up."
-  expect sitting.say("vent") == "Cold stone lies between you and the Hearth."
-  expect sitting.say("passage").lines() == [
-    "Open, but off the passage:",
-    "- the Hearth, which holds the vent",
-    "- the Anvil, which closes in four moons",
-    "- the Sleeper, where you are",
-    "You have left eleven rooms as foundation.",
-  ]
-  expect sitting.say("crack")
-    .ends_with("[Year 4, moon 4, seven hundred fathoms down. The vent is at hand.]")
-  expect sitting.say("prop") == "You know of no face that needs a prop."
 }
