@@ -1,6 +1,4 @@
-import ./players { Sitting }
-
-const worms_wish = "The tubeworms have a wish. They would have open rooms beside them on two sides, and be warm. For that they will line a room against the cold."
+import ./players { Sitting, worms_wish }
 
 test "looking, asking and being refused take no time" {
   var sitting = Sitting.new(0)
@@ -178,240 +176,6 @@ test "on the map you hide the vent, a creature follows it and an old vent is bar
     "  .   .   .   1   .   .   .",
     "  .   .   .   .   .l  .   .        ____________(@@)____________",
   ]
-}
-
-test "each creature tells its wish straight after it arrives" {
-  var sitting = Sitting.new(0), story = ""
-  while not sitting.game.is_over() { story.add(sitting.say("crack")) }
-  for told in [
-    "live on you alone.\n{worms_wish} Type WISHES to see how it stands.\n",
-    "each dawn they return.\nThe lanternfish have a wish. They would have cold stone beside them on three sides, and sleep in still water. For that they will carry a room's name to the bird.\n",
-    "and moves in.\nThe crab has a wish. He would have cold stone beside him on three sides, and only one door to guard. For that he will brace a room, so that you can rise from it sooner.\n",
-    "not eat again.\nThe octopus has a wish. She would have you lie beside her for three moons together, for it is long, and no one comes. For that she will brace a room, so that you can rise from it sooner.\n",
-    "go in to look.\nThe sponge has a wish. It would have open rooms beside it on two sides, so that the shrimp can see the glass shine. For that it will line a room against the cold.\n",
-    "nowhere to put.\nThe turtle has a wish. She would have you lie beside her for three moons together, and dream that you are sand. For that she will carry a room's name to the bird.\n",
-  ] {
-    expect story.count(told) == 1
-  }
-}
-
-test "WISHES tells where a wish is to be met, how it stands and when it lapses" {
-  var sitting = Sitting.new(0)
-  expect sitting.say("wishes") == "No one has asked you for anything yet."
-  expect sitting.say("north, north, wishes")
-    == "{worms_wish} Southwest of the Loaf is the place, a thousand fathoms down, and only rooms at that depth count. You have one of the two, and the wish lapses in forty-five moons."
-  expect sitting.say("back, west").contains(
-    "everything.\nThe tubeworms are warm on two sides at once, and can think of nothing else to want. You may CALL the tubeworms once, to line the room that you are in.\n"
-  )
-}
-
-test "a wish can be met as its creature arrives, and stays met while others lapse" {
-  var sitting = Sitting.new(0)
-  expect sitting.say("north, west").contains("how it stands.\nThe tubeworms are warm on two sides")
-  [worms, fish, crab] =
-    sitting.say("crack, crack, crack, crack, wishes").lines() else panic("three have come")
-  expect worms == "You may CALL the tubeworms once, to line the room that you are in."
-  expect fish == "The wish of the lanternfish was never met."
-  expect crab.ends_with(
-    "rise from it sooner. Southeast of the Knee is the place, a thousand fathoms down, and only rooms at that depth count. You have two of the three, and the wish lapses in twenty-eight moons."
-  )
-}
-
-// With seed 0, this brings you to the Lantern Court in the moon that the octopus comes.
-const to_the_octopus = "e, a, u, e, a, n, a, n, a, u, e, a, n, a, u"
-
-test "the octopus counts only moons that you spend beside her one after another" {
-  var sitting = Sitting.new(0)
-  expect sitting.say("{to_the_octopus}, wait, wishes").ends_with(
-    "North of the Lantern Court is the place, two hundred fathoms down, and only rooms at that depth count. You have two of the three, and the wish lapses in twenty moons."
-  )
-  expect sitting.say("east, wishes")
-    .ends_with("none of the three, and the wish lapses in nineteen moons.")
-  expect not sitting.say("abandon, vent, top, wait").contains("CALL")
-  expect sitting.say("wait").contains(
-    "The octopus lays the tip of one arm on your crust, and leaves it there as long as she can bear. You may CALL the octopus once, to brace the room that you are in."
-  )
-}
-
-test "CALL is refused until a gift is owed and would be of use, and spends it once" {
-  var sitting = Sitting.new(0)
-  for line in ["call crab", "call", "call north", "call hearth"] {
-    expect sitting.say(line) == "Call whom? WISHES tells who owes you a gift."
-  }
-
-  standing = sitting.say("north, north, wishes")
-  expect sitting.say("call worms") == standing
-  expect sitting.say("back, west, vent, call worms")
-    == "That gift would be wasted on the Hearth. Keep it for another room."
-  expect sitting.say("north, call the tubeworms").starts_with(
-    "You call the tubeworms. A white lining creeps over the Cradle. The sea can hardly get at it now, unless a face should slide.\nSouthwest of the Hearth, a shoal"
-  )
-  expect sitting.say("call worms") == "You have had the gift of the tubeworms."
-  expect sitting.say("vent, look cradle").ends_with(
-    "You came back to it three times. It was lined in the first year, as a gift from the tubeworms."
-  )
-}
-
-test "burial forfeits a gift that's owed, and undoes none that was given" {
-  var sitting = Sitting.new(0)
-  has_called = each(true, false)
-  _ = sitting.say(if has_called { "north, west, call worms" } else { "north, west" })
-  expect sitting.say("bury south, call worms")
-    == "You laid stone on the tubeworms, and it is there still."
-  expect sitting.say("wishes") == "You laid stone on the tubeworms, and it is there still."
-  expect sitting.game.world.gifts.holds(2, :lining) == has_called
-}
-
-test "an owed gift outlasts cracks, and kin honor it" {
-  var sitting = Sitting.new(0)
-  expect sitting.say("north, west, crack, crack, crack, crack, call lanternfish")
-    == "The wish of the lanternfish was never met."
-  expect sitting.say("west, call worms")
-    .starts_with("You call the kin of the tubeworms. A white lining creeps over the Black Mirror.")
-  expect sitting.say("look")
-    .contains("It was lined in the fifth year, as a gift from the tubeworms.")
-}
-
-test "HELP tells of wishes and gifts" {
-  var sitting = Sitting.new(0)
-  help = sitting.say("help")
-  expect help.contains("- WISHES: ") and help.contains("- CALL CRAB")
-}
-
-test "a lined room cools slowly, and every forecast says so" {
-  var sitting = Sitting.new(0)
-  expect sitting.say("north, north, back, west, vent, north, call worms, vent, passage").contains(
-    "- the Cradle, which closes in twenty-nine moons\n- the Loaf, which closes in four moons\n"
-  )
-  for _ in 0..28 { _ = sitting.say("wait") }
-  expect sitting.say("passage").contains("- the Cradle, which closes in one moon")
-  expect sitting.say("wait").contains("The Cradle lets go of its last red")
-}
-
-// With seed 0, this lines the Knee, whose west face slides ten moons later.
-const line_the_knee = "north, west, abandon, abandon, up, call worms"
-
-test "a slide takes a lining, and the forecast is put right" {
-  var sitting = Sitting.new(0)
-  expect sitting.say("{line_the_knee}, vent").contains("TOP closes in twenty-nine moons.")
-  expect sitting.say("z, z, z, z, z, z, z, z, passage").contains("closes in twenty-one moons")
-  reply = sitting.say("wait")
-  expect reply.contains("is drinking its heat. The lining has gone down with the face.\n")
-  expect reply.contains("TOP closes in four moons.")
-  expect sitting.say("look knee").contains(
-    "It was lined in the first year, as a gift from the tubeworms. In the first year, the lanternfish"
-  )
-}
-
-test "a slide takes a lining even with you in the room, but you aren't told of a cold one" {
-  var sitting = Sitting.new(0)
-  is_open = each(true, false)
-  _ = sitting.say("{line_the_knee}, {if is_open { "wait" } else { "abandon" }}")
-  reply = sitting.say("z, z, z, z, z, z, z, z, z")
-  expect reply.contains("face of the Knee lets go") and not reply.contains("The sea has got into")
-  expect reply.contains("never warm. The lining has gone down with the face.") == is_open
-  if is_open {
-    // Bare on all four sides, it loses 8 a moon again.
-    expect sitting.say("down").contains("TOP closes in seven moons.")
-  }
-}
-
-test "a brace lets you rise with a side fewer, from that room alone" {
-  var sitting = Sitting.new(0)
-  expect sitting.say("{to_the_octopus}, z, e, a, vent, top, z, z, down, call octopus")
-    == "That gift would be wasted on the Snowfield. Keep it for another room."
-  expect sitting.say("up").contains("on three sides, and have it on one.")
-  reply = sitting.say("call octopus")
-  expect reply.starts_with(
-    "You call the octopus. Small stones are brought, one by one, and wedged about the Lantern Court. It will need less to lean on.\n"
-  )
-  expect reply.contains("on two sides, and have it on one.")
-  expect sitting.say("up")
-    .contains("You would only slump. To rise, you need cold stone on two sides")
-  expect sitting.say("s, a, s, a, vent, top, s").contains("on three sides, and have it on none.")
-  expect sitting.say("abandon").contains("Cold stone shoulders you, and you could rise.")
-  expect sitting.say("up").contains("THE BLUE ROOM")
-}
-
-// With seed 2, this meets the wishes of the tubeworms, the lanternfish and the crab, by moon 20.
-const to_the_sleeper = "n, a, s, e, a, hearth, u, w, a, s, s, w, a, n, a, u, w, w, n, a"
-
-test "a word can be sent while you're cut off, and reaches the bird at her next crossing" {
-  var sitting = Sitting.new(2)
-  expect sitting.say(to_the_sleeper).contains(
-    "The crab walks round his walls, and knocks on each, and has no complaint. It unsettles him. You may CALL the crab once, to brace the room that you are in."
-  )
-  expect sitting.say("call crab")
-    == "That gift would be wasted on the Sleeper. Keep it for another room."
-  expect sitting.say("z, z, z, z, z, z, z, z, z, z").contains("You are cut off.")
-  expect sitting.say("call fish").starts_with(
-    "You call the lanternfish. The name of the Sleeper goes up through the water, to wait for the bird.\n"
-  )
-  expect sitting.say("z, z, z").contains(
-    "and do not stop.\nShe has been told of the Sleeper. She says it over as she flies.\nThe lanternfish come down"
-  )
-  expect sitting.say("wishes").lines() == [
-    "You may CALL the tubeworms once, to line the room that you are in.",
-    "You have had the gift of the lanternfish.",
-    "You may CALL the crab once, to brace the room that you are in.",
-  ]
-}
-
-test "a word reaches the bird in the very moon that it's sent, and only once" {
-  var sitting = Sitting.new(2)
-  expect sitting.say("{to_the_sleeper}, wait, call fish")
-    .contains("She has been told of the Sleeper.")
-  expect not sitting.say("crack").contains("She has been told")
-}
-
-// With seed 2, this meets every wish, and spends every gift but the turtle's.
-const to_the_turtle: List<Text> = [
-  "n, a, s, e, a, hearth, u, call tubeworms, w, a, s, s, w, a, n, a, u, w, w, n, a, anvil",
-  "call lanternfish, n, a, u, n, a, s, a, u, call crab, w, a, n, n, e, e, s, hearth, loom",
-  "call sponge, z, call octopus, w, a, e, a, e, loom, u, call octopus, n, a, e, a, u, z, z",
-]
-
-test "the closing passage tells of every gift, and of the names that she knows" {
-  var sitting = Sitting.new(2)
-  _ = sitting.say(to_the_turtle.join(","))
-  story = sitting.story()
-  for told in [
-    "The water goes still around the lanternfish, and they put out their lights, one by one, and sleep. You may CALL the lanternfish once, to send the bird the name of the room that you are in.",
-    "Your light goes into the sponge from two sides, and does not come out. The shrimp hold still. You may CALL the sponge once, to line the room that you are in.",
-    "The turtle sighs, and digs a little, and is for a moment on a beach. You may CALL the turtle once, to send the bird the name of the room that you are in.",
-    "That gift would be wasted on the Loom. Keep it for another room.",
-    "You call the kin of the octopus. Small stones are brought, one by one, and wedged about the Honeycomb.",
-  ] {
-    expect story.count(told) == 1
-  }
-
-  ending = sitting.say("call turtle, n, a, s, a, hearth, net of light, e, a, s, a, u")
-  for told in [
-    "five times. Its name was sent to the bird in the sixth year, as a gift from the turtle. It knew the turtle.",
-    "four times. It was braced in the fifth year, as a gift from the octopus. It bears a scar.",
-    "eight times. It was braced in the third year, as a gift from the crab. It was lined in the fourth year, as a gift from the sponge. It knew",
-    "It was lined in the first year, as a gift from the tubeworms. It bears a scar. Its name was sent to the bird in the second year, as a gift from the lanternfish.",
-    "\nShe knows none of their names but what you sent her: the Anvil and the Net of Light. She knows that it does not move,",
-  ] {
-    expect ending.count(told) == 1
-  }
-}
-
-test "she knows a name that was sent after her last crossing" {
-  var sitting = Sitting.new(2)
-  _ = sitting.say("{to_the_turtle.join(",")}, n, a, s, a, hearth, net of light, e, a, s, a")
-  expect not sitting.say("call turtle").contains("She has been told")
-  expect sitting.say("up").contains("what you sent her: the Anvil and the Net of Light.")
-}
-
-test "a name isn't sent twice, and two that wait together are told in the order sent" {
-  var sitting = Sitting.new(2)
-  _ = sitting.say(to_the_turtle.join(",").replace("call lanternfish", "wait"))
-  expect sitting.say("call turtle, call fish")
-    == "That gift would be wasted on the Net of Light. Keep it for another room."
-  expect sitting.say("north, call fish, crack").contains(
-    "\nShe has been told of the Net of Light. She says it over as she flies.\nShe has been told of the Rain's Floor. She says it over as she flies.\n"
-  )
 }
 
 test "you can go back to the vent in the very words of the warning" {

@@ -1,8 +1,189 @@
-// Keeps a ledger of gifts from the words of each answer alone, and holds the game to it.
+// Gifts, in plain cases and then against a ledger that's kept from the words of each answer alone.
 import ./bestiary { lore }
-import ./players { Move, Sitting, Turn, bird_passings, play }
+import ./players { Move, Sitting, Turn, bird_passings, play, to_the_octopus }
 import ./view
 import ./words
+
+test "CALL is refused until a gift is owed and would be of use, and spends it once" {
+  var sitting = Sitting.new(0)
+  for line in ["call crab", "call", "call north", "call hearth"] {
+    expect sitting.say(line) == "Call whom? WISHES tells who owes you a gift."
+  }
+
+  standing = sitting.say("north, north, wishes")
+  expect sitting.say("call worms") == standing
+  expect sitting.say("back, west, vent, call worms")
+    == "That gift would be wasted on the Hearth. Keep it for another room."
+  expect sitting.say("north, call the tubeworms").starts_with(
+    "You call the tubeworms. A white lining creeps over the Cradle. The sea can hardly get at it now, unless a face should slide.\nSouthwest of the Hearth, a shoal"
+  )
+  expect sitting.say("call worms") == "You have had the gift of the tubeworms."
+  expect sitting.say("vent, look cradle").ends_with(
+    "You came back to it three times. It was lined in the first year, as a gift from the tubeworms."
+  )
+}
+
+test "burial forfeits a gift that's owed, and undoes none that was given" {
+  var sitting = Sitting.new(0)
+  has_called = each(true, false)
+  _ = sitting.say(if has_called { "north, west, call worms" } else { "north, west" })
+  expect sitting.say("bury south, call worms")
+    == "You laid stone on the tubeworms, and it is there still."
+  expect sitting.say("wishes") == "You laid stone on the tubeworms, and it is there still."
+  expect sitting.game.world.gifts.holds(2, :lining) == has_called
+}
+
+test "an owed gift outlasts cracks, and kin honor it" {
+  var sitting = Sitting.new(0)
+  expect sitting.say("north, west, crack, crack, crack, crack, call lanternfish")
+    == "The wish of the lanternfish was never met."
+  expect sitting.say("west, call worms")
+    .starts_with("You call the kin of the tubeworms. A white lining creeps over the Black Mirror.")
+  expect sitting.say("look")
+    .contains("It was lined in the fifth year, as a gift from the tubeworms.")
+}
+
+test "HELP tells of wishes and gifts" {
+  var sitting = Sitting.new(0)
+  help = sitting.say("help")
+  expect help.contains("- WISHES: ") and help.contains("- CALL CRAB")
+}
+
+test "a lined room cools slowly, and every forecast says so" {
+  var sitting = Sitting.new(0)
+  expect sitting.say("north, north, back, west, vent, north, call worms, vent, passage").contains(
+    "- the Cradle, which closes in twenty-nine moons\n- the Loaf, which closes in four moons\n"
+  )
+  for _ in 0..28 { _ = sitting.say("wait") }
+  expect sitting.say("passage").contains("- the Cradle, which closes in one moon")
+  expect sitting.say("wait").contains("The Cradle lets go of its last red")
+}
+
+// With seed 0, this lines the Knee, whose west face slides ten moons later.
+const line_the_knee = "north, west, abandon, abandon, up, call worms"
+
+test "a slide takes a lining, and the forecast is put right" {
+  var sitting = Sitting.new(0)
+  expect sitting.say("{line_the_knee}, vent").contains("TOP closes in twenty-nine moons.")
+  expect sitting.say("z, z, z, z, z, z, z, z, passage").contains("closes in twenty-one moons")
+  reply = sitting.say("wait")
+  expect reply.contains("is drinking its heat. The lining has gone down with the face.\n")
+  expect reply.contains("TOP closes in four moons.")
+  expect sitting.say("look knee").contains(
+    "It was lined in the first year, as a gift from the tubeworms. In the first year, the lanternfish"
+  )
+}
+
+test "a slide takes a lining even with you in the room, but you aren't told of a cold one" {
+  var sitting = Sitting.new(0)
+  is_open = each(true, false)
+  _ = sitting.say("{line_the_knee}, {if is_open { "wait" } else { "abandon" }}")
+  reply = sitting.say("z, z, z, z, z, z, z, z, z")
+  expect reply.contains("face of the Knee lets go") and not reply.contains("The sea has got into")
+  expect reply.contains("never warm. The lining has gone down with the face.") == is_open
+  if is_open {
+    // Bare on all four sides, it loses 8 a moon again.
+    expect sitting.say("down").contains("TOP closes in seven moons.")
+  }
+}
+
+test "a brace lets you rise with a side fewer, from that room alone" {
+  var sitting = Sitting.new(0)
+  expect sitting.say("{to_the_octopus}, z, e, a, vent, top, z, z, down, call octopus")
+    == "That gift would be wasted on the Snowfield. Keep it for another room."
+  expect sitting.say("up").contains("on three sides, and have it on one.")
+  reply = sitting.say("call octopus")
+  expect reply.starts_with(
+    "You call the octopus. Small stones are brought, one by one, and wedged about the Lantern Court. It will need less to lean on.\n"
+  )
+  expect reply.contains("on two sides, and have it on one.")
+  expect sitting.say("up")
+    .contains("You would only slump. To rise, you need cold stone on two sides")
+  expect sitting.say("s, a, s, a, vent, top, s").contains("on three sides, and have it on none.")
+  expect sitting.say("abandon").contains("Cold stone shoulders you, and you could rise.")
+  expect sitting.say("up").contains("THE BLUE ROOM")
+}
+
+// With seed 2, this meets the wishes of the tubeworms, the lanternfish and the crab, by moon 20.
+const to_the_sleeper = "n, a, s, e, a, hearth, u, w, a, s, s, w, a, n, a, u, w, w, n, a"
+
+test "a word can be sent while you're cut off, and reaches the bird at her next crossing" {
+  var sitting = Sitting.new(2)
+  expect sitting.say(to_the_sleeper).contains(
+    "The crab walks round his walls, and knocks on each, and has no complaint. It unsettles him. You may CALL the crab once, to brace the room that you are in."
+  )
+  expect sitting.say("call crab")
+    == "That gift would be wasted on the Sleeper. Keep it for another room."
+  expect sitting.say("z, z, z, z, z, z, z, z, z, z").contains("You are cut off.")
+  expect sitting.say("call fish").starts_with(
+    "You call the lanternfish. The name of the Sleeper goes up through the water, to wait for the bird.\n"
+  )
+  expect sitting.say("z, z, z").contains(
+    "and do not stop.\nShe has been told of the Sleeper. She says it over as she flies.\nThe lanternfish come down"
+  )
+  expect sitting.say("wishes").lines() == [
+    "You may CALL the tubeworms once, to line the room that you are in.",
+    "You have had the gift of the lanternfish.",
+    "You may CALL the crab once, to brace the room that you are in.",
+  ]
+}
+
+test "a word reaches the bird in the very moon that it's sent, and only once" {
+  var sitting = Sitting.new(2)
+  expect sitting.say("{to_the_sleeper}, wait, call fish")
+    .contains("She has been told of the Sleeper.")
+  expect not sitting.say("crack").contains("She has been told")
+}
+
+// With seed 2, this meets every wish, and spends every gift but the turtle's.
+const to_the_turtle: List<Text> = [
+  "n, a, s, e, a, hearth, u, call tubeworms, w, a, s, s, w, a, n, a, u, w, w, n, a, anvil",
+  "call lanternfish, n, a, u, n, a, s, a, u, call crab, w, a, n, n, e, e, s, hearth, loom",
+  "call sponge, z, call octopus, w, a, e, a, e, loom, u, call octopus, n, a, e, a, u, z, z",
+]
+
+test "the closing passage tells of every gift, and of the names that she knows" {
+  var sitting = Sitting.new(2)
+  _ = sitting.say(to_the_turtle.join(","))
+  story = sitting.story()
+  for told in [
+    "The water goes still around the lanternfish, and they put out their lights, one by one, and sleep. You may CALL the lanternfish once, to send the bird the name of the room that you are in.",
+    "Your light goes into the sponge from two sides, and does not come out. The shrimp hold still. You may CALL the sponge once, to line the room that you are in.",
+    "The turtle sighs, and digs a little, and is for a moment on a beach. You may CALL the turtle once, to send the bird the name of the room that you are in.",
+    "That gift would be wasted on the Loom. Keep it for another room.",
+    "You call the kin of the octopus. Small stones are brought, one by one, and wedged about the Honeycomb.",
+  ] {
+    expect story.count(told) == 1
+  }
+
+  ending = sitting.say("call turtle, n, a, s, a, hearth, net of light, e, a, s, a, u")
+  for told in [
+    "five times. Its name was sent to the bird in the sixth year, as a gift from the turtle. It knew the turtle.",
+    "four times. It was braced in the fifth year, as a gift from the octopus. It bears a scar.",
+    "eight times. It was braced in the third year, as a gift from the crab. It was lined in the fourth year, as a gift from the sponge. It knew",
+    "It was lined in the first year, as a gift from the tubeworms. It bears a scar. Its name was sent to the bird in the second year, as a gift from the lanternfish.",
+    "\nShe knows none of their names but what you sent her: the Anvil and the Net of Light. She knows that it does not move,",
+  ] {
+    expect ending.count(told) == 1
+  }
+}
+
+test "she knows a name that was sent after her last crossing" {
+  var sitting = Sitting.new(2)
+  _ = sitting.say("{to_the_turtle.join(",")}, n, a, s, a, hearth, net of light, e, a, s, a")
+  expect not sitting.say("call turtle").contains("She has been told")
+  expect sitting.say("up").contains("what you sent her: the Anvil and the Net of Light.")
+}
+
+test "a name isn't sent twice, and two that wait together are told in the order sent" {
+  var sitting = Sitting.new(2)
+  _ = sitting.say(to_the_turtle.join(",").replace("call lanternfish", "wait"))
+  expect sitting.say("call turtle, call fish")
+    == "That gift would be wasted on the Net of Light. Keep it for another room."
+  expect sitting.say("north, call fish, crack").contains(
+    "\nShe has been told of the Net of Light. She says it over as she flies.\nShe has been told of the Rain's Floor. She says it over as she flies.\n"
+  )
+}
 
 // What's said when the gift is given, and how its room remembers it.
 table Favor | opening: Str                  | closing: Str                 | memory: Str {

@@ -37,6 +37,11 @@ pub const bird_passings: List<Text> = [
   "round the world again",
 ]
 
+pub const worms_wish = "The tubeworms have a wish. They would have open rooms beside them on two sides, and be warm. For that they will line a room against the cold."
+
+// With seed 0, this brings you to the Lantern Court in the moon that the octopus comes.
+pub const to_the_octopus = "e, a, u, e, a, n, a, n, a, u, e, a, n, a, u"
+
 pub data Sitting { game: Game, turns: List<Turn> = [] }
 
 pub fn Sitting.new(seed: u32) -> Sitting { Sitting { game: Game.new(seed) } }

@@ -1,11 +1,70 @@
-// Holds the wishes against a plain model, which follows a game moon by moon from its chronicle.
+// Wishes, in plain cases and then against a model that follows a game moon by moon from its
+// chronicle.
 import ./bestiary { lore }
 import ./chronicle { Room }
 import ./event { Moon }
 import ./mountain { RoomId }
-import ./players { Move, Sitting, Turn, play }
+import ./players { Move, Sitting, Turn, play, to_the_octopus, worms_wish }
 import ./view
 import ./words
+
+test "each creature tells its wish straight after it arrives" {
+  var sitting = Sitting.new(0), story = ""
+  while not sitting.game.is_over() { story.add(sitting.say("crack")) }
+  for told in [
+    "live on you alone.\n{worms_wish} Type WISHES to see how it stands.\n",
+    "each dawn they return.\nThe lanternfish have a wish. They would have cold stone beside them on three sides, and sleep in still water. For that they will carry a room's name to the bird.\n",
+    "and moves in.\nThe crab has a wish. He would have cold stone beside him on three sides, and only one door to guard. For that he will brace a room, so that you can rise from it sooner.\n",
+    "not eat again.\nThe octopus has a wish. She would have you lie beside her for three moons together, for it is long, and no one comes. For that she will brace a room, so that you can rise from it sooner.\n",
+    "go in to look.\nThe sponge has a wish. It would have open rooms beside it on two sides, so that the shrimp can see the glass shine. For that it will line a room against the cold.\n",
+    "nowhere to put.\nThe turtle has a wish. She would have you lie beside her for three moons together, and dream that you are sand. For that she will carry a room's name to the bird.\n",
+  ] {
+    expect story.count(told) == 1
+  }
+}
+
+test "WISHES tells where a wish is to be met, how it stands and when it lapses" {
+  var sitting = Sitting.new(0)
+  expect sitting.say("wishes") == "No one has asked you for anything yet."
+  expect sitting.say("north, north, wishes")
+    == "{worms_wish} Southwest of the Loaf is the place, a thousand fathoms down, and only rooms at that depth count. You have one of the two, and the wish lapses in forty-five moons."
+  expect sitting.say("back, west").contains(
+    "everything.\nThe tubeworms are warm on two sides at once, and can think of nothing else to want. You may CALL the tubeworms once, to line the room that you are in.\n"
+  )
+}
+
+test "a wish can be met as its creature arrives, and stays met while others lapse" {
+  var sitting = Sitting.new(0)
+  expect sitting.say("north, west").contains("how it stands.\nThe tubeworms are warm on two sides")
+  [worms, fish, crab] =
+    sitting.say("crack, crack, crack, crack, wishes").lines() else panic("three have come")
+  expect worms == "You may CALL the tubeworms once, to line the room that you are in."
+  expect fish == "The wish of the lanternfish was never met."
+  expect crab.ends_with(
+    "rise from it sooner. Southeast of the Knee is the place, a thousand fathoms down, and only rooms at that depth count. You have two of the three, and the wish lapses in twenty-eight moons."
+  )
+}
+
+test "the octopus counts only moons that you spend beside her one after another" {
+  var sitting = Sitting.new(0)
+  expect sitting.say("{to_the_octopus}, wait, wishes").ends_with(
+    "North of the Lantern Court is the place, two hundred fathoms down, and only rooms at that depth count. You have two of the three, and the wish lapses in twenty moons."
+  )
+  expect sitting.say("east, wishes")
+    .ends_with("none of the three, and the wish lapses in nineteen moons.")
+  expect not sitting.say("abandon, vent, top, wait").contains("CALL")
+  expect sitting.say("wait").contains(
+    "The octopus lays the tip of one arm on your crust, and leaves it there as long as she can bear. You may CALL the octopus once, to brace the room that you are in."
+  )
+}
+
+test "a wish that's met in the moon that the bird crosses is told before her crossing" {
+  var sitting = Sitting.new(4647)
+  expect sitting.say("north, abandon, up, wait, down, west, wait, back, east, south").contains(
+    "You may CALL the tubeworms once, to line the room that you are in.\nFar overhead, the bird crosses. She looks down, and it is water.\nThe lanternfish come down"
+  )
+  expect sitting.say("wishes").starts_with("You may CALL the tubeworms once,")
+}
 
 table thanks(kind: Kind) -> Str {
   :tubeworms   => "The tubeworms are warm on two sides at once"
@@ -135,12 +194,4 @@ test "every wish can be met, and some are met partway through a journey or a cra
 
   expect met == Set.of(Kind.all)
   expect lines.has("crack") and (lines.has("vent") or lines.has("top"))
-}
-
-test "a wish that's met in the moon that the bird crosses is told before her crossing" {
-  var sitting = Sitting.new(4647)
-  expect sitting.say("north, abandon, up, wait, down, west, wait, back, east, south").contains(
-    "You may CALL the tubeworms once, to line the room that you are in.\nFar overhead, the bird crosses. She looks down, and it is water.\nThe lanternfish come down"
-  )
-  expect sitting.say("wishes").starts_with("You may CALL the tubeworms once,")
 }
