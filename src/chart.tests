@@ -1,7 +1,46 @@
-// Reads the drawing from above as a player does, and holds each cell against the world.
+// The map, in plain cases and then cell by cell against the world.
 import ./game { Game }
-import ./players { Move, play }
+import ./players { Move, Sitting, play }
 import ./tangles { tangles }
+
+test "the map shows heights, open rooms and creatures" {
+  var sitting = Sitting.new(0)
+  rows = sitting.say("e, a, u, e, a, n, a, n, a, u, e, b, map").lines()
+  expect rows[3..8] == [
+    "  .   .   .c  2   .   .   .",
+    "  .   .   .w  3@  3*  .   .",
+    "  .   .   .l  .   .   .   .                    (@@)(**)",
+    "  .   .   .   .   .   .   .                    (**)(##)",
+    "  .   .   .   .   .   .   .        ________ w  (^^)(##)________",
+  ]
+}
+
+test "the map marks the vent's column from above" {
+  var sitting = Sitting.new(0)
+  expect sitting.say("north, north, map").lines()[4..] == [
+    "  .   .   .   1@  .   .   .",
+    "  .   .   .   1*  .   .   .",
+    "  .   .   .w  1^  .   .   .",
+    "  .   .   .   .   .   .   .        ____________(@@)____________",
+    "Numbers are heights. @ you, ^ the vent, * open, # cold, w tubeworms.",
+  ]
+}
+
+test "on the map you hide the vent, a creature follows it and an old vent is bare" {
+  var sitting = Sitting.new(1)
+  expect sitting.say("wait, wait, crack, map").lines()[4..8] == [
+    "  .   .   .   1@w .   .   .",
+    "  .   .   .   1   .   .   .",
+    "  .   .   .   .   .l  .   .                     w",
+    "  .   .   .   .   .   .   .        ____________(@@)____________",
+  ]
+  expect sitting.say("north, map").lines()[4..8] == [
+    "  .   .   .   1@  .   .   .",
+    "  .   .   .   1^w .   .   .",
+    "  .   .   .   1   .   .   .",
+    "  .   .   .   .   .l  .   .        ____________(@@)____________",
+  ]
+}
 
 // Each cell of the drawing, by the column that it stands for. You're in the middle of seven rows.
 fn cells_from_above(world: World) -> Map<Column, Text> {

@@ -1,9 +1,78 @@
+// The creatures' lives, homes and burials, in plain cases and then in generated games.
 import ./bestiary
 import ./place
 import ./words
-import ./players { Move, Sitting, Stretch, Turn, play }
+import ./players { Move, Sitting, Stretch, Turn, play, worms_wish }
 import ./view
 import ./world { World }
+
+test "the tubeworms live through a crack, and bring news of the current" {
+  var sitting = Sitting.new(77)
+  expect sitting.say("south, crack").contains(
+    "live on you alone.\n{worms_wish} Type WISHES to see how it stands.\nThe tubeworms, who feel the water before it comes, all speak"
+  )
+  expect sitting.say("listen").starts_with(
+    "The tubeworms, who feel the water before it comes, all speak at once. \"In four moons the cold will come from the north."
+  )
+  expect sitting.say("look worms")
+    .starts_with("Southeast of the Sleeper is the home of the tubeworms.")
+}
+
+test "the tubeworms live out their lives far from your warmth, and leave their children" {
+  var sitting = Sitting.new(0)
+  expect sitting.say("east, abandon cradle").contains("live on you alone.")
+  expect sitting.say("crack").contains("and fill.\nThe tubeworms, who feel")
+  for moon in 15..=47 {
+    reply = sitting.say("wait")
+    expect reply.contains("The tubeworms have built themselves white towers") == (moon == 17)
+    expect reply.contains("The tubeworms spawn") == (moon == 32)
+    expect reply.contains("The tubeworms have finished.") == (moon == 47)
+  }
+
+  expect sitting.say("look worms")
+    == "Only the kin of the tubeworms are left, and they live all over you."
+  expect sitting.say("z, listen").contains("The tubeworms' children remember that you let them be.")
+}
+
+test "after a crack the tubeworms still keep their home, until you bury them" {
+  var sitting = Sitting.new(77)
+  expect sitting.say("south, crack, east, south")
+    .ends_with("free in thirty-three moons. You can build elsewhere, or WAIT, or BURY SOUTH.")
+  expect sitting.say("bury south").contains("The tubeworms open to you as they always have.")
+  expect sitting.say("look worms") == "You laid stone on the tubeworms, and it is there still."
+}
+
+test "a creature is buried only when you say so, and it's remembered to the end" {
+  var sitting = Sitting.new(0)
+  _ = sitting.say("z, z")
+  way = place.directions.first_where(way => sitting.game.world.neighbor(way) is not none)
+    else panic("they have come")
+  expect sitting.say(way.word())
+    .contains("free in forty-five moons. You can build elsewhere, or WAIT, or BURY")
+  expect sitting.say("look {way.word()}").contains("of the Hearth is the home of the tubeworms.")
+  expect sitting.say("bury up") == "No one lives in your way there."
+  expect sitting.say("bury {each(way.word(), "the worms")}").contains("It is very quick.")
+  expect sitting.say("look").contains("It is the tomb of the tubeworms.")
+  var reply = ""
+  while not sitting.game.is_over() { reply = sitting.say("crack") }
+  expect reply.contains("the island hums") and reply.contains("The lanternfish rise at dusk")
+}
+
+test "once the turtle has woken she's waiting nearby, and answers a CALL herself" {
+  var sitting = Sitting.new(391)
+  _ = sitting.say(
+    "n, a, u, n, a, s, a, s, a, u, n, a, s, z, a, prop, u, s, a, vent, vigil, a, crack"
+  )
+  _ = sitting.say(
+    "w, a, w, a, n, a, n, rumor, n, z, rib, a, n, a, u, n, a, s, a, w, a, u, n, a, w, a"
+  )
+  expect sitting.say("z, z, z, z, z, z, z, z, look turtle")
+    == "The turtle has moved off a little way, and is waiting."
+  expect sitting.say("call turtle")
+    .starts_with("You call the turtle. The name of the Green Door goes")
+  expect sitting.say("look tubeworms")
+    == "Only the kin of the tubeworms are left, and they live all over you."
+}
 
 fn World.has_buried(self, kind: Kind) -> Bool { @life.creatures.get(kind)?.is_buried else false }
 

@@ -1,7 +1,58 @@
-// Holds what you're told of your rooms against a plain model of how they cool.
+// What you're told of your rooms, in plain cases and then against a model of how they cool.
 import ./game { Game }
-import ./players { Move, Turn, play }
+import ./players { Move, Sitting, Turn, play }
 import ./tangles { can_reach_vent, moons_until_parted, tangles }
+
+test "you're warned in time to save the passage" {
+  var sitting = Sitting.new(0)
+  var reply = sitting.say("e, e, e, e")
+  while not reply.contains("NARROWING") { reply = sitting.say("wait") }
+  expect sitting.say("vent").contains("come to the Hearth")
+}
+
+test "the forecast names the first room of your passage to close" {
+  var sitting = Sitting.new(3)
+  expect sitting.say("w, w, w, n, n, w").contains("closes at the Toothbed in eight moons.")
+  expect not sitting.say("z, z, z, z, z, z, z").contains("cut off")
+  expect sitting.say("z").contains("cut off")
+}
+
+test "you aren't told that it's too late while a longer way is sound" {
+  var sitting = Sitting.new(1)
+  reply = sitting.say("s, w, n, w, s, w, w, s, z")
+  expect not reply.contains("too soon") and not reply.contains("NARROWING")
+  expect sitting.say("vent").contains("come to the Hearth")
+}
+
+test "when you're below your highest room, you're told how long it has" {
+  var sitting = Sitting.new(0)
+  expect sitting.say("e, a, u, d").contains("The way to the TOP closes in seven moons.")
+  expect not sitting.say("top").contains("TOP")
+}
+
+test "the way to the top is counted down to the moon in which the last one closes" {
+  var sitting = Sitting.new(28)
+  expect sitting.say("w, a, u, w, s, e, w").contains("The way to the TOP closes in eight moons.")
+  expect sitting.say("z, z, z, z, z, z, z").contains("The way to the TOP closes in one moon.")
+}
+
+test "when cold stone roofs you in, you're told of the crack" {
+  var sitting = Sitting.new(0)
+  expect sitting.say("e, a, u, a")
+    .contains("Stone roofs you here. Work your way round it, or CRACK")
+}
+
+test "you aren't told that you could rise when you're cut off" {
+  var sitting = Sitting.new(4)
+  reply = sitting.say("s, s, s, w, w, z, w, w, w, vent")
+  expect reply.contains("You are cut off.") and not reply.contains("you could rise")
+}
+
+test "you aren't told that you could rise when someone lives on your roof" {
+  var sitting = Sitting.new(7)
+  reply = sitting.say("n, a, u, n, b, a, crack")
+  expect reply.contains("Above, the tubeworms.") and not reply.contains("you could rise")
+}
 
 const compass: List<(Text, Int, Int)> = [
   ("north", 0, 1),
