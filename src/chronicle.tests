@@ -1,3 +1,5 @@
+// Rooms' names and histories.
+import ./players { Sitting }
 import ./world { World }
 
 fn chronicle_of(edit world: World, seed: u32) -> Chronicle {
@@ -37,4 +39,26 @@ test "the closing passage keeps only what sets a room apart" {
   chronicle = chronicle_of(edit world, 0)
   expect chronicle.distinctions(0) == ["You came back to it once.", "It knew the tubeworms."]
   expect chronicle.distinctions(1).is_empty()
+}
+
+test "each room answers to its own name, and remembers the slides that it had a part in" {
+  var sitting = Sitting.new(each(0, 1, 2))
+  for _ in 0..25 { sitting.type_line("east") }
+  while sitting.game.world.mountain.pillows.all(pillow => pillow.level < 5) {
+    sitting.type_line("crack")
+  }
+
+  chronicle = sitting.game.chronicle
+  expect chronicle.rooms.any(room => room.name.starts_with("the Third"))
+  expect chronicle.rooms.any(room => room.origin is :fallen_from(_))
+  for id, room in chronicle.rooms {
+    sitting.type_line("look at {room.name}")
+    told = sitting.last_reply()
+    expect told.starts_with("{room.name.upper_ascii()}\n")
+    expect told.count("Its side fell away")
+      == chronicle.rooms.count(heap => heap.origin == :fallen_from(id))
+    if room.origin is :fallen_from(above) {
+      expect told.contains("It fell from {chronicle.name(above)} in")
+    }
+  }
 }

@@ -1,3 +1,4 @@
+// The closing passage.
 import ./bestiary
 import ./life { Kind }
 import ./players { Move, Sitting, play }
@@ -25,6 +26,18 @@ table fate(kind: Kind, is_buried: Bool) -> Str {
   :sponge      | true  => "A vein of clear glass"
   :turtle      | false => "beyond the breakers"
   :turtle      | true  => "nothing will come up it"
+}
+
+test "when you reach the air she lands, and each room is told of once" {
+  var sitting = Sitting.new(0)
+  var reply = sitting.say("e, e, n, a")
+  while not sitting.game.is_over() { reply = sitting.say("crack") }
+  expect reply.contains("She lets down her feet") and reply.ends_with("THE END")
+  for room in sitting.game.chronicle.rooms {
+    expect reply.count("\n{words.capitalized(room.name)}, {room.character.elegy}.") == 1
+  }
+
+  expect sitting.game.chronicle.rooms.size == sitting.game.world.mountain.pillows.size
 }
 
 test "the closing passage tells of each room once, at its own depth" (
@@ -84,6 +97,20 @@ test "the closing passage tells of each creature as spared, unless you saw it bu
     expect sitting.last_reply().contains(fate(kind, is_buried))
     expect not sitting.last_reply().contains(fate(kind, not is_buried))
   }
+}
+
+test "the closing passage tells of the tubeworms as spared, though a crack left them cold" {
+  var sitting = Sitting.new(0)
+  _ = sitting.say("e, a cradle, crack, u, s, a black mirror, n, a heel, n, a anvil, u")
+  _ = sitting.say("n, a bowl, s, snowfield, e, a ear, e, a rib, u, e, loaf, lantern court")
+  _ = sitting.say(
+    "s, a loom, w, a whale's rest, w, a ember, w, a rust garden, w, a halfway house, u"
+  )
+  _ = sitting.say("e, a shadow's birth, s, a honeycomb, w, blue room, n, a ink well, n, a morning")
+  expect sitting.say("loaf, blue room, u, n, a green door, e, a net of light, s, a rain's floor, u")
+    .contains(
+      "Thirty-four rooms, and she stands on them all.\nThe tubeworms' children ring the island's root."
+    )
 }
 
 test "if you bury everyone, there's no news, and the closing passage tells of each tomb" {
