@@ -78,13 +78,11 @@ test "from above, each column shows its height, its hottest thing and who lives 
   seed: u32,
   moves: List<Move>,
 ) {
-  set_time_limit(120s)
   for turn in play(seed, moves).turns {
     if not turn.after.mountain.is_island() { check_map(turn.after) }
   }
 }
 
 test "the map from above is true wherever you wander" (seed: u32) {
-  set_time_limit(120s)
   for Game { world, .. } in tangles(seed) { check_map(world) }
 }

@@ -45,7 +45,6 @@ fn Game.outcome(self, line: Str) -> (List<Text>, World) {
 }
 
 test "going back to a place is just like naming it, and nothing else is a place" (seed: u32) {
-  set_time_limit(120s)
   games = tangles(seed)
   for at in 0..games.size by 40 {
     game = games[at]
@@ -76,7 +75,6 @@ fn advice(reply: Str) -> List<Text> {
 }
 
 test "whatever you're told to type is understood" (seed: u32, moves: List<Move>) {
-  set_time_limit(120s)
   for turn in play(seed, moves).turns {
     expect advice(turn.reply).filter(line => parse(line) is :go(:named(_))) == []
   }

@@ -44,7 +44,6 @@ test "the closing passage tells of each room once, at its own depth" (
   seed: u32,
   moves: List<Move>,
 ) {
-  set_time_limit(120s)
   sitting = play(seed, moves)
   expect sitting.turns.count(turn => turn.reply.contains("She lets down her feet")) == 1
   world = sitting.game.world
@@ -90,7 +89,6 @@ test "the closing passage tells of each creature as spared, unless you saw it bu
   seed: u32,
   moves: List<Move>,
 ) {
-  set_time_limit(120s)
   sitting = play(seed, moves)
   for kind in Kind.all {
     is_buried = sitting.turns.any(turn => turn.reply.contains(bestiary.lore(kind).burial))

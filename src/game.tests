@@ -34,7 +34,6 @@ test "a crack takes a year, a journey a moon for every two rooms, and other move
   seed: u32,
   moves: List<Move>,
 ) {
-  set_time_limit(120s)
   var entered = 0
   for Turn { line, before, after, chronicle, .. } in play(seed, moves).turns {
     steps = chronicle.rooms.sum(room => room.returns) - entered

@@ -328,12 +328,10 @@ test "a gift is given just when it's owed and wouldn't be wasted, and is remembe
   seed: u32,
   moves: List<Move>,
 ) {
-  set_time_limit(120s)
   _ = audit(play(seed, moves))
 }
 
 test "every creature's gift is given in some long game" {
-  set_time_limit(120s)
   var givers = Set<Kind>()
   for seed in 0..40 {
     ledger = audit(play(u32(seed), players.courtship(seed)))

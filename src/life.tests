@@ -127,13 +127,11 @@ test "each creature comes and ages at its own moons, whatever you do" (
   seed: u32,
   moves: List<Move>,
 ) {
-  set_time_limit(120s)
   sitting = play(seed, moves)
   for kind in Kind.all { check_life(sitting, kind) }
 }
 
 test "whole lives are told, whether you wait in the vent, on the summit or far away" (seed: u32) {
-  set_time_limit(120s)
   var sitting = Sitting.new(seed)
   while sitting.game.world.mountain.pillows.all(pillow => pillow.level < 5) { sitting.take_care() }
   _ = sitting.say(each("vent", "top", "n, e, s, w, w, w, w, w, w"))
@@ -149,7 +147,6 @@ test "nothing speaks of the turtle's kin, at any time of her life, and all the o
   seed: u32,
   stay: Stretch,
 ) {
-  set_time_limit(120s)
   var sitting = Sitting.new(seed)
   while not sitting.game.world.wishes.is_met(:turtle) and not sitting.game.is_over() {
     sitting.court(:turtle)
@@ -219,7 +216,6 @@ test "creatures settle where you're told, and ride out the stone that you didn't
   seed: u32,
   moves: List<Move>,
 ) {
-  set_time_limit(120s)
   for turn in play(seed, moves).turns {
     Turn { reply, before, after, chronicle, .. } = turn
     if after.mountain.is_island() { continue }

@@ -54,7 +54,6 @@ test "whatever is typed, the rules hold, the news is true and cracks can still f
   seed: u32,
   moves: List<Move>,
 ) {
-  set_time_limit(120s)
   sitting = play(seed, moves)
   for turn in sitting.turns { check_turn(turn) }
   check_rock(sitting.turns)

@@ -130,7 +130,6 @@ fn check_cooling(turn: Turn) {
 }
 
 test "rooms cool by the rule, and you're told when one closes" (seed: u32, moves: List<Move>) {
-  set_time_limit(120s)
   for turn in play(seed, moves).turns {
     Turn { line, reply, before, after, chronicle, .. } = turn
     if after.moon == before.moon + 1 { check_cooling(turn) }
@@ -228,7 +227,6 @@ test "each move ends with the true date, exits, footing and forecast" (
   seed: u32,
   moves: List<Move>,
 ) {
-  set_time_limit(120s)
   for Turn { reply, before, after, chronicle, .. } in play(seed, moves).turns {
     if after.moon == before.moon { continue }
     told = reply.lines().last_items(2).join("\n")
@@ -240,7 +238,6 @@ test "each move ends with the true date, exits, footing and forecast" (
 }
 
 test "the exits, footing and forecast are true however many ways there are" (seed: u32) {
-  set_time_limit(120s)
   for Game { world, chronicle, .. } in tangles(seed) {
     told = bearings(world, chronicle).join("\n")
     check_exits(world, chronicle, told)
@@ -250,7 +247,6 @@ test "the exits, footing and forecast are true however many ways there are" (see
 }
 
 test "cooling, footing and forecasts stay true in games that are full of gifts" (seed: u32) {
-  set_time_limit(120s)
   for turn in play(seed, players.courtship(seed)).turns {
     Turn { reply, before, after, chronicle, .. } = turn
     if after.moon == before.moon { continue }

@@ -58,7 +58,6 @@ test "the bird crosses each year, and those who were spared tell of it" (
   seed: u32,
   moves: List<Move>,
 ) {
-  set_time_limit(120s)
   for turn in play(seed, moves).turns {
     check_bird(turn)
     check_speakers(turn)
@@ -66,7 +65,6 @@ test "the bird crosses each year, and those who were spared tell of it" (
 }
 
 test "the current turns where and when you were told" (seed: u32, moves: List<Move>) {
-  set_time_limit(120s)
   check_currents(play(seed, moves).turns)
 }
 

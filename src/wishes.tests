@@ -174,13 +174,11 @@ test "a wish is met exactly when the table says, you're told once, and WISHES is
   seed: u32,
   moves: List<Move>,
 ) {
-  set_time_limit(120s)
   sitting = play(seed, moves)
   for kind in Kind.all { check_wish(sitting, kind) }
 }
 
 test "every wish can be met, and some are met partway through a journey or a crack" {
-  set_time_limit(120s)
   var met = Set<Kind>(), lines = Set<Text>()
   for seed in 0..40 {
     sitting = play(u32(seed), players.courtship(seed))

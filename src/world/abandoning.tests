@@ -127,7 +127,6 @@ fn due_refuge(world: World, room: RoomId) -> RoomId? {
 test "abandoning never costs a passage that you could keep, and is refused only if it must" (
   seed: u32,
 ) {
-  set_time_limit(120s)
   for Game { world, .. } in tangles(seed) {
     if not can_reach_vent(world) { continue }
     for room in world.heat.open_rooms().filter(room => room != world.heat.vent) {

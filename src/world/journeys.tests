@@ -41,7 +41,6 @@ test "VENT takes a longer way when the shortest would close before you got throu
 }
 
 test "a journey arrives if any way would get you there in time" (seed: u32) {
-  set_time_limit(120s)
   for Game { world, .. } in tangles(seed) {
     open = world.heat.open_rooms()
     for goal in open.filter(room => room != world.heat.here) {

@@ -158,12 +158,10 @@ test "PROP props just the face that you were told of, whatever else you do" (
   seed: u32,
   moves: List<Move>,
 ) {
-  set_time_limit(120s)
   _ = check_props(play(seed, moves).turns)
 }
 
 test "a face holds however late it's propped, and PROP is refused just when it should be" {
-  set_time_limit(120s)
   var margins = Set<Int>(), replies = List<Text>()
   for seed in 0..20 {
     var dice = random.new(u32(seed)), moves = List<Move>()

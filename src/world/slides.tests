@@ -48,7 +48,6 @@ test "a face slides or holds where and when you were told, and never without a w
   seed: u32,
   moves: List<Move>,
 ) {
-  set_time_limit(120s)
   check_rock(play(seed, moves).turns)
 }
 
@@ -70,7 +69,6 @@ test "the octopus's arrival adds no warning, if the crab was spared" {
 }
 
 test "with the crab buried, the octopus warns once, however near the slide is when she comes" {
-  set_time_limit(120s)
   is_careful = each(true, false)
   var margins = Set<Int>()
   for delay in 0..18 {
@@ -105,7 +103,6 @@ test "the crab doesn't call a room cold when it closes only later in the journey
 }
 
 test "a warning calls a room open or cold as it was then, whenever in a journey it closes" {
-  set_time_limit(120s)
   var overtaken = 0
   for seed in 0..100 {
     var dice = random.new(u32(seed)), sitting = Sitting.new(u32(seed))
