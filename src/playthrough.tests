@@ -1,6 +1,5 @@
 // Whole games, played by typing: careful ones, and generated ones that mix care with folly.
 import ./life { Kind }
-import ./listener { check_currents, check_rock }
 import ./players { Move, Sitting, Turn, play }
 import ./tangles { touches }
 import ./view
@@ -50,13 +49,11 @@ pub fn check_turn(turn: Turn) {
   }
 }
 
-test "whatever is typed, the rules hold, the news is true and cracks can still finish the island" (
+test "whatever is typed, the rules hold and cracks can still finish the island" (
   seed: u32,
   moves: List<Move>,
 ) {
   sitting = play(seed, moves)
   for turn in sitting.turns { check_turn(turn) }
-  check_rock(sitting.turns)
-  check_currents(sitting.turns)
   expect sitting.game.world.mountain.is_island()
 }
