@@ -54,6 +54,9 @@ pub fn Life.is_at_home(self, kind: Kind, moon: Moon) -> Bool {
   @stage(kind, moon) is some(stage) and stage != :gone
 }
 
+// Whether it has lived all its stages and left its home. One that was buried never does.
+pub fn Life.has_gone(self, kind: Kind, moon: Moon) -> Bool { @stage(kind, moon) == :gone }
+
 pub fn Life.moons_to_stay(self, kind: Kind, moon: Moon) -> Int {
   require @is_at_home(kind, moon)
 

@@ -171,8 +171,7 @@ fn first_asking(kind: Kind) -> Text {
 }
 
 fn giving(world: World, kind: Kind, room: Str, moon: Moon) -> Text {
-  is_near = world.life.is_at_home(kind, moon) or lore(kind).lingering is not none
-  kin = if is_near { "" } else { "the kin of " }
+  giver = if world.life.has_gone(kind, moon) { lore(kind).remnant.name } else { lore(kind).name }
   gift = match kind.gift {
     :lining => "A white lining creeps over {room}. The sea can hardly get at it now, unless a face should slide."
     :brace =>
@@ -180,7 +179,7 @@ fn giving(world: World, kind: Kind, room: Str, moon: Moon) -> Text {
     :word => "The name of {room} goes up through the water, to wait for the bird."
   }
 
-  "You call {kin}{lore(kind).name}. {gift}"
+  "You call {giver}. {gift}"
 }
 
 fn landslide(chronicle: Chronicle, slide: Slide) -> Text {

@@ -189,12 +189,9 @@ pub fn address(world: World, chronicle: Chronicle, kind: Kind, room: RoomId) -> 
 // How a creature is faring, or none if it hasn't come yet.
 pub fn creature(world: World, chronicle: Chronicle, kind: Kind) -> Text? {
   if not world.life.creatures.has(kind) { return none }
-  match world.life.stage(kind, world.moon) {
-    none => grave(kind)
-    some(:gone) => lore(kind).lingering
-      else "Only the kin of {lore(kind).name} are left, and they live all over you."
-    some(stage) => "{address(world, chronicle, kind, world.heat.here)} is the home of {lore(kind).name}. You think of what last happened there. {lore(kind).of(stage)}"
-  }
+  if world.life.has_gone(kind, world.moon) { return lore(kind).remnant.sight }
+  stage = world.life.stage(kind, world.moon) else return grave(kind)
+  "{address(world, chronicle, kind, world.heat.here)} is the home of {lore(kind).name}. You think of what last happened there. {lore(kind).of(stage)}"
 }
 
 fn grave(kind: Kind) -> Text {
@@ -212,9 +209,7 @@ pub fn wish(world: World, chronicle: Chronicle, kind: Kind) -> Text {
   if creature.is_buried { return grave(kind) }
   if world.gifts.given.has(kind) { return "You have had the gift of {lore(kind).name}." }
   if world.wishes.is_met(kind) { return offer(kind) }
-  if not world.life.is_at_home(kind, world.moon) {
-    return "The wish of {lore(kind).name} was never met."
-  }
+  if world.life.has_gone(kind, world.moon) { return "The wish of {lore(kind).name} was never met." }
 
   site = "{address(world, chronicle, kind, world.heat.here)} is the place, {depth(world.mountain.height(creature.home))}, and only rooms at that depth count."
   tally = "{how_many(world.wishes.tally(kind))} of the {words.number(kind.wish.needed)}"

@@ -1,28 +1,10 @@
-// The creatures' news, in their own words.
+// Puts the creatures' news into words. Each one's voice is in bestiary.stet.
+import ./bestiary { lore }
 import ./chronicle { Chronicle }
 import ./event { Moon, moons_per_year }
-import ./life { Kind, Life }
+import ./life { Life }
 import ./news { News }
 import ./words { counted }
-
-table voice(kind: Kind) -> Str {
-  :tubeworms   => "The tubeworms, who feel the water before it comes, all speak at once."
-  :lanternfish => "The lanternfish come down from the top of the sea, full of what they saw."
-  :crab        => "The crab knocks, and listens, and does not soften it."
-  :octopus     => "The octopus can taste stone. She speaks without lifting from her eggs."
-  :sponge      => "The sponge has strained the whole sea, and the shrimp read out what it caught."
-  :turtle      => "The turtle has been up to breathe, and talks in her sleep."
-}
-
-// Once a creature has gone, its kin speak for it. The turtle still comes herself.
-table later_voice(kind: Kind) -> Str {
-  :tubeworms   => "The tubeworms' children remember that you let them be."
-  :lanternfish => "The young lanternfish bring you the night's news, as they were taught."
-  :crab        => "A son of the crab comes knocking."
-  :octopus     => "An octopus the size of a raindrop comes to you, on her mother's account."
-  :sponge      => "Word goes from sponge to sponge along your slopes."
-  :turtle      => "The turtle swims by, and slows."
-}
 
 const counsels: List<Text> = [
   "Put stone on that side of what you love.",
@@ -63,8 +45,8 @@ fn moons_until(due: Moon, said: Moon, now: Moon) -> Int {
 // It's `said` in one moon and read `now`. The rooms may have changed in between, so all that's told
 // of them comes from the item.
 pub fn speak(life: Life, chronicle: Chronicle, item: News, said: Moon, now: Moon) -> Text {
-  has_gone = life.creatures[item.teller].arrived + item.teller.lifespan <= said
-  speaker = if has_gone { later_voice(item.teller) } else { voice(item.teller) }
+  teller = lore(item.teller)
+  speaker = if life.has_gone(item.teller, said) { teller.remnant.voice } else { teller.voice }
   speech = match item.tidings {
     :current_will_turn(side, due) => "In {counted(moons_until(due, said, now), "moon")} the cold will come from the {side.name}. {words.in_turn(counsels, due / moons_per_year)}"
     :rock_is_weak(fault, is_open) => {

@@ -1,4 +1,5 @@
 // The news of currents and of the bird, and who tells it. Weak rock is in world/slides.tests.
+import ./life { Kind }
 import ./listener { check_currents, check_rock }
 import ./players { Move, Sitting, Turn, bird_passings, play }
 
@@ -31,7 +32,7 @@ fn check_speakers(turn: Turn) {
     [kind] = Kind.all.filter(kind => speaker.contains(kind.name)) else panic("one creature speaks")
     expect turn.has_teller([kind], turn.after.moon)
     is_home = turn.after.life.is_at_home(kind, turn.after.moon)
-    expect speaker == if is_home { voice(kind) } else { later_voice(kind) }
+    expect speaker == if is_home { lore(kind).voice } else { lore(kind).remnant.voice }
   }
 }
 
