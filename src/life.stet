@@ -43,6 +43,8 @@ pub type Life { pub readonly creatures: Map<Kind, Creature> = Map() }
 
 pub fn Life.new() -> Life { Life {} }
 
+pub fn Life.first_to_come(self) -> Kind? { @creatures.keys().first() }
+
 // It's none for a creature that hasn't come yet, or that was buried.
 pub fn Life.stage(self, kind: Kind, moon: Moon) -> Stage? {
   creature = try @creatures.get(kind)

@@ -141,7 +141,7 @@ fn tell_entry(world: World, chronicle: Chronicle, entry: Entry) -> List<Text> {
     ]
     :settled(kind, room) => [
       "{view.address(world, chronicle, kind, room)}, {lore(kind).early}",
-      first_asking(kind),
+      asking(world, kind),
     ]
     :aged(kind, stage) => [lore(kind).of(stage)]
     :wish_met(kind) => ["{lore(kind).thanks} {view.offer(kind)}"]
@@ -164,10 +164,10 @@ fn tell_entry(world: World, chronicle: Chronicle, entry: Entry) -> List<Text> {
   }
 }
 
-// The tubeworms are always the first to come, so theirs is the wish that names the command.
-fn first_asking(kind: Kind) -> Text {
-  if kind != :tubeworms { return lore(kind).wish }
-  "{lore(kind).wish} Type WISHES to see how it stands."
+// The first wish that you hear also names the command for wishes.
+fn asking(world: World, kind: Kind) -> Text {
+  hint = if world.life.first_to_come() == kind { " Type WISHES to see how it stands." } else { "" }
+  "{lore(kind).wish}{hint}"
 }
 
 fn giving(world: World, kind: Kind, room: Str, moon: Moon) -> Text {
