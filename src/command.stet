@@ -16,13 +16,13 @@ pub type Command =
   | look(Target)
   | listen
   | map
-  | rooms
+  | passage
   | wishes
   | help
   | quit
   | blank
 
-// A line that doesn't begin with a verb is taken as somewhere to go.
+// A line that's no other command is taken as somewhere to go.
 pub fn parse(line: Str) -> Command {
   claim (result is :bury(_)) == (keywords(line).first() == "bury")
   claim (result is :call(_)) == (keywords(line).first() == "call")
@@ -30,37 +30,47 @@ pub fn parse(line: Str) -> Command {
   claim (result == :crack) == (keywords(line) == ["crack"])
 
   words = keywords(line)
-  verb = words.first() else return :blank
-  rest = words[1..]
-  match verb {
-    "go" | "flow" | "bud" | "swell" | "return" if rest.first() == "back" =>
-      back_to(rest[1..]) else :go(target(rest))
-    "go" | "flow" | "bud" | "swell" | "return" if not rest.is_empty() => :go(target(rest))
-    "back" | "b" => back_to(rest) else :go(target(words))
-    "abandon" | "seal" | "a" => :abandon(target(rest))
-    "bury" => :bury(target(rest))
-    "call" => :call(target(rest))
-    "prop" => :prop
-    "look" | "l" | "examine" | "x" | "remember" => :look(target(rest))
-    "listen" | "news" | "ask" | "talk" => :listen
-    _ if not rest.is_empty() => :go(target(words))
-    "return" => :back
-    "wait" | "z" => :wait
-    "crack" => :crack
-    "map" | "m" => :map
-    "rooms" | "passage" | "p" => :rooms
-    "wishes" => :wishes
-    "help" | "h" | "?" => :help
-    "quit" | "q" | "exit" => :quit
-    else => :go(target(words))
+
+  // No line fits two of these patterns, so their order doesn't matter.
+  match words[..] {
+    [] => :blank
+
+    // These take a target.
+    ["abandon" | "seal" | "a", ..] => :abandon(target(words[1..]))
+    ["bury", ..] => :bury(target(words[1..]))
+    ["call", ..] => :call(target(words[1..]))
+    ["look" | "l" | "examine" | "x" | "remember", ..] => :look(target(words[1..]))
+
+    // These ignore any words that follow.
+    ["prop", ..] => :prop
+    ["listen" | "news" | "ask" | "talk", ..] => :listen
+
+    // These have to be the whole line.
+    ["wait" | "z"] => :wait
+    ["crack"] => :crack
+    ["map" | "m"] => :map
+    ["passage" | "p" | "rooms"] => :passage
+    ["wishes"] => :wishes
+    ["help" | "h" | "?"] => :help
+    ["quit" | "q" | "exit"] => :quit
+
+    else => going(words)
   }
 }
 
-// Reads the words after BACK. It's none if they can't be a place, as a direction can't.
-fn back_to(words: [Text]) -> Command? {
-  if words.is_empty() { return :back }
-  place = target(words)
-  if place is :vent | :top | :named(_) { :go(place) } else { none }
+// Reads somewhere to go, which may follow a verb for going, or BACK, or both. RETURN alone is
+// BACK, and so is B at the start of the line.
+fn going(words: [Text]) -> Command {
+  if words is ["return"] { return :back }
+  has_verb = words is ["go" | "flow" | "bud" | "swell" | "return", _, ..]
+  way = if has_verb { words[1..] } else { words }
+  says_back = way[0] == "back" or words[0] == "b"
+  if not says_back { return :go(target(way)) }
+  if way.size == 1 { return :back }
+
+  // You can go back only to a place. Anything else is left as a name, which no room has.
+  place = target(way[1..])
+  if place is :vent | :top | :named(_) { :go(place) } else { :go(:named(copy way)) }
 }
 
 // The words that matter, in lower case. Names are compared in this form too.
@@ -99,6 +109,10 @@ expect parse("look at the vent") == :look(:vent) and parse(" \t") == :blank
 expect parse("bury the octopus") == :bury(:creature(:octopus))
 expect parse("CALL the fish") == :call(:creature(:lanternfish)) and parse("call") == :call(:here)
 expect parse("PROP") == :prop and parse("prop up the east face") == :prop
+
+// A verb for going needs more words, and B after one isn't BACK. RETURN alone is BACK.
+expect parse("go") == :go(:named(["go"])) and parse("go b") == :go(:named(["b"]))
+expect parse("return") == :back and parse("return to the vent") == :go(:vent)
 
 // These can't be undone, so they aren't guessed from a longer line.
 expect parse("crack open") is :go(:named(_)) and parse("quit it") is :go(:named(_))

@@ -121,7 +121,7 @@ fn Game.obey(edit self, order: Command) -> List<Text> {
     :look(target) => return @look(target)
     :listen => return @listen()
     :map => return chart.draw(@world)
-    :rooms => return view.open_rooms(@world, @chronicle)
+    :passage => return view.passage(@world, @chronicle)
     :wishes => return view.wishes(@world, @chronicle)
     :help => return telling.help
     :blank => return []

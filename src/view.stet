@@ -134,12 +134,13 @@ pub fn portrait(chronicle: Chronicle, room: RoomId) -> List<Text> {
   ["{heading(chronicle, room)}\n{nature} {chronicle.history(room)}"]
 }
 
-pub fn open_rooms(world: World, chronicle: Chronicle) -> List<Text> {
-  passage = world.passage() else []
-  others = world.heat.open_rooms().filter(room => not passage.has(room))
+// The answer to PASSAGE: each open room, and how long it has.
+pub fn passage(world: World, chronicle: Chronicle) -> List<Text> {
+  route = world.passage() else []
+  others = world.heat.open_rooms().filter(room => not route.has(room))
   var paragraphs = List<Text>()
-  if not passage.is_empty() {
-    paragraphs.push(roster(world, chronicle, "Your passage:", passage))
+  if not route.is_empty() {
+    paragraphs.push(roster(world, chronicle, "Your passage:", route))
   }
 
   if not others.is_empty() {

@@ -182,20 +182,20 @@ fn check_exits(world: World, chronicle: Chronicle, told: Str) {
 // Every forecast is the model's, and the status names a room that's on your passage.
 fn check_forecasts(world: World, chronicle: Chronicle, told: Str) {
   cooling = world.heat.open_rooms().filter(room => not world.heat.is_burning(room))
-  listing = "{open_rooms(world, chronicle).join("\n")}\n"
+  listing = "{passage(world, chronicle).join("\n")}\n"
   for room in cooling {
     closing = world.modeled_closing(chronicle, room)
     expect listing.contains("- {chronicle.name(room)}, which closes in {closing}\n")
   }
 
-  passage = world.passage() else {
+  route = world.passage() else {
     expect told.contains("You are cut off.")
     return
   }
 
-  expect told.contains("The vent is at hand.") == (passage.size <= 2)
-  expect passage.size <= 2
-    or passage.any(
+  expect told.contains("The vent is at hand.") == (route.size <= 2)
+  expect route.size <= 2
+    or route.any(
       room => cooling.has(room)
         and told.contains(
           "closes at {chronicle.name(room)} in {world.modeled_closing(chronicle, room)}"
