@@ -1,5 +1,6 @@
 // The rules of NOTES.md, in the terms that claims use. They're written apart from the code that
-// they judge, with their own numbers, so that one slip can't change both.
+// they judge, with their own numbers, so that one slip can't change both. The headings are those
+// of "What's proved" in README.md.
 import ./chronicle { Chronicle }
 import ./ending
 import ./event { Entry, Moon }
@@ -11,6 +12,8 @@ import ./place { Column, Direction }
 import ./slopes { Fault }
 import ./wishes { Wishes }
 import ./world { World }
+
+// ---- Stone and heat ----
 
 // No pillow is moved or taken away.
 pub spec fn keeps_stone(before: World, after: World) -> Bool {
@@ -36,6 +39,57 @@ pub spec fn buds_nothing(before: World, after: World) -> Bool {
   }
 }
 
+// You can bud while you're fed, but upward only with cold stone on one side at the seafloor, on two
+// at the next two levels, and on three after that. In a room that the crab or the octopus has
+// braced, it takes one fewer.
+pub spec fn may_bud(world: World, direction: Direction) -> Bool {
+  level = world.mountain.pillows[world.heat.here].level
+  unbraced = if level == 0 { 1 } else if level <= 2 { 2 } else { 3 }
+  needed = if is_braced(world.gifts, world.heat.here) { unbraced - 1 } else { unbraced }
+  world.is_fed() and (direction != :up or cold_sides(world, world.heat.here) >= needed)
+}
+
+pub spec fn is_braced(gifts: Gifts, room: RoomId) -> Bool {
+  gifts.given.get(:crab) == room or gifts.given.get(:octopus) == room
+}
+
+spec fn cold_sides(world: World, room: RoomId) -> Int {
+  cold_side(world, room, east: 0, north: 1)
+    + cold_side(world, room, east: 1, north: 0)
+    + cold_side(world, room, east: 0, north: -1)
+    + cold_side(world, room, east: -1, north: 0)
+}
+
+// It's 1 if there's cold stone level with the room and this far from it, and otherwise 0.
+spec fn cold_side(world: World, room: RoomId, east: Int, north: Int) -> Int {
+  own = world.mountain.pillows[room]
+  is_cold = any other, pillow in world.mountain.pillows {
+    pillow.level == own.level
+      and pillow.column.east == own.column.east + east
+      and pillow.column.north == own.column.north + north
+      and not world.heat.warmth.has(other)
+  }
+
+  if is_cold { 1 } else { 0 }
+}
+
+// ---- Creatures ----
+
+pub spec fn lives_in(life: Life, kind: Kind, column: Column, moon: Moon) -> Bool {
+  life.creatures.get(kind) is some(creature)
+    and creature.home == column
+    and not creature.is_buried
+    and creature.arrived <= moon < creature.arrived + kind.lifespan
+}
+
+pub spec fn is_buried(world: World, kind: Kind) -> Bool {
+  world.life.creatures.get(kind) is some(creature) and creature.is_buried
+}
+
+spec fn is_spared(life: Life, kind: Kind) -> Bool {
+  life.creatures.get(kind) is some(creature) and not creature.is_buried
+}
+
 // No creature is removed, moved, set back in its life or raised from the dead.
 pub spec fn keeps_lives(before: World, after: World) -> Bool {
   every kind, was in before.life.creatures {
@@ -52,17 +106,6 @@ pub spec fn buries_nobody(before: World, after: World) -> Bool {
   }
 }
 
-pub spec fn is_buried(world: World, kind: Kind) -> Bool {
-  world.life.creatures.get(kind) is some(creature) and creature.is_buried
-}
-
-pub spec fn lives_in(life: Life, kind: Kind, column: Column, moon: Moon) -> Bool {
-  life.creatures.get(kind) is some(creature)
-    and creature.home == column
-    and not creature.is_buried
-    and creature.arrived <= moon < creature.arrived + kind.lifespan
-}
-
 // The first new pillow was budded in this column, and it buried whoever lived there and nobody
 // else.
 pub spec fn buds_over(before: World, after: World, column: Column) -> Bool {
@@ -73,13 +116,6 @@ pub spec fn buds_over(before: World, after: World, column: Column) -> Bool {
       is_buried(after, kind)
         == (is_buried(before, kind) or lives_in(before.life, kind, column, before.moon))
     }
-}
-
-// Nothing that was waiting to be told is dropped or changed.
-pub spec fn keeps_reports(before: World, after: World) -> Bool {
-  before.moon <= after.moon
-    and before.untold.size <= after.untold.size
-    and every at, entry in before.untold { after.untold[at] == entry }
 }
 
 // Each stage that fell due in between was reported in its own moon. Where you are plays no part.
@@ -119,186 +155,31 @@ pub spec fn is_up_to_date(world: World, kind: Kind) -> Bool {
   }
 }
 
-// How many pillows it would take to prop the face.
-pub spec fn overhang(mountain: Mountain, fault: Fault) -> Int {
-  face = mountain.pillows[fault.room]
-  face.level - mountain.height(face.column.beside(fault.side))
-}
-
-pub spec fn one_pillow_would_prop(mountain: Mountain, fault: Fault) -> Bool {
-  face = mountain.pillows.get(fault.room) else return false
-  every foot: Column {
-    if foot.east == face.column.east + fault.side.eastward
-        and foot.north == face.column.north + fault.side.northward {
-      mountain.height(foot) + 1 >= face.level
-    }
-  }
-}
-
-// Until a fault is due it stays as it was foretold, and nothing slides. A new one gives seven
-// moons.
-pub spec fn slides_no_sooner(before: World, after: World) -> Bool {
-  due = before.fault?.due else before.moon + 7
-  after.moon >= due
-    or (lays_no_rubble(before, after)
-      and (before.fault is none or after.fault == before.fault)
-      and (after.fault?.due else due) >= due)
-}
-
-spec fn lays_no_rubble(before: World, after: World) -> Bool {
-  every room, pillow in after.mountain.pillows {
-    room < before.mountain.pillows.size or pillow.origin is not :fallen_from(_)
-  }
-}
-
-// In its moon, a face that's still unpropped leaves one heap at its foot. Time lays no other stone.
-pub spec fn slides_when_due(before: World, after: World) -> Bool {
-  laid = after.mountain.pillows.size - before.mountain.pillows.size
-  fault = before.fault else return laid == 0
-  if after.moon < fault.due or overhang(before.mountain, fault) <= 0 { return laid == 0 }
-  face = before.mountain.pillows[fault.room]
-  laid == 1
-    and after.mountain.pillows.last() is some(heap)
-    and heap.origin == :fallen_from(fault.room)
-    and heap.column == face.column.beside(fault.side)
-}
-
-// No column sinks, and no face drops rubble on one that had already reached its underside.
-pub spec fn keeps_propped_faces(before: World, after: World) -> Bool {
-  (every column: Column {
-    before.mountain.height(column) <= after.mountain.height(column)
-  })
-    and every room, heap in after.mountain.pillows {
-      if room >= before.mountain.pillows.size
-          and heap.origin is :fallen_from(above)
-          and before.mountain.pillows.get(above) is some(face) {
-        before.mountain.height(heap.column) < face.level
-      }
-    }
-}
-
-// There's an unpropped face, and somebody to tell you of it.
-pub spec fn knows_of_weak_face(world: World) -> Bool {
-  world.fault is some(fault) and overhang(world.mountain, fault) > 0 and has_rock_teller(world.life)
-}
-
-// If somebody can tell you of a weak face, you've just been warned of it, unless the face and a
-// teller were both there before. No column sinks, so the face was unpropped then too.
-pub spec fn warns_unasked(before: World, after: World) -> Bool {
-  not knows_of_weak_face(after)
-    or (has_rock_teller(before.life) and before.fault == after.fault)
-    or has_warned(before, after)
-}
-
-// The face that's now weak was told of in between.
-pub spec fn has_warned(before: World, after: World) -> Bool {
-  any at, entry in after.untold {
-    at >= before.untold.size
-      and entry.event is :heard(item)
-      and item.tidings is :rock_is_weak(fault, _)
-      and after.fault == fault
-  }
-}
-
-pub spec fn has_rock_teller(life: Life) -> Bool {
-  is_spared(life, :crab) or is_spared(life, :octopus)
-}
-
-spec fn is_spared(life: Life, kind: Kind) -> Bool {
-  life.creatures.get(kind) is some(creature) and not creature.is_buried
-}
-
-// Just one pillow was laid. It's a cold bud of your room, on top of the column at the foot of the
-// weak face, and it reaches that face's underside.
-pub spec fn props_the_face(before: World, after: World) -> Bool {
-  fault = before.fault else return false
-  room = before.mountain.pillows.size
-  after.mountain.pillows.size == room + 1
-    and after.mountain.pillows.get(room) is some(pillow)
-    and pillow.column == before.mountain.pillows[fault.room].column.beside(fault.side)
-    and pillow.level == before.mountain.height(pillow.column)
-    and pillow.origin == :budded_from(before.heat.here)
-    and not after.heat.warmth.has(room)
-    and overhang(after.mountain, fault) <= 0
-}
-
-// How many new pillows these events tell of.
-pub spec fn births(entries: [Entry]) -> Int {
-  entries.count(entry => entry.event is :budded(_, _) | :propped(_, _) | :cracked(_) | :slid(_))
-}
-
-// There's a report of each new pillow, from which its room is named.
-pub spec fn reports_each_pillow(before: World, after: World) -> Bool {
-  after.mountain.pillows.size - before.mountain.pillows.size
-    == births(after.untold) - births(before.untold)
-}
-
-// No room is forgotten or renamed.
-pub spec fn keeps_names(before: Chronicle, after: Chronicle) -> Bool {
-  before.rooms.size <= after.rooms.size
-    and every id, room in before.rooms { after.rooms[id].name == room.name }
-}
-
-// Whether the paragraph opens with the name and a comma, with a capital for its first letter.
-pub spec fn opens_with(paragraph: [u8], name: [u8]) -> Bool {
-  0 < name.size < paragraph.size
-    and paragraph[0] == name[0].upper_ascii()
-    and paragraph[1..name.size] == name[1..]
-    and paragraph[name.size] == ','
-}
-
-pub spec fn names_room(paragraphs: [Text], chronicle: Chronicle, id: Int) -> Bool {
-  chronicle.rooms.get(id) is some(room)
-    and any paragraph in paragraphs { opens_with(paragraph.bytes, room.name.bytes) }
-}
-
-// Each pillow's room has a paragraph that opens with its name.
-pub spec fn names_each_room(paragraphs: [Text], world: World, chronicle: Chronicle) -> Bool {
-  every id in 0..world.mountain.pillows.size { names_room(paragraphs, chronicle, id) }
-}
-
-// The bird lands, and every room is named.
-pub spec fn ends_the_story(paragraphs: [Text], world: World, chronicle: Chronicle) -> Bool {
-  paragraphs.has(ending.touchdown) and names_each_room(paragraphs, world, chronicle)
-}
-
-// You can bud while you're fed, but upward only with cold stone on one side at the seafloor, on two
-// at the next two levels, and on three after that. In a room that the crab or the octopus has
-// braced, it takes one fewer.
-pub spec fn may_bud(world: World, direction: Direction) -> Bool {
-  level = world.mountain.pillows[world.heat.here].level
-  unbraced = if level == 0 { 1 } else if level <= 2 { 2 } else { 3 }
-  needed = if is_braced(world.gifts, world.heat.here) { unbraced - 1 } else { unbraced }
-  world.is_fed() and (direction != :up or cold_sides(world, world.heat.here) >= needed)
-}
-
-pub spec fn is_braced(gifts: Gifts, room: RoomId) -> Bool {
-  gifts.given.get(:crab) == room or gifts.given.get(:octopus) == room
-}
-
-spec fn cold_sides(world: World, room: RoomId) -> Int {
-  cold_side(world, room, east: 0, north: 1)
-    + cold_side(world, room, east: 1, north: 0)
-    + cold_side(world, room, east: 0, north: -1)
-    + cold_side(world, room, east: -1, north: 0)
-}
-
-// It's 1 if there's cold stone level with the room and this far from it, and otherwise 0.
-spec fn cold_side(world: World, room: RoomId, east: Int, north: Int) -> Int {
-  own = world.mountain.pillows[room]
-  is_cold = any other, pillow in world.mountain.pillows {
-    pillow.level == own.level
-      and pillow.column.east == own.column.east + east
-      and pillow.column.north == own.column.north + north
-      and not world.heat.warmth.has(other)
-  }
-
-  if is_cold { 1 } else { 0 }
-}
+// ---- Wishes and gifts ----
 
 // The table of wishes: two open sides, or three cold ones, or three moons of your company.
 pub spec fn has_its_wish(wishes: Wishes, kind: Kind) -> Bool {
   (wishes.tallies.get(kind) else 0) >= if kind is :tubeworms | :sponge { 2 } else { 3 }
+}
+
+// The wish was judged on the world as it now is, if it was unmet and its creature is at home.
+// Otherwise it's as it was.
+pub spec fn judges_wish(before: Wishes, world: World, kind: Kind) -> Bool {
+  had = before.tallies.get(kind) else 0
+  has = world.wishes.tallies.get(kind) else 0
+  creature = world.life.creatures.get(kind) else return has == had
+  if has_its_wish(before, kind) or not lives_in(world.life, kind, creature.home, world.moon) {
+    return has == had
+  }
+
+  has == due_tally(kind, had, creature.home, world.mountain, world.heat)
+}
+
+// A met wish stays met.
+pub spec fn keeps_wishes(before: World, after: World) -> Bool {
+  every kind: Kind {
+    has_its_wish(after.wishes, kind) or not has_its_wish(before.wishes, kind)
+  }
 }
 
 // What a creature that lives in `home` has in this moon, if it `had` that much in the last.
@@ -347,26 +228,6 @@ spec fn lies_off(pillow: Pillow, home: Column, mountain: Mountain, east: Int, no
     and pillow.column.north == home.north + north
 }
 
-// The wish was judged on the world as it now is, if it was unmet and its creature is at home.
-// Otherwise it's as it was.
-pub spec fn judges_wish(before: Wishes, world: World, kind: Kind) -> Bool {
-  had = before.tallies.get(kind) else 0
-  has = world.wishes.tallies.get(kind) else 0
-  creature = world.life.creatures.get(kind) else return has == had
-  if has_its_wish(before, kind) or not lives_in(world.life, kind, creature.home, world.moon) {
-    return has == had
-  }
-
-  has == due_tally(kind, had, creature.home, world.mountain, world.heat)
-}
-
-// A met wish stays met.
-pub spec fn keeps_wishes(before: World, after: World) -> Bool {
-  every kind: Kind {
-    has_its_wish(after.wishes, kind) or not has_its_wish(before.wishes, kind)
-  }
-}
-
 pub spec fn owes_a_gift(world: World, kind: Kind) -> Bool {
   world.life.creatures.has(kind)
     and has_its_wish(world.wishes, kind)
@@ -396,4 +257,154 @@ pub spec fn wastes_its_gift(world: World, kind: Kind) -> Bool {
       or world.mountain.height(own.column) > own.level + 1
     :lanternfish | :turtle => world.gifts.holds(here, :word)
   }
+}
+
+// ---- Weak rock and news ----
+
+// How many pillows it would take to prop the face.
+pub spec fn overhang(mountain: Mountain, fault: Fault) -> Int {
+  face = mountain.pillows[fault.room]
+  face.level - mountain.height(face.column.beside(fault.side))
+}
+
+pub spec fn one_pillow_would_prop(mountain: Mountain, fault: Fault) -> Bool {
+  face = mountain.pillows.get(fault.room) else return false
+  every foot: Column {
+    if foot.east == face.column.east + fault.side.eastward
+        and foot.north == face.column.north + fault.side.northward {
+      mountain.height(foot) + 1 >= face.level
+    }
+  }
+}
+
+// Until a fault is due it stays as it was foretold, and nothing slides. A new one gives seven
+// moons.
+pub spec fn slides_no_sooner(before: World, after: World) -> Bool {
+  due = before.fault?.due else before.moon + 7
+  after.moon >= due
+    or (lays_no_rubble(before, after)
+      and (before.fault is none or after.fault == before.fault)
+      and (after.fault?.due else due) >= due)
+}
+
+spec fn lays_no_rubble(before: World, after: World) -> Bool {
+  every room, pillow in after.mountain.pillows {
+    room < before.mountain.pillows.size or pillow.origin is not :fallen_from(_)
+  }
+}
+
+// In its moon, a face that's still unpropped leaves one heap at its foot. Time lays no other stone.
+pub spec fn slides_when_due(before: World, after: World) -> Bool {
+  laid = after.mountain.pillows.size - before.mountain.pillows.size
+  fault = before.fault else return laid == 0
+  if after.moon < fault.due or overhang(before.mountain, fault) <= 0 { return laid == 0 }
+  face = before.mountain.pillows[fault.room]
+  laid == 1
+    and after.mountain.pillows.last() is some(heap)
+    and heap.origin == :fallen_from(fault.room)
+    and heap.column == face.column.beside(fault.side)
+}
+
+pub spec fn has_rock_teller(life: Life) -> Bool {
+  is_spared(life, :crab) or is_spared(life, :octopus)
+}
+
+// There's an unpropped face, and somebody to tell you of it.
+pub spec fn knows_of_weak_face(world: World) -> Bool {
+  world.fault is some(fault) and overhang(world.mountain, fault) > 0 and has_rock_teller(world.life)
+}
+
+// If somebody can tell you of a weak face, you've just been warned of it, unless the face and a
+// teller were both there before. No column sinks, so the face was unpropped then too.
+pub spec fn warns_unasked(before: World, after: World) -> Bool {
+  not knows_of_weak_face(after)
+    or (has_rock_teller(before.life) and before.fault == after.fault)
+    or has_warned(before, after)
+}
+
+// The face that's now weak was told of in between.
+pub spec fn has_warned(before: World, after: World) -> Bool {
+  any at, entry in after.untold {
+    at >= before.untold.size
+      and entry.event is :heard(item)
+      and item.tidings is :rock_is_weak(fault, _)
+      and after.fault == fault
+  }
+}
+
+// Just one pillow was laid. It's a cold bud of your room, on top of the column at the foot of the
+// weak face, and it reaches that face's underside.
+pub spec fn props_the_face(before: World, after: World) -> Bool {
+  fault = before.fault else return false
+  room = before.mountain.pillows.size
+  after.mountain.pillows.size == room + 1
+    and after.mountain.pillows.get(room) is some(pillow)
+    and pillow.column == before.mountain.pillows[fault.room].column.beside(fault.side)
+    and pillow.level == before.mountain.height(pillow.column)
+    and pillow.origin == :budded_from(before.heat.here)
+    and not after.heat.warmth.has(room)
+    and overhang(after.mountain, fault) <= 0
+}
+
+// No column sinks, and no face drops rubble on one that had already reached its underside.
+pub spec fn keeps_propped_faces(before: World, after: World) -> Bool {
+  (every column: Column {
+    before.mountain.height(column) <= after.mountain.height(column)
+  })
+    and every room, heap in after.mountain.pillows {
+      if room >= before.mountain.pillows.size
+          and heap.origin is :fallen_from(above)
+          and before.mountain.pillows.get(above) is some(face) {
+        before.mountain.height(heap.column) < face.level
+      }
+    }
+}
+
+// ---- Names and the ending ----
+
+// Nothing that was waiting to be told is dropped or changed.
+pub spec fn keeps_reports(before: World, after: World) -> Bool {
+  before.moon <= after.moon
+    and before.untold.size <= after.untold.size
+    and every at, entry in before.untold { after.untold[at] == entry }
+}
+
+// How many new pillows these events tell of.
+pub spec fn births(entries: [Entry]) -> Int {
+  entries.count(entry => entry.event is :budded(_, _) | :propped(_, _) | :cracked(_) | :slid(_))
+}
+
+// There's a report of each new pillow, from which its room is named.
+pub spec fn reports_each_pillow(before: World, after: World) -> Bool {
+  after.mountain.pillows.size - before.mountain.pillows.size
+    == births(after.untold) - births(before.untold)
+}
+
+// No room is forgotten or renamed.
+pub spec fn keeps_names(before: Chronicle, after: Chronicle) -> Bool {
+  before.rooms.size <= after.rooms.size
+    and every id, room in before.rooms { after.rooms[id].name == room.name }
+}
+
+// The bird lands, and every room is named.
+pub spec fn ends_the_story(paragraphs: [Text], world: World, chronicle: Chronicle) -> Bool {
+  paragraphs.has(ending.touchdown) and names_each_room(paragraphs, world, chronicle)
+}
+
+// Each pillow's room has a paragraph that opens with its name.
+pub spec fn names_each_room(paragraphs: [Text], world: World, chronicle: Chronicle) -> Bool {
+  every id in 0..world.mountain.pillows.size { names_room(paragraphs, chronicle, id) }
+}
+
+pub spec fn names_room(paragraphs: [Text], chronicle: Chronicle, id: Int) -> Bool {
+  chronicle.rooms.get(id) is some(room)
+    and any paragraph in paragraphs { opens_with(paragraph.bytes, room.name.bytes) }
+}
+
+// Whether the paragraph opens with the name and a comma, with a capital for its first letter.
+pub spec fn opens_with(paragraph: [u8], name: [u8]) -> Bool {
+  0 < name.size < paragraph.size
+    and paragraph[0] == name[0].upper_ascii()
+    and paragraph[1..name.size] == name[1..]
+    and paragraph[name.size] == ','
 }

@@ -19,11 +19,11 @@ import ./news { News, Subject }
 import ./passage
 import ./place { Column, Direction, Side, shoulders_needed }
 import ./promises {
-  buds_over, buries_nobody, gives_only, judges_wish, keeps_wishes, owes_a_gift, wastes_its_gift,
-  is_up_to_date, keeps_cold, keeps_lives, keeps_reports, keeps_stone, may_bud, opens_nothing,
-  overhang, reports_each_pillow, reports_each_stage, slides_no_sooner, slides_when_due,
-  buds_nothing, keeps_propped_faces, knows_of_weak_face, props_the_face, has_rock_teller,
-  one_pillow_would_prop, warns_unasked, has_warned,
+  buds_nothing, buds_over, buries_nobody, gives_only, has_rock_teller, has_warned, is_up_to_date,
+  judges_wish, keeps_cold, keeps_lives, keeps_propped_faces, keeps_reports, keeps_stone,
+  keeps_wishes, knows_of_weak_face, may_bud, one_pillow_would_prop, opens_nothing, overhang,
+  owes_a_gift, props_the_face, reports_each_pillow, reports_each_stage, slides_no_sooner,
+  slides_when_due, warns_unasked, wastes_its_gift,
 }
 import ./sea { Sea }
 import ./slopes { Fault }
@@ -40,28 +40,32 @@ pub type World {
   pub readonly fault: Fault? = none,
   pub readonly untold: List<Entry> = [],
 }
+  // Stone and heat. Nothing that you or the world can do sets the island back.
   claim every room, _ in @heat.warmth { room < @mountain.pillows.size }
-  claim every _, creature in @life.creatures { creature.arrived <= @moon }
-  claim if @fault is some(fault) { fault.room < @mountain.pillows.size }
-  claim if @fault is some(fault) { one_pillow_would_prop(@mountain, fault) }
   claim every method { keeps_stone(old self, self) and keeps_cold(old self, self) }
   claim every method except [go, bury, bud, crack] { opens_nothing(old self, self) }
   claim every method except [go, bury, bud, prop] { buds_nothing(old self, self) }
   claim every method except [crack] { @heat.vent == old @heat.vent }
+  claim every method { @mountain.work_left() <= old @mountain.work_left() }
+  // Creatures.
+  claim every _, creature in @life.creatures { creature.arrived <= @moon }
   claim every method { keeps_lives(old self, self) }
   claim every method except [bury] { buries_nobody(old self, self) }
-  claim every method except [take_events] { keeps_reports(old self, self) }
   claim every method { reports_each_stage(old self, self) }
+  // Wishes and gifts.
+  claim every method { keeps_wishes(old self, self) }
+  claim every method except [judge_wishes] { @moon > old @moon or identical(@wishes, old @wishes) }
+  claim every method except [call] { identical(@gifts.given, old @gifts.given) }
+  // Weak rock and news.
+  claim if @fault is some(fault) { fault.room < @mountain.pillows.size }
+  claim if @fault is some(fault) { one_pillow_would_prop(@mountain, fault) }
   claim every method { slides_no_sooner(old self, self) }
   claim every method { keeps_propped_faces(old self, self) }
   // These two are early parts of a moon, and the news comes at its end.
   claim every method except [shift_slopes, live] { warns_unasked(old self, self) }
+  // Names and the ending. Rooms are named from what's reported.
+  claim every method except [take_events] { keeps_reports(old self, self) }
   claim every method except [take_events, report] { reports_each_pillow(old self, self) }
-  claim every method { keeps_wishes(old self, self) }
-  claim every method except [judge_wishes] { @moon > old @moon or identical(@wishes, old @wishes) }
-  claim every method except [call] { identical(@gifts.given, old @gifts.given) }
-  // Nothing that you or the world can do sets the island back.
-  claim every method { @mountain.work_left() <= old @mountain.work_left() }
 
 pub fn World.new(seed: u32) -> World {
   World { sea: Sea { seed }, mountain: Mountain.new(), heat: Heat.new(0) }
