@@ -4,14 +4,12 @@ import ./chronicle { Chronicle }
 import ./command { Command, Target }
 import ./ending
 import ./event { Refusal }
-import ./life { Kind }
 import ./mountain { RoomId }
 import ./news { Subject }
 import ./place { Direction }
 import ./promises {
-  births, buries_nobody, gives_only, keeps_wishes, ends_the_story, is_buried, keeps_cold,
-  keeps_lives, keeps_names, keeps_stone, opens_nothing, buds_nothing, keeps_propped_faces,
-  knows_of_weak_face, props_the_face,
+  births, buries_as_told, cracks_as_told, ends_the_story, gives_as_told, keeps_cold, keeps_lives,
+  keeps_names, keeps_propped_faces, keeps_stone, keeps_wishes, needs_a_passage, props_as_told,
 }
 import ./telling
 import ./view
@@ -40,34 +38,15 @@ pub type Game {
 
 // What can't be undone happens only if you ask for it, and a crack always does if you ask.
 spec fn does_as_told(before: Game, after: Game, order: Command) -> Bool {
-  (was, now) = (before.world, after.world)
-  after.has_quit == (order == :quit)
-    and (order is :bury(_) or buries_nobody(was, now))
-    and (if order is :bury(:creature(named)) {
-      every kind: Kind {
-        kind == named or is_buried(now, kind) == is_buried(was, kind)
-      }
-    })
-    and (if order is :bury(:way(direction)) {
-      every kind: Kind {
-        was.neighbor(direction) == kind or is_buried(now, kind) == is_buried(was, kind)
-      }
-    })
-    and gives_only(was, now, if order is :call(:creature(named)) { named } else { none })
-    and (was.is_fed() or buds_nothing(was, now))
-    and (if order == :prop {
-      if knows_of_weak_face(was) and was.is_fed() {
-        props_the_face(was, now) and now.heat.here == was.heat.here
-      } else {
-        identical(now, was)
-      }
-    })
-    and if order == :crack {
-      now.heat.here == now.heat.vent and now.mountain.work_left() < was.mountain.work_left()
-    } else {
-      now.heat.vent == was.heat.vent and (was.is_fed() or opens_nothing(was, now))
-    }
+  needs_a_passage(before.world, after.world, order)
+    and cracks_as_told(before.world, after.world, order)
+    and buries_as_told(before.world, after.world, order)
+    and gives_as_told(before.world, after.world, order)
+    and props_as_told(before.world, after.world, order)
+    and quits_as_told(after, order)
 }
+
+spec fn quits_as_told(after: Game, order: Command) -> Bool { after.has_quit == (order == :quit) }
 
 // The player's words don't pick out a room.
 type Unfound = unknown_name | no_room_there | not_beside_you

@@ -2,6 +2,7 @@
 // they judge, with their own numbers, so that one slip can't change both. The headings are those
 // of "What's proved" in README.md.
 import ./chronicle { Chronicle }
+import ./command { Command }
 import ./ending
 import ./event { Entry, Moon }
 import ./gifts { Gifts }
@@ -73,6 +74,18 @@ spec fn cold_side(world: World, room: RoomId, east: Int, north: Int) -> Int {
   if is_cold { 1 } else { 0 }
 }
 
+// While you're cut off nothing is budded, and only a crack opens a room.
+pub spec fn needs_a_passage(before: World, after: World, order: Command) -> Bool {
+  before.is_fed()
+    or (buds_nothing(before, after) and (order == :crack or opens_nothing(before, after)))
+}
+
+// CRACK always leaves you in the vent, with the air nearer. Nothing else moves the vent.
+pub spec fn cracks_as_told(before: World, after: World, order: Command) -> Bool {
+  if order != :crack { return after.heat.vent == before.heat.vent }
+  after.heat.here == after.heat.vent and after.mountain.work_left() < before.mountain.work_left()
+}
+
 // ---- Creatures ----
 
 pub spec fn lives_in(life: Life, kind: Kind, column: Column, moon: Moon) -> Bool {
@@ -116,6 +129,21 @@ pub spec fn buds_over(before: World, after: World, column: Column) -> Bool {
       is_buried(after, kind)
         == (is_buried(before, kind) or lives_in(before.life, kind, column, before.moon))
     }
+}
+
+// Only BURY buries, and only the creature that it names or that lives in the direction it names.
+pub spec fn buries_as_told(before: World, after: World, order: Command) -> Bool {
+  match order {
+    :bury(:creature(named)) => buries_only(before, after, named)
+    :bury(:way(direction)) => buries_only(before, after, before.neighbor(direction))
+    else => buries_nobody(before, after)
+  }
+}
+
+spec fn buries_only(before: World, after: World, victim: Kind?) -> Bool {
+  every kind: Kind {
+    victim == kind or is_buried(after, kind) == is_buried(before, kind)
+  }
 }
 
 // Each stage that fell due in between was reported in its own moon. Where you are plays no part.
@@ -245,6 +273,11 @@ pub spec fn gives_only(before: World, after: World, giver: Kind?) -> Bool {
   }
 }
 
+// Only CALL spends a gift, and only that of the creature that it names.
+pub spec fn gives_as_told(before: World, after: World, order: Command) -> Bool {
+  gives_only(before, after, if order is :call(:creature(named)) { named } else { none })
+}
+
 // A lining is wasted on the vent, a brace on the seafloor or under another room, and any gift on a
 // room that still has its like.
 pub spec fn wastes_its_gift(world: World, kind: Kind) -> Bool {
@@ -344,6 +377,13 @@ pub spec fn props_the_face(before: World, after: World) -> Bool {
     and pillow.origin == :budded_from(before.heat.here)
     and not after.heat.warmth.has(room)
     and overhang(after.mountain, fault) <= 0
+}
+
+// PROP props a face that you could be told of, if you're fed, and otherwise changes nothing.
+pub spec fn props_as_told(before: World, after: World, order: Command) -> Bool {
+  if order != :prop { return true }
+  if not (knows_of_weak_face(before) and before.is_fed()) { return identical(after, before) }
+  props_the_face(before, after) and after.heat.here == before.heat.here
 }
 
 // No column sinks, and no face drops rubble on one that had already reached its underside.
