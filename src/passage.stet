@@ -12,13 +12,7 @@ pub fn are_joined(mountain: Mountain, a: RoomId, b: RoomId) -> Bool {
 
 // Returns a shortest chain of open rooms from `start` to `goal`, including both.
 pub fn route(mountain: Mountain, open: [RoomId], start: RoomId, goal: RoomId) -> List<RoomId>? {
-  claim if result is some(rooms) {
-    rooms.first() == start
-      and rooms.last() == goal
-      and every room in rooms { open.has(room) }
-      and every at in 1..rooms.size { is_step(mountain, rooms[at - 1], rooms[at]) }
-  }
-
+  claim if result is some(rooms) { is_chain(mountain, open, rooms, start, goal) }
   claim if result is none {
     every rooms: List<RoomId> { not is_chain(mountain, open, rooms, start, goal) }
   }
@@ -90,7 +84,7 @@ pub spec fn is_chain(
 }
 
 // One step of a passage: into a room that shares a face, or along the way that a room was budded.
-pub spec fn is_step(mountain: Mountain, from: RoomId, to: RoomId) -> Bool {
+spec fn is_step(mountain: Mountain, from: RoomId, to: RoomId) -> Bool {
   one = mountain.pillows.get(from) else return false
   other = mountain.pillows.get(to) else return false
   gap(one.column.east, other.column.east)

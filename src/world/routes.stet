@@ -57,10 +57,7 @@ fn World.longest_lasting_route(self, rooms: [RoomId], goal: RoomId) -> List<Room
 pub fn World.passage(self) -> List<RoomId>? {
   claim (result is not none) == @is_fed()
   claim if result is some(rooms) {
-    rooms.first() == @heat.here
-      and rooms.last() == @heat.vent
-      and every room in rooms { @heat.warmth.has(room) }
-      and every at in 1..rooms.size { passage.is_step(@mountain, rooms[at - 1], rooms[at]) }
+    passage.is_chain(@mountain, @heat.warmth.keys(), rooms, @heat.here, @heat.vent)
   }
 
   @longest_lasting_route(@heat.open_rooms(), @heat.vent)
