@@ -1,4 +1,4 @@
-// How fast rooms cool, and when they will close. Forecasts take no account of slides.
+// How fast rooms cool, and when they will close. Forecasts leave out a slide that's due.
 part of world
 
 // What a room loses in a moon, and how much more for each side that's bare to the sea, and
