@@ -7,6 +7,11 @@ expect_text() {
   tr '\n' ' ' < out | grep -qF -- "$1" || { echo "expected '$1', but it ended:"; tail out; exit 1; }
 }
 
+# The README's first example.
+printf '%s\n' east abandon up | "$PROGRAM" --seed 0 > out
+expect_text 'Your skin parts, and you press eastward.  THE CRADLE The mud has waited'
+expect_text '[Year 1, moon 2, a thousand fathoms down. The vent is at hand.]'
+
 # The README's walkthrough, which spares everyone.
 printf '%s\n' e a u e a n a n a u e a n a u e a vent top s a s a s a s a z z z vent top \
   n a u e a n a s a u e a s a vent top w a n a u | "$PROGRAM" --seed 0 > out
