@@ -92,6 +92,8 @@ pub fn World.crack(edit self) {
   @shake(site)
   for _ in 0..moons_per_year {
     invariant warns_unasked(old self, self) and reports_each_pillow(old self, self)
+    invariant reports_each_stage(old self, self) and keeps_reports(old self, self)
+    invariant keeps_lives(old self, self)
 
     @pass_moon()
   }
