@@ -159,6 +159,14 @@ pub spec fn reports_each_stage(before: World, after: World) -> Bool {
   }
 }
 
+// What holds of two stretches of time, one after the other, holds of them both together.
+pub proof fn stage_reports_add_up(before: World, between: World, after: World) {
+  require reports_each_stage(before, between) and reports_each_stage(between, after)
+  require before.moon <= between.moon and keeps_reports(between, after)
+  require keeps_lives(between, after)
+  claim reports_each_stage(before, after)
+}
+
 pub spec fn age_at(kind: Kind, stage: Stage) -> Int {
   match stage {
     :early => 0

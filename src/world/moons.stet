@@ -9,7 +9,7 @@ pub fn World.pass_moon(edit self) {
   claim (old @mountain).is_island() or every kind: Kind { judges_wish(old @wishes, self, kind) }
 
   // This follows from World's `warns_unasked`, since no column sinks. It's here for the prover,
-  // which without it finds no proof of `travel` or `crack`.
+  // which without it can't carry `warns_unasked` through the moons of a journey.
   claim if knows_of_weak_face(self) { knows_of_weak_face(old self) or has_warned(old self, self) }
 
   if @mountain.is_island() { return }  // The story is over, and the ending takes it from here.
