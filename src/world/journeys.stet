@@ -12,6 +12,9 @@ pub fn World.travel(edit self, goal: RoomId) {
   while @plan_journey(goal) is some(route) and route.get(1) is some(room) {
     invariant warns_unasked(old self, self)
 
+    // The prover can find this by itself, but only by a long search.
+    invariant keeps_stone(old self, self) and keeps_cold(old self, self)
+
     @enter(room)
     if route.get(2) is some(next) { @enter(next) }
     @pass_moon()
